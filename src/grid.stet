@@ -1,0 +1,65 @@
+// Lays a file's characters out as they appear on screen, so that what looks lined up is lined up.
+import unicode
+import ./refusal { Place, Refusal }
+
+// One character as a person sees it, with any accents or voicing marks.
+pub data Cell {
+  text: Str,
+  // Full-width digits, punctuation and spaces are ASCII here, so nothing else has to know of them.
+  symbol: Char,
+  place: Place,
+  width: Int,
+}
+
+const byte_order_mark = "\u{feff}"
+
+// Returns the file's lines, without their endings. They aren't yet known to be UTF-8.
+pub fn lines(file: [u8]) -> List<[u8]> {
+  content = file.strip_prefix(byte_order_mark) else file
+  content.split('\n').map(line => line.strip_suffix("\r") else line)
+}
+
+// Returns a line's cells from left to right. A comment has none.
+pub fn cells(line: [u8], line_number: Int) -> List<Cell> {
+  text = line.utf8()
+    else fail Refusal { place: first_bad_byte(line, line_number), problem: :not_utf8 }
+  var row = List<Cell>(), column = 1
+  if is_comment(text) { return row }
+
+  for grapheme in unicode.graphemes(text.trim_end()) {
+    place = Place { line: line_number, column }
+    if grapheme == "\t" { fail Refusal { place, problem: :tab } }
+    if grapheme.chars.any(c => c.is_unsafe_to_print()) {
+      fail Refusal { place, problem: :control_character }
+    }
+
+    width = unicode.display_width(grapheme)
+    row.push(Cell { text: grapheme, symbol: symbol_of(grapheme), place, width })
+    column += width
+  }
+
+  row
+}
+
+fn is_comment(line: Str) -> Bool {
+  content = unicode.trim(line)
+  content.starts_with("#") or content.starts_with("＃")
+}
+
+fn first_bad_byte(line: [u8], line_number: Int) -> Place {
+  var at = 0
+  while line.decode_char(at) is some((_, size)) { at += size }
+  Place { line: line_number, column: 1 + unicode.display_width(line[..at].utf8_lossy()) }
+}
+
+// How far each full-width form is from its ASCII character.
+const full_width_offset = 0xfee0
+
+fn symbol_of(grapheme: Str) -> Char {
+  (first, _) = grapheme.bytes.decode_char(0) else panic("a grapheme has a character")
+  match first {
+    '！'..='～' => Char(u8(Int(first) - full_width_offset))
+    '\u{3000}' | '\u{a0}' => ' '
+    else => first
+  }
+}

@@ -1,0 +1,32 @@
+fn columns(line: Str) -> List<Int> { cells(line, 1).map(cell => cell.place.column) }
+
+test "a full-width character takes two columns, and a half-width kana one" {
+  expect columns("a治具|") == [1, 2, 4, 6]
+  expect columns("ｱ\u{3000}|") == [1, 2, 4]
+}
+
+test "a voicing mark takes a column only when it's half-width" {
+  expect columns("か\u{3099}|") == [1, 3]
+  expect columns("ｶﾞ|") == [1, 3]
+}
+
+test "full-width forms stand for their ASCII characters" {
+  expect cells("１｜＝\u{3000}［治", 1).map(cell => cell.symbol) == ['1', '|', '=', ' ', '[', '治']
+}
+
+test "Windows line endings and a byte order mark are dropped" {
+  expect lines("\u{feff}a\r\n\r\nb").map(line => line.utf8_lossy()) == ["a", "", "b"]
+}
+
+test "only a whole line is a comment" {
+  expect columns("  # 1\tnote").is_empty() and columns("\u{3000}＃メモ").is_empty()
+  expect columns("1 #2").size == 4
+}
+
+test "what has no certain width is refused where it stands" {
+  place = Place { line: 7, column: 3 }
+  expect cells("治\t|", 7) fails Refusal { place, problem: :tab }
+  expect cells("治\u{1b}[0m", 7) fails Refusal { place, problem: :control_character }
+  expect cells(['1', ' ', 0x8e, 0xa1], 7) fails Refusal { place, problem: :not_utf8 }
+  expect columns("|\t") == [1]
+}
