@@ -41,6 +41,9 @@ pub fn cells(line: [u8], line_number: Int) -> List<Cell> {
   row
 }
 
+// Returns the cells as they were written, without spaces at either end.
+pub fn text_of(row: [Cell]) -> Text { unicode.trim(row.map(cell => cell.text).join("")) }
+
 fn is_comment(line: Str) -> Bool {
   content = unicode.trim(line)
   content.starts_with("#") or content.starts_with("＃")

@@ -3,14 +3,34 @@
 // Both count from 1. A column is a position on screen, so a full-width character takes two.
 pub data Place { line: Int, column: Int }
 
+pub Place is Shown {
+  fn text(self) -> Text { "line {@line}, column {@column}" }
+}
+
 pub data Refusal { place: Place, problem: Problem }
 
-pub type Problem = not_utf8 | tab | control_character
+pub type Problem =
+  | not_utf8
+  | tab
+  | control_character
+  | stray_text
+  | line_beside_bar
+  | mixed_bar
+  | only_joints
+  | no_space_after_number
+  | repeated_number(number: Text, first: Place)
 
 pub fn Problem.message(self) -> Text {
   match self {
     :not_utf8 => "this isn't UTF-8; if the file is in Shift_JIS, save it again as UTF-8"
     :tab => "a tab has no fixed width; line the chart up with spaces"
     :control_character => "a chart can't hold control characters"
+    :stray_text => "this isn't a step, a line or a bar; a label ends at two spaces in a row"
+    :line_beside_bar =>
+      "this line touches a bar from the side; write + to join them, or leave a gap"
+    :mixed_bar => "this bar is partly single and partly double"
+    :only_joints => "this bar is neither single nor double; draw it with - or ="
+    :no_space_after_number => "a step's number needs a space after it"
+    :repeated_number(number, first) => "step {number} is already drawn at {first}"
   }
 }
