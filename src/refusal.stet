@@ -19,6 +19,12 @@ pub type Problem =
   | only_joints
   | no_space_after_number
   | repeated_number(number: Text, first: Place)
+  | nothing_above_line
+  | nothing_below_line
+  | line_touches_two
+  | branches_without_bar
+  | loose_bar
+  | double_bar_without_branches
 
 pub fn Problem.message(self) -> Text {
   match self {
@@ -32,5 +38,11 @@ pub fn Problem.message(self) -> Text {
     :only_joints => "this bar is neither single nor double; draw it with - or ="
     :no_space_after_number => "a step's number needs a space after it"
     :repeated_number(number, first) => "step {number} is already drawn at {first}"
+    :nothing_above_line => "this line has no step number or bar above it"
+    :nothing_below_line => "this line has no step number or bar below it"
+    :line_touches_two => "this wide line touches two things in one row; move them apart"
+    :branches_without_bar => "lines can only split or join at a bar, not at a step"
+    :loose_bar => "a bar needs a vertical line above it and one below it"
+    :double_bar_without_branches => "a double bar has to start or wait for at least two branches"
   }
 }
