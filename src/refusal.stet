@@ -25,6 +25,12 @@ pub type Problem =
   | branches_without_bar
   | loose_bar
   | double_bar_without_branches
+  | no_steps
+  | second_start(first: Place)
+  | never_rejoins(split: Place)
+  | crosses_out_of(split: Place)
+  | choice_closed_by_double_bar(split: Place)
+  | parallel_closed_by_single_bar(split: Place)
 
 pub fn Problem.message(self) -> Text {
   match self {
@@ -44,5 +50,13 @@ pub fn Problem.message(self) -> Text {
     :branches_without_bar => "lines can only split or join at a bar, not at a step"
     :loose_bar => "a bar needs a vertical line above it and one below it"
     :double_bar_without_branches => "a double bar has to start or wait for at least two branches"
+    :no_steps => "the chart has no steps"
+    :second_start(first) => "no line leads to this step, and the chart already starts at {first}"
+    :never_rejoins(split) => "this branch of the bar at {split} ends without rejoining the others"
+    :crosses_out_of(split) => "this bar joins a branch of the bar at {split} to an outside line, before those branches have all rejoined"
+    :choice_closed_by_double_bar(split) =>
+      "this double bar would wait forever, since the choice at {split} runs only one branch"
+    :parallel_closed_by_single_bar(split) =>
+      "this single bar doesn't wait for all the parallel branches that start at {split}"
   }
 }

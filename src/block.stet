@@ -1,0 +1,30 @@
+// A chart's nested structure.
+import ./drawing { Kind, StepId }
+import ./refusal { Refusal }
+import ./wiring { Bar }
+
+pub type Block = step(StepId) | sequence(List<Block>) | group(bars: Bars, branches: List<Block>)
+
+// The bar that starts a group's branches, and the one where they rejoin.
+pub type Bars { pub readonly split: Bar, pub readonly join: Bar }
+  claim @split.kind == @join.kind
+
+// Every group gets its bars from here, so a mismatch can't become part of a Block.
+pub fn Bars.new(split: Bar, join: Bar) -> Bars {
+  claim fails == (split.kind != join.kind)
+  claim if succeeds { result.split == split and result.join == join }
+
+  if split.kind != join.kind {
+    fail Refusal {
+      place: join.place,
+      problem: match split.kind {
+        :choice => :choice_closed_by_double_bar(split.place)
+        :parallel => :parallel_closed_by_single_bar(split.place)
+      },
+    }
+  }
+
+  Bars { split, join }
+}
+
+pub fn Bars.kind(self) -> Kind { @split.kind }
