@@ -8,6 +8,10 @@ pub data Drawing { steps: List<Step>, rows: List<List<Mark>> }
 // The number is kept as it's written, so that 010 is still 010 in the outline.
 pub data Step { number: Text, label: Text, place: Place }
 
+pub fn Step.title(self) -> Text {
+  if @label.is_empty() { @number } else { "{@number} {@label}" }
+}
+
 // A single bar is a choice's, and a double bar is for parallel work.
 pub type Kind = choice | parallel
 pub type Shape = line | step(StepId) | bar(Kind)
