@@ -1,12 +1,13 @@
 // Finds the steps, bars and pieces of vertical line in each row of a chart.
 import ./grid { Cell }
 import ./refusal { Place, Refusal }
+import ./resources { ResourceId, Resources }
 
 pub type StepId = index of Drawing.steps
-pub data Drawing { steps: List<Step>, rows: List<List<Mark>> }
+pub data Drawing { steps: List<Step>, rows: List<List<Mark>>, resources: Resources }
 
 // The number is kept as it's written, so that 010 is still 010 in the outline.
-pub data Step { number: Text, label: Text, place: Place }
+pub data Step { number: Text, label: Text, place: Place, claims: List<ResourceId> }
 
 pub fn Step.title(self) -> Text {
   if @label.is_empty() { @number } else { "{@number} {@label}" }
@@ -36,7 +37,7 @@ table stroke_of(symbol: Char) -> Stroke? {
 }
 
 pub fn read(file: [u8]) -> Drawing {
-  var drawing = Drawing { steps: [], rows: [] }
+  var drawing = Drawing { steps: [], rows: [], resources: Resources() }
   for index, line in grid.lines(file) { drawing.add_row(grid.cells(line, index + 1)) }
   check_numbers(drawing.steps)
   drawing
@@ -60,7 +61,7 @@ fn Drawing.add_row(edit self, cells: [Cell]) {
     } else if cell.symbol.is_digit() {
       number = leading(cells[at..], digit => digit.symbol.is_digit())
       label = label_cells(cells[at + number.size..])
-      @steps.push(read_step(number, label))
+      @steps.push(read_step(number, label, edit @resources))
       marks.push(mark_over(number, :step(StepId.at(@steps, @steps.size - 1))))
       at += number.size + label.size
     } else {
@@ -115,14 +116,19 @@ fn label_cells(rest: [Cell]) -> [Cell] {
   rest
 }
 
-fn read_step(number: [Cell], label: [Cell]) -> Step {
+fn read_step(number: [Cell], label: [Cell], edit known: Resources) -> Step {
   if label.first() is some(cell) and cell.symbol != ' ' {
     fail Refusal { place: cell.place, problem: :no_space_after_number }
   }
 
   var digits = ""
   for cell in number { digits.push_char(cell.symbol) }
-  Step { number: digits, label: grid.text_of(label), place: number[0].place }
+  Step {
+    number: digits,
+    label: grid.text_of(label),
+    place: number[0].place,
+    claims: known.claimed_in(label),
+  }
 }
 
 fn check_numbers(steps: [Step]) {

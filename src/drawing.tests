@@ -48,3 +48,8 @@ test "a number is used once, however it's written" {
   expect refusal_of("7 Pick\n ０７ Place") == refused(2, 2, :repeated_number("07", at(1, 1)))
   expect refusal_of("0  10  100  99999999999999999999999") is none
 }
+
+test "steps that name the same resource share it" {
+  expect read("1 [hand]  2 Go [jig, Hand]  3").steps.map(step => step.claims.map(id => Int(id)))
+    == [[0], [1, 0], []]
+}

@@ -31,6 +31,8 @@ pub type Problem =
   | crosses_out_of(split: Place)
   | choice_closed_by_double_bar(split: Place)
   | parallel_closed_by_single_bar(split: Place)
+  | unpaired_bracket
+  | missing_resource_name
 
 pub fn Problem.message(self) -> Text {
   match self {
@@ -58,5 +60,7 @@ pub fn Problem.message(self) -> Text {
       "this double bar would wait forever, since the choice at {split} runs only one branch"
     :parallel_closed_by_single_bar(split) =>
       "this single bar doesn't wait for all the parallel branches that start at {split}"
+    :unpaired_bracket => "this bracket has no partner in its label"
+    :missing_resource_name => "a gripper's or fixture's name is missing before this"
   }
 }

@@ -1,0 +1,33 @@
+import ./helpers { refusal_from, refused }
+
+fn names_in(label: Str) -> List<Text> {
+  var known = Resources()
+  claimed = known.claimed_in(grid.cells(label, 1))
+  claimed.map(id => known.names[id])
+}
+
+fn refusal_of(label: Str) -> Refusal? {
+  refusal_from(() => { _ = names_in(label) })
+}
+
+test "a label claims what's in its brackets" {
+  expect names_in("Wait, then go (slowly)").is_empty()
+  expect names_in("Drill [ gripper A,fixture 1 ] slowly, [tool]")
+    == ["gripper A", "fixture 1", "tool"]
+  expect names_in("穴あけ［ハンド、治具１，治具２］【台】") == ["ハンド", "治具１", "治具２", "台"]
+}
+
+test "case, width and spaces don't make a different resource" {
+  expect names_in("[Gripper A, grippera, ＧＲＩＰＰＥＲ\u{3000}Ａ, grip\u{200b}per a]")
+    == ["Gripper A"]
+  expect names_in("[グリッパー1, ｸﾞﾘｯﾊﾟｰ１, ク\u{3099}リッパー①]") == ["グリッパー1"]
+  expect names_in("[jig 1-1, jig 11, バンド, ハンド]").size == 4
+}
+
+test "a slip in the brackets is refused" {
+  expect refusal_of("Go [hand") == refused(1, 4, :unpaired_bracket)
+  expect refusal_of("Go [a [b]") == refused(1, 4, :unpaired_bracket)
+  expect refusal_of("Go hand]") == refused(1, 8, :unpaired_bracket)
+  expect refusal_of("Go []") == refused(1, 5, :missing_resource_name)
+  expect refusal_of("Go [a, ,b]") == refused(1, 8, :missing_resource_name)
+}
