@@ -28,3 +28,17 @@ pub fn Bars.new(split: Bar, join: Bar) -> Bars {
 }
 
 pub fn Bars.kind(self) -> Kind { @split.kind }
+
+// Returns the steps in a block, at any depth, in the outline's order.
+pub fn Block.steps(self) -> List<StepId> {
+  var found = List<StepId>()
+  add_steps(edit found, self)
+  found
+}
+
+fn add_steps(edit found: List<StepId>, part: Block) {
+  match part {
+    :step(id) => found.push(id)
+    :sequence(parts) | :group(_, parts) => for inner in parts { add_steps(edit found, inner) }
+  }
+}

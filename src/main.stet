@@ -4,13 +4,14 @@
 import cli
 import io
 import printf
+import ./competition
 import ./drawing
 import ./grid
 import ./nesting
 import ./outline
 import ./refusal { Refusal }
 
-// Checks a robot's step chart, and prints its outline.
+// Checks a robot's step chart, and prints its outline and the steps that compete.
 data Options {
   file: cli.FileOrDash?,  // the chart, or standard input if it's left out
 }
@@ -19,6 +20,7 @@ Options is cli.Cli { file as "FILE" }
 
 table Outcome | exit_code: u8 {
   accepted    | 0
+  competing   | 1
   cannot_run  | 2  // A wrong command line gets this code from cli too.
   refused     | 3
 }
@@ -26,8 +28,14 @@ table Outcome | exit_code: u8 {
 fn check(file: [u8]) -> Outcome {
   chart = drawing.read(file)
   whole = nesting.recover(chart)
-  io.with_stdout(add => for entry in outline.entries(whole) { add("{entry.line(chart)}\n") })
-  :accepted
+  clashes = competition.clashes(chart, whole)
+  io.with_stdout(add => {
+    for entry in outline.entries(whole) { add("{entry.line(chart)}\n") }
+    add(if clashes.is_empty() { "\nNo steps compete.\n" } else { "\nCompeting steps:\n" })
+    for clash in clashes { add("  {clash.line(chart)}\n") }
+  })
+
+  if clashes.is_empty() { :accepted } else { :competing }
 }
 
 // Returns the reason, then the chart's line, then a pointer to the place.

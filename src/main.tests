@@ -2,6 +2,7 @@
 import tasks
 import server/scenarios { CommandResult, run_command, start_command, write_file }
 
+const weld: [u8] = embed "../examples/weld.txt"
 const drill: [u8] = embed "../examples/drill.txt"
 
 fn with_tool(scene: fn()) {
@@ -27,11 +28,38 @@ test "a chart's outline is printed, from a file or standard input" with scenario
             6 Fit 8 mm [gripper B]
     7 Drill [fixture 1, gripper B]
 
+    No steps compete.
+
     """
   with_tool(() => {
     expect run_command("drill.txt") == CommandResult { stdout: expected }
     expect run_command("", input: drill) == CommandResult { stdout: expected }
     expect run_command("-", input: drill) == CommandResult { stdout: expected }
+  })
+}
+
+test "competing steps follow the outline, and exit with 1" with scenarios {
+  expected = """
+    1 ワーク投入
+    parallel (lines 4-12)
+      branch 1
+        2 搬送［ハンド］
+        3 クランプ［治具１］
+      branch 2
+        choice (lines 6-10)
+          option 1
+            4 清掃［治具1］
+          option 2
+            5 検査［治具1、カメラ］
+    6 溶接［治具１］
+
+    Competing steps:
+      治具1: step 3 (line 9) and step 4 (line 8)
+      治具1: step 3 (line 9) and step 5 (line 8)
+
+    """
+  with_tool(() => {
+    expect run_command("", input: weld) == CommandResult { exit_code: 1, stdout: expected }
   })
 }
 

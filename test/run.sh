@@ -19,13 +19,17 @@ expect_text() {
 }
 
 printf '1 Pick\n|\n2 Place\n' > in
-printf '1 Pick\n2 Place\n' > expected
+printf '1 Pick\n2 Place\n\nNo steps compete.\n' > expected
 expect_exit 0 "$PROGRAM" in
 diff expected out
 
 printf '1\n|\n----\n|  |\n2  3\n|  |\n====\n|\n4\n' > mismatch
 expect_exit 3 "$PROGRAM" mismatch
 expect_text err 'mismatch:7:1: this double bar would wait forever'
+
+printf '1\n|\n=========\n|       |\n2 [a]   3 [a]\n|       |\n=========\n|\n4\n' > clash
+expect_exit 1 "$PROGRAM" < clash
+expect_text out 'a: step 2 (line 5) and step 3 (line 5)'
 
 expect_exit 2 "$PROGRAM" missing
 expect_text err 'no such file or folder'

@@ -1,0 +1,69 @@
+import ./nesting
+
+fn clashes_in(picture: Str) -> List<Text> {
+  chart = drawing.read(picture)
+  clashes(chart, nesting.recover(chart)).map(clash => {
+    name = chart.resources.names[clash.resource]
+    "{name} {chart.steps[clash.first].number} {chart.steps[clash.second].number}"
+  })
+}
+
+// Steps 2 and 3 are on the left, and the right branch splits again into 4 and 5.
+fn nested(outer: Str, inner: Str) -> Text {
+  """
+    1 [a]
+    |
+    {outer.repeat(9)}
+    |       |
+    2 [a]   {inner.repeat(9)}
+    |       |       |
+    3 [a]   4 [a]   5 [a]
+    |       |       |
+    |       {inner.repeat(9)}
+    |       |
+    {outer.repeat(9)}
+    |
+    6 [a]
+    """
+}
+
+test "two steps compete only if it's a double bar that parts them" {
+  expect clashes_in(nested("-", "-")).is_empty()
+  expect clashes_in(nested("-", "=")) == ["a 4 5"]
+  expect clashes_in(nested("=", "-")) == ["a 2 4", "a 2 5", "a 3 4", "a 3 5"]
+  expect clashes_in(nested("=", "=")) == ["a 2 4", "a 2 5", "a 3 4", "a 3 5", "a 4 5"]
+}
+
+test "a pair is listed once for each resource that it shares" {
+  picture = """
+    1
+    |
+    ===========================
+    |            |            |
+    2 [a, b, A]  3 [c]        4 [b, a, d]
+    |            |            |
+    ===========================
+    |
+    5
+    """
+  expect clashes_in(picture) == ["a 2 4", "b 2 4"]
+}
+
+test "a step after a wait-for-all bar doesn't compete with those that it waited for" {
+  picture = """
+    1
+    |
+    ===============
+    |      |      |
+    2 [a]  3      4 [a]
+    |      |      |
+    ========      |
+    |             |
+    5 [a]         |
+    |             |
+    ===============
+    |
+    6
+    """
+  expect clashes_in(picture) == ["a 2 4", "a 5 4"]
+}
