@@ -1,0 +1,93 @@
+// Says what a sketch means, slowly and from the spec's words: a single bar chooses one branch, and
+// a double bar starts or waits for all its branches.
+import ./sketch { Sketch }
+
+// A chart is well nested if it shrinks to one line, by dropping a line that runs between the same
+// two bars as another, if they're of one kind, and by removing whatever a line only passes through.
+pub fn is_well_nested(chart: Sketch) -> Bool {
+  var lines = List<(Int, Int)>()
+  for from, node in chart.nodes {
+    for wire in node.outputs {
+      to = chart.nodes.find_where(other => other.inputs.has(wire)) else return false
+      lines.push((from, to))
+    }
+  }
+
+  while lines.size > 1 {
+    size_before = lines.size
+    lines.sort()
+    for index in reverse 1..lines.size {
+      (from, to) = lines[index]
+      if lines[index - 1] == (from, to) and chart.nodes[from].part == chart.nodes[to].part {
+        _ = lines.remove(index)
+      }
+    }
+
+    for node in 0..chart.nodes.size {
+      [(from, _)] = lines.filter(line => line.1 == node) else continue
+      [(_, to)] = lines.filter(line => line.0 == node) else continue
+      lines.retain(line => line.0 != node and line.1 != node)
+      lines.push((from, to))
+    }
+
+    if lines.size == size_before { return false }
+  }
+
+  true
+}
+
+// One way that the robot could go through the chart.
+pub data Run {
+  // For each step that ran, the steps that had to finish before it.
+  waited_for: Map<Int, Set<Int>> = Map(),
+  // For each wire that was reached, the steps that had finished by then.
+  reached: Map<Int, Set<Int>> = Map(),
+  // A double bar waited for a branch that never came, or a single bar let two through.
+  went_wrong: Bool = false,
+}
+
+pub fn all_runs(chart: Sketch) -> List<Run> {
+  var runs: List<Run> = [Run {}]
+  for number in 0..chart.nodes.size {
+    runs = runs.flat_map(run => continuations(run, chart, number))
+  }
+
+  runs
+}
+
+fn continuations(take run: Run, chart: Sketch, number: Int) -> List<Run> {
+  node = chart.nodes[number]
+  arrivals = node.inputs.filter(wire => run.reached.has(wire))
+  if number > 0 and arrivals.is_empty() { return [run] }
+
+  var finished = Set<Int>()
+  for wire in arrivals { finished.add_all(run.reached[wire]) }
+  match node.part {
+    :step(_) => {
+      run.waited_for[number] = finished
+      finished.add(number)
+    }
+    :bar(true) => if arrivals.size < node.inputs.size { run.went_wrong = true }
+    :bar(false) => {
+      if arrivals.size > 1 { run.went_wrong = true }
+      return node.outputs.map(wire => {
+        var chosen = run
+        chosen.reached[wire] = finished
+        chosen
+      })
+    }
+  }
+
+  for wire in node.outputs { run.reached[wire] = finished }
+  [run]
+}
+
+pub type Relation = earlier | later | at_once | never_both
+
+pub fn relation(runs: [Run], a: Int, b: Int) -> Relation {
+  with_both = runs.filter(run => run.waited_for.has(a) and run.waited_for.has(b))
+  if with_both.is_empty() { return :never_both }
+  if with_both.all(run => run.waited_for[b].has(a)) { return :earlier }
+  if with_both.all(run => run.waited_for[a].has(b)) { return :later }
+  :at_once
+}
