@@ -1,5 +1,5 @@
 // Finds the steps, bars and pieces of vertical line in each row of a chart.
-import ./grid { Cell }
+import ./grid { Cell, Symbols }
 import ./refusal { Place, Refusal }
 import ./resources { ResourceId, Resources }
 
@@ -36,9 +36,9 @@ table stroke_of(symbol: Char) -> Stroke? {
   else                             => none
 }
 
-pub fn read(file: [u8]) -> Drawing {
+pub fn read(file: [u8], symbols: Symbols = :narrow) -> Drawing {
   var drawing = Drawing { steps: [], rows: [], resources: Resources() }
-  for index, line in grid.lines(file) { drawing.add_row(grid.cells(line, index + 1)) }
+  for index, line in grid.lines(file) { drawing.add_row(grid.cells(line, index + 1, symbols)) }
   check_numbers(drawing.steps)
   drawing
 }

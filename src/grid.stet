@@ -11,6 +11,9 @@ pub data Cell {
   width: Int,
 }
 
+// Symbols such as ─, → and ① take two columns in a Japanese font, and one in most others.
+pub type Symbols = narrow | wide
+
 const byte_order_mark = "\u{feff}"
 
 // Returns the file's lines, without their endings. They aren't yet known to be UTF-8.
@@ -20,9 +23,9 @@ pub fn lines(file: [u8]) -> List<[u8]> {
 }
 
 // Returns a line's cells from left to right. A comment has none.
-pub fn cells(line: [u8], line_number: Int) -> List<Cell> {
+pub fn cells(line: [u8], line_number: Int, symbols: Symbols = :narrow) -> List<Cell> {
   text = line.utf8()
-    else fail Refusal { place: first_bad_byte(line, line_number), problem: :not_utf8 }
+    else fail Refusal { place: first_bad_byte(line, line_number, symbols), problem: :not_utf8 }
   var row = List<Cell>(), column = 1
   if is_comment(text) { return row }
 
@@ -33,7 +36,7 @@ pub fn cells(line: [u8], line_number: Int) -> List<Cell> {
       fail Refusal { place, problem: :control_character }
     }
 
-    width = unicode.display_width(grapheme)
+    width = width_of(grapheme, symbols)
     row.push(Cell { text: grapheme, symbol: symbol_of(grapheme), place, width })
     column += width
   }
@@ -49,17 +52,41 @@ fn is_comment(line: Str) -> Bool {
   content.starts_with("#") or content.starts_with("＃")
 }
 
-fn first_bad_byte(line: [u8], line_number: Int) -> Place {
+fn first_bad_byte(line: [u8], line_number: Int, symbols: Symbols) -> Place {
   var at = 0
   while line.decode_char(at) is some((_, size)) { at += size }
-  Place { line: line_number, column: 1 + unicode.display_width(line[..at].utf8_lossy()) }
+  before = line[..at].utf8_lossy()
+  widths = unicode.graphemes(before).map(grapheme => width_of(grapheme, symbols))
+  Place { line: line_number, column: 1 + widths.sum() }
+}
+
+fn width_of(grapheme: Str, symbols: Symbols) -> Int {
+  is_widened = symbols is :wide and is_wide_in_japanese_fonts(first_char(grapheme))
+  if is_widened { 2 } else { unicode.display_width(grapheme) }
+}
+
+// These cover the two-byte symbols of Shift_JIS, and the rest of their Unicode blocks.
+fn is_wide_in_japanese_fonts(c: Char) -> Bool {
+  match c {
+    '§' | '¨' | '°' | '±' | '´' | '¶' | '×' | '÷' => true
+    'Α'..='ω' | 'Ё'..='ё' => true  // Greek and Cyrillic
+    '‐' | '―' | '‖' | '‘' | '’' | '“' | '”' | '†' | '‡' | '‥' | '…' | '‰' | '′' | '\u{2033}'
+      | '※' => true
+    // units, arrows, mathematics, circled numbers, boxes and shapes
+    '\u{2100}'..='\u{26ff}' => true
+    else => false
+  }
+}
+
+fn first_char(grapheme: Str) -> Char {
+  grapheme.chars.first() else panic("a grapheme has a character")
 }
 
 // How far each full-width form is from its ASCII character.
 const full_width_offset = 0xfee0
 
 fn symbol_of(grapheme: Str) -> Char {
-  (first, _) = grapheme.bytes.decode_char(0) else panic("a grapheme has a character")
+  first = first_char(grapheme)
   match first {
     '！'..='～' => Char(u8(Int(first) - full_width_offset))
     '\u{3000}' | '\u{a0}' => ' '

@@ -5,6 +5,12 @@ test "a full-width character takes two columns, and a half-width kana one" {
   expect columns("ｱ\u{3000}|") == [1, 2, 4]
 }
 
+test "symbols take two columns only in a Japanese font" {
+  line = "{each("─", "→", "①", "φ", "℃", "×")}a治|"
+  expect columns(line) == [1, 2, 3, 5]
+  expect cells(line, 1, :wide).map(cell => cell.place.column) == [1, 3, 4, 6]
+}
+
 test "a voicing mark takes a column only when it's half-width" {
   expect columns("か\u{3099}|") == [1, 3]
   expect columns("ｶﾞ|") == [1, 3]

@@ -1,4 +1,4 @@
-// stepchart [FILE]
+// stepchart [--wide] [FILE]
 //
 // This is the only module that reads or prints anything.
 import cli
@@ -14,6 +14,7 @@ import ./refusal { Refusal }
 // Checks a robot's step chart, and prints its outline and the steps that compete.
 data Options {
   file: cli.FileOrDash?,  // the chart, or standard input if it's left out
+  wide: Bool,  // count symbols such as arrows and box lines as two columns, as Japanese fonts do
 }
 
 Options is cli.Cli { file as "FILE" }
@@ -25,8 +26,8 @@ table Outcome | exit_code: u8 {
   refused     | 3
 }
 
-fn check(file: [u8]) -> Outcome {
-  chart = drawing.read(file)
+fn check(file: [u8], symbols: grid.Symbols) -> Outcome {
+  chart = drawing.read(file, symbols)
   whole = nesting.recover(chart)
   clashes = competition.clashes(chart, whole)
   io.with_stdout(add => {
@@ -52,7 +53,7 @@ fn run(options: Options) -> Outcome {
   path = if options.file is some(named) { named.path() } else { none }
   var reader = io.reader_or_stdin(path)
   file = reader.read_all()
-  check(file) catch Refusal(reason) {
+  check(file, if options.wide { :wide } else { :narrow }) catch Refusal(reason) {
     io.print_error(explain(reason, options.file?.text() else "-", file))
     :refused
   }

@@ -63,6 +63,15 @@ test "competing steps follow the outline, and exit with 1" with scenarios {
   })
 }
 
+test "a chart that's lined up in a Japanese font needs --wide" with scenarios {
+  picture = "1\n│\n├────┐\n│        │\n2 A→B    3\n│        │\n├────┘\n│\n4"
+  with_tool(() => {
+    expect run_command("", input: picture).exit_code == 3
+    run = run_command("--wide", input: picture)
+    expect run.exit_code == 0 and run.stdout.contains("    2 A→B\n  option 2\n    3\n")
+  })
+}
+
 test "a refused chart gets a location and no outline" with scenarios {
   expected = """
     bad.txt:7:3: this double bar would wait forever, since the choice at line 3, column 1 runs only one branch
