@@ -29,16 +29,38 @@ pub fn Bars.new(split: Bar, join: Bar) -> Bars {
 
 pub fn Bars.kind(self) -> Kind { @split.kind }
 
+// How many times a step appears in a block, at any depth.
+pub spec fn times_in(part: Block, id: StepId) -> Int {
+  claim result >= 0
+
+  match part {
+    :step(found) => if found == id { 1 } else { 0 }
+    :sequence(parts) | :group(_, parts) => parts.sum(inner => times_in(inner, id))
+  }
+}
+
 // Returns the steps in a block, at any depth, in the outline's order.
 pub fn Block.steps(self) -> List<StepId> {
+  claim every id: StepId { result.count_of(id) == times_in(self, id) }
+
   var found = List<StepId>()
   add_steps(edit found, self)
   found
 }
 
 fn add_steps(edit found: List<StepId>, part: Block) {
+  claim every id: StepId {
+    found.count_of(id) == (old found).count_of(id) + times_in(part, id)
+  }
+
   match part {
     :step(id) => found.push(id)
-    :sequence(parts) | :group(_, parts) => for inner in parts { add_steps(edit found, inner) }
+    :sequence(parts) | :group(_, parts) => for at, inner in parts {
+      invariant every id: StepId {
+        found.count_of(id) == (old found).count_of(id) + parts[..at].sum(done => times_in(done, id))
+      }
+
+      add_steps(edit found, inner)
+    }
   }
 }

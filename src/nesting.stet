@@ -1,6 +1,6 @@
 // Recovers a chart's nested structure in one sweep from top to bottom. Each wire carries the blocks
 // since its branch began, and a bar that joins wires folds them into a group.
-import ./block { Bars, Block }
+import ./block { Bars, Block, times_in }
 import ./drawing { Drawing, StepId }
 import ./refusal { Place, Refusal }
 import ./wiring { Bar, Wire }
@@ -19,6 +19,44 @@ type Siblings { split: SplitId?, branches: List<Branch> }
 type Sweep { on_wire: Map<Wire, Branch> = Map(), splits: List<Split> = [] }
 
 pub fn recover(chart: Drawing) -> Block {
+  // The result has each drawn step exactly once, and no others.
+  claim if succeeds {
+    every id: StepId {
+      times_in(result, id) == if 0 <= Int(id) < chart.steps.size { 1 } else { 0 }
+    }
+  }
+
+  whole = sweep_down(chart)
+  if not has_each_once(whole.steps(), chart.steps.size) {
+    panic("the sweep lost or repeated a step")
+  }
+
+  whole
+}
+
+fn has_each_once(ids: [StepId], step_count: Size) -> Bool {
+  claim if result {
+    every id: StepId {
+      ids.count_of(id) == if 0 <= Int(id) < step_count { 1 } else { 0 }
+    }
+  }
+
+  var seen = List.filled(step_count, false)
+  for at, id in ids {
+    invariant seen.size == step_count
+    invariant every other: StepId {
+      ids[..at].count_of(other)
+        == if 0 <= Int(other) < step_count and seen[Int(other)] { 1 } else { 0 }
+    }
+
+    if Int(id) >= step_count or seen[Int(id)] { return false }
+    seen[Int(id)] = true
+  }
+
+  seen.all(is_seen => is_seen)
+}
+
+fn sweep_down(chart: Drawing) -> Block {
   nodes = wiring.nodes(chart)
   start = chart.steps.first()
     else fail Refusal { place: Place { line: 1, column: 1 }, problem: :no_steps }
