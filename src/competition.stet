@@ -1,13 +1,43 @@
 // Finds the steps that could want the same gripper or fixture at the same time.
-import ./block { Block }
-import ./drawing { Drawing, StepId }
+import ./block { Block, times_in }
+import ./drawing { Drawing, Kind, StepId }
 import ./resources { ResourceId }
 
 // `first` is the step that the outline lists first.
 pub data Clash { resource: ResourceId, first: StepId, second: StepId }
 
+// Some group of this kind has `a` in one branch and `b` in a later one.
+pub spec fn parted_by(part: Block, kind: Kind, a: StepId, b: StepId) -> Bool {
+  match part {
+    :step(_) => false
+    :sequence(parts) => any inner in parts { parted_by(inner, kind, a, b) }
+    :group(bars, branches) => (bars.split.kind == kind and in_two_branches(branches, a, b))
+      or any branch in branches { parted_by(branch, kind, a, b) }
+  }
+}
+
+pub spec fn in_two_branches(branches: [Block], a: StepId, b: StepId) -> Bool {
+  any right in 0..branches.size {
+    times_in(branches[right], b) > 0 and any left in 0..right { times_in(branches[left], a) > 0 }
+  }
+}
+
+pub spec fn is_claimed(chart: Drawing, id: StepId, resource: ResourceId) -> Bool {
+  chart.steps.get(Int(id)) is some(step) and step.claims.has(resource)
+}
+
+pub spec fn both_claim(chart: Drawing, clash: Clash) -> Bool {
+  is_claimed(chart, clash.first, clash.resource) and is_claimed(chart, clash.second, clash.resource)
+}
+
 // Returns the clashes by resource, and then in the order that their steps are drawn.
 pub fn clashes(chart: Drawing, whole: Block) -> List<Clash> {
+  // Two steps are reported exactly when they're in parallel branches and claim the same resource.
+  claim every clash: Clash {
+    result.has(clash)
+      == (both_claim(chart, clash) and parted_by(whole, :parallel, clash.first, clash.second))
+  }
+
   var found = List<Clash>()
   add_within(edit found, chart, whole)
   found.sort_by(clash => (clash.resource, clash.first, clash.second))
@@ -15,12 +45,38 @@ pub fn clashes(chart: Drawing, whole: Block) -> List<Clash> {
 }
 
 fn add_within(edit found: List<Clash>, chart: Drawing, part: Block) {
+  claim every clash: Clash {
+    found.has(clash)
+      == ((old found).has(clash)
+        or (both_claim(chart, clash) and parted_by(part, :parallel, clash.first, clash.second)))
+  }
+
   match part {
     :step(_) => {}
-    :sequence(parts) => for inner in parts { add_within(edit found, chart, inner) }
+    :sequence(parts) => for at, inner in parts {
+      invariant every clash: Clash {
+        found.has(clash)
+          == ((old found).has(clash)
+            or (both_claim(chart, clash)
+              and any i in 0..at { parted_by(parts[i], :parallel, clash.first, clash.second) }))
+      }
+
+      add_within(edit found, chart, inner)
+    }
     :group(bars, branches) => {
       if bars.kind() is :parallel { add_between(edit found, chart, branches) }
-      for branch in branches { add_within(edit found, chart, branch) }
+      spec before = found
+      for at, branch in branches {
+        invariant every clash: Clash {
+          found.has(clash)
+            == (before.has(clash)
+              or (both_claim(chart, clash) and any i in 0..at {
+                parted_by(branches[i], :parallel, clash.first, clash.second)
+              }))
+        }
+
+        add_within(edit found, chart, branch)
+      }
     }
   }
 }
@@ -29,27 +85,112 @@ fn add_within(edit found: List<Clash>, chart: Drawing, part: Block) {
 data Use { resource: ResourceId, step: StepId }
 
 fn uses_in(chart: Drawing, part: Block) -> List<Use> {
+  claim every use: Use {
+    result.has(use) == (times_in(part, use.step) > 0 and is_claimed(chart, use.step, use.resource))
+  }
+
   var found = List<Use>()
-  for step in part.steps() {
-    for resource in chart.steps[step].claims { found.push(Use { resource, step }) }
+  steps = part.steps()
+  for at, step in steps {
+    invariant every use: Use {
+      found.has(use) == (steps[..at].has(use.step) and is_claimed(chart, use.step, use.resource))
+    }
+
+    add_uses(edit found, step, chart.steps[step].claims)
   }
 
   found
 }
 
-// Each branch is looked up in an index of those before it, so steps that don't clash cost nothing.
-fn add_between(edit found: List<Clash>, chart: Drawing, branches: [Block]) {
-  var earlier = Map<ResourceId, List<StepId>>()
-  for branch in branches {
-    later = uses_in(chart, branch)
-    for use in later {
-      rivals = earlier.get(use.resource) else continue
-      for first in rivals {
-        found.push(Clash { resource: use.resource, first, second: use.step })
-      }
+fn add_uses(edit found: List<Use>, step: StepId, claims: [ResourceId]) {
+  claim every use: Use {
+    found.has(use) == ((old found).has(use) or (use.step == step and claims.has(use.resource)))
+  }
+
+  for at, resource in claims {
+    invariant every use: Use {
+      found.has(use)
+        == ((old found).has(use) or (use.step == step and claims[..at].has(use.resource)))
     }
 
-    for use in later { earlier.get_or_insert(use.resource, []).push(use.step) }
+    found.push(Use { resource, step })
+  }
+}
+
+// Each branch is looked up in an index of those before it, so steps that don't clash cost nothing.
+fn add_between(edit found: List<Clash>, chart: Drawing, branches: [Block]) {
+  claim every clash: Clash {
+    found.has(clash)
+      == ((old found).has(clash)
+        or (both_claim(chart, clash) and in_two_branches(branches, clash.first, clash.second)))
+  }
+
+  var earlier = Users {}
+  for at, branch in branches {
+    invariant every use: Use {
+      earlier.has(use)
+        == (is_claimed(chart, use.step, use.resource)
+          and any left in 0..at { times_in(branches[left], use.step) > 0 })
+    }
+
+    invariant every clash: Clash {
+      found.has(clash)
+        == ((old found).has(clash)
+          or (both_claim(chart, clash)
+            and in_two_branches(branches[..at], clash.first, clash.second)))
+    }
+
+    later = uses_in(chart, branch)
+    add_against(edit found, earlier, later)
+    earlier.add_all(later)
+  }
+}
+
+type Users { by_resource: Map<ResourceId, List<StepId>> = Map() }
+
+spec fn Users.has(self, use: Use) -> Bool {
+  @by_resource.get(use.resource) is some(steps) and steps.has(use.step)
+}
+
+fn Users.add_all(edit self, uses: [Use]) {
+  claim every use: Use { @has(use) == ((old self).has(use) or uses.has(use)) }
+
+  for at, added in uses {
+    invariant every use: Use { @has(use) == ((old self).has(use) or uses[..at].has(use)) }
+
+    @by_resource.get_or_insert(added.resource, []).push(added.step)
+  }
+}
+
+fn add_against(edit found: List<Clash>, earlier: Users, later: [Use]) {
+  claim every clash: Clash {
+    found.has(clash)
+      == ((old found).has(clash)
+        or (earlier.has(Use { resource: clash.resource, step: clash.first })
+          and later.has(Use { resource: clash.resource, step: clash.second })))
+  }
+
+  for at, use in later {
+    invariant every clash: Clash {
+      found.has(clash)
+        == ((old found).has(clash)
+          or (earlier.has(Use { resource: clash.resource, step: clash.first })
+            and later[..at].has(Use { resource: clash.resource, step: clash.second })))
+    }
+
+    rivals = earlier.by_resource.get(use.resource) else continue
+    spec before = found
+    for done, first in rivals {
+      invariant every clash: Clash {
+        found.has(clash)
+          == (before.has(clash)
+            or (clash.resource == use.resource
+              and clash.second == use.step
+              and rivals[..done].has(clash.first)))
+      }
+
+      found.push(Clash { resource: use.resource, first, second: use.step })
+    }
   }
 }
 
