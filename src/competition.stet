@@ -1,4 +1,6 @@
 // Finds the steps that could want the same gripper or fixture at the same time.
+part proofs/competition
+
 import ./block { Block, times_in }
 import ./drawing { Drawing, Kind, StepId }
 import ./resources { ResourceId }
@@ -14,6 +16,10 @@ pub spec fn parted_by(part: Block, kind: Kind, a: StepId, b: StepId) -> Bool {
     :group(bars, branches) => (bars.split.kind == kind and in_two_branches(branches, a, b))
       or any branch in branches { parted_by(branch, kind, a, b) }
   }
+}
+
+pub spec fn is_exclusive(whole: Block, a: StepId, b: StepId) -> Bool {
+  parted_by(whole, :choice, a, b) or parted_by(whole, :choice, b, a)
 }
 
 pub spec fn in_two_branches(branches: [Block], a: StepId, b: StepId) -> Bool {

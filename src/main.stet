@@ -4,11 +4,9 @@
 import cli
 import io
 import printf
-import ./competition
 import ./drawing
+import ./findings
 import ./grid
-import ./nesting
-import ./outline
 import ./refusal { Refusal }
 
 // Checks a robot's step chart, and prints its outline and the steps that compete.
@@ -28,10 +26,10 @@ table Outcome | exit_code: u8 {
 
 fn check(file: [u8], symbols: grid.Symbols) -> Outcome {
   chart = drawing.read(file, symbols)
-  whole = nesting.recover(chart)
-  clashes = competition.clashes(chart, whole)
+  found = findings.examine(chart)
+  clashes = found.clashes
   io.with_stdout(add => {
-    for entry in outline.entries(whole) { add("{entry.line(chart)}\n") }
+    for entry in found.outline { add("{entry.line(chart)}\n") }
     add(if clashes.is_empty() { "\nNo steps compete.\n" } else { "\nCompeting steps:\n" })
     for clash in clashes { add("  {clash.line(chart)}\n") }
   })

@@ -1,10 +1,8 @@
 // Draws many charts, and compares the program's reading of each with the model's.
 import random
-import ./competition
 import ./drawing
+import ./findings
 import ./model { Relation }
-import ./nesting
-import ./outline
 import ./sketch { Pen, Sketch }
 
 // A step's line in the printed outline, with the headings above it as positions in that outline.
@@ -44,7 +42,7 @@ fn claims_of(drawn: Sketch, number: Int) -> [Text] {
 // Returns whether the chart was accepted.
 fn compare_with_model(drawn: Sketch, pen: Pen) -> Bool {
   chart = drawing.read(drawn.picture(pen))
-  whole = nesting.recover(chart) catch _ {
+  found = findings.examine(chart) catch _ {
     expect not model.is_well_nested(drawn)
     return false
   }
@@ -53,7 +51,7 @@ fn compare_with_model(drawn: Sketch, pen: Pen) -> Bool {
   expect model.is_well_nested(drawn)
   expect not runs.any(run => run.went_wrong)
 
-  lines = outline.entries(whole).map(entry => entry.line(chart))
+  lines = found.outline.map(entry => entry.line(chart))
   listed = listed_steps(lines)
   var numbers = List<Int>()
   for number, node in drawn.nodes {
@@ -75,8 +73,7 @@ fn compare_with_model(drawn: Sketch, pen: Pen) -> Bool {
     }
   }
 
-  expect competition.clashes(chart, whole).map(clash => clash.line(chart)).sorted()
-    == expected.sorted()
+  expect found.clashes.map(clash => clash.line(chart)).sorted() == expected.sorted()
   true
 }
 
@@ -144,6 +141,6 @@ test "a deeper chart is accepted, until any one of its bars is changed" (seed: u
     :bar(is_double) = node.part else continue
     var changed = copy drawn
     changed.nodes[number].part = :bar(not is_double)
-    expect nesting.recover(drawing.read(changed.picture(pen))) fails _
+    expect findings.examine(drawing.read(changed.picture(pen))) fails _
   }
 }

@@ -1,0 +1,43 @@
+// All that's worked out about a drawing, with the promises that hold from end to end.
+import ./block { Block }
+import ./competition { Clash, both_claim, is_exclusive, parted_by }
+import ./drawing { Drawing, StepId }
+import ./nesting
+import ./outline { Entry, times_listed }
+
+pub data Findings { structure: Block, outline: List<Entry>, clashes: List<Clash> }
+
+pub fn examine(chart: Drawing) -> Findings {
+  // Every step is in the outline exactly once.
+  claim if succeeds {
+    every id: StepId {
+      times_listed(result.outline, id) == if 0 <= Int(id) < chart.steps.size { 1 } else { 0 }
+    }
+  }
+
+  // Two steps are reported exactly when they're in parallel branches and claim the same resource.
+  claim if succeeds {
+    every clash: Clash {
+      result.clashes.has(clash)
+        == (both_claim(chart, clash)
+          and parted_by(result.structure, :parallel, clash.first, clash.second))
+    }
+  }
+
+  // Steps in different branches of a choice are never reported, and nor is a step against itself.
+  claim if succeeds {
+    every clash in result.clashes {
+      not is_exclusive(result.structure, clash.first, clash.second) and clash.first != clash.second
+    }
+  }
+
+  structure = nesting.recover(chart)
+  clashes = competition.clashes(chart, structure)
+  prove every clash in clashes {
+    not is_exclusive(structure, clash.first, clash.second) and clash.first != clash.second
+  } by {
+    competition.parallel_is_not_exclusive(structure, clash.first, clash.second)
+  }
+
+  Findings { structure, outline: outline.entries(structure), clashes }
+}
