@@ -59,16 +59,7 @@ fn add_within(edit found: List<Clash>, chart: Drawing, part: Block) {
 
   match part {
     :step(_) => {}
-    :sequence(parts) => for at, inner in parts {
-      invariant every clash: Clash {
-        found.has(clash)
-          == ((old found).has(clash)
-            or (both_claim(chart, clash)
-              and any i in 0..at { parted_by(parts[i], :parallel, clash.first, clash.second) }))
-      }
-
-      add_within(edit found, chart, inner)
-    }
+    :sequence(parts) => for inner in parts { add_within(edit found, chart, inner) }
     :group(bars, branches) => {
       if bars.kind() is :parallel { add_between(edit found, chart, branches) }
       spec before = found
@@ -113,14 +104,7 @@ fn add_uses(edit found: List<Use>, step: StepId, claims: [ResourceId]) {
     found.has(use) == ((old found).has(use) or (use.step == step and claims.has(use.resource)))
   }
 
-  for at, resource in claims {
-    invariant every use: Use {
-      found.has(use)
-        == ((old found).has(use) or (use.step == step and claims[..at].has(use.resource)))
-    }
-
-    found.push(Use { resource, step })
-  }
+  for resource in claims { found.push(Use { resource, step }) }
 }
 
 // Each branch is looked up in an index of those before it, so steps that don't clash cost nothing.
@@ -137,13 +121,6 @@ fn add_between(edit found: List<Clash>, chart: Drawing, branches: [Block]) {
       earlier.has(use)
         == (is_claimed(chart, use.step, use.resource)
           and any left in 0..at { times_in(branches[left], use.step) > 0 })
-    }
-
-    invariant every clash: Clash {
-      found.has(clash)
-        == ((old found).has(clash)
-          or (both_claim(chart, clash)
-            and in_two_branches(branches[..at], clash.first, clash.second)))
     }
 
     later = uses_in(chart, branch)
@@ -176,14 +153,7 @@ fn add_against(edit found: List<Clash>, earlier: Users, later: [Use]) {
           and later.has(Use { resource: clash.resource, step: clash.second })))
   }
 
-  for at, use in later {
-    invariant every clash: Clash {
-      found.has(clash)
-        == ((old found).has(clash)
-          or (earlier.has(Use { resource: clash.resource, step: clash.first })
-            and later[..at].has(Use { resource: clash.resource, step: clash.second })))
-    }
-
+  for use in later {
     rivals = earlier.by_resource.get(use.resource) else continue
     spec before = found
     for done, first in rivals {

@@ -43,7 +43,6 @@ fn has_each_once(ids: [StepId], step_count: Size) -> Bool {
 
   var seen = List.filled(step_count, false)
   for at, id in ids {
-    invariant seen.size == step_count
     invariant every other: StepId {
       ids[..at].count_of(other)
         == if 0 <= Int(other) < step_count and seen[Int(other)] { 1 } else { 0 }

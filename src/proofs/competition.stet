@@ -19,9 +19,6 @@ pub proof fn parallel_is_not_exclusive(part: Block, a: StepId, b: StepId) {
 
       prove every inner in parts {
         if is_exclusive(inner, a, b) { times_in(inner, a) > 0 and times_in(inner, b) > 0 }
-      } by {
-        parted_steps_are_inside(inner, :choice, a, b)
-        parted_steps_are_inside(inner, :choice, b, a)
       }
 
       prove every inner in parts {
@@ -39,8 +36,6 @@ proof fn parted_steps_are_inside(part: Block, kind: Kind, a: StepId, b: StepId) 
   match part {
     :step(_) => {}
     :sequence(parts) | :group(_, parts) => {
-      at_most_the_sum(parts, a)
-      at_most_the_sum(parts, b)
       prove every inner in parts {
         if parted_by(inner, kind, a, b) { times_in(inner, a) > 0 and times_in(inner, b) > 0 }
       } by {
@@ -48,10 +43,6 @@ proof fn parted_steps_are_inside(part: Block, kind: Kind, a: StepId, b: StepId) 
       }
     }
   }
-}
-
-proof fn at_most_the_sum(parts: [Block], id: StepId) {
-  claim every inner in parts { times_in(inner, id) <= parts.sum(each => times_in(each, id)) }
 }
 
 proof fn in_one_part(parts: [Block], id: StepId) {
