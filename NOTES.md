@@ -21,3 +21,19 @@ SPEC.md gives no notation, so the one in README.md is ours. These choices change
 4. Two steps that can run at once and claim the same gripper or fixture are always reported.
 5. Every drawn step appears exactly once in the outline, or the chart is refused with the offending
    location.
+
+## Other rules that a user would notice
+
+- Only the first fault is reported: faults in the text come first, then loose lines, then structure.
+- A branch may be empty, which is how a choice skips steps. It's a heading with nothing under it.
+- Some of a split's branches may rejoin before the others, and one bar may close several nested
+  splits, as long as the bars are all of one kind. The outline shows these as nested groups.
+- A bar with several lines on both sides joins the upper ones, and then splits again.
+- A branch can't join a line from outside its split until it has rejoined all the others. That holds
+  even if all the bars are of one kind, since no outline could show it.
+- A single bar with one line on each side only carries that line sideways. A double one is refused.
+- Step numbers needn't be in order. 7, 07 and ７ are the same number.
+- Competing steps are listed in pairs, once for each resource that they share. A resource goes by
+  its first spelling in the chart.
+- Names in round brackets or `「」` are only part of the label, and claim nothing.
+- Tabs and control characters are refused, except in a comment or as blank space that ends a line.
