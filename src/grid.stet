@@ -22,14 +22,39 @@ pub fn lines(file: [u8]) -> List<[u8]> {
   content.split('\n').map(line => line.strip_suffix("\r") else line)
 }
 
+pub spec fn Cell.end_column(self) -> Int { @place.column + @width }
+
+// The cells are all on this line, and each begins where the one before it ends.
+pub spec fn is_lined_up(row: [Cell], line_number: Int) -> Bool {
+  every at, cell in row {
+    cell.place.line == line_number
+      and cell.width >= 0
+      and cell.place.column == if at == 0 { 1 } else { row[at - 1].end_column() }
+  }
+}
+
 // Returns a line's cells from left to right. A comment has none.
 pub fn cells(line: [u8], line_number: Int, symbols: Symbols = :narrow) -> List<Cell> {
+  claim if succeeds { is_lined_up(result, line_number) }
+
+  // Only comments and the blank space that ends a line are left out.
+  claim if succeeds {
+    line.utf8() is some(text)
+      and (is_comment(text) or result.flat_map(cell => cell.text.bytes) == text.trim_end().bytes)
+  }
+
   text = line.utf8()
     else fail Refusal { place: first_bad_byte(line, line_number, symbols), problem: :not_utf8 }
   var row = List<Cell>(), column = 1
   if is_comment(text) { return row }
 
-  for grapheme in unicode.graphemes(text.trim_end()) {
+  // A proof can't see that one iterator gets to the end of the text, so each cell has its own.
+  var rest = text.trim_end()
+  while unicode.graphemes(rest).first() is some(grapheme) {
+    invariant is_lined_up(row, line_number)
+    invariant column == if row.last() is some(last) { last.end_column() } else { 1 }
+    invariant row.flat_map(cell => cell.text.bytes) + rest.bytes == text.trim_end().bytes
+
     place = Place { line: line_number, column }
     if grapheme == "\t" { fail Refusal { place, problem: :tab } }
     if grapheme.chars.any(c => c.is_unsafe_to_print()) {
@@ -39,6 +64,7 @@ pub fn cells(line: [u8], line_number: Int, symbols: Symbols = :narrow) -> List<C
     width = width_of(grapheme, symbols)
     row.push(Cell { text: grapheme, symbol: symbol_of(grapheme), place, width })
     column += width
+    rest = rest[grapheme.size..]
   }
 
   row
