@@ -1,5 +1,7 @@
 // Finds the steps, bars and pieces of vertical line in each row of a chart.
-import ./grid { Cell, Symbols }
+part rules/drawing, proofs/drawing
+
+import ./grid { Cell, Symbols, is_lined_up }
 import ./refusal { Place, Refusal }
 import ./resources { ResourceId, Resources }
 
@@ -18,7 +20,7 @@ pub type Kind = choice | parallel
 pub type Shape = line | step(StepId) | bar(Kind)
 
 // Something that a line can touch from above or below. A step's mark covers only its number.
-pub data Mark { shape: Shape, place: Place, width: Int }
+pub data Mark { shape: Shape, place: Place, width: Int } where width > 0
 
 pub fn Mark.end_column(self) -> Int { @place.column + @width }
 
@@ -37,39 +39,108 @@ table stroke_of(symbol: Char) -> Stroke? {
 }
 
 pub fn read(file: [u8], symbols: Symbols = :narrow) -> Drawing {
+  // Nothing that's drawn is passed over, and nothing is made up.
+  claim if succeeds {
+    lines = grid.lines(file)
+    result.rows.size == lines.size and every index, line in lines {
+      grid.cells(line, index + 1, symbols) returns cells and are_marks_of(cells, result.rows[index])
+    }
+  }
+
+  claim if succeeds { is_laid_out(result) }
+
   var drawing = Drawing { steps: [], rows: [], resources: Resources() }
-  for index, line in grid.lines(file) { drawing.add_row(grid.cells(line, index + 1, symbols)) }
+  lines = grid.lines(file)
+  for index, line in lines {
+    invariant is_laid_out(drawing) and drawing.rows.size == index
+    invariant every done in 0..index {
+      grid.cells(lines[done], done + 1, symbols) returns cells
+        and are_marks_of(cells, drawing.rows[done])
+    }
+
+    drawing.add_row(grid.cells(line, index + 1, symbols))
+  }
+
   check_numbers(drawing.steps)
   drawing
 }
 
-// Every cell but a space becomes part of a mark or a label, or the chart is refused.
 fn Drawing.add_row(edit self, cells: [Cell]) {
+  proved require is_lined_up(cells, @rows.size + 1) and is_laid_out(self)
+  claim if succeeds { is_laid_out(self) }
+  claim if succeeds {
+    @rows.size == old @rows.size + 1
+      and @rows[..@rows.size - 1] == old @rows
+      and are_marks_of(cells, @rows[@rows.size - 1])
+  }
+
   var marks = List<Mark>(), at = 0
   while at < cells.size {
-    cell = cells[at]
-    if cell.symbol == ' ' {
+    invariant 0 <= at <= cells.size and is_between_marks(cells, at)
+    invariant are_marks_before(cells, at, marks)
+    invariant is_row(marks, @rows.size + 1)
+    invariant if marks.last() is some(last) and at < cells.size {
+      last.end_column() <= cells[at].place.column
+    }
+
+    invariant are_steps_of(marks, @steps, old @steps.size) and (old @steps).is_prefix_of(@steps)
+
+    if cells[at].symbol == ' ' {
       at += 1
-    } else if is_vertical(cell) {
-      marks.push(mark_over(cells[at..at + 1], :line))
-      at += 1
-    } else if is_horizontal(cell) {
-      bar = leading(cells[at..], is_horizontal)
-      check_bar_ends(cells, at, at + bar.size)
-      marks.push(mark_over(bar, :bar(kind_of(bar))))
-      at += bar.size
-    } else if cell.symbol.is_digit() {
-      number = leading(cells[at..], digit => digit.symbol.is_digit())
-      label = label_cells(cells[at + number.size..])
-      @steps.push(read_step(number, label, edit @resources))
-      marks.push(mark_over(number, :step(StepId.at(@steps, @steps.size - 1))))
-      at += number.size + label.size
     } else {
-      fail Refusal { place: cell.place, problem: :stray_text }
+      (mark, end) = @read_mark(cells, at)
+      marks.push(mark)
+      at = end
     }
   }
 
   @rows.push(marks)
+}
+
+// Returns the mark that begins at a cell, and where it ends, or for a step, where its label does.
+fn Drawing.read_mark(edit self, cells: [Cell], at: Size) -> (Mark, Size) {
+  proved require at < cells.size and cells[at].symbol != ' ' and is_between_marks(cells, at)
+  proved require is_lined_up(cells, cells[at].place.line)
+  claim if succeeds {
+    (mark, end) = result
+    at < end <= cells.size
+      and is_between_marks(cells, end)
+      and starts_mark(cells, at)
+      and is_mark_at(cells, at, mark)
+      and (every i in at + 1..end { not starts_mark(cells, i) })
+      and (every i in at..end { role(cells, i) is not :stray })
+      and mark.end_column() <= cells[end - 1].end_column()
+  }
+
+  claim if succeeds {
+    if result.0.shape is :step(id) {
+      @steps.size == old @steps.size + 1
+        and (old @steps).is_prefix_of(@steps)
+        and Int(id) == old @steps.size
+        and is_in_place(result.0, @steps)
+    } else {
+      @steps == old @steps
+    }
+  }
+
+  cell = cells[at]
+  if is_vertical(cell) {
+    (mark_over(cells[at..at + 1], :line), at + 1)
+  } else if is_horizontal(cell) {
+    bar = leading(cells[at..], is_horizontal)
+    check_bar_ends(cells, at, at + bar.size)
+    prove every i in at..at + bar.size { role(cells, i) is :bar }
+    (mark_over(bar, :bar(kind_of(bar))), at + bar.size)
+  } else if cell.symbol.is_digit() {
+    number = leading(cells[at..], digit => digit.symbol.is_digit())
+    label = label_cells(cells[at + number.size..])
+    prove every i in at..at + number.size { role(cells, i) is :number }
+    prove every i in at + number.size..at + number.size + label.size { in_label(cells, i) }
+    @steps.push(read_step(number, label, edit @resources))
+    (mark_over(number, :step(StepId.at(@steps, @steps.size - 1))), at + number.size + label.size)
+  } else {
+    fail Refusal { place: cell.place, problem: :stray_text }
+  }
 }
 
 fn is_vertical(cell: Cell) -> Bool { stroke_of(cell.symbol) is some(:vertical) }
@@ -80,7 +151,8 @@ fn leading(cells: [Cell], belongs: fn(Cell) -> Bool) -> [Cell] {
 }
 
 fn mark_over(cells: [Cell], shape: Shape) -> Mark {
-  Mark { shape, place: cells[0].place, width: cells.sum(cell => cell.width) }
+  (first, last) = (cells[0], cells[cells.size - 1])
+  Mark { shape, place: first.place, width: last.place.column + last.width - first.place.column }
 }
 
 // A line against a bar's end might be meant to join it, to cross it or to pass by, so don't guess.
@@ -93,8 +165,15 @@ fn check_bar_ends(cells: [Cell], start: Int, end: Int) {
 }
 
 fn kind_of(bar: [Cell]) -> Kind {
+  claim if succeeds { is_drawn_as(bar, result) }
+
   var found: Kind? = none
-  for cell in bar {
+  for at, cell in bar {
+    invariant if found is some(kind) { is_drawn_as(bar[..at], kind) }
+    invariant if found is none {
+      every done in bar[..at] { stroke_of(done.symbol) is not some(:horizontal(_)) }
+    }
+
     some(:horizontal(kind)) = stroke_of(cell.symbol) else continue
     if found is some(earlier) and earlier != kind {
       fail Refusal { place: cell.place, problem: :mixed_bar }
@@ -108,6 +187,10 @@ fn kind_of(bar: [Cell]) -> Kind {
 
 // Returns the cells after a step's number, up to two spaces in a row or a vertical line.
 fn label_cells(rest: [Cell]) -> [Cell] {
+  claim result.size <= rest.size and result == rest[..result.size]
+  claim every at in 0..result.size { not ends_label(rest, at) }
+  claim result.size == rest.size or ends_label(rest, result.size)
+
   for at, cell in rest {
     is_gap = cell.symbol == ' ' and rest.get(at + 1)?.symbol == ' '
     if is_gap or is_vertical(cell) { return rest[..at] }
@@ -117,6 +200,8 @@ fn label_cells(rest: [Cell]) -> [Cell] {
 }
 
 fn read_step(number: [Cell], label: [Cell], edit known: Resources) -> Step {
+  claim if succeeds { number.size > 0 and result.place == number[0].place }
+
   if label.first() is some(cell) and cell.symbol != ' ' {
     fail Refusal { place: cell.place, problem: :no_space_after_number }
   }

@@ -22,6 +22,12 @@ test "a step's mark covers its number and not its label" {
     == [(3, 4), (14, 1), (16, 1)]
 }
 
+test "a mark is at least one column wide, whatever accent it has" {
+  accent = each("", "\u{301}", "\u{3099}", "\u{200d}", "\u{fe0e}", "\u{fe0f}", "\u{20e3}")
+  symbol = each("|", "｜", "│", "-", "ー", "═", "1", "１")
+  expect read("{symbol}{accent}").rows[0] is [mark] and mark.width >= 1
+}
+
 test "bars are single or double in every alphabet" {
   expect shapes_in(each("-", "+--+--+", "＋－＋", "ーー", "┌─┴─┐")) == [:bar(:choice)]
   expect shapes_in(each("=", "==+==", "＝＝", "╒═╧═╕", "╠══╗")) == [:bar(:parallel)]

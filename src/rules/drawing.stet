@@ -1,0 +1,131 @@
+// Says what each cell of a row stands for, a cell at a time, as README.md describes it.
+part of drawing
+
+spec type Role = space | line | bar | number | label | stray
+
+spec fn role(cells: [Cell], at: Int) -> Role {
+  cell = cells.get(at) else return :space
+  if in_label(cells, at) { return :label }
+  match stroke_of(cell.symbol) {
+    some(:vertical) => :line
+    some(:horizontal(_) | :joint) => :bar
+    none if cell.symbol.is_digit() => :number
+    none => if cell.symbol == ' ' { :space } else { :stray }
+  }
+}
+
+// A label begins after a step's number.
+spec fn in_label(cells: [Cell], at: Int) -> Bool {
+  0 < at < cells.size
+    and not ends_label(cells, at)
+    and (in_label(cells, at - 1)
+      or (cells[at - 1].symbol.is_digit() and not cells[at].symbol.is_digit()))
+}
+
+spec fn ends_label(cells: [Cell], at: Int) -> Bool {
+  cells.get(at) is some(cell)
+    and (stroke_of(cell.symbol) is some(:vertical)
+      or (cell.symbol == ' ' and cells.get(at + 1) is some(next) and next.symbol == ' '))
+}
+
+// A bar or a number may be several cells wide, and a line is always one.
+spec fn carries_on(cells: [Cell], at: Int) -> Bool {
+  role(cells, at) is :bar | :number and role(cells, at - 1) == role(cells, at)
+}
+
+spec fn starts_mark(cells: [Cell], at: Int) -> Bool {
+  role(cells, at) is :line | :bar | :number and not carries_on(cells, at)
+}
+
+// Where the mark that has the cell before `at` ends.
+spec fn mark_end(cells: [Cell], at: Int) -> Int {
+  decreases cells.size - at
+  claim at <= result <= max(at, cells.size)
+
+  if carries_on(cells, at) { mark_end(cells, at + 1) } else { at }
+}
+
+spec fn is_drawn_as(bar: [Cell], kind: Kind) -> Bool {
+  (any cell in bar {
+    stroke_of(cell.symbol) is some(:horizontal(drawn)) and drawn == kind
+  })
+    and every cell in bar {
+      if stroke_of(cell.symbol) is some(:horizontal(drawn)) { drawn == kind }
+    }
+}
+
+spec fn is_mark_at(cells: [Cell], start: Int, mark: Mark) -> Bool {
+  end = mark_end(cells, start + 1)
+  0 <= start < cells.size
+    and mark.place == cells[start].place
+    and mark.place.column + mark.width == cells[end - 1].end_column()
+    and match mark.shape {
+      :line => role(cells, start) is :line
+      :step(_) => role(cells, start) is :number
+      :bar(kind) => role(cells, start) is :bar and is_drawn_as(cells[start..end], kind)
+    }
+}
+
+spec fn marks_before(cells: [Cell], end: Int) -> Int {
+  claim result >= 0
+
+  if end <= 0 {
+    0
+  } else {
+    marks_before(cells, end - 1) + if starts_mark(cells, end - 1) { 1 } else { 0 }
+  }
+}
+
+spec fn are_marks_before(cells: [Cell], end: Int, marks: [Mark]) -> Bool {
+  marks.size == marks_before(cells, end)
+    and (every at in 0..end { role(cells, at) is not :stray })
+    and every at in 0..end {
+      if starts_mark(cells, at) {
+        marks.get(marks_before(cells, at)) is some(mark) and is_mark_at(cells, at, mark)
+      }
+    }
+}
+
+// Each line, bar and number in the row has its mark, and the other cells are spaces or labels.
+spec fn are_marks_of(cells: [Cell], marks: [Mark]) -> Bool {
+  are_marks_before(cells, cells.size, marks)
+}
+
+// The marks are on this line, from left to right, and don't overlap.
+pub spec fn is_row(marks: [Mark], line: Int) -> Bool {
+  (every mark in marks { mark.place.line == line }) and every right in 0..marks.size {
+    every left in 0..right {
+      marks[left].place.column + marks[left].width <= marks[right].place.column
+    }
+  }
+}
+
+pub spec fn times_marked(marks: [Mark], id: StepId) -> Int {
+  marks.count(mark => mark.shape is :step(marked) and marked == id)
+}
+
+// Each step from `first` on has one of these marks, in the step's own place.
+spec fn are_steps_of(marks: [Mark], steps: [Step], first: Int) -> Bool {
+  (every id: StepId {
+    times_marked(marks, id) == if first <= Int(id) < steps.size { 1 } else { 0 }
+  }) and every mark in marks { is_in_place(mark, steps) }
+}
+
+pub spec fn is_in_place(mark: Mark, steps: [Step]) -> Bool {
+  if mark.shape is :step(id) {
+    steps.get(Int(id)) is some(step) and step.place == mark.place
+  } else {
+    true
+  }
+}
+
+// What's true of any drawing that was read.
+pub spec fn is_laid_out(chart: Drawing) -> Bool {
+  (every index, row in chart.rows {
+    is_row(row, index + 1) and every mark in row { is_in_place(mark, chart.steps) }
+  })
+    and every id: StepId {
+      chart.rows.sum(row => times_marked(row, id))
+        == if 0 <= Int(id) < chart.steps.size { 1 } else { 0 }
+    }
+}
