@@ -3,7 +3,7 @@ part rules/drawing, proofs/drawing
 
 import ./grid { Cell, Symbols, is_lined_up }
 import ./refusal { Place, Refusal }
-import ./resources { ResourceId, Resources }
+import ./resources { ResourceId, Resources, is_slip_at }
 
 pub type StepId = index of Drawing.steps
 pub data Drawing { steps: List<Step>, rows: List<List<Mark>>, resources: Resources }
@@ -49,6 +49,14 @@ pub fn read(file: [u8], symbols: Symbols = :narrow) -> Drawing {
 
   claim if succeeds { is_laid_out(result) }
 
+  // A refusal points at a cell that has the problem. `check_numbers` says so of a repeated number.
+  claim if fails reason and reason.problem is not :repeated_number(_, _) {
+    number = reason.place.line
+    grid.lines(file).get(number - 1) is some(line)
+      and ((grid.cells(line, number, symbols) fails other and other == reason)
+        or (grid.cells(line, number, symbols) returns cells and is_fault_in(cells, reason)))
+  }
+
   var drawing = Drawing { steps: [], rows: [], resources: Resources() }
   lines = grid.lines(file)
   for index, line in lines {
@@ -67,6 +75,10 @@ pub fn read(file: [u8], symbols: Symbols = :narrow) -> Drawing {
 
 fn Drawing.add_row(edit self, cells: [Cell]) {
   proved require is_lined_up(cells, @rows.size + 1) and is_laid_out(self)
+  claim if fails reason {
+    is_fault_in(cells, reason) and reason.place.line == old @rows.size + 1
+  }
+
   claim if succeeds { is_laid_out(self) }
   claim if succeeds {
     @rows.size == old @rows.size + 1
@@ -101,6 +113,7 @@ fn Drawing.add_row(edit self, cells: [Cell]) {
 fn Drawing.read_mark(edit self, cells: [Cell], at: Size) -> (Mark, Size) {
   proved require at < cells.size and cells[at].symbol != ' ' and is_between_marks(cells, at)
   proved require is_lined_up(cells, cells[at].place.line)
+  claim if fails reason { is_fault_in(cells, reason) }
   claim if succeeds {
     (mark, end) = result
     at < end <= cells.size
@@ -128,14 +141,16 @@ fn Drawing.read_mark(edit self, cells: [Cell], at: Size) -> (Mark, Size) {
     (mark_over(cells[at..at + 1], :line), at + 1)
   } else if is_horizontal(cell) {
     bar = leading(cells[at..], is_horizontal)
-    check_bar_ends(cells, at, at + bar.size)
     prove every i in at..at + bar.size { role(cells, i) is :bar }
+    prove mark_end(cells, at + 1) == at + bar.size
+    check_bar_ends(cells, at, at + bar.size)
     (mark_over(bar, :bar(kind_of(bar))), at + bar.size)
   } else if cell.symbol.is_digit() {
     number = leading(cells[at..], digit => digit.symbol.is_digit())
     label = label_cells(cells[at + number.size..])
     prove every i in at..at + number.size { role(cells, i) is :number }
     prove every i in at + number.size..at + number.size + label.size { in_label(cells, i) }
+    prove label_end(cells, at + number.size) == at + number.size + label.size
     @steps.push(read_step(number, label, edit @resources))
     (mark_over(number, :step(StepId.at(@steps, @steps.size - 1))), at + number.size + label.size)
   } else {
@@ -166,6 +181,17 @@ fn check_bar_ends(cells: [Cell], start: Int, end: Int) {
 
 fn kind_of(bar: [Cell]) -> Kind {
   claim if succeeds { is_drawn_as(bar, result) }
+  claim if fails reason {
+    match reason.problem {
+      :mixed_bar => any at, cell in bar {
+        cell.place == reason.place and any earlier in 0..at { are_mixed(bar[earlier], cell) }
+      }
+      :only_joints => bar.size > 0
+        and reason.place == bar[0].place
+        and every cell in bar { stroke_of(cell.symbol) is not some(:horizontal(_)) }
+      else => false
+    }
+  }
 
   var found: Kind? = none
   for at, cell in bar {
@@ -216,10 +242,24 @@ fn read_step(number: [Cell], label: [Cell], edit known: Resources) -> Step {
   }
 }
 
+fn value_of(number: Str) -> Str { number[number.skip(0, "0")..] }
+
 fn check_numbers(steps: [Step]) {
+  claim if fails reason { is_repeat(steps, reason) }
+  claim if succeeds {
+    every later, step in steps {
+      every earlier in steps[..later] { value_of(earlier.number) != value_of(step.number) }
+    }
+  }
+
   var first_use = Map<Text, Place>()
-  for step in steps {
-    value = step.number[step.number.skip(0, "0")..]
+  for at, step in steps {
+    invariant every earlier in steps[..at] { first_use.has(value_of(earlier.number)) }
+    invariant every value, first in first_use {
+      any earlier in steps[..at] { earlier.place == first and value_of(earlier.number) == value }
+    }
+
+    value = value_of(step.number)
     if first_use.get(value) is some(first) {
       fail Refusal { place: step.place, problem: :repeated_number(step.number, first) }
     }

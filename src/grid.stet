@@ -43,6 +43,17 @@ pub fn cells(line: [u8], line_number: Int, symbols: Symbols = :narrow) -> List<C
       and (is_comment(text) or result.flat_map(cell => cell.text.bytes) == text.trim_end().bytes)
   }
 
+  // A line is refused only for what's in it.
+  claim if fails reason {
+    reason.place.line == line_number and match reason.problem {
+      :not_utf8 => line.utf8() is none
+      :tab => line.has('\t')
+      :control_character => line.utf8() is some(text)
+        and any c in text.chars { c.is_unsafe_to_print() }
+      else => false
+    }
+  }
+
   text = line.utf8()
     else fail Refusal { place: first_bad_byte(line, line_number, symbols), problem: :not_utf8 }
   var row = List<Cell>(), column = 1
@@ -58,6 +69,8 @@ pub fn cells(line: [u8], line_number: Int, symbols: Symbols = :narrow) -> List<C
     place = Place { line: line_number, column }
     if grapheme == "\t" { fail Refusal { place, problem: :tab } }
     if grapheme.chars.any(c => c.is_unsafe_to_print()) {
+      spec start = text.trim_end().size - rest.size
+      prove text.bytes[start..start + grapheme.size] == grapheme.bytes
       fail Refusal { place, problem: :control_character }
     }
 

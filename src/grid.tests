@@ -36,3 +36,25 @@ test "what has no certain width is refused where it stands" {
   expect cells(['1', ' ', 0x8e, 0xa1], 7) fails Refusal { place, problem: :not_utf8 }
   expect columns("|\t") == [1]
 }
+
+table Sample | text: Str    | narrow: Int | wide: Int {
+  letter     | "a"          | 1           | 1
+  space      | " "          | 1           | 1
+  kanji      | "治"         | 2           | 2
+  half_width | "ｶﾞ"         | 2           | 2
+  voiced     | "か\u{3099}" | 2           | 2
+  arrow      | "→"          | 1           | 2
+  box_line   | "─"          | 1           | 2
+}
+
+test "a bad character's column is the width of what's before it" (
+  before: List<Sample>,
+  symbols: Symbols,
+) {
+  start = before.map(sample => sample.text).join("")
+  column = 1 + before.sum(sample => if symbols is :wide { sample.wide } else { sample.narrow })
+  place = Place { line: 2, column }
+  expect cells("{start}\t|", 2, symbols) fails Refusal { place, problem: :tab }
+  expect cells("{start}\r|", 2, symbols) fails Refusal { place, problem: :control_character }
+  expect cells(concat([start, [0x8e, '|']]), 2, symbols) fails Refusal { place, problem: :not_utf8 }
+}

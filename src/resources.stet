@@ -13,8 +13,29 @@ pub fn Resources.new() -> Resources { Resources { names: [], by_key: Map() } }
 // Returns what a label claims, each resource once. A slip in the brackets is refused, since a claim
 // that was passed over could hide a collision.
 pub fn Resources.claimed_in(edit self, label: [Cell]) -> List<ResourceId> {
+  claim if fails reason {
+    any at in 0..label.size { is_slip_at(label, at, reason) }
+  }
+
+  claim if succeeds {
+    every at in 0..label.size { not is_unpaired(label, at) }
+  }
+
   var claimed = Set<ResourceId>(), open_bracket: Place? = none, name_start = 0
+  spec var opened = 0
   for at, cell in label {
+    invariant (open_bracket is not none) == in_brackets(label, at)
+    invariant if open_bracket is some(bracket) {
+      0 <= opened < at
+        and label[opened].place == bracket
+        and punctuation_of(label[opened].symbol) is some(:open)
+        and is_closed(label, opened + 1) == is_closed(label, at)
+    }
+
+    invariant every done in 0..at {
+      not is_unpaired(label, done) or (open_bracket is not none and done == opened)
+    }
+
     place = cell.place
     match punctuation_of(cell.symbol) {
       some(:open) => {
@@ -23,6 +44,7 @@ pub fn Resources.claimed_in(edit self, label: [Cell]) -> List<ResourceId> {
         }
 
         open_bracket = place
+        spec opened = at
         name_start = at + 1
       }
       some(:comma) if open_bracket is not none => {
@@ -51,7 +73,51 @@ table punctuation_of(symbol: Char) -> Punctuation? {
   else               => none
 }
 
+// The nearest bracket before `at` is an opening one.
+spec fn in_brackets(label: [Cell], at: Int) -> Bool {
+  cell = label.get(at - 1) else return false
+  match punctuation_of(cell.symbol) {
+    some(:open) => true
+    some(:close) => false
+    some(:comma) | none => in_brackets(label, at - 1)
+  }
+}
+
+// The first bracket from `at` on is a closing one.
+spec fn is_closed(label: [Cell], at: Int) -> Bool {
+  decreases label.size - at
+
+  cell = label.get(at) else return false
+  match punctuation_of(cell.symbol) {
+    some(:open) => false
+    some(:close) => true
+    some(:comma) | none => is_closed(label, at + 1)
+  }
+}
+
+spec fn is_unpaired(label: [Cell], at: Int) -> Bool {
+  label.get(at) is some(cell) and match punctuation_of(cell.symbol) {
+    some(:open) => not is_closed(label, at + 1)
+    some(:close) => not in_brackets(label, at)
+    some(:comma) | none => false
+  }
+}
+
+// The refusal points at this cell, which has the problem. That a name is blank is only tested.
+pub spec fn is_slip_at(label: [Cell], at: Int, reason: Refusal) -> Bool {
+  label.get(at) is some(cell) and cell.place == reason.place and match reason.problem {
+    :unpaired_bracket => is_unpaired(label, at)
+    :missing_resource_name =>
+      in_brackets(label, at) and punctuation_of(cell.symbol) is some(:comma | :close)
+    else => false
+  }
+}
+
 fn Resources.id_of(edit self, name: Str, place: Place) -> ResourceId {
+  claim if fails reason {
+    reason.place == place and reason.problem is :missing_resource_name
+  }
+
   key = key_of(name)
   if key.is_empty() { fail Refusal { place, problem: :missing_resource_name } }
   if @by_key.get(key) is some(known) { return known }

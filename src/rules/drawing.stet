@@ -129,3 +129,61 @@ pub spec fn is_laid_out(chart: Drawing) -> Bool {
         == if 0 <= Int(id) < chart.steps.size { 1 } else { 0 }
     }
 }
+
+// The refusal points at a cell of this row that has the problem.
+spec fn is_fault_in(cells: [Cell], reason: Refusal) -> Bool {
+  any at in 0..cells.size {
+    is_fault_at(cells, at, reason) or is_slip_in_label(cells, at, reason)
+  }
+}
+
+spec fn is_fault_at(cells: [Cell], at: Int, reason: Refusal) -> Bool {
+  cells.get(at) is some(cell) and cell.place == reason.place and match reason.problem {
+    :stray_text => role(cells, at) is :stray
+    :line_beside_bar =>
+      role(cells, at) is :line and (role(cells, at - 1) is :bar or role(cells, at + 1) is :bar)
+    :mixed_bar => any earlier in 0..at {
+      (every between in earlier..at + 1 { role(cells, between) is :bar })
+        and are_mixed(cells[earlier], cell)
+    }
+    :only_joints => starts_mark(cells, at) and every joint in cells[at..mark_end(cells, at + 1)] {
+      stroke_of(joint.symbol) is some(:joint)
+    }
+    :no_space_after_number => starts_label(cells, at) and cell.symbol != ' '
+    else => false
+  }
+}
+
+spec fn are_mixed(left: Cell, right: Cell) -> Bool {
+  stroke_of(left.symbol) is some(:horizontal(one))
+    and stroke_of(right.symbol) is some(:horizontal(other))
+    and one != other
+}
+
+spec fn starts_label(cells: [Cell], at: Int) -> Bool {
+  in_label(cells, at) and not in_label(cells, at - 1)
+}
+
+// Where the label that has the cell before `at` ends.
+spec fn label_end(cells: [Cell], at: Int) -> Int {
+  decreases cells.size - at
+  claim at <= result <= max(at, cells.size)
+
+  if in_label(cells, at) { label_end(cells, at + 1) } else { at }
+}
+
+spec fn is_slip_in_label(cells: [Cell], start: Int, reason: Refusal) -> Bool {
+  starts_label(cells, start) and {
+    label = cells[start..label_end(cells, start)]
+    any at in 0..label.size { is_slip_at(label, at, reason) }
+  }
+}
+
+// The refusal points at a step whose number an earlier one has, and says where that one is.
+spec fn is_repeat(steps: [Step], reason: Refusal) -> Bool {
+  reason.problem is :repeated_number(number, first) and any later, step in steps {
+    step.place == reason.place and step.number == number and any earlier in steps[..later] {
+      earlier.place == first and value_of(earlier.number) == value_of(number)
+    }
+  }
+}
