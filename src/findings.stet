@@ -1,13 +1,15 @@
 // All that's worked out about a drawing, with the promises that hold from end to end.
 import ./block { Block }
 import ./competition { Clash, both_claim, is_exclusive, parted_by }
-import ./drawing { Drawing, StepId }
+import ./drawing { Drawing, StepId, is_laid_out }
 import ./nesting
 import ./outline { Entry, times_listed }
 
 pub data Findings { structure: Block, outline: List<Entry>, clashes: List<Clash> }
 
 pub fn examine(chart: Drawing) -> Findings {
+  proved require is_laid_out(chart)
+
   // Every step is in the outline exactly once.
   claim if succeeds {
     every id: StepId {

@@ -1,7 +1,7 @@
 // Recovers a chart's nested structure in one sweep from top to bottom. Each wire carries the blocks
 // since its branch began, and a bar that joins wires folds them into a group.
 import ./block { Bars, Block, times_in }
-import ./drawing { Drawing, StepId }
+import ./drawing { Drawing, StepId, is_laid_out }
 import ./refusal { Place, Refusal }
 import ./wiring { Bar, Wire }
 
@@ -19,6 +19,8 @@ type Siblings { split: SplitId?, branches: List<Branch> }
 type Sweep { on_wire: Map<Wire, Branch> = Map(), splits: List<Split> = [] }
 
 pub fn recover(chart: Drawing) -> Block {
+  proved require is_laid_out(chart)
+
   // The result has each drawn step exactly once, and no others.
   claim if succeeds {
     every id: StepId {
@@ -56,6 +58,8 @@ fn has_each_once(ids: [StepId], step_count: Size) -> Bool {
 }
 
 fn sweep_down(chart: Drawing) -> Block {
+  proved require is_laid_out(chart)
+
   nodes = wiring.nodes(chart)
   start = chart.steps.first()
     else fail Refusal { place: Place { line: 1, column: 1 }, problem: :no_steps }

@@ -1,6 +1,8 @@
 // Follows the vertical lines, to find what leads into and out of each step and bar.
-import ./drawing { Drawing, Kind, Mark, StepId }
-import ./refusal { Place, Refusal }
+part rules/wiring, proofs/wiring
+
+import ./drawing { Drawing, Kind, Mark, StepId, is_laid_out, is_row }
+import ./refusal { Place, Problem, Refusal }
 
 // A whole vertical line is known by the place of its lowest piece.
 pub type Wire = Place
@@ -14,14 +16,39 @@ pub type Node =
 
 // Returns the nodes in reading order, so each comes after all that lead to it.
 pub fn nodes(chart: Drawing) -> List<Node> {
+  proved require is_laid_out(chart)
+  claim if succeeds { are_nodes_of(chart, result) and are_lines_attached(chart) }
+  claim if fails reason { is_miswired(chart, reason) }
+
   // A line that's out of place explains more than the step that it misses, so it's reported first.
-  for row in chart.rows {
-    for mark in row {
+  for index, row in chart.rows {
+    invariant every done in chart.rows[..index] {
+      every mark in done { is_attached(chart, mark) }
+    }
+
+    for at, mark in row {
+      invariant every done in row[..at] { is_attached(chart, done) }
+
       if mark.shape is :line { check_line(chart, mark) }
     }
   }
 
-  chart.rows.flat_map(row => row.filter_map(mark => node_at(chart, mark)))
+  var found = List<Node>()
+  for index, row in chart.rows {
+    invariant are_nodes_at(chart, steps_and_bars(chart.rows[..index]), found)
+
+    for at, mark in row {
+      invariant are_nodes_at(
+        chart,
+        steps_and_bars(chart.rows[..index]) + row[..at].filter(done => done.shape is not :line),
+        found,
+      )
+
+      if node_at(chart, mark) is some(node) { found.push(node) }
+    }
+  }
+
+  found
 }
 
 table Side | offset: Int {
@@ -31,17 +58,35 @@ table Side | offset: Int {
 
 // Returns the marks in the next row up or down that share a column with `mark`.
 fn touching(chart: Drawing, mark: Mark, side: Side) -> [Mark] {
+  proved require is_laid_out(chart)
+  claim result == neighbors(chart, mark, side)
+
   row = chart.rows.get(mark.place.line - 1 + side.offset) else return []
   start = row.partition_point(other => other.end_column() <= mark.place.column)
   end = row.partition_point(other => other.place.column < mark.end_column())
+  prove start == 0 or row[start - 1].place.column + row[start - 1].width <= mark.place.column
+  prove start == row.size or row[start].place.column + row[start].width > mark.place.column
+  prove end == 0 or row[end - 1].place.column < mark.place.column + mark.width
+  prove end == row.size or row[end].place.column >= mark.place.column + mark.width
+  prove is_row(row, mark.place.line + side.offset)
+  proof filter_is_slice(row, mark, start, end)
   row[start..end]
 }
 
 fn lines_touching(chart: Drawing, mark: Mark, side: Side) -> List<Mark> {
+  proved require is_laid_out(chart)
+  claim result == pieces_at(chart, mark, side)
+
   touching(chart, mark, side).filter(other => other.shape is :line)
 }
 
 fn check_line(chart: Drawing, piece: Mark) {
+  proved require is_laid_out(chart) and piece.shape is :line
+  claim if succeeds { is_attached(chart, piece) }
+  claim if fails reason {
+    reason.place == piece.place and has_problem(chart, piece, reason.problem)
+  }
+
   above = touching(chart, piece, :above).size
   below = touching(chart, piece, :below).size
   if above == 0 {
@@ -58,12 +103,29 @@ fn check_line(chart: Drawing, piece: Mark) {
 }
 
 fn wire_from(chart: Drawing, top: Mark) -> Wire {
+  proved require is_laid_out(chart)
+  claim result == lowest(chart, top).place
+
   var piece = top
-  while touching(chart, piece, :below) is [next] and next.shape is :line { piece = next }
+  while touching(chart, piece, :below) is [next] and next.shape is :line {
+    invariant lowest(chart, piece) == lowest(chart, top)
+
+    piece = next
+  }
+
   piece.place
 }
 
 fn node_at(chart: Drawing, mark: Mark) -> Node? {
+  proved require is_laid_out(chart)
+  claim if succeeds {
+    if result is some(node) { is_node_of(chart, mark, node) } else { mark.shape is :line }
+  }
+
+  claim if fails reason {
+    reason.place == mark.place and has_problem(chart, mark, reason.problem)
+  }
+
   if mark.shape is :line { return none }
 
   place = mark.place

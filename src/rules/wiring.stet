@@ -1,0 +1,104 @@
+// Says which marks touch, and so what each line joins, as README.md describes it.
+part of wiring
+
+spec fn share_a_column(one: Mark, other: Mark) -> Bool {
+  one.place.column < other.place.column + other.width
+    and other.place.column < one.place.column + one.width
+}
+
+spec fn row_at(chart: Drawing, line: Int) -> [Mark] {
+  if 1 <= line <= chart.rows.size { chart.rows[line - 1] } else { [] }
+}
+
+spec fn neighbors(chart: Drawing, mark: Mark, side: Side) -> [Mark] {
+  line = if side is :above { mark.place.line - 1 } else { mark.place.line + 1 }
+  row_at(chart, line).filter(other => share_a_column(mark, other))
+}
+
+spec fn pieces_at(chart: Drawing, mark: Mark, side: Side) -> [Mark] {
+  neighbors(chart, mark, side).filter(other => other.shape is :line)
+}
+
+// Follows a vertical line down to its last piece.
+spec fn lowest(chart: Drawing, piece: Mark) -> Mark {
+  decreases chart.rows.size - piece.place.line
+
+  if neighbors(chart, piece, :below) is [next]
+      and next.shape is :line
+      and next.place.line == piece.place.line + 1 {
+    lowest(chart, next)
+  } else {
+    piece
+  }
+}
+
+// The node has the mark's shape, and the lines that touch the mark.
+spec fn is_node_of(chart: Drawing, mark: Mark, node: Node) -> Bool {
+  node.above() == pieces_at(chart, mark, :above).map(piece => piece.place)
+    and node.below() == pieces_at(chart, mark, :below).map(piece => lowest(chart, piece).place)
+    and match node {
+      :step(id, _, _) => mark.shape is :step(marked) and marked == id
+      :bar(bar, _, _) => mark.shape is :bar(kind) and bar.kind == kind and bar.place == mark.place
+    }
+}
+
+spec fn steps_and_bars(rows: [List<Mark>]) -> [Mark] {
+  rows.flat_map(row => row.filter(mark => mark.shape is not :line))
+}
+
+// There's a node for each step and bar that's drawn, in reading order.
+pub spec fn are_nodes_of(chart: Drawing, nodes: [Node]) -> Bool {
+  are_nodes_at(chart, steps_and_bars(chart.rows), nodes)
+}
+
+spec fn are_nodes_at(chart: Drawing, marks: [Mark], nodes: [Node]) -> Bool {
+  nodes.size == marks.size and every at, mark in marks { is_node_of(chart, mark, nodes[at]) }
+}
+
+pub spec fn Node.above(self) -> [Wire] {
+  match self {
+    :step(_, above, _) => if above is some(wire) { [wire] } else { [] }
+    :bar(_, above, _) => above
+  }
+}
+
+pub spec fn Node.below(self) -> [Wire] {
+  match self {
+    :step(_, _, below) => if below is some(wire) { [wire] } else { [] }
+    :bar(_, _, below) => below
+  }
+}
+
+spec fn has_problem(chart: Drawing, mark: Mark, problem: Problem) -> Bool {
+  (above, below) = (neighbors(chart, mark, :above).size, neighbors(chart, mark, :below).size)
+  (lines_in, lines_out) = (pieces_at(chart, mark, :above).size, pieces_at(chart, mark, :below).size)
+  match problem {
+    :nothing_above_line => mark.shape is :line and above == 0
+    :nothing_below_line => mark.shape is :line and below == 0
+    :line_touches_two => mark.shape is :line and (above > 1 or below > 1)
+    :branches_without_bar => mark.shape is :step(_) and (lines_in > 1 or lines_out > 1)
+    :loose_bar => mark.shape is :bar(_) and (lines_in == 0 or lines_out == 0)
+    :double_bar_without_branches =>
+      mark.shape is :bar(:parallel) and lines_in == 1 and lines_out == 1
+    else => false
+  }
+}
+
+// The refusal points at a mark that has the problem.
+pub spec fn is_miswired(chart: Drawing, reason: Refusal) -> Bool {
+  any mark in row_at(chart, reason.place.line) {
+    mark.place == reason.place and has_problem(chart, mark, reason.problem)
+  }
+}
+
+// Each piece of line touches just one thing at each end.
+spec fn is_attached(chart: Drawing, mark: Mark) -> Bool {
+  mark.shape is not :line
+    or (neighbors(chart, mark, :above).size == 1 and neighbors(chart, mark, :below).size == 1)
+}
+
+spec fn are_lines_attached(chart: Drawing) -> Bool {
+  every row in chart.rows {
+    every mark in row { is_attached(chart, mark) }
+  }
+}
