@@ -1,7 +1,7 @@
 // Follows the vertical lines, to find what leads into and out of each step and bar.
 part rules/wiring, proofs/wiring
 
-import ./drawing { Drawing, Kind, Mark, StepId, is_laid_out, is_row }
+import ./drawing { Drawing, Kind, Mark, StepId, is_laid_out, is_row, times_marked }
 import ./refusal { Place, Problem, Refusal }
 
 // A whole vertical line is known by the place of its lowest piece.
@@ -18,6 +18,7 @@ pub type Node =
 pub fn nodes(chart: Drawing) -> List<Node> {
   proved require is_laid_out(chart)
   claim if succeeds { are_nodes_of(chart, result) and are_lines_attached(chart) }
+  claim if succeeds { is_wired(result) and has_each_step(result, chart) }
   claim if fails reason { is_miswired(chart, reason) }
 
   // A line that's out of place explains more than the step that it misses, so it's reported first.
@@ -46,6 +47,14 @@ pub fn nodes(chart: Drawing) -> List<Node> {
 
       if node_at(chart, mark) is some(node) { found.push(node) }
     }
+  }
+
+  prove every at in 0..found.size { is_wired_at(found, at) } by { node_is_wired(chart, found, at) }
+  prove every id: StepId {
+    times_wired(found, id) == chart.rows.sum(row => times_marked(row, id))
+  } by {
+    steps_are_kept(chart, steps_and_bars(chart.rows), found, id)
+    steps_are_marked(chart.rows, id)
   }
 
   found

@@ -38,7 +38,11 @@ spec fn is_node_of(chart: Drawing, mark: Mark, node: Node) -> Bool {
     and node.below() == pieces_at(chart, mark, :below).map(piece => lowest(chart, piece).place)
     and match node {
       :step(id, _, _) => mark.shape is :step(marked) and marked == id
-      :bar(bar, _, _) => mark.shape is :bar(kind) and bar.kind == kind and bar.place == mark.place
+      :bar(bar, above, below) => mark.shape is :bar(kind)
+        and bar.kind == kind
+        and bar.place == mark.place
+        and above.size > 0
+        and below.size > 0
     }
 }
 
@@ -100,5 +104,62 @@ spec fn is_attached(chart: Drawing, mark: Mark) -> Bool {
 spec fn are_lines_attached(chart: Drawing) -> Bool {
   every row in chart.rows {
     every mark in row { is_attached(chart, mark) }
+  }
+}
+
+// The position of the node that a wire leaves, or -1.
+pub spec fn top_of(nodes: [Node], wire: Wire) -> Int {
+  opaque
+
+  claim -1 <= result < nodes.size and (result == -1 or nodes[result].below().has(wire))
+  claim every at, node in nodes {
+    if node.below().has(wire) { 0 <= result <= at }
+  }
+
+  nodes.find_where(node => node.below().has(wire)) else -1
+}
+
+// The position of the node that a wire leads to, or -1.
+pub spec fn bottom_of(nodes: [Node], wire: Wire) -> Int {
+  opaque
+
+  claim -1 <= result < nodes.size and (result == -1 or nodes[result].above().has(wire))
+  claim every at, node in nodes {
+    if node.above().has(wire) { 0 <= result <= at }
+  }
+
+  nodes.find_where(node => node.above().has(wire)) else -1
+}
+
+pub spec fn has_no_repeats(wires: [Wire]) -> Bool {
+  every later in 0..wires.size {
+    every earlier in 0..later { wires[earlier] != wires[later] }
+  }
+}
+
+// Each of this node's wires has its other end at just one node, in the right direction.
+pub spec fn is_wired_at(nodes: [Node], at: Int) -> Bool {
+  nodes.get(at) is some(node)
+    and (node is :step(_, _, _) or (node.above().size > 0 and node.below().size > 0))
+    and has_no_repeats(node.above())
+    and has_no_repeats(node.below())
+    and (every wire in node.above() {
+      bottom_of(nodes, wire) == at and 0 <= top_of(nodes, wire) < at
+    })
+    and (every wire in node.below() { top_of(nodes, wire) == at and bottom_of(nodes, wire) > at })
+}
+
+pub spec fn is_wired(nodes: [Node]) -> Bool {
+  every at in 0..nodes.size { is_wired_at(nodes, at) }
+}
+
+pub spec fn times_wired(nodes: [Node], id: StepId) -> Int {
+  nodes.count(node => node is :step(found, _, _) and found == id)
+}
+
+// The nodes have each of the chart's steps once, and no others.
+pub spec fn has_each_step(nodes: [Node], chart: Drawing) -> Bool {
+  every id: StepId {
+    times_wired(nodes, id) == if 0 <= Int(id) < chart.steps.size { 1 } else { 0 }
   }
 }
