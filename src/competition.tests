@@ -1,8 +1,9 @@
 import ./nesting
+import ./wiring
 
 fn clashes_in(picture: Str) -> List<Text> {
   chart = drawing.read(picture)
-  clashes(chart, nesting.recover(chart)).map(clash => {
+  clashes(chart, nesting.recover(chart, wiring.nodes(chart))).map(clash => {
     name = chart.resources.names[clash.resource]
     "{name} {chart.steps[clash.first].number} {chart.steps[clash.second].number}"
   })

@@ -4,6 +4,7 @@ import ./competition { Clash, both_claim, is_exclusive, parted_by }
 import ./drawing { Drawing, StepId, is_laid_out }
 import ./nesting
 import ./outline { Entry, times_listed }
+import ./wiring
 
 pub data Findings { structure: Block, outline: List<Entry>, clashes: List<Clash> }
 
@@ -33,7 +34,7 @@ pub fn examine(chart: Drawing) -> Findings {
     }
   }
 
-  structure = nesting.recover(chart)
+  structure = nesting.recover(chart, wiring.nodes(chart))
   clashes = competition.clashes(chart, structure)
   prove every clash in clashes {
     not is_exclusive(structure, clash.first, clash.second) and clash.first != clash.second

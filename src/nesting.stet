@@ -1,9 +1,14 @@
 // Recovers a chart's nested structure in one sweep from top to bottom. Each wire carries the blocks
 // since its branch began, and a bar that joins wires folds them into a group.
+part proofs/nesting
+
 import ./block { Bars, Block, times_in }
-import ./drawing { Drawing, StepId, is_laid_out }
+import ./drawing { Drawing, StepId }
 import ./refusal { Place, Refusal }
-import ./wiring { Bar, Wire }
+import ./wiring {
+  Bar, Node, Wire, bottom_of, has_each_step, has_no_repeats, is_wired, is_wired_at, times_wired,
+  top_of,
+}
 
 type SplitId = index of Sweep.splits
 
@@ -16,10 +21,14 @@ type Split { bar: Bar, parent: Branch?, open_branches: Int }
 // Neighboring branches of one split, which have reached the same bar.
 type Siblings { split: SplitId?, branches: List<Branch> }
 
-type Sweep { on_wire: Map<Wire, Branch> = Map(), splits: List<Split> = [] }
+// `trunk` is set by the last step.
+type Sweep { on_wire: Map<Wire, Branch> = Map(), splits: List<Split> = [], trunk: Branch? = none }
 
-pub fn recover(chart: Drawing) -> Block {
-  proved require is_laid_out(chart)
+pub fn recover(chart: Drawing, nodes: [Node]) -> Block {
+  proved require is_wired(nodes) and has_each_step(nodes, chart)
+
+  // A SplitId has 32 bits, which is the only limit.
+  claim never panics except [Sweep.add_split]
 
   // The result has each drawn step exactly once, and no others.
   claim if succeeds {
@@ -28,103 +37,189 @@ pub fn recover(chart: Drawing) -> Block {
     }
   }
 
-  whole = sweep_down(chart)
-  if not has_each_once(whole.steps(), chart.steps.size) {
-    panic("the sweep lost or repeated a step")
+  if nodes.is_empty() {
+    fail Refusal { place: Place { line: 1, column: 1 }, problem: :no_steps }
   }
 
-  whole
-}
+  var sweep = Sweep {}
+  for at, node in nodes {
+    invariant sweep.has_passed(nodes, at)
 
-fn has_each_once(ids: [StepId], step_count: Size) -> Bool {
-  claim if result {
-    every id: StepId {
-      ids.count_of(id) == if 0 <= Int(id) < step_count { 1 } else { 0 }
-    }
-  }
-
-  var seen = List.filled(step_count, false)
-  for at, id in ids {
-    invariant every other: StepId {
-      ids[..at].count_of(other)
-        == if 0 <= Int(other) < step_count and seen[Int(other)] { 1 } else { 0 }
-    }
-
-    if Int(id) >= step_count or seen[Int(id)] { return false }
-    seen[Int(id)] = true
-  }
-
-  seen.all(is_seen => is_seen)
-}
-
-fn sweep_down(chart: Drawing) -> Block {
-  proved require is_laid_out(chart)
-
-  nodes = wiring.nodes(chart)
-  start = chart.steps.first()
-    else fail Refusal { place: Place { line: 1, column: 1 }, problem: :no_steps }
-  var sweep = Sweep {}, trunk: Branch? = none
-  for node in nodes {
+    prove is_wired_at(nodes, at)
     match node {
-      :step(id, above, below) => {
-        place = chart.steps[id].place
-        if above is none and place != start.place {
-          fail Refusal { place, problem: :second_start(start.place) }
-        }
-
-        var branch = if above is some(wire) {
-          sweep.take_from(wire)
-        } else {
-          Branch { split: none, blocks: [] }
-        }
-
-        branch.blocks.push(:step(id))
-        if below is some(wire) {
-          sweep.on_wire[wire] = branch
-        } else if branch.split is some(split) {
-          fail Refusal { place, problem: :never_rejoins(sweep.splits[split].bar.place) }
-        } else {
-          trunk = branch
-        }
-      }
-      :bar(bar, above, below) => sweep.send_down(sweep.join(bar, above), bar, below)
+      :step(_, _, _) => sweep.pass_step(chart, nodes, at)
+      :bar(_, _, _) => sweep.pass_bar(nodes, at)
     }
   }
 
-  (trunk else panic("the lowest node is a step with no line below it")).into_block()
+  proof ends_with_trunk(sweep, nodes)
+  trunk = take sweep.trunk else never
+  prove every id: StepId { trunk.count(:step(id)) == times_wired(nodes, id) }
+  trunk.into_block()
+}
+
+fn Sweep.pass_step(edit self, chart: Drawing, nodes: [Node], at: Size) {
+  proved require is_wired(nodes) and has_each_step(nodes, chart) and @has_passed(nodes, at)
+  proved require nodes.get(at) is some(:step(_, _, _))
+  claim if succeeds { @has_passed(nodes, at + 1) }
+
+  :step(id, above, below) = nodes[at] else never
+  prove is_wired_at(nodes, at) and is_wired_at(nodes, 0)
+  prove times_wired(nodes, id) > 0
+  place = chart.steps[id].place
+  if above is none and at > 0 {
+    :step(first, _, _) = nodes[0] else never
+    prove times_wired(nodes, first) > 0
+    fail Refusal { place, problem: :second_start(chart.steps[first].place) }
+  }
+
+  var branch = if above is some(wire) {
+    @take_from(wire)
+  } else {
+    Branch { split: none, blocks: [] }
+  }
+
+  spec arrived = branch
+  branch.blocks.push(:step(id))
+  prove every item: Item {
+    @surplus(item) + branch.count(item) == passed(nodes, at + 1, item)
+  }
+
+  prove @surplus(:branch_of(branch.split)) + 1 == passed(nodes, at + 1, :branch_of(branch.split))
+  prove @held(:branch_of(branch.split)) >= 0
+  if below is some(wire) {
+    @put_on(wire, branch)
+  } else if branch.split is some(split) {
+    fail Refusal { place, problem: :never_rejoins(@splits[split].bar.place) }
+  } else {
+    @trunk = branch
+  }
+}
+
+fn Sweep.pass_bar(edit self, nodes: [Node], at: Size) {
+  proved require is_wired(nodes) and @has_passed(nodes, at)
+  proved require nodes.get(at) is some(:bar(_, _, _))
+  claim if succeeds { @has_passed(nodes, at + 1) }
+
+  :bar(bar, above, below) = nodes[at] else never
+  prove is_wired_at(nodes, at)
+  branch = @join(bar, above)
+  prove @held(:branch_of(branch.split)) >= 0
+  prove @surplus(:branch_of(branch.split)) + 1 == passed(nodes, at, :branch_of(branch.split))
+  @send_down(branch, bar, below)
 }
 
 fn Branch.into_block(take self) -> Block { :sequence(take @blocks) }
 
 fn Sweep.take_from(edit self, wire: Wire) -> Branch {
-  @on_wire.swap_remove(wire) else panic("a wire's top is visited before its bottom")
+  proved require @on_wire.has(wire)
+  claim every other: Wire {
+    @on_wire.has(other) == ((old @on_wire).has(other) and other != wire)
+  }
+
+  claim every item: Item {
+    @surplus(item) + result.count(item) == (old self).surplus(item)
+  }
+
+  @on_wire.swap_remove(wire) else never
+}
+
+fn Sweep.put_on(edit self, wire: Wire, take branch: Branch) {
+  proved require not @on_wire.has(wire)
+  claim every other: Wire {
+    @on_wire.has(other) == ((old @on_wire).has(other) or other == wire)
+  }
+
+  claim every item: Item {
+    @surplus(item) == (old self).surplus(item) + branch.count(item)
+  }
+
+  @on_wire[wire] = branch
 }
 
 fn Sweep.send_down(edit self, take branch: Branch, bar: Bar, wires: [Wire]) {
-  if wires is [only] {
-    @on_wire[only] = branch
-    return
+  proved require wires.size > 0
+    and has_no_repeats(wires)
+    and every wire in wires { not @on_wire.has(wire) }
+  proved require are_nested(@splits)
+    and if branch.split is some(split) { Int(split) < @splits.size }
+  claim are_nested(@splits)
+  claim every wire: Wire {
+    @on_wire.has(wire) == ((old @on_wire).has(wire) or wires.has(wire))
   }
 
-  @splits.push(Split { bar, parent: branch, open_branches: wires.size })
-  split = SplitId.at(@splits, @splits.size - 1)
-  for wire in wires { @on_wire[wire] = Branch { split, blocks: [] } }
+  claim every item: Item {
+    @surplus(item) == (old self).surplus(item) + branch.count(item)
+  }
+
+  if wires is [only] { return @put_on(only, branch) }
+
+  spec parent = branch
+  split = @add_split(Split { bar, parent: branch, open_branches: wires.size })
+  for at, wire in wires {
+    invariant every other: Wire {
+      @on_wire.has(other) == ((old @on_wire).has(other) or wires[..at].has(other))
+    }
+
+    invariant every item: Item {
+      @surplus(item)
+        == (old self).surplus(item)
+          + parent.count(item)
+          - if item == :branch_of(split) { wires.size - at } else { 0 }
+    }
+
+    @put_on(wire, Branch { split, blocks: [] })
+  }
+}
+
+fn Sweep.add_split(edit self, take split: Split) -> SplitId {
+  @splits.push(split)
+  SplitId.at(@splits, @splits.size - 1)
 }
 
 // Folds the branches that reach a bar into one. The bar may close several nested splits, and it may
 // join only some branches of the outermost.
 fn Sweep.join(edit self, bar: Bar, wires: [Wire]) -> Branch {
-  var waiting = List<Siblings>()
-  for wire in wires {
-    add_arrival(edit waiting, @take_from(wire))
-    while @is_whole_split(waiting[waiting.size - 1]) {
-      add_arrival(edit waiting, @close(waiting.remove(waiting.size - 1), bar))
+  proved require wires.size > 0
+    and has_no_repeats(wires)
+    and every wire in wires { @on_wire.has(wire) }
+  proved require are_nested(@splits) and @is_balanced([])
+  claim if succeeds { are_nested(@splits) }
+  claim if succeeds {
+    every wire: Wire {
+      @on_wire.has(wire) == ((old @on_wire).has(wire) and not wires.has(wire))
     }
   }
 
+  claim if succeeds {
+    every item: Item {
+      @surplus(item) + result.count(item) == (old self).surplus(item)
+    }
+  }
+
+  var waiting = List<Siblings>()
+  for at, wire in wires {
+    invariant are_nested(@splits) and are_sorted_out(waiting) and (waiting.size > 0) == (at > 0)
+    invariant every other: Wire {
+      @on_wire.has(other) == ((old @on_wire).has(other) and not wires[..at].has(other))
+    }
+
+    invariant every item: Item {
+      @surplus(item) + count_waiting(waiting, item) == (old self).surplus(item)
+    }
+
+    invariant if waiting.last() is some(last) {
+      last.split is none or last.branches.size < expected(@splits, :branch_of(last.split))
+    }
+
+    add_arrival(edit waiting, @take_from(wire))
+    @close_whole_splits(edit waiting, bar)
+  }
+
+  proof are_expected(self, waiting)
   if waiting.size > 1 {
-    innermost =
-      waiting.filter_map(siblings => siblings.split).max() else panic("the trunk runs alone")
+    prove waiting[0].split != waiting[1].split
+    innermost = waiting.filter_map(siblings => siblings.split).max() else never
     fail Refusal { place: bar.place, problem: :crosses_out_of(@splits[innermost].bar.place) }
   }
 
@@ -138,11 +233,51 @@ fn Sweep.join(edit self, bar: Bar, wires: [Wire]) -> Branch {
 
 // Lines never cross, so the branches of one split always arrive next to each other.
 fn add_arrival(edit waiting: List<Siblings>, take branch: Branch) {
+  proved require are_sorted_out(waiting)
+  claim are_sorted_out(waiting) and waiting.size > 0
+  claim every item: Item {
+    count_waiting(waiting, item) == count_waiting(old waiting, item) + branch.count(item)
+  }
+
   if waiting.is_empty() or waiting[waiting.size - 1].split != branch.split {
     waiting.push(Siblings { split: branch.split, branches: [] })
   }
 
   waiting[waiting.size - 1].branches.push(branch)
+}
+
+// Closing a split resumes its parent, which may be the last branch that its own split waits for.
+fn Sweep.close_whole_splits(edit self, edit waiting: List<Siblings>, bar: Bar) {
+  proved require are_nested(@splits)
+    and are_sorted_out(waiting)
+    and waiting.size > 0
+    and @is_balanced(waiting)
+  claim if succeeds {
+    are_nested(@splits) and are_sorted_out(waiting) and waiting.size > 0
+  }
+
+  claim if succeeds {
+    every item: Item {
+      @surplus(item) + count_waiting(waiting, item)
+        == (old self).surplus(item) + count_waiting(old waiting, item)
+    }
+  }
+
+  claim if succeeds and waiting.last() is some(last) {
+    last.split is none or last.branches.size < expected(@splits, :branch_of(last.split))
+  }
+
+  loop {
+    invariant are_nested(@splits) and are_sorted_out(waiting) and waiting.size > 0
+    invariant every item: Item {
+      @surplus(item) + count_waiting(waiting, item)
+        == (old self).surplus(item) + count_waiting(old waiting, item)
+    }
+
+    proof are_expected(self, waiting)
+    if not @is_whole_split(waiting[waiting.size - 1]) { return }
+    add_arrival(edit waiting, @close(waiting.remove(waiting.size - 1), bar))
+  }
 }
 
 fn Sweep.is_whole_split(self, siblings: Siblings) -> Bool {
@@ -151,25 +286,52 @@ fn Sweep.is_whole_split(self, siblings: Siblings) -> Bool {
 
 // Joins all of a split's open branches, and resumes the branch that they came from.
 fn Sweep.close(edit self, take siblings: Siblings, bar: Bar) -> Branch {
-  edit split = @split_of(siblings.split)
-  var parent = split.parent.take() else panic("a split is closed once")
+  proved require are_nested(@splits) and siblings.are_of_one_split() and siblings.split is not none
+  proved require siblings.branches.size == expected(@splits, :branch_of(siblings.split))
+  claim if succeeds { are_nested(@splits) }
+  claim if succeeds {
+    every item: Item {
+      @surplus(item) + result.count(item)
+        == (old self).surplus(item) + count_in(siblings.branches, item)
+    }
+  }
+
+  proof counts_of_siblings(siblings)
+  edit split = @splits[siblings.split else never]
+  var parent = split.parent.take() else never
   parent.blocks.push(group(Bars(split.bar, bar), take siblings.branches))
   parent
 }
 
 // Joins some of a split's branches, which carry on as one branch of it.
 fn Sweep.merge_early(edit self, take siblings: Siblings, bar: Bar) -> Branch {
-  edit split = @split_of(siblings.split)
+  proved require are_nested(@splits) and siblings.are_of_one_split() and siblings.split is not none
+  proved require 1 < siblings.branches.size < expected(@splits, :branch_of(siblings.split))
+  claim if succeeds { are_nested(@splits) }
+  claim if succeeds {
+    every item: Item {
+      @surplus(item) + result.count(item)
+        == (old self).surplus(item) + count_in(siblings.branches, item)
+    }
+  }
+
+  proof counts_of_siblings(siblings)
+  edit split = @splits[siblings.split else never]
   split.open_branches -= siblings.branches.size - 1
   Branch { split: siblings.split, blocks: [group(Bars(split.bar, bar), take siblings.branches)] }
 }
 
-fn Sweep.split_of(self, id: SplitId?) -> edit Split {
-  @splits[id else panic("the trunk runs alone")]
-}
-
 fn group(bars: Bars, take branches: List<Branch>) -> Block {
+  claim every id: StepId { times_in(result, id) == count_in(branches, :step(id)) }
+
   var blocks = List<Block>()
-  for branch in take branches { blocks.push(branch.into_block()) }
+  for at, branch in take branches {
+    invariant every id: StepId {
+      blocks.sum(done => times_in(done, id)) == count_in((old branches)[..at], :step(id))
+    }
+
+    blocks.push(branch.into_block())
+  }
+
   :group(bars, blocks)
 }

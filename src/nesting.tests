@@ -14,7 +14,7 @@ fn formula(chart: Drawing, whole: Block) -> Text {
 
 fn formula_of(picture: Str) -> Text {
   chart = drawing.read(picture)
-  formula(chart, recover(chart))
+  formula(chart, recover(chart, wiring.nodes(chart)))
 }
 
 fn refusal_of(picture: Str) -> Refusal? {
@@ -154,13 +154,4 @@ test "a chart has one start and one end" {
   expect refusal_of("1\n|\n2\n\n3") == refused(5, 1, :second_start(at(1, 1)))
   expect refusal_of("1  2\n|  |\n====\n|\n3") == refused(1, 4, :second_start(at(1, 1)))
   expect refusal_of("1\n|\n----\n|  |\n2  3\n|\n4") == refused(5, 4, :never_rejoins(at(3, 1)))
-}
-
-test "the check on the result notices a lost, a repeated or an unknown step" {
-  chart = drawing.read("1  2  3")
-  (a, b, c) = (StepId.at(chart.steps, 0), StepId.at(chart.steps, 1), StepId.at(chart.steps, 2))
-  expect has_each_once([b, a], 2)
-  expect not has_each_once([a], 2)
-    and not has_each_once([a, b, a], 2)
-    and not has_each_once([a, b, c], 2)
 }
