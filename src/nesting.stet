@@ -5,6 +5,10 @@ part proofs/nesting
 import ./block { Bars, Block, times_in }
 import ./drawing { Drawing, StepId }
 import ./refusal { Place, Refusal }
+import ./route {
+  Route, bottom, is_drawn, is_structure_of, is_whole_chart, kind_at, reads_as, reads_as_branches,
+  times_along, times_through, top,
+}
 import ./wiring {
   Bar, Node, Wire, bottom_of, has_each_step, has_no_repeats, is_wired, is_wired_at, times_wired,
   top_of,
@@ -13,16 +17,20 @@ import ./wiring {
 type SplitId = index of Sweep.splits
 
 // A branch that's under way. The chart's trunk is the one with no split.
-type Branch { split: SplitId?, blocks: List<Block> }
+type Branch { split: SplitId?, blocks: List<Block>, route: ProofOnly<Route> }
 
 // `parent` is the branch that ran into the bar. It resumes once all the others have rejoined.
-type Split { bar: Bar, parent: Branch?, open_branches: Int }
+type Split { bar: Bar, parent: Branch?, open_branches: Int, node: ProofOnly<Int> }
 
 // Neighboring branches of one split, which have reached the same bar.
 type Siblings { split: SplitId?, branches: List<Branch> }
 
-// `trunk` is set by the last step.
-type Sweep { on_wire: Map<Wire, Branch> = Map(), splits: List<Split> = [], trunk: Branch? = none }
+type Sweep {
+  on_wire: Map<Wire, Branch> = Map(),
+  splits: List<Split> = [],
+  trunk: Branch? = none,  // once the last step has ended it
+  nodes: ProofOnly<List<Node>>,
+}
 
 pub fn recover(chart: Drawing, nodes: [Node]) -> Block {
   proved require is_wired(nodes) and has_each_step(nodes, chart)
@@ -37,31 +45,40 @@ pub fn recover(chart: Drawing, nodes: [Node]) -> Block {
     }
   }
 
+  // It's what the lines draw, so each step is in its own branch, and each split has its own join.
+  claim if succeeds { is_structure_of(nodes, result) }
+
   if nodes.is_empty() {
     fail Refusal { place: Place { line: 1, column: 1 }, problem: :no_steps }
   }
 
-  var sweep = Sweep {}
+  var sweep = Sweep { nodes: proof_only(nodes) }
   for at, node in nodes {
-    invariant sweep.has_passed(nodes, at)
+    invariant sweep.nodes == nodes and sweep.has_passed(at)
 
     prove is_wired_at(nodes, at)
     match node {
       :step(_, _, _) => sweep.pass_step(chart, nodes, at)
-      :bar(_, _, _) => sweep.pass_bar(nodes, at)
+      :bar(bar, above, below) => {
+        branch = sweep.join(bar, above, proof_only(at))
+        sweep.send_down(branch, bar, below, proof_only(at))
+      }
     }
   }
 
-  proof ends_with_trunk(sweep, nodes)
+  proof ends_with_trunk(sweep)
   trunk = take sweep.trunk else never
   prove every id: StepId { trunk.count(:step(id)) == times_wired(nodes, id) }
+  prove every wire: Wire { times_along(trunk.route, wire) == trunk.count(:wire(wire)) }
+  prove every at in 0..nodes.size { times_through(trunk.route, at) == trunk.count(:node(at)) }
+  prove is_whole_chart(nodes, trunk.route)
   trunk.into_block()
 }
 
 fn Sweep.pass_step(edit self, chart: Drawing, nodes: [Node], at: Size) {
-  proved require is_wired(nodes) and has_each_step(nodes, chart) and @has_passed(nodes, at)
+  proved require @nodes == nodes and has_each_step(nodes, chart) and @has_passed(at)
   proved require nodes.get(at) is some(:step(_, _, _))
-  claim if succeeds { @has_passed(nodes, at + 1) }
+  claim if succeeds { @has_passed(at + 1) }
 
   :step(id, above, below) = nodes[at] else never
   prove is_wired_at(nodes, at) and is_wired_at(nodes, 0)
@@ -76,17 +93,21 @@ fn Sweep.pass_step(edit self, chart: Drawing, nodes: [Node], at: Size) {
   var branch = if above is some(wire) {
     @take_from(wire)
   } else {
-    Branch { split: none, blocks: [] }
+    Branch { split: none, blocks: [], route: proof_only(:start) }
   }
 
+  prove @is_sound() and @leads_to(branch, at)
   spec arrived = branch
   branch.blocks.push(:step(id))
+  branch.route =
+    proof_only(:series(branch.route, at, if below is some(wire) { :line(wire) } else { :end(at) }))
+  prove branch.blocks[..branch.blocks.size - 1] == arrived.blocks
+  prove reads_as(nodes, branch.route, branch.blocks)
   prove every item: Item {
     @surplus(item) + branch.count(item) == passed(nodes, at + 1, item)
   }
 
   prove @surplus(:branch_of(branch.split)) + 1 == passed(nodes, at + 1, :branch_of(branch.split))
-  prove @held(:branch_of(branch.split)) >= 0
   if below is some(wire) {
     @put_on(wire, branch)
   } else if branch.split is some(split) {
@@ -96,127 +117,95 @@ fn Sweep.pass_step(edit self, chart: Drawing, nodes: [Node], at: Size) {
   }
 }
 
-fn Sweep.pass_bar(edit self, nodes: [Node], at: Size) {
-  proved require is_wired(nodes) and @has_passed(nodes, at)
-  proved require nodes.get(at) is some(:bar(_, _, _))
-  claim if succeeds { @has_passed(nodes, at + 1) }
-
-  :bar(bar, above, below) = nodes[at] else never
-  prove is_wired_at(nodes, at)
-  branch = @join(bar, above)
-  prove @held(:branch_of(branch.split)) >= 0
-  prove @surplus(:branch_of(branch.split)) + 1 == passed(nodes, at, :branch_of(branch.split))
-  @send_down(branch, bar, below)
-}
-
 fn Branch.into_block(take self) -> Block { :sequence(take @blocks) }
 
 fn Sweep.take_from(edit self, wire: Wire) -> Branch {
-  proved require @on_wire.has(wire)
+  proved require @is_sound() and @on_wire.has(wire)
+  claim @trades(old self, given: [], taken: [result]) and @leads_to(result, bottom_of(@nodes, wire))
   claim every other: Wire {
     @on_wire.has(other) == ((old @on_wire).has(other) and other != wire)
-  }
-
-  claim every item: Item {
-    @surplus(item) + result.count(item) == (old self).surplus(item)
   }
 
   @on_wire.swap_remove(wire) else never
 }
 
 fn Sweep.put_on(edit self, wire: Wire, take branch: Branch) {
-  proved require not @on_wire.has(wire)
+  proved require @is_sound()
+    and not @on_wire.has(wire)
+    and @leads_to(branch, bottom_of(@nodes, wire))
+  claim @trades(old self, given: [branch], taken: [])
   claim every other: Wire {
     @on_wire.has(other) == ((old @on_wire).has(other) or other == wire)
-  }
-
-  claim every item: Item {
-    @surplus(item) == (old self).surplus(item) + branch.count(item)
   }
 
   @on_wire[wire] = branch
 }
 
-fn Sweep.send_down(edit self, take branch: Branch, bar: Bar, wires: [Wire]) {
-  proved require wires.size > 0
-    and has_no_repeats(wires)
-    and every wire in wires { not @on_wire.has(wire) }
-  proved require are_nested(@splits)
-    and if branch.split is some(split) { Int(split) < @splits.size }
-  claim are_nested(@splits)
-  claim every wire: Wire {
-    @on_wire.has(wire) == ((old @on_wire).has(wire) or wires.has(wire))
+fn Sweep.send_down(edit self, take branch: Branch, bar: Bar, wires: [Wire], at: ProofOnly<Int>) {
+  proved require is_bar_at(@nodes, at, bar)
+    and wires == @nodes[at].below()
+    and @has_joined(at, branch)
+  claim @has_passed(at + 1)
+
+  prove is_wired_at(@nodes, at)
+  prove every wire: Wire { wires.has(wire) == (top_of(@nodes, wire) == at) }
+  prove every item: Item {
+    passed(@nodes, at + 1, item) == passed(@nodes, at, item) + count_bar(at, wires, item)
   }
 
-  claim every item: Item {
-    @surplus(item) == (old self).surplus(item) + branch.count(item)
+  if wires is [only] {
+    branch.route = proof_only(:series(branch.route, at, :line(only)))
+    prove reads_as(@nodes, branch.route, branch.blocks)
+    return @put_on(only, branch)
   }
-
-  if wires is [only] { return @put_on(only, branch) }
 
   spec parent = branch
-  split = @add_split(Split { bar, parent: branch, open_branches: wires.size })
-  for at, wire in wires {
+  split = @add_split(Split { bar, parent: branch, open_branches: wires.size, node: at })
+  for done, wire in wires {
+    invariant @is_sound()
     invariant every other: Wire {
-      @on_wire.has(other) == ((old @on_wire).has(other) or wires[..at].has(other))
+      @on_wire.has(other) == ((old @on_wire).has(other) or wires[..done].has(other))
     }
 
     invariant every item: Item {
-      @surplus(item)
-        == (old self).surplus(item)
-          + parent.count(item)
-          - if item == :branch_of(split) { wires.size - at } else { 0 }
+      @surplus(item) + (if item == :branch_of(split) { wires.size - done } else { 0 })
+        == passed(@nodes, at, item) + count_bar(at, wires[..done], item)
     }
 
-    @put_on(wire, Branch { split, blocks: [] })
+    @put_on(wire, Branch { split, blocks: [], route: proof_only(:line(wire)) })
   }
 }
 
 fn Sweep.add_split(edit self, take split: Split) -> SplitId {
+  proved require @is_sound() and @is_sound_split(split, @splits.size)
+  claim @is_sound() and @splits == old @splits + [split] and Int(result) == old @splits.size
+
   @splits.push(split)
+  prove every id in 0..old @splits.size { tops(@splits)[id] == tops(old @splits)[id] }
   SplitId.at(@splits, @splits.size - 1)
 }
 
 // Folds the branches that reach a bar into one. The bar may close several nested splits, and it may
 // join only some branches of the outermost.
-fn Sweep.join(edit self, bar: Bar, wires: [Wire]) -> Branch {
-  proved require wires.size > 0
-    and has_no_repeats(wires)
-    and every wire in wires { @on_wire.has(wire) }
-  proved require are_nested(@splits) and @is_balanced([])
-  claim if succeeds { are_nested(@splits) }
-  claim if succeeds {
-    every wire: Wire {
-      @on_wire.has(wire) == ((old @on_wire).has(wire) and not wires.has(wire))
-    }
-  }
+fn Sweep.join(edit self, bar: Bar, wires: [Wire], at: ProofOnly<Int>) -> Branch {
+  proved require is_bar_at(@nodes, at, bar) and wires == @nodes[at].above() and @has_passed(at)
+  claim if succeeds { @has_joined(at, result) }
 
-  claim if succeeds {
-    every item: Item {
-      @surplus(item) + result.count(item) == (old self).surplus(item)
-    }
-  }
-
+  prove is_wired_at(@nodes, at) and is_wired_at(@nodes, 0)
+  prove every wire: Wire { wires.has(wire) == (bottom_of(@nodes, wire) == at) }
   var waiting = List<Siblings>()
-  for at, wire in wires {
-    invariant are_nested(@splits) and are_sorted_out(waiting) and (waiting.size > 0) == (at > 0)
+  for done, wire in wires {
+    invariant @is_joining(at, waiting) and (waiting.size > 0) == (done > 0)
+    invariant if waiting.last() is some(last) { not @is_complete(last) }
     invariant every other: Wire {
-      @on_wire.has(other) == ((old @on_wire).has(other) and not wires[..at].has(other))
-    }
-
-    invariant every item: Item {
-      @surplus(item) + count_waiting(waiting, item) == (old self).surplus(item)
-    }
-
-    invariant if waiting.last() is some(last) {
-      last.split is none or last.branches.size < expected(@splits, :branch_of(last.split))
+      @on_wire.has(other) == ((old @on_wire).has(other) and not wires[..done].has(other))
     }
 
     add_arrival(edit waiting, @take_from(wire))
-    @close_whole_splits(edit waiting, bar)
+    @close_whole_splits(edit waiting, bar, at)
   }
 
-  proof are_expected(self, waiting)
+  proof are_expected(self, at, waiting)
   if waiting.size > 1 {
     prove waiting[0].split != waiting[1].split
     innermost = waiting.filter_map(siblings => siblings.split).max() else never
@@ -227,17 +216,14 @@ fn Sweep.join(edit self, bar: Bar, wires: [Wire]) -> Branch {
   if siblings.branches.size == 1 {
     siblings.branches.remove(0)
   } else {
-    @merge_early(siblings, bar)
+    @merge_early(siblings, bar, at)
   }
 }
 
 // Lines never cross, so the branches of one split always arrive next to each other.
 fn add_arrival(edit waiting: List<Siblings>, take branch: Branch) {
   proved require are_sorted_out(waiting)
-  claim are_sorted_out(waiting) and waiting.size > 0
-  claim every item: Item {
-    count_waiting(waiting, item) == count_waiting(old waiting, item) + branch.count(item)
-  }
+  claim are_sorted_out(waiting) and waiting.size > 0 and has_one_more(waiting, old waiting, branch)
 
   if waiting.is_empty() or waiting[waiting.size - 1].split != branch.split {
     waiting.push(Siblings { split: branch.split, branches: [] })
@@ -247,36 +233,18 @@ fn add_arrival(edit waiting: List<Siblings>, take branch: Branch) {
 }
 
 // Closing a split resumes its parent, which may be the last branch that its own split waits for.
-fn Sweep.close_whole_splits(edit self, edit waiting: List<Siblings>, bar: Bar) {
-  proved require are_nested(@splits)
-    and are_sorted_out(waiting)
-    and waiting.size > 0
-    and @is_balanced(waiting)
+fn Sweep.close_whole_splits(edit self, edit waiting: List<Siblings>, bar: Bar, at: ProofOnly<Int>) {
+  proved require is_bar_at(@nodes, at, bar) and @is_joining(at, waiting) and waiting.size > 0
   claim if succeeds {
-    are_nested(@splits) and are_sorted_out(waiting) and waiting.size > 0
-  }
-
-  claim if succeeds {
-    every item: Item {
-      @surplus(item) + count_waiting(waiting, item)
-        == (old self).surplus(item) + count_waiting(old waiting, item)
-    }
-  }
-
-  claim if succeeds and waiting.last() is some(last) {
-    last.split is none or last.branches.size < expected(@splits, :branch_of(last.split))
+    @is_joining(at, waiting) and waiting.last() is some(last) and not @is_complete(last)
   }
 
   loop {
-    invariant are_nested(@splits) and are_sorted_out(waiting) and waiting.size > 0
-    invariant every item: Item {
-      @surplus(item) + count_waiting(waiting, item)
-        == (old self).surplus(item) + count_waiting(old waiting, item)
-    }
+    invariant @is_joining(at, waiting) and waiting.size > 0
 
-    proof are_expected(self, waiting)
+    proof are_expected(self, at, waiting)
     if not @is_whole_split(waiting[waiting.size - 1]) { return }
-    add_arrival(edit waiting, @close(waiting.remove(waiting.size - 1), bar))
+    add_arrival(edit waiting, @close(waiting.remove(waiting.size - 1), bar, at))
   }
 }
 
@@ -285,50 +253,50 @@ fn Sweep.is_whole_split(self, siblings: Siblings) -> Bool {
 }
 
 // Joins all of a split's open branches, and resumes the branch that they came from.
-fn Sweep.close(edit self, take siblings: Siblings, bar: Bar) -> Branch {
-  proved require are_nested(@splits) and siblings.are_of_one_split() and siblings.split is not none
-  proved require siblings.branches.size == expected(@splits, :branch_of(siblings.split))
-  claim if succeeds { are_nested(@splits) }
+fn Sweep.close(edit self, take siblings: Siblings, bar: Bar, at: ProofOnly<Int>) -> Branch {
+  proved require @can_join(siblings, bar, at) and @is_complete(siblings)
   claim if succeeds {
-    every item: Item {
-      @surplus(item) + result.count(item)
-        == (old self).surplus(item) + count_in(siblings.branches, item)
-    }
+    @trades(old self, given: siblings.branches, taken: [result]) and @leads_to(result, at)
   }
 
   proof counts_of_siblings(siblings)
+  spec (before, branches) = (self, siblings.branches)
   edit split = @splits[siblings.split else never]
   var parent = split.parent.take() else never
+  spec upper = parent
+  parent.route = proof_only(:series(parent.route, split.node, side_by_side(branches)))
   parent.blocks.push(group(Bars(split.bar, bar), take siblings.branches))
+  proof make_a_group(before, branches, at, parent.blocks[parent.blocks.size - 1])
+  prove parent.blocks[..parent.blocks.size - 1] == upper.blocks
+  prove parent.blocks[parent.blocks.size - 1..] == [parent.blocks[parent.blocks.size - 1]]
+  prove reads_as(@nodes, parent.route, parent.blocks)
+  prove tops(@splits) == tops(old @splits)
   parent
 }
 
 // Joins some of a split's branches, which carry on as one branch of it.
-fn Sweep.merge_early(edit self, take siblings: Siblings, bar: Bar) -> Branch {
-  proved require are_nested(@splits) and siblings.are_of_one_split() and siblings.split is not none
-  proved require 1 < siblings.branches.size < expected(@splits, :branch_of(siblings.split))
-  claim if succeeds { are_nested(@splits) }
+fn Sweep.merge_early(edit self, take siblings: Siblings, bar: Bar, at: ProofOnly<Int>) -> Branch {
+  proved require @can_join(siblings, bar, at) and not @is_complete(siblings)
   claim if succeeds {
-    every item: Item {
-      @surplus(item) + result.count(item)
-        == (old self).surplus(item) + count_in(siblings.branches, item)
-    }
+    @trades(old self, given: siblings.branches, taken: [result]) and @leads_to(result, at)
   }
 
   proof counts_of_siblings(siblings)
+  spec (before, branches) = (self, siblings.branches)
   edit split = @splits[siblings.split else never]
   split.open_branches -= siblings.branches.size - 1
-  Branch { split: siblings.split, blocks: [group(Bars(split.bar, bar), take siblings.branches)] }
+  joined = group(Bars(split.bar, bar), take siblings.branches)
+  proof make_a_group(before, branches, at, joined)
+  prove tops(@splits) == tops(old @splits)
+  Branch { split: siblings.split, blocks: [joined], route: proof_only(side_by_side(branches)) }
 }
 
 fn group(bars: Bars, take branches: List<Branch>) -> Block {
-  claim every id: StepId { times_in(result, id) == count_in(branches, :step(id)) }
+  claim result is :group(ends, blocks) and ends == bars and are_blocks_of(blocks, branches)
 
   var blocks = List<Block>()
-  for at, branch in take branches {
-    invariant every id: StepId {
-      blocks.sum(done => times_in(done, id)) == count_in((old branches)[..at], :step(id))
-    }
+  for done, branch in take branches {
+    invariant are_blocks_of(blocks, (old branches)[..done])
 
     blocks.push(branch.into_block())
   }

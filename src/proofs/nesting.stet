@@ -2,7 +2,7 @@
 // may be, and shows that every move keeps the total.
 part of nesting
 
-spec type Item = step(StepId) | branch_of(SplitId?)
+spec type Item = step(StepId) | branch_of(SplitId?) | wire(Wire) | node(Int)
 
 spec fn Branch.count(self, item: Item) -> Int {
   claim result >= 0
@@ -10,6 +10,8 @@ spec fn Branch.count(self, item: Item) -> Int {
   match item {
     :step(id) => @blocks.sum(inner => times_in(inner, id))
     :branch_of(split) => if @split == split { 1 } else { 0 }
+    :wire(wire) => times_along(@route, wire)
+    :node(at) => times_through(@route, at)
   }
 }
 
@@ -17,6 +19,17 @@ spec fn count_if_any(branch: Branch?, item: Item) -> Int {
   claim result >= 0
 
   if branch is some(found) { found.count(item) } else { 0 }
+}
+
+// A split's bar becomes part of a route when the split is closed.
+spec fn Split.count(self, item: Item) -> Int {
+  claim result >= 0
+
+  count_if_any(@parent, item) + if @parent is not none and item == :node(@node) { 1 } else { 0 }
+}
+
+spec fn count_bar(at: Int, below: [Wire], item: Item) -> Int {
+  if item == :node(at) or (item is :wire(wire) and below.has(wire)) { 1 } else { 0 }
 }
 
 spec fn count_in(branches: [Branch], item: Item) -> Int {
@@ -35,7 +48,7 @@ spec fn Sweep.held(self, item: Item) -> Int {
   claim result >= 0
 
   @on_wire.values().sum(branch => branch.count(item))
-    + @splits.sum(split => count_if_any(split.parent, item))
+    + @splits.sum(split => split.count(item))
     + count_if_any(@trunk, item)
 }
 
@@ -59,34 +72,135 @@ spec fn passed(nodes: [Node], end: Int, item: Item) -> Int {
   match item {
     :step(id) => times_wired(nodes[..end], id)
     :branch_of(split) => if split is none and end > 0 { 1 } else { 0 }
+    :wire(wire) => if 0 <= top_of(nodes, wire) < end { 1 } else { 0 }
+    :node(at) => if 0 <= at < end { 1 } else { 0 }
   }
 }
 
-// There's one trunk, and each split has as many branches as it says.
-spec fn Sweep.is_balanced(self, waiting: [Siblings]) -> Bool {
-  every split: SplitId? {
-    @surplus(:branch_of(split)) + count_waiting(waiting, :branch_of(split))
-      == if split is none { 1 } else { 0 }
-  }
+spec fn is_bar_at(nodes: [Node], at: Int, bar: Bar) -> Bool {
+  nodes.get(at) is some(:bar(found, _, _)) and found == bar
 }
 
-// Each open split is inside an earlier one, and has at least two branches.
-spec fn are_nested(splits: [Split]) -> Bool {
-  splits.size <= 1 << 32 and every at, split in splits {
-    if split.parent is some(parent) {
-      split.open_branches >= 2 and if parent.split is some(outer) { Int(outer) < at }
+spec fn tops(splits: [Split]) -> [Int] { splits.map(split => split.node) }
+
+// The branch's blocks are what's drawn on its route, from its split down to the node `at`.
+spec fn is_branch(nodes: [Node], splits: [Int], branch: Branch, at: Int) -> Bool {
+  is_drawn(nodes, branch.route)
+    and reads_as(nodes, branch.route, branch.blocks)
+    and bottom(nodes, branch.route) == at
+    and match branch.split {
+      some(id) => Int(id) < splits.size and top(nodes, branch.route) == splits[Int(id)]
+      none => top(nodes, branch.route) == -1
     }
+}
+
+spec fn Sweep.leads_to(self, branch: Branch, at: Int) -> Bool {
+  is_branch(@nodes, tops(@splits), branch, at)
+}
+
+// An open split is inside an earlier one, and has at least two branches.
+spec fn Sweep.is_sound_split(self, split: Split, id: Int) -> Bool {
+  is_bar_at(@nodes, split.node, split.bar)
+    and if split.parent is some(parent) {
+      @leads_to(parent, split.node)
+        and split.open_branches >= 2
+        and if parent.split is some(outer) { Int(outer) < id }
+    }
+}
+
+spec fn Sweep.is_sound(self) -> Bool {
+  is_wired(@nodes)
+    and @splits.size <= 1 << 32
+    and (every id, split in @splits { @is_sound_split(split, id) })
+    and (every wire, branch in @on_wire { @leads_to(branch, bottom_of(@nodes, wire)) })
+    and if @trunk is some(trunk) { trunk.split is none and @leads_to(trunk, @nodes.size) }
+}
+
+// Some branches were given to the sweep, and others taken from it, and nothing was lost.
+spec fn Sweep.trades(self, before: Sweep, given: [Branch], taken: [Branch]) -> Bool {
+  @is_sound() and tops(@splits) == tops(before.splits) and every item: Item {
+    @surplus(item) + count_in(taken, item) == before.surplus(item) + count_in(given, item)
   }
 }
 
-spec fn Sweep.has_passed(self, nodes: [Node], end: Int) -> Bool {
-  0 <= end <= nodes.size
-    and are_nested(@splits)
-    and (if @trunk is some(trunk) { trunk.split is none })
-    and (every wire: Wire {
-      @on_wire.has(wire) == (0 <= top_of(nodes, wire) < end <= bottom_of(nodes, wire))
+// The wires that start above one node, and reach another or pass it, each have a branch.
+spec fn Sweep.has_wires(self, above: Int, reaching: Int) -> Bool {
+  every wire: Wire {
+    @on_wire.has(wire)
+      == (0 <= top_of(@nodes, wire) < above and bottom_of(@nodes, wire) >= reaching)
+  }
+}
+
+// What's true between one node and the next.
+spec fn Sweep.has_passed(self, end: Int) -> Bool {
+  0 <= end <= @nodes.size
+    and @is_sound()
+    and @has_wires(end, end)
+    and every item: Item { @surplus(item) == passed(@nodes, end, item) }
+}
+
+// What's true while a bar's upper lines arrive.
+spec fn Sweep.is_joining(self, at: Int, waiting: [Siblings]) -> Bool {
+  0 < at < @nodes.size
+    and @is_sound()
+    and are_sorted_out(waiting)
+    and (every siblings in waiting {
+      every branch in siblings.branches { @leads_to(branch, at) }
     })
-    and every item: Item { @surplus(item) == passed(nodes, end, item) }
+    and every item: Item {
+      @surplus(item) + count_waiting(waiting, item) == passed(@nodes, at, item)
+    }
+}
+
+// What's true once they've been folded into one branch.
+spec fn Sweep.has_joined(self, at: Int, branch: Branch) -> Bool {
+  0 < at < @nodes.size
+    and @is_sound()
+    and @has_wires(at, at + 1)
+    and @leads_to(branch, at)
+    and every item: Item {
+      @surplus(item) + branch.count(item) == passed(@nodes, at, item)
+    }
+}
+
+spec fn Sweep.is_complete(self, siblings: Siblings) -> Bool {
+  siblings.branches.size == expected(@splits, :branch_of(siblings.split))
+}
+
+spec fn Sweep.can_join(self, siblings: Siblings, bar: Bar, at: Int) -> Bool {
+  @is_sound()
+    and is_bar_at(@nodes, at, bar)
+    and siblings.are_of_one_split()
+    and 2 <= siblings.branches.size <= expected(@splits, :branch_of(siblings.split))
+    and every branch in siblings.branches { @leads_to(branch, at) }
+}
+
+spec fn has_one_more(waiting: [Siblings], before: [Siblings], added: Branch) -> Bool {
+  (every item: Item {
+    count_waiting(waiting, item) == count_waiting(before, item) + added.count(item)
+  })
+    and every at, siblings in waiting {
+      every index, branch in siblings.branches {
+        identical(branch, added)
+          or (at < before.size
+            and index < before[at].branches.size
+            and identical(branch, before[at].branches[index]))
+      }
+    }
+}
+
+spec fn are_blocks_of(blocks: [Block], branches: [Branch]) -> Bool {
+  blocks.size == branches.size
+    and every at, branch in branches { blocks[at] is :sequence(parts) and parts == branch.blocks }
+}
+
+spec fn side_by_side(branches: [Branch]) -> Route {
+  last = branches.last() else return :start
+  if branches.size == 1 {
+    last.route
+  } else {
+    :beside(side_by_side(branches[..branches.size - 1]), last.route)
+  }
 }
 
 spec fn Siblings.are_of_one_split(self) -> Bool {
@@ -106,22 +220,81 @@ proof fn counts_of_siblings(siblings: Siblings) {
   }
 }
 
-proof fn are_expected(sweep: Sweep, waiting: [Siblings]) {
-  require sweep.is_balanced(waiting), are_sorted_out(waiting)
+proof fn are_expected(sweep: Sweep, at: Int, waiting: [Siblings]) {
+  require sweep.is_joining(at, waiting)
   claim every siblings in waiting {
     siblings.branches.size
       <= if siblings.split is none { 1 } else { expected(sweep.splits, :branch_of(siblings.split)) }
   } by {
+    item = Item.branch_of(siblings.split)
     counts_of_siblings(siblings)
-    prove count_in(siblings.branches, :branch_of(siblings.split))
-      <= count_waiting(waiting, :branch_of(siblings.split))
+    prove count_in(siblings.branches, item) <= count_waiting(waiting, item)
+    prove sweep.surplus(item) + count_waiting(waiting, item) == passed(sweep.nodes, at, item)
+  }
+}
+
+// Branches that run between the same two bars of one kind can go side by side.
+proof fn fit_side_by_side(nodes: [Node], branches: [Branch], blocks: [Block], from: Int, to: Int) {
+  require branches.size > 0, are_blocks_of(blocks, branches)
+  require kind_at(nodes, from) is not none, kind_at(nodes, from) == kind_at(nodes, to)
+  require every branch in branches {
+    is_drawn(nodes, branch.route)
+      and reads_as(nodes, branch.route, branch.blocks)
+      and top(nodes, branch.route) == from
+      and bottom(nodes, branch.route) == to
+  }
+
+  spec route = side_by_side(branches)
+  claim is_drawn(nodes, route) and top(nodes, route) == from and bottom(nodes, route) == to
+  claim reads_as_branches(nodes, route, blocks)
+  claim every wire: Wire { times_along(route, wire) == count_in(branches, :wire(wire)) }
+  claim every item: Item {
+    if item is :node(node) { times_through(route, node) == count_in(branches, item) }
+  }
+
+  claim every id: StepId {
+    blocks.sum(inner => times_in(inner, id)) == count_in(branches, :step(id))
+  }
+
+  if branches.size > 1 {
+    fit_side_by_side(nodes, branches[..branches.size - 1], blocks[..blocks.size - 1], from, to)
+  }
+}
+
+proof fn make_a_group(sweep: Sweep, branches: [Branch], at: Int, joined: Block) {
+  require branches.size >= 2, sweep.is_sound()
+  require every branch in branches {
+    sweep.leads_to(branch, at) and branch.split == branches[0].split
+  }
+
+  require branches[0].split is some(id)
+    and Int(id) < sweep.splits.size
+    and joined is :group(bars, blocks)
+    and are_blocks_of(blocks, branches)
+    and bars.split == sweep.splits[id].bar
+    and is_bar_at(sweep.nodes, at, bars.join)
+
+  spec route = side_by_side(branches)
+  claim is_drawn(sweep.nodes, route)
+    and reads_as(sweep.nodes, route, [joined])
+    and route is :beside(_, _)
+  claim top(sweep.nodes, route) == top(sweep.nodes, branches[0].route)
+    and bottom(sweep.nodes, route) == at
+  claim every wire: Wire { times_along(route, wire) == count_in(branches, :wire(wire)) }
+  claim every item: Item {
+    if item is :node(node) { times_through(route, node) == count_in(branches, item) }
+  }
+
+  claim every step: StepId { times_in(joined, step) == count_in(branches, :step(step)) }
+
+  if joined is :group(_, inner) {
+    fit_side_by_side(sweep.nodes, branches, inner, top(sweep.nodes, branches[0].route), at)
   }
 }
 
 // With nothing on a wire, the innermost open split would have no branches. `loose` may be one.
 proof fn none_is_open(sweep: Sweep, loose: Branch?, from: Int) {
-  require sweep.on_wire.is_empty(), are_nested(sweep.splits), 0 <= from <= sweep.splits.size
-  require if sweep.trunk is some(trunk) { trunk.split is none }
+  require sweep.on_wire.is_empty(), sweep.is_sound(), 0 <= from <= sweep.splits.size
   require every id: SplitId {
     sweep.surplus(:branch_of(id)) + count_if_any(loose, :branch_of(id)) == 0
   }
@@ -132,15 +305,16 @@ proof fn none_is_open(sweep: Sweep, loose: Branch?, from: Int) {
   if from < sweep.splits.size {
     none_is_open(sweep, loose, from + 1)
     item = Item.branch_of(SplitId.at(sweep.splits, from))
-    prove every split in sweep.splits { count_if_any(split.parent, item) == 0 }
+    prove every split in sweep.splits { split.count(item) == 0 }
     prove sweep.held(item) == 0
   }
 }
 
-proof fn ends_with_trunk(sweep: Sweep, nodes: [Node]) {
-  require nodes.size > 0, sweep.has_passed(nodes, nodes.size)
-  claim sweep.trunk is some(trunk)
-    and every item: Item { trunk.count(item) == passed(nodes, nodes.size, item) }
+proof fn ends_with_trunk(sweep: Sweep) {
+  require sweep.nodes.size > 0, sweep.has_passed(sweep.nodes.size)
+  claim sweep.trunk is some(trunk) and every item: Item {
+    trunk.count(item) == passed(sweep.nodes, sweep.nodes.size, item)
+  }
 
   prove every wire, _ in sweep.on_wire { not sweep.on_wire.has(wire) }
 
