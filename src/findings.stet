@@ -1,15 +1,26 @@
 // All that's worked out about a drawing, with the promises that hold from end to end.
 import ./block { Block }
 import ./competition { Clash, both_claim, is_exclusive, parted_by }
+import ./cycle { always_rejoins }
 import ./drawing { Drawing, StepId, is_laid_out }
 import ./nesting
 import ./outline { Entry, times_listed }
+import ./route { Route, is_structure_of, is_whole_chart }
 import ./wiring
 
 pub data Findings { structure: Block, outline: List<Entry>, clashes: List<Clash> }
 
 pub fn examine(chart: Drawing) -> Findings {
   proved require is_laid_out(chart)
+
+  // The structure is the one that the chart's lines draw.
+  claim if succeeds {
+    wiring.nodes(chart) returns nodes and is_structure_of(nodes, result.structure)
+  }
+
+  // A chart is refused if a double bar could wait forever, as one that closes a choice would, or if
+  // a single bar could be reached by two branches.
+  claim if succeeds { wiring.nodes(chart) returns nodes and always_rejoins(nodes) }
 
   // Every step is in the outline exactly once.
   claim if succeeds {
@@ -34,7 +45,14 @@ pub fn examine(chart: Drawing) -> Findings {
     }
   }
 
-  structure = nesting.recover(chart, wiring.nodes(chart))
+  nodes = wiring.nodes(chart)
+  structure = nesting.recover(chart, nodes)
+  prove every route: Route {
+    if is_whole_chart(nodes, route) { always_rejoins(nodes) }
+  } by {
+    cycle.whole_chart_rejoins(nodes, route)
+  }
+
   clashes = competition.clashes(chart, structure)
   prove every clash in clashes {
     not is_exclusive(structure, clash.first, clash.second) and clash.first != clash.second
