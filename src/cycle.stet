@@ -1,8 +1,14 @@
 // Says how the robot goes through a chart, from SPEC.md's words and the lines alone: a single bar
 // chooses one branch, and a double bar starts or waits for all its branches. Only claims use this.
-part proofs/cycle
+part proofs/cycle, proofs/at_once
 
-import ./route { Route, bottom, is_drawn, is_whole_chart, kind_at, times_along, times_through, top }
+import ./block { Block, times_in }
+import ./competition { in_two_branches, parted_by }
+import ./drawing { Kind, StepId }
+import ./route {
+  Route, bottom, is_drawn, is_structure_of, is_whole_chart, block_count, kind_at, line_count,
+  reads_as, reads_as_branches, step_at, times_along, times_through, top,
+}
 import ./wiring { Node, Wire, bottom_of, is_wired, is_wired_at, top_of }
 
 // The lines that work has got to so far, in one pass of the cycle.
@@ -71,5 +77,21 @@ pub spec fn always_rejoins(nodes: [Node]) -> Bool {
     if is_possible(nodes, now) {
       not waits_forever(nodes, now) and not meets_at_single_bar(nodes, now)
     }
+  }
+}
+
+// Work has got to this step, and hasn't left it.
+spec fn is_running(nodes: [Node], now: Progress, id: StepId) -> Bool {
+  any node in nodes {
+    node is :step(found, _, _)
+      and found == id
+      and is_ready(node, now)
+      and not now.has_any(node.below())
+  }
+}
+
+pub spec fn can_run_at_once(nodes: [Node], a: StepId, b: StepId) -> Bool {
+  a != b and any now: Progress {
+    is_possible(nodes, now) and is_running(nodes, now, a) and is_running(nodes, now, b)
   }
 }

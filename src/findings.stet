@@ -1,7 +1,7 @@
 // All that's worked out about a drawing, with the promises that hold from end to end.
 import ./block { Block }
 import ./competition { Clash, both_claim, is_exclusive, parted_by }
-import ./cycle { always_rejoins }
+import ./cycle { always_rejoins, can_run_at_once }
 import ./drawing { Drawing, StepId, is_laid_out }
 import ./nesting
 import ./outline { Entry, times_listed }
@@ -45,6 +45,16 @@ pub fn examine(chart: Drawing) -> Findings {
     }
   }
 
+  // By the lines alone, two steps with a shared claim are reported exactly when some choices and
+  // some timing would have both running at the same moment.
+  claim if succeeds {
+    wiring.nodes(chart) returns nodes and every clash: Clash {
+      (result.clashes.has(clash)
+          or result.clashes.has(Clash { ..clash, first: clash.second, second: clash.first }))
+        == (both_claim(chart, clash) and can_run_at_once(nodes, clash.first, clash.second))
+    }
+  }
+
   nodes = wiring.nodes(chart)
   structure = nesting.recover(chart, nodes)
   prove every route: Route {
@@ -58,6 +68,14 @@ pub fn examine(chart: Drawing) -> Findings {
     not is_exclusive(structure, clash.first, clash.second) and clash.first != clash.second
   } by {
     competition.parallel_is_not_exclusive(structure, clash.first, clash.second)
+  }
+
+  prove every clash: Clash {
+    can_run_at_once(nodes, clash.first, clash.second)
+      == (parted_by(structure, :parallel, clash.first, clash.second)
+        or parted_by(structure, :parallel, clash.second, clash.first))
+  } by {
+    cycle.parallel_is_at_once(nodes, structure, clash.first, clash.second)
   }
 
   Findings { structure, outline: outline.entries(structure), clashes }
