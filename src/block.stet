@@ -12,6 +12,14 @@ pub type Bars { pub readonly split: Bar, pub readonly join: Bar }
 // Every group gets its bars from here, so a mismatch can't become part of a Block.
 pub fn Bars.new(split: Bar, join: Bar) -> Bars {
   claim fails == (split.kind != join.kind)
+  claim if fails reason {
+    reason.place == join.place and match reason.problem {
+      :choice_closed_by_double_bar(place) => place == split.place and split.kind is :choice
+      :parallel_closed_by_single_bar(place) => place == split.place and split.kind is :parallel
+      else => false
+    }
+  }
+
   claim if succeeds { result.split == split and result.join == join }
 
   if split.kind != join.kind {

@@ -3,10 +3,10 @@ import ./block { Block }
 import ./competition { Clash, both_claim, is_exclusive, parted_by }
 import ./cycle { always_rejoins, can_run_at_once }
 import ./drawing { Drawing, StepId, is_laid_out }
-import ./nesting
+import ./nesting { is_misjoined }
 import ./outline { Entry, times_listed }
 import ./route { Route, is_structure_of, is_whole_chart }
-import ./wiring
+import ./wiring { is_miswired }
 
 pub data Findings { structure: Block, outline: List<Entry>, clashes: List<Clash> }
 
@@ -53,6 +53,12 @@ pub fn examine(chart: Drawing) -> Findings {
           or result.clashes.has(Clash { ..clash, first: clash.second, second: clash.first }))
         == (both_claim(chart, clash) and can_run_at_once(nodes, clash.first, clash.second))
     }
+  }
+
+  // A refusal points at a line, a step or a bar that has the problem.
+  claim if fails reason {
+    is_miswired(chart, reason)
+      or (wiring.nodes(chart) returns nodes and is_misjoined(chart, nodes, reason))
   }
 
   nodes = wiring.nodes(chart)

@@ -1,13 +1,13 @@
 // Recovers a chart's nested structure in one sweep from top to bottom. Each wire carries the blocks
 // since its branch began, and a bar that joins wires folds them into a group.
-part proofs/nesting
+part rules/nesting, proofs/nesting
 
 import ./block { Bars, Block, times_in }
-import ./drawing { Drawing, StepId }
-import ./refusal { Place, Refusal }
+import ./drawing { Drawing, Kind, StepId }
+import ./refusal { Place, Problem, Refusal }
 import ./route {
-  Route, bottom, is_drawn, is_structure_of, is_whole_chart, kind_at, reads_as, reads_as_branches,
-  times_along, times_through, top,
+  Route, bottom, is_drawn, is_structure_of, is_whole_chart, kind_at, step_at, reads_as,
+  reads_as_branches, times_along, times_through, top,
 }
 import ./wiring {
   Bar, Node, Wire, bottom_of, has_each_step, has_no_repeats, is_wired, is_wired_at, times_wired,
@@ -48,6 +48,13 @@ pub fn recover(chart: Drawing, nodes: [Node]) -> Block {
   // It's what the lines draw, so each step is in its own branch, and each split has its own join.
   claim if succeeds { is_structure_of(nodes, result) }
 
+  // A refusal points at a step or a bar that has the problem, and names a split that it comes from.
+  claim if fails reason { is_misjoined(chart, nodes, reason) }
+
+  prove if nodes.is_empty() and chart.steps.size > 0 {
+    times_wired(nodes, StepId.at(chart.steps, 0)) == 0
+  }
+
   if nodes.is_empty() {
     fail Refusal { place: Place { line: 1, column: 1 }, problem: :no_steps }
   }
@@ -79,6 +86,7 @@ fn Sweep.pass_step(edit self, chart: Drawing, nodes: [Node], at: Size) {
   proved require @nodes == nodes and has_each_step(nodes, chart) and @has_passed(at)
   proved require nodes.get(at) is some(:step(_, _, _))
   claim if succeeds { @has_passed(at + 1) }
+  claim if fails reason { is_step_at_fault(chart, nodes, at, reason) }
 
   :step(id, above, below) = nodes[at] else never
   prove is_wired_at(nodes, at) and is_wired_at(nodes, 0)
@@ -111,6 +119,9 @@ fn Sweep.pass_step(edit self, chart: Drawing, nodes: [Node], at: Size) {
   if below is some(wire) {
     @put_on(wire, branch)
   } else if branch.split is some(split) {
+    proof if @on_wire.is_empty() { none_is_open(self, branch, 0) }
+    prove runs_from(nodes, arrived.route, @splits[split].bar.place, at)
+    prove any wire, _ in @on_wire { 0 <= top_of(nodes, wire) < at < bottom_of(nodes, wire) }
     fail Refusal { place, problem: :never_rejoins(@splits[split].bar.place) }
   } else {
     @trunk = branch
@@ -177,7 +188,9 @@ fn Sweep.send_down(edit self, take branch: Branch, bar: Bar, wires: [Wire], at: 
 }
 
 fn Sweep.add_split(edit self, take split: Split) -> SplitId {
-  proved require @is_sound() and @is_sound_split(split, @splits.size)
+  proved require @is_sound()
+    and @is_sound_split(split, @splits.size)
+    and are_above(tops(@splits), split.node)
   claim @is_sound() and @splits == old @splits + [split] and Int(result) == old @splits.size
 
   @splits.push(split)
@@ -190,6 +203,9 @@ fn Sweep.add_split(edit self, take split: Split) -> SplitId {
 fn Sweep.join(edit self, bar: Bar, wires: [Wire], at: ProofOnly<Int>) -> Branch {
   proved require is_bar_at(@nodes, at, bar) and wires == @nodes[at].above() and @has_passed(at)
   claim if succeeds { @has_joined(at, result) }
+  claim if fails reason {
+    reason.place == bar.place and is_bad_join(@nodes, at, reason.problem)
+  }
 
   prove is_wired_at(@nodes, at) and is_wired_at(@nodes, 0)
   prove every wire: Wire { wires.has(wire) == (bottom_of(@nodes, wire) == at) }
@@ -209,6 +225,7 @@ fn Sweep.join(edit self, bar: Bar, wires: [Wire], at: ProofOnly<Int>) -> Branch 
   if waiting.size > 1 {
     prove waiting[0].split != waiting[1].split
     innermost = waiting.filter_map(siblings => siblings.split).max() else never
+    proof crosses_out(self, at, waiting, innermost)
     fail Refusal { place: bar.place, problem: :crosses_out_of(@splits[innermost].bar.place) }
   }
 
@@ -239,6 +256,10 @@ fn Sweep.close_whole_splits(edit self, edit waiting: List<Siblings>, bar: Bar, a
     @is_joining(at, waiting) and waiting.last() is some(last) and not @is_complete(last)
   }
 
+  claim if fails reason {
+    reason.place == bar.place and is_bad_join(@nodes, at, reason.problem)
+  }
+
   loop {
     invariant @is_joining(at, waiting) and waiting.size > 0
 
@@ -259,7 +280,12 @@ fn Sweep.close(edit self, take siblings: Siblings, bar: Bar, at: ProofOnly<Int>)
     @trades(old self, given: siblings.branches, taken: [result]) and @leads_to(result, at)
   }
 
+  claim if fails reason {
+    reason.place == bar.place and is_bad_join(@nodes, at, reason.problem)
+  }
+
   proof counts_of_siblings(siblings)
+  proof siblings_close_their_split(self, siblings, bar, at)
   spec (before, branches) = (self, siblings.branches)
   edit split = @splits[siblings.split else never]
   var parent = split.parent.take() else never
@@ -281,7 +307,12 @@ fn Sweep.merge_early(edit self, take siblings: Siblings, bar: Bar, at: ProofOnly
     @trades(old self, given: siblings.branches, taken: [result]) and @leads_to(result, at)
   }
 
+  claim if fails reason {
+    reason.place == bar.place and is_bad_join(@nodes, at, reason.problem)
+  }
+
   proof counts_of_siblings(siblings)
+  proof siblings_close_their_split(self, siblings, bar, at)
   spec (before, branches) = (self, siblings.branches)
   edit split = @splits[siblings.split else never]
   split.open_branches -= siblings.branches.size - 1

@@ -83,6 +83,10 @@ spec fn is_bar_at(nodes: [Node], at: Int, bar: Bar) -> Bool {
 
 spec fn tops(splits: [Split]) -> [Int] { splits.map(split => split.node) }
 
+spec fn are_above(splits: [Int], at: Int) -> Bool {
+  every node in splits { node < at }
+}
+
 // The branch's blocks are what's drawn on its route, from its split down to the node `at`.
 spec fn is_branch(nodes: [Node], splits: [Int], branch: Branch, at: Int) -> Bool {
   is_drawn(nodes, branch.route)
@@ -101,6 +105,7 @@ spec fn Sweep.leads_to(self, branch: Branch, at: Int) -> Bool {
 // An open split is inside an earlier one, and has at least two branches.
 spec fn Sweep.is_sound_split(self, split: Split, id: Int) -> Bool {
   is_bar_at(@nodes, split.node, split.bar)
+    and @nodes[split.node].below().size > 1
     and if split.parent is some(parent) {
       @leads_to(parent, split.node)
         and split.open_branches >= 2
@@ -111,6 +116,9 @@ spec fn Sweep.is_sound_split(self, split: Split, id: Int) -> Bool {
 spec fn Sweep.is_sound(self) -> Bool {
   is_wired(@nodes)
     and @splits.size <= 1 << 32
+    and (every later in 0..@splits.size {
+      every earlier in 0..later { @splits[earlier].node < @splits[later].node }
+    })
     and (every id, split in @splits { @is_sound_split(split, id) })
     and (every wire, branch in @on_wire { @leads_to(branch, bottom_of(@nodes, wire)) })
     and if @trunk is some(trunk) { trunk.split is none and @leads_to(trunk, @nodes.size) }
@@ -134,6 +142,7 @@ spec fn Sweep.has_wires(self, above: Int, reaching: Int) -> Bool {
 // What's true between one node and the next.
 spec fn Sweep.has_passed(self, end: Int) -> Bool {
   0 <= end <= @nodes.size
+    and are_above(tops(@splits), end)
     and @is_sound()
     and @has_wires(end, end)
     and every item: Item { @surplus(item) == passed(@nodes, end, item) }
@@ -144,6 +153,7 @@ spec fn Sweep.is_joining(self, at: Int, waiting: [Siblings]) -> Bool {
   0 < at < @nodes.size
     and @is_sound()
     and are_sorted_out(waiting)
+    and are_above(tops(@splits), at)
     and (every siblings in waiting {
       every branch in siblings.branches { @leads_to(branch, at) }
     })
@@ -157,6 +167,7 @@ spec fn Sweep.has_joined(self, at: Int, branch: Branch) -> Bool {
   0 < at < @nodes.size
     and @is_sound()
     and @has_wires(at, at + 1)
+    and are_above(tops(@splits), at)
     and @leads_to(branch, at)
     and every item: Item {
       @surplus(item) + branch.count(item) == passed(@nodes, at, item)
@@ -167,10 +178,17 @@ spec fn Sweep.is_complete(self, siblings: Siblings) -> Bool {
   siblings.branches.size == expected(@splits, :branch_of(siblings.split))
 }
 
+spec fn share_nothing(branches: [Branch]) -> Bool {
+  every item: Item {
+    item is :step(_) | :branch_of(_) or count_in(branches, item) <= 1
+  }
+}
+
 spec fn Sweep.can_join(self, siblings: Siblings, bar: Bar, at: Int) -> Bool {
   @is_sound()
     and is_bar_at(@nodes, at, bar)
     and siblings.are_of_one_split()
+    and share_nothing(siblings.branches)
     and 2 <= siblings.branches.size <= expected(@splits, :branch_of(siblings.split))
     and every branch in siblings.branches { @leads_to(branch, at) }
 }
@@ -222,6 +240,12 @@ proof fn counts_of_siblings(siblings: Siblings) {
 
 proof fn are_expected(sweep: Sweep, at: Int, waiting: [Siblings]) {
   require sweep.is_joining(at, waiting)
+  claim every siblings in waiting { share_nothing(siblings.branches) } by {
+    prove every item: Item {
+      count_in(siblings.branches, item) <= count_waiting(waiting, item)
+    }
+  }
+
   claim every siblings in waiting {
     siblings.branches.size
       <= if siblings.split is none { 1 } else { expected(sweep.splits, :branch_of(siblings.split)) }
@@ -231,6 +255,63 @@ proof fn are_expected(sweep: Sweep, at: Int, waiting: [Siblings]) {
     prove count_in(siblings.branches, item) <= count_waiting(waiting, item)
     prove sweep.surplus(item) + count_waiting(waiting, item) == passed(sweep.nodes, at, item)
   }
+}
+
+proof fn siblings_close_their_split(sweep: Sweep, siblings: Siblings, bar: Bar, at: Int) {
+  require sweep.can_join(siblings, bar, at)
+  claim siblings.split is some(id)
+    and sweep.splits.get(Int(id)) is some(split)
+    and closes(sweep.nodes, at, split.bar.place, split.bar.kind)
+
+  (one, other) = (siblings.branches[0], siblings.branches[1])
+  prove every item: Item {
+    one.count(item) + other.count(item) <= count_in(siblings.branches, item)
+  }
+
+  branches_are_apart(sweep.nodes, one, other)
+  if siblings.split is some(id) {
+    place = sweep.splits[id].bar.place
+    prove runs_from(sweep.nodes, one.route, place, at)
+      and runs_from(sweep.nodes, other.route, place, at)
+  }
+}
+
+proof fn branches_are_apart(nodes: [Node], one: Branch, other: Branch) {
+  require every item: Item {
+    item is :step(_) | :branch_of(_) or one.count(item) + other.count(item) <= 1
+  }
+
+  claim are_apart(nodes, one.route, other.route)
+
+  prove every wire: Wire { one.count(:wire(wire)) + other.count(:wire(wire)) <= 1 }
+  prove every at in 0..nodes.size { one.count(:node(at)) + other.count(:node(at)) <= 1 }
+}
+
+// The siblings next to those of the innermost split come from a split above it.
+proof fn crosses_out(sweep: Sweep, at: Int, waiting: [Siblings], innermost: SplitId) {
+  require sweep.is_joining(at, waiting), waiting.size > 1
+  require any siblings in waiting { siblings.split == innermost }
+  require every siblings in waiting {
+    if siblings.split is some(id) { id <= innermost }
+  }
+
+  claim sweep.splits.get(Int(innermost)) is some(split)
+    and is_bad_join(sweep.nodes, at, :crosses_out_of(split.bar.place))
+
+  inner = waiting.find_where(siblings => siblings.split == innermost) else 0
+  outer = if inner == 0 { 1 } else { inner - 1 }
+  (branch, outsider) = (waiting[inner].branches[0], waiting[outer].branches[0])
+  prove every item: Item {
+    branch.count(item) + outsider.count(item) <= count_waiting(waiting, item)
+  } by {
+    prove branch.count(item) <= count_in(waiting[inner].branches, item)
+    prove outsider.count(item) <= count_in(waiting[outer].branches, item)
+  }
+
+  branches_are_apart(sweep.nodes, branch, outsider)
+  prove sweep.leads_to(branch, at) and sweep.leads_to(outsider, at)
+  prove top(sweep.nodes, outsider.route) < top(sweep.nodes, branch.route)
+  prove runs_from(sweep.nodes, branch.route, sweep.splits[innermost].bar.place, at)
 }
 
 // Branches that run between the same two bars of one kind can go side by side.

@@ -1,0 +1,86 @@
+// Says what's wrong with the lines at the place where a chart's structure is refused.
+part of nesting
+
+pub spec fn is_misjoined(chart: Drawing, nodes: [Node], reason: Refusal) -> Bool {
+  if reason.problem is :no_steps {
+    chart.steps.is_empty() and reason.place == Place { line: 1, column: 1 }
+  } else {
+    any at, node in nodes {
+      is_step_at_fault(chart, nodes, at, reason)
+        or (node is :bar(bar, _, _)
+          and bar.place == reason.place
+          and is_bad_join(nodes, at, reason.problem))
+    }
+  }
+}
+
+spec fn place_of_step(chart: Drawing, nodes: [Node], at: Int) -> Place? {
+  if step_at(nodes, at) is some(id) and chart.steps.get(Int(id)) is some(step) {
+    step.place
+  } else {
+    none
+  }
+}
+
+spec fn is_step_at_fault(chart: Drawing, nodes: [Node], at: Int, reason: Refusal) -> Bool {
+  0 <= at < nodes.size
+    and place_of_step(chart, nodes, at) == reason.place
+    and match reason.problem {
+      :second_start(first) =>
+        at > 0 and nodes[at].above().is_empty() and place_of_step(chart, nodes, 0) == first
+
+      // A branch of the split ends here, while another line goes on past.
+      :never_rejoins(split) => nodes[at].below().is_empty()
+        and (any branch: Route { runs_from(nodes, branch, split, at) })
+        and any wire: Wire { 0 <= top_of(nodes, wire) < at < bottom_of(nodes, wire) }
+      else => false
+    }
+}
+
+spec fn is_bad_join(nodes: [Node], at: Int, problem: Problem) -> Bool {
+  match problem {
+    :choice_closed_by_double_bar(split) =>
+      kind_at(nodes, at) is some(:parallel) and closes(nodes, at, split, :choice)
+    :parallel_closed_by_single_bar(split) =>
+      kind_at(nodes, at) is some(:choice) and closes(nodes, at, split, :parallel)
+
+    // A branch of the split meets a line that has come from above the split without going through
+    // it. That the split's other branches haven't all come too is only tested.
+    :crosses_out_of(split) => any branch: Route {
+      runs_from(nodes, branch, split, at) and any outsider: Route {
+        is_drawn(nodes, outsider)
+          and bottom(nodes, outsider) == at
+          and top(nodes, outsider) < top(nodes, branch)
+          and are_apart(nodes, branch, outsider)
+      }
+    }
+    else => false
+  }
+}
+
+// Two branches leave a split of this kind, and first meet again at the node `at`.
+spec fn closes(nodes: [Node], at: Int, split: Place, kind: Kind) -> Bool {
+  any one: Route {
+    runs_from(nodes, one, split, at)
+      and kind_at(nodes, top(nodes, one)) == kind
+      and any other: Route {
+        runs_from(nodes, other, split, at)
+          and top(nodes, other) == top(nodes, one)
+          and are_apart(nodes, one, other)
+      }
+  }
+}
+
+spec fn runs_from(nodes: [Node], route: Route, split: Place, to: Int) -> Bool {
+  is_drawn(nodes, route)
+    and bottom(nodes, route) == to
+    and nodes.get(top(nodes, route)) is some(:bar(bar, _, below))
+    and bar.place == split
+    and below.size > 1
+}
+
+// The routes share nothing but their ends.
+spec fn are_apart(nodes: [Node], one: Route, other: Route) -> Bool {
+  (every wire: Wire { times_along(one, wire) + times_along(other, wire) <= 1 })
+    and every at in 0..nodes.size { times_through(one, at) + times_through(other, at) <= 1 }
+}
