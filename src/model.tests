@@ -2,14 +2,32 @@
 // a double bar starts or waits for all its branches.
 import ./sketch { Sketch }
 
-// A chart is well nested if it shrinks to one line, by dropping a line that runs between the same
-// two bars as another, if they're of one kind, and by removing whatever a line only passes through.
+// A chart is well nested if it shrinks to one line.
 pub fn is_well_nested(chart: Sketch) -> Bool {
+  chart.lanes.is_empty() and shrunk(chart, chart.nodes.size - 1).size == 1
+}
+
+// Returns the first node whose lines don't shrink to one, given just what's drawn down to there, or
+// that ends while other lines go on.
+pub fn first_at_fault(chart: Sketch) -> Int? {
+  for number in 1..chart.nodes.size {
+    lines = shrunk(chart, number)
+    if lines.count(line => line.1 == number) > 1 { return number }
+    if chart.nodes[number].outputs.is_empty() and lines.size > 1 { return number }
+  }
+
+  none
+}
+
+// Returns what's left of the lines down to the node `last`, by dropping a line that runs between
+// the same two bars as another, if they're of one kind, and by removing whatever a line only passes
+// through. A line that goes on past `last` gets an end of its own.
+fn shrunk(chart: Sketch, last: Int) -> List<(Int, Int)> {
   var lines = List<(Int, Int)>()
-  for from, node in chart.nodes {
+  for from, node in chart.nodes[..last] {
     for wire in node.outputs {
-      to = chart.nodes.find_where(other => other.inputs.has(wire)) else return false
-      lines.push((from, to))
+      to = chart.nodes[..=last].find_where(other => other.inputs.has(wire))
+      lines.push((from, to else chart.nodes.size + wire))
     }
   }
 
@@ -30,10 +48,10 @@ pub fn is_well_nested(chart: Sketch) -> Bool {
       lines.push((from, to))
     }
 
-    if lines.size == size_before { return false }
+    if lines.size == size_before { break }
   }
 
-  true
+  lines
 }
 
 // One way that the robot could go through the chart.

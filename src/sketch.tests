@@ -55,7 +55,7 @@ pub fn Sketch.picture(self, pen: Pen) -> Text {
   var rows = List<Text>(), passing = List<Int>()
   for number, node in @nodes {
     passing.retain(wire => not node.inputs.has(wire))
-    columns = (node.inputs + node.outputs).map(wire => @column_of(wire)).sorted()
+    columns = @columns_of(node)
     text = match node.part {
       :step(claims) => "{number} {pen.label}" + claims.map(name => "[{name}]").join("")
       :bar(is_double) => {
@@ -70,6 +70,11 @@ pub fn Sketch.picture(self, pen: Pen) -> Text {
   }
 
   rows.join("\n")
+}
+
+// Returns where a node's lines are, from left to right, counting from 0.
+pub fn Sketch.columns_of(self, node: Node) -> List<Int> {
+  (node.inputs + node.outputs).map(wire => @column_of(wire)).sorted()
 }
 
 fn Sketch.column_of(self, wire: Int) -> Int {

@@ -3,6 +3,7 @@ import random
 import ./drawing
 import ./findings
 import ./model { Relation }
+import ./refusal { Place }
 import ./sketch { Pen, Sketch }
 
 // A step's line in the printed outline, with the headings above it as positions in that outline.
@@ -39,16 +40,21 @@ fn claims_of(drawn: Sketch, number: Int) -> [Text] {
   claims
 }
 
+fn place_of(drawn: Sketch, number: Int) -> Place {
+  Place { line: 2 * number + 1, column: drawn.columns_of(drawn.nodes[number])[0] + 1 }
+}
+
 // Returns whether the chart was accepted.
 fn compare_with_model(drawn: Sketch, pen: Pen) -> Bool {
   chart = drawing.read(drawn.picture(pen))
-  found = findings.examine(chart) catch _ {
+  found = findings.examine(chart) catch reason {
     expect not model.is_well_nested(drawn)
+    expect model.first_at_fault(drawn) is some(number) and reason.place == place_of(drawn, number)
     return false
   }
 
   runs = model.all_runs(drawn)
-  expect model.is_well_nested(drawn)
+  expect model.is_well_nested(drawn) and model.first_at_fault(drawn) is none
   expect not runs.any(run => run.went_wrong)
 
   lines = found.outline.map(entry => entry.line(chart))
@@ -143,4 +149,29 @@ test "a deeper chart is accepted, until any one of its bars is changed" (seed: u
     changed.nodes[number].part = :bar(not is_double)
     expect findings.examine(drawing.read(changed.picture(pen))) fails _
   }
+}
+
+// Adds a node anywhere, whether or not it suits the bars above it. Most are of the chart's usual
+// kind of bar, or nearly every chart would be refused at its first join.
+fn add_any_node(edit drawn: Sketch, edit rng: random.Rng, is_usually_double: Bool) {
+  lanes = drawn.lanes.size
+  inputs = 1 + rng.below(min(lanes, 4))
+  lane = rng.below(lanes - inputs + 1)
+  outputs = 1 + rng.below(3)
+  if inputs == 1 and outputs == 1 {
+    is_dead_end = lanes > 1 and rng.below(4) == 0
+    drawn.add(:step(["hand"]), lane, 1, if is_dead_end { 0 } else { 1 })
+  } else {
+    drawn.add(:bar(is_usually_double != (rng.below(8) == 0)), lane, inputs, outputs)
+  }
+}
+
+test "a tangled chart is refused at its first fault" (seed: u64, pen: Pen, is_double: Bool) {
+  var rng = random.new(seed), drawn = Sketch.started()
+  for _ in 0..rng.below(10) { add_any_node(edit drawn, edit rng, is_double) }
+  if drawn.lanes.size > 1 {
+    drawn.add(:bar(is_double), lane: 0, inputs: drawn.lanes.size, outputs: 1)
+  }
+
+  _ = compare_with_model(drawn.finished(), pen)
 }
