@@ -48,6 +48,7 @@ pub fn read(file: [u8], symbols: Symbols = :narrow) -> Drawing {
   }
 
   claim if succeeds { is_laid_out(result) }
+  claim terminates
 
   // A refusal points at a cell that has the problem. `check_numbers` says so of a repeated number.
   claim if fails reason and reason.problem is not :repeated_number(_, _) {

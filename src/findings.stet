@@ -61,6 +61,8 @@ pub fn examine(chart: Drawing) -> Findings {
       or (wiring.nodes(chart) returns nodes and is_misjoined(chart, nodes, reason))
   }
 
+  claim terminates
+
   nodes = wiring.nodes(chart)
   structure = nesting.recover(chart, nodes)
   prove every route: Route {

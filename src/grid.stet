@@ -18,6 +18,13 @@ const byte_order_mark = "\u{feff}"
 
 // Returns the file's lines, without their endings. They aren't yet known to be UTF-8.
 pub fn lines(file: [u8]) -> List<[u8]> {
+  // Only the line endings and a byte order mark are left out.
+  claim {
+    parts = (file.strip_prefix(byte_order_mark) else file).parts('\n')
+    result.size == parts.size
+      and every at, line in result { parts[at] == line or parts[at] == line + ['\r'] }
+  }
+
   content = file.strip_prefix(byte_order_mark) else file
   content.split('\n').map(line => line.strip_suffix("\r") else line)
 }

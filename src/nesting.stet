@@ -241,6 +241,7 @@ fn Sweep.join(edit self, bar: Bar, wires: [Wire], at: ProofOnly<Int>) -> Branch 
 fn add_arrival(edit waiting: List<Siblings>, take branch: Branch) {
   proved require are_sorted_out(waiting)
   claim are_sorted_out(waiting) and waiting.size > 0 and has_one_more(waiting, old waiting, branch)
+  claim waiting[waiting.size - 1].split == branch.split
 
   if waiting.is_empty() or waiting[waiting.size - 1].split != branch.split {
     waiting.push(Siblings { split: branch.split, branches: [] })
@@ -262,6 +263,7 @@ fn Sweep.close_whole_splits(edit self, edit waiting: List<Siblings>, bar: Bar, a
 
   loop {
     invariant @is_joining(at, waiting) and waiting.size > 0
+    decreases if waiting[waiting.size - 1].split is some(id) { Int(id) + 1 } else { 0 }
 
     proof are_expected(self, at, waiting)
     if not @is_whole_split(waiting[waiting.size - 1]) { return }
@@ -278,6 +280,10 @@ fn Sweep.close(edit self, take siblings: Siblings, bar: Bar, at: ProofOnly<Int>)
   proved require @can_join(siblings, bar, at) and @is_complete(siblings)
   claim if succeeds {
     @trades(old self, given: siblings.branches, taken: [result]) and @leads_to(result, at)
+  }
+
+  claim if succeeds and result.split is some(outer) {
+    siblings.split is some(inner) and outer < inner
   }
 
   claim if fails reason {

@@ -21,6 +21,9 @@ pub fn nodes(chart: Drawing) -> List<Node> {
   claim if succeeds { is_wired(result) and has_each_step(result, chart) }
   claim if fails reason { is_miswired(chart, reason) }
 
+  // A column has 64 bits, which is the only limit.
+  claim never panics except [Mark.end_column]
+
   // A line that's out of place explains more than the step that it misses, so it's reported first.
   for index, row in chart.rows {
     invariant every done in chart.rows[..index] {
@@ -67,7 +70,7 @@ table Side | offset: Int {
 
 // Returns the marks in the next row up or down that share a column with `mark`.
 fn touching(chart: Drawing, mark: Mark, side: Side) -> [Mark] {
-  proved require is_laid_out(chart)
+  proved require is_within(chart, mark)
   claim result == neighbors(chart, mark, side)
 
   row = chart.rows.get(mark.place.line - 1 + side.offset) else return []
@@ -83,14 +86,14 @@ fn touching(chart: Drawing, mark: Mark, side: Side) -> [Mark] {
 }
 
 fn lines_touching(chart: Drawing, mark: Mark, side: Side) -> List<Mark> {
-  proved require is_laid_out(chart)
+  proved require is_within(chart, mark)
   claim result == pieces_at(chart, mark, side)
 
   touching(chart, mark, side).filter(other => other.shape is :line)
 }
 
 fn check_line(chart: Drawing, piece: Mark) {
-  proved require is_laid_out(chart) and piece.shape is :line
+  proved require is_within(chart, piece) and piece.shape is :line
   claim if succeeds { is_attached(chart, piece) }
   claim if fails reason {
     reason.place == piece.place and has_problem(chart, piece, reason.problem)
@@ -112,12 +115,13 @@ fn check_line(chart: Drawing, piece: Mark) {
 }
 
 fn wire_from(chart: Drawing, top: Mark) -> Wire {
-  proved require is_laid_out(chart)
+  proved require is_within(chart, top)
   claim result == lowest(chart, top).place
 
   var piece = top
   while touching(chart, piece, :below) is [next] and next.shape is :line {
-    invariant lowest(chart, piece) == lowest(chart, top)
+    invariant is_within(chart, piece) and lowest(chart, piece) == lowest(chart, top)
+    decreases chart.rows.size - piece.place.line
 
     piece = next
   }
@@ -126,7 +130,7 @@ fn wire_from(chart: Drawing, top: Mark) -> Wire {
 }
 
 fn node_at(chart: Drawing, mark: Mark) -> Node? {
-  proved require is_laid_out(chart)
+  proved require is_within(chart, mark)
   claim if succeeds {
     if result is some(node) { is_node_of(chart, mark, node) } else { mark.shape is :line }
   }

@@ -1,5 +1,9 @@
 part of wiring
 
+spec fn is_within(chart: Drawing, mark: Mark) -> Bool {
+  is_laid_out(chart) and 1 <= mark.place.line <= chart.rows.size
+}
+
 proof fn filter_is_slice(row: [Mark], mark: Mark, start: Int, end: Int) {
   require 0 <= start <= end <= row.size
   require every at, other in row { share_a_column(mark, other) == (start <= at < end) }
