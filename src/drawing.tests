@@ -33,6 +33,34 @@ test "bars are single or double in every alphabet" {
   expect shapes_in(each("=", "==+==", "＝＝", "╒═╧═╕", "╠══╗")) == [:bar(:parallel)]
 }
 
+// The claims take it on trust what each character draws, so all that could be mistaken are tried.
+test "each character draws its own kind of mark, or is refused" {
+  for (first, last) in [(0x21, 0x7e), (0x2010, 0x30ff), (0xff01, 0xffef)] {
+    for code in first..=last {
+      symbol = "{Char.of(u32(code)) else panic("these are all characters")}"
+      expected: List<Shape>? = if "|｜│║".contains(symbol) {
+        [:line]
+      } else if "-－−ー―─┌┬┐├┼┤└┴┘".contains(symbol) {
+        [:bar(:choice)]
+      } else if "=＝═╒╤╕╞╪╡╘╧╛╔╦╗╠╬╣╚╩╝".contains(symbol) {
+        [:bar(:parallel)]
+      } else if "#＃\u{3000}".contains(symbol) {
+        []
+      } else {
+        none
+      }
+
+      if "0123456789０１２３４５６７８９".contains(symbol) {
+        expect shapes_in(symbol) is [:step(_)]
+      } else if expected is some(shapes) {
+        expect shapes_in(symbol) == shapes
+      } else {
+        expect refusal_of(symbol) is some(reason) and reason.place == at(1, 1)
+      }
+    }
+  }
+}
+
 test "a row can hold several bars and lines" {
   expect shapes_in("+-+ | == ｜│") == [:bar(:choice), :line, :bar(:parallel), :line, :line]
 }
@@ -58,4 +86,79 @@ test "a number is used once, however it's written" {
 test "steps that name the same resource share it" {
   expect read("1 [hand]  2 Go [jig, Hand]  3").steps.map(step => step.claims.map(id => Int(id)))
     == [[0], [1, 0], []]
+}
+
+table Name | spelling: Str | respelling: Str {
+  hand     | "hand"        | "ＨＡＮＤ"
+  jig_1    | "jig 1"       | "Jig1"
+  jig_11   | "jig 11"      | "jig １１"
+  clamp    | "クランプ"    | "ｸﾗﾝﾌﾟ"
+  table    | "台"          | " 台 "
+  camera   | "camera (2)"  | "CAMERA（2）"
+  x        | "x"           | "X"
+}
+
+table Brackets | open: Str | comma: Str | close: Str {
+  ascii        | "["       | ","        | "]"
+  full_width   | "［"      | "，"       | "］"
+  lenticular   | "【"      | "、"       | "】"
+  half_width   | "["       | "､"        | "]"
+}
+
+table Word | text: Str {
+  english  | "Move 20 mm,"
+  japanese | "搬送、待機"
+  dashes   | "pre-heat+=#"
+  aside    | "(hand)「台」"
+}
+
+table Gap    | text: Str {
+  spaces     | "  "
+  full_width | "\u{3000}\u{3000}"
+  no_break   | "\u{a0}\u{a0}"
+  line       | " | "
+}
+
+data Mention { name: Name, is_respelled: Bool }
+type Mentions = List<Mention> where it.size > 0
+type Piece = word(Word) | claims(Brackets, Mentions)
+
+fn written(piece: Piece) -> Text {
+  match piece {
+    :word(word) => word.text
+    :claims(brackets, mentions) => {
+      names = mentions.map(each => if each.is_respelled {
+        each.name.respelling
+      } else {
+        each.name.spelling
+      })
+
+      "{brackets.open}{names.join(brackets.comma)}{brackets.close}"
+    }
+  }
+}
+
+test "each step in a row keeps its whole label, and all its claims" (
+  labels: List<List<Piece>>,
+  gap: Gap,
+) {
+  texts = labels.map(label => label.map(written).join(" "))
+  var row = "", seen = List<Name>()
+  for index, text in texts { row.add("{index} {text}".trim() + gap.text) }
+  steps = read(row).steps
+  expect steps.size == labels.size
+
+  for index, label in labels {
+    var claimed = List<Int>()
+    for piece in label {
+      :claims(_, mentions) = piece else continue
+      for mention in mentions {
+        seen.push_unique(mention.name)
+        claimed.push_unique(seen.find(mention.name) else panic("it has just been added"))
+      }
+    }
+
+    expect steps[index].number == "{index}" and steps[index].label == texts[index]
+    expect steps[index].claims.map(id => Int(id)) == claimed
+  }
 }
