@@ -1,6 +1,8 @@
 // These tests run the real main on a simulated machine.
 import tasks
 import server/scenarios { CommandResult, run_command, start_command, write_file }
+import ./sketch { Pen }
+import ./whole_charts
 
 const weld: [u8] = embed "../examples/weld.txt"
 const drill: [u8] = embed "../examples/drill.txt"
@@ -60,6 +62,22 @@ test "competing steps follow the outline, and exit with 1" with scenarios {
     """
   with_tool(() => {
     expect run_command("", input: weld) == CommandResult { exit_code: 1, stdout: expected }
+  })
+}
+
+test "a generated chart gets exactly the report that it should" (seed: u64, pen: Pen)
+    with scenarios {
+  (drawn, outline) = whole_charts.deeper_chart(seed, pen)
+  competing = whole_charts.competing_steps(drawn)
+  verdict = if competing.is_empty() { "No steps compete." } else { "Competing steps:" }
+  lines = outline + ["", verdict] + competing.map(line => "  {line}")
+  expected = CommandResult {
+    exit_code: if competing.is_empty() { 0 } else { 1 },
+    stdout: lines.join("\n") + "\n",
+  }
+
+  with_tool(() => {
+    expect run_command("", input: drawn.picture(pen)) == expected
   })
 }
 

@@ -49,6 +49,10 @@ pub table Pen | line: Str | single: Str | double: Str | label: Str {
   full_width  | "｜"      | "－"        | "＝"        | "搬送"
 }
 
+pub fn title(number: Int, claims: [Text], pen: Pen) -> Text {
+  "{number} {pen.label}" + claims.map(name => "[{name}]").join("")
+}
+
 const track_width = 24
 
 pub fn Sketch.picture(self, pen: Pen) -> Text {
@@ -57,7 +61,7 @@ pub fn Sketch.picture(self, pen: Pen) -> Text {
     passing.retain(wire => not node.inputs.has(wire))
     columns = @columns_of(node)
     text = match node.part {
-      :step(claims) => "{number} {pen.label}" + claims.map(name => "[{name}]").join("")
+      :step(claims) => title(number, claims, pen)
       :bar(is_double) => {
         stroke = if is_double { pen.double } else { pen.single }
         stroke.repeat((columns[columns.size - 1] - columns[0]) / unicode.display_width(stroke) + 1)
