@@ -91,7 +91,6 @@ fn Drawing.add_row(edit self, cells: [Cell]) {
   while at < cells.size {
     invariant 0 <= at <= cells.size and is_between_marks(cells, at)
     invariant are_marks_before(cells, at, marks)
-    invariant is_row(marks, @rows.size + 1)
     invariant if marks.last() is some(last) and at < cells.size {
       last.end_column() <= cells[at].place.column
     }
@@ -255,7 +254,6 @@ fn check_numbers(steps: [Step]) {
 
   var first_use = Map<Text, Place>()
   for at, step in steps {
-    invariant every earlier in steps[..at] { first_use.has(value_of(earlier.number)) }
     invariant every value, first in first_use {
       any earlier in steps[..at] { earlier.place == first and value_of(earlier.number) == value }
     }

@@ -51,19 +51,15 @@ pub fn recover(chart: Drawing, nodes: [Node]) -> Block {
   // A refusal points at a step or a bar that has the problem, and names a split that it comes from.
   claim if fails reason { is_misjoined(chart, nodes, reason) }
 
-  prove if nodes.is_empty() and chart.steps.size > 0 {
-    times_wired(nodes, StepId.at(chart.steps, 0)) == 0
-  }
-
   if nodes.is_empty() {
     fail Refusal { place: Place { line: 1, column: 1 }, problem: :no_steps }
   }
 
   var sweep = Sweep { nodes: proof_only(nodes) }
   for at, node in nodes {
+    // Each line that's under way has a branch, which holds what's drawn since its split.
     invariant sweep.nodes == nodes and sweep.has_passed(at)
 
-    prove is_wired_at(nodes, at)
     match node {
       :step(_, _, _) => sweep.pass_step(chart, nodes, at)
       :bar(bar, above, below) => {
@@ -194,7 +190,6 @@ fn Sweep.add_split(edit self, take split: Split) -> SplitId {
   claim @is_sound() and @splits == old @splits + [split] and Int(result) == old @splits.size
 
   @splits.push(split)
-  prove every id in 0..old @splits.size { tops(@splits)[id] == tops(old @splits)[id] }
   SplitId.at(@splits, @splits.size - 1)
 }
 
@@ -223,7 +218,6 @@ fn Sweep.join(edit self, bar: Bar, wires: [Wire], at: ProofOnly<Int>) -> Branch 
 
   proof are_expected(self, at, waiting)
   if waiting.size > 1 {
-    prove waiting[0].split != waiting[1].split
     innermost = waiting.filter_map(siblings => siblings.split).max() else never
     proof crosses_out(self, at, waiting, innermost)
     fail Refusal { place: bar.place, problem: :crosses_out_of(@splits[innermost].bar.place) }
@@ -332,11 +326,7 @@ fn group(bars: Bars, take branches: List<Branch>) -> Block {
   claim result is :group(ends, blocks) and ends == bars and are_blocks_of(blocks, branches)
 
   var blocks = List<Block>()
-  for done, branch in take branches {
-    invariant are_blocks_of(blocks, (old branches)[..done])
-
-    blocks.push(branch.into_block())
-  }
+  for branch in take branches { blocks.push(branch.into_block()) }
 
   :group(bars, blocks)
 }

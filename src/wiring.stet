@@ -30,9 +30,7 @@ pub fn nodes(chart: Drawing) -> List<Node> {
       every mark in done { is_attached(chart, mark) }
     }
 
-    for at, mark in row {
-      invariant every done in row[..at] { is_attached(chart, done) }
-
+    for mark in row {
       if mark.shape is :line { check_line(chart, mark) }
     }
   }

@@ -45,7 +45,6 @@ proof fn blocks_agree(nodes: [Node], route: Route, blocks: [Block], a: StepId, b
     end = if step_at(nodes, at) is none { cut } else { cut - 1 }
     blocks_agree(nodes, upper, blocks[..end], a, b)
     blocks_agree(nodes, lower, blocks[cut..], a, b)
-    prove blocks == blocks[..end] + blocks[end..cut] + blocks[cut..]
   }
 
   if route is :beside(left, right)
@@ -145,9 +144,6 @@ proof fn at_once_is_parallel(nodes: [Node], route: Route, now: Progress, a: Step
     at_once_is_parallel(nodes, one, now, a, b)
     at_once_is_parallel(nodes, other, now, a, b)
     running_is_under_way(nodes, one, now, a)
-    running_is_under_way(nodes, one, now, b)
-    running_is_under_way(nodes, other, now, a)
-    running_is_under_way(nodes, other, now, b)
   }
 }
 
@@ -248,7 +244,6 @@ proof fn parallel_can_run_at_once(nodes: [Node], route: Route, a: StepId, b: Ste
   both_get_to_run(nodes, route, now, a, b)
   running_agrees(nodes, route, now, a)
   running_agrees(nodes, route, now, b)
-  prove is_possible(nodes, now) and is_running(nodes, now, a) and is_running(nodes, now, b)
 }
 
 pub proof fn parallel_is_at_once(nodes: [Node], whole: Block, a: StepId, b: StepId) {
@@ -269,6 +264,8 @@ pub proof fn parallel_is_at_once(nodes: [Node], whole: Block, a: StepId, b: Step
       blocks_agree(nodes, route, blocks, a, b)
       blocks_agree(nodes, route, blocks, b, a)
       if are_parallel(nodes, route, a, b) { parallel_can_run_at_once(nodes, route, a, b) }
+
+      // Either step may be the one on the left.
       if are_parallel(nodes, route, b, a) { parallel_can_run_at_once(nodes, route, b, a) }
       prove every now: Progress {
         if a != b

@@ -92,8 +92,6 @@ proof fn wires_know_their_ends(nodes: [Node], at: Int) {
   }
 
   claim every wire: Wire { nodes[at].below().has(wire) == (top_of(nodes, wire) == at) }
-
-  prove is_wired_at(nodes, at)
 }
 
 proof fn whole_is_self_contained(nodes: [Node], route: Route) {
@@ -101,11 +99,6 @@ proof fn whole_is_self_contained(nodes: [Node], route: Route) {
   claim is_self_contained(nodes, route)
 
   lies_between_its_ends(nodes, route)
-  prove every wire: Wire {
-    if bottom_of(nodes, wire) >= 0 { top_of(nodes, wire) >= 0 }
-  } by {
-    prove is_wired_at(nodes, bottom_of(nodes, wire))
-  }
 }
 
 proof fn parts_are_self_contained(nodes: [Node], route: Route) {
@@ -126,7 +119,6 @@ proof fn entered_by_first_wires(nodes: [Node], route: Route, now: Progress) {
     times_along(route, wire) > 0 and now.reached.has(wire)
   }
 
-  wires_know_their_ends(nodes, top(nodes, route))
   if route is :series(upper, _, lower) {
     entered_by_first_wires(nodes, upper, now)
     lies_between_its_ends(nodes, lower)
@@ -149,8 +141,6 @@ proof fn finished_by_last_wires(nodes: [Node], route: Route, now: Progress) {
       every wire in node.above() { times_along(route, wire) == 0 or now.reached.has(wire) }
     }
 
-  wires_know_their_ends(nodes, bottom(nodes, route))
-  prove is_wired_at(nodes, 0)
   if route is :series(upper, _, lower) {
     finished_by_last_wires(nodes, lower, now)
     lies_between_its_ends(nodes, upper)
@@ -171,11 +161,8 @@ proof fn at_the_joint(nodes: [Node], upper: Route, at: Int, lower: Route, now: P
   claim is_finished(nodes, upper, now) == is_ready(nodes[at], now)
   claim is_entered(lower, now) == now.has_any(nodes[at].below())
 
-  wires_know_their_ends(nodes, at)
   lies_between_its_ends(nodes, upper)
   lies_between_its_ends(nodes, lower)
-  prove every wire in nodes[at].above() { times_along(upper, wire) > 0 }
-  prove every wire in nodes[at].below() { times_along(lower, wire) > 0 }
   finished_by_last_wires(nodes, upper, now)
   entered_by_first_wires(nodes, lower, now)
 }
@@ -218,18 +205,12 @@ proof fn orderly_is_obeyed(nodes: [Node], route: Route, now: Progress) {
     prove is_obeyed(nodes[at], now)
       == (starts_well(nodes, lower, now)
         and (is_finished(nodes, upper, now) or not is_entered(lower, now)))
-    prove is_obeyed_inside(nodes, route, now)
-      == (is_obeyed_inside(nodes, upper, now)
-        and is_obeyed(nodes[at], now)
-        and is_obeyed_inside(nodes, lower, now))
   }
 
   if route is :beside(left, right) {
     orderly_is_obeyed(nodes, left, now)
     orderly_is_obeyed(nodes, right, now)
     starting_side_by_side(nodes, left, right, now)
-    prove is_obeyed_inside(nodes, route, now)
-      == (is_obeyed_inside(nodes, left, now) and is_obeyed_inside(nodes, right, now))
   }
 }
 
@@ -336,7 +317,6 @@ proof fn joins_well(nodes: [Node], route: Route, now: Progress, at: Int) {
   if route is :series(upper, joint, lower) and joint == at {
     at_the_joint(nodes, upper, at, lower, now)
     entered_comes_first(nodes, upper, now)
-    wires_know_their_ends(nodes, at)
     if is_at_rest(nodes, now) { runs_to_its_end(nodes, upper, now) }
     prove every one in node.above() {
       every other in node.above() {

@@ -240,20 +240,13 @@ proof fn counts_of_siblings(siblings: Siblings) {
 
 proof fn are_expected(sweep: Sweep, at: Int, waiting: [Siblings]) {
   require sweep.is_joining(at, waiting)
-  claim every siblings in waiting { share_nothing(siblings.branches) } by {
-    prove every item: Item {
-      count_in(siblings.branches, item) <= count_waiting(waiting, item)
-    }
-  }
+  claim every siblings in waiting { share_nothing(siblings.branches) }
 
   claim every siblings in waiting {
     siblings.branches.size
       <= if siblings.split is none { 1 } else { expected(sweep.splits, :branch_of(siblings.split)) }
   } by {
-    item = Item.branch_of(siblings.split)
     counts_of_siblings(siblings)
-    prove count_in(siblings.branches, item) <= count_waiting(waiting, item)
-    prove sweep.surplus(item) + count_waiting(waiting, item) == passed(sweep.nodes, at, item)
   }
 }
 
@@ -264,16 +257,8 @@ proof fn siblings_close_their_split(sweep: Sweep, siblings: Siblings, bar: Bar, 
     and closes(sweep.nodes, at, split.bar.place, split.bar.kind)
 
   (one, other) = (siblings.branches[0], siblings.branches[1])
-  prove every item: Item {
-    one.count(item) + other.count(item) <= count_in(siblings.branches, item)
-  }
 
   branches_are_apart(sweep.nodes, one, other)
-  if siblings.split is some(id) {
-    place = sweep.splits[id].bar.place
-    prove runs_from(sweep.nodes, one.route, place, at)
-      and runs_from(sweep.nodes, other.route, place, at)
-  }
 }
 
 proof fn branches_are_apart(nodes: [Node], one: Branch, other: Branch) {
@@ -303,15 +288,10 @@ proof fn crosses_out(sweep: Sweep, at: Int, waiting: [Siblings], innermost: Spli
   (branch, outsider) = (waiting[inner].branches[0], waiting[outer].branches[0])
   prove every item: Item {
     branch.count(item) + outsider.count(item) <= count_waiting(waiting, item)
-  } by {
-    prove branch.count(item) <= count_in(waiting[inner].branches, item)
-    prove outsider.count(item) <= count_in(waiting[outer].branches, item)
   }
 
   branches_are_apart(sweep.nodes, branch, outsider)
   prove sweep.leads_to(branch, at) and sweep.leads_to(outsider, at)
-  prove top(sweep.nodes, outsider.route) < top(sweep.nodes, branch.route)
-  prove runs_from(sweep.nodes, branch.route, sweep.splits[innermost].bar.place, at)
 }
 
 // Branches that run between the same two bars of one kind can go side by side.
@@ -383,12 +363,7 @@ proof fn none_is_open(sweep: Sweep, loose: Branch?, from: Int) {
   decreases sweep.splits.size - from
   claim every at in from..sweep.splits.size { sweep.splits[at].parent is none }
 
-  if from < sweep.splits.size {
-    none_is_open(sweep, loose, from + 1)
-    item = Item.branch_of(SplitId.at(sweep.splits, from))
-    prove every split in sweep.splits { split.count(item) == 0 }
-    prove sweep.held(item) == 0
-  }
+  if from < sweep.splits.size { none_is_open(sweep, loose, from + 1) }
 }
 
 proof fn ends_with_trunk(sweep: Sweep) {
@@ -397,9 +372,6 @@ proof fn ends_with_trunk(sweep: Sweep) {
     trunk.count(item) == passed(sweep.nodes, sweep.nodes.size, item)
   }
 
-  prove every wire, _ in sweep.on_wire { not sweep.on_wire.has(wire) }
-
   none_is_open(sweep, none, 0)
-  prove every item: Item { sweep.surplus(item) == count_if_any(sweep.trunk, item) }
   prove sweep.surplus(:branch_of(none)) == 1
 }

@@ -9,7 +9,6 @@ proof fn filter_is_slice(row: [Mark], mark: Mark, start: Int, end: Int) {
   require every at, other in row { share_a_column(mark, other) == (start <= at < end) }
   claim row.filter(other => share_a_column(mark, other)) == row[start..end]
 
-  prove row == row[..start] + row[start..end] + row[end..]
   prove row[..start].filter(other => share_a_column(mark, other)).size == 0
   prove row[end..].filter(other => share_a_column(mark, other)).size == 0
   prove row[start..end].filter(other => share_a_column(mark, other)) == row[start..end]
@@ -66,14 +65,7 @@ proof fn marks_are_in_order(rows: [List<Mark>]) {
         and rows[mark.place.line - 1].has(mark))
   }
 
-  if rows.last() is some(row) {
-    marks_are_in_order(rows[..rows.size - 1])
-    kept = row.filter(mark => mark.shape is not :line)
-    prove steps_and_bars(rows) == steps_and_bars(rows[..rows.size - 1]) + kept
-    prove is_in_order(kept)
-    prove every mark in kept { mark.place.line == rows.size }
-    prove every mark in steps_and_bars(rows[..rows.size - 1]) { mark.place.line < rows.size }
-  }
+  if rows.last() is some(row) { marks_are_in_order(rows[..rows.size - 1]) }
 }
 
 proof fn place_has_one_mark(chart: Drawing, one: Mark, other: Mark) {
@@ -93,11 +85,6 @@ proof fn touch_is_mutual(chart: Drawing, upper: Mark, lower: Mark) {
   claim neighbors(chart, upper, :below).has(lower) and neighbors(chart, lower, :above).has(upper)
   claim if upper.shape is :line { neighbors(chart, upper, :below) == [lower] }
   claim if lower.shape is :line { neighbors(chart, lower, :above) == [upper] }
-
-  prove is_drawn(chart, upper)
-    and is_drawn(chart, lower)
-    and lower.place.line == upper.place.line + 1
-  prove is_attached(chart, upper) and is_attached(chart, lower)
 }
 
 proof fn going_down(chart: Drawing, piece: Mark) {
@@ -114,7 +101,6 @@ proof fn going_down(chart: Drawing, piece: Mark) {
 
   prove is_attached(chart, piece)
   next = neighbors(chart, piece, :below)[0]
-  touch_is_mutual(chart, piece, next)
   if next.shape is :line { going_down(chart, next) }
 }
 
@@ -132,7 +118,6 @@ proof fn going_up(chart: Drawing, piece: Mark) {
 
   prove is_attached(chart, piece)
   next = neighbors(chart, piece, :above)[0]
-  touch_is_mutual(chart, next, piece)
   if next.shape is :line { going_up(chart, next) }
 }
 
@@ -229,9 +214,6 @@ proof fn pieces_are_in_order(chart: Drawing, mark: Mark, side: Side) {
   require is_laid_out(chart)
   claim is_in_order(pieces_at(chart, mark, side))
 
-  prove is_in_order(
-    row_at(chart, if side is :above { mark.place.line - 1 } else { mark.place.line + 1 })
-  )
   prove is_in_order(neighbors(chart, mark, side))
 }
 
@@ -247,7 +229,6 @@ proof fn node_is_wired(chart: Drawing, nodes: [Node], at: Int) {
   pieces_are_in_order(chart, mark, :above)
   pieces_are_in_order(chart, mark, :below)
   prove is_node_of(chart, mark, node) and marks.has(mark)
-  prove is_drawn(chart, mark) and mark.shape is not :line
   prove every last in above {
     bottom_of(nodes, last.place) == at and 0 <= top_of(nodes, last.place) < at
   } by {
