@@ -9,7 +9,7 @@ import ./route {
   Route, bottom, is_drawn, is_structure_of, is_whole_chart, block_count, kind_at, line_count,
   reads_as, reads_as_branches, step_at, times_along, times_through, top,
 }
-import ./wiring { Node, Wire, bottom_of, is_wired, is_wired_at, top_of }
+import ./wiring { Node, Wire, bottom_of, has_no_repeats, is_wired, is_wired_at, top_of }
 
 // The lines that work has got to so far, in one pass of the cycle.
 pub spec data Progress { reached: List<Wire> }
@@ -93,5 +93,35 @@ spec fn is_running(nodes: [Node], now: Progress, id: StepId) -> Bool {
 pub spec fn can_run_at_once(nodes: [Node], a: StepId, b: StepId) -> Bool {
   a != b and any now: Progress {
     is_possible(nodes, now) and is_running(nodes, now, a) and is_running(nodes, now, b)
+  }
+}
+
+// `always_rejoins` does rule out a split that's closed by the other kind of bar.
+pub proof fn mismatch_never_passes(nodes: [Node], into: Wire, left: Wire, right: Wire, out: Wire) {
+  require nodes is [
+    :step(_, none, some(first)),
+    :bar(split, to_split, from_split),
+    :bar(join, to_join, from_join),
+    :step(_, some(last), none),
+  ]
+    and first == into
+    and to_split == [into]
+    and from_split == [left, right]
+    and to_join == [left, right]
+    and from_join == [out]
+    and last == out
+    and split.kind != join.kind
+  require has_no_repeats([into, left, right, out])
+  claim not always_rejoins(nodes)
+
+  now = Progress {
+    reached: if is_single_bar(nodes[1]) { [into, left] } else { [into, left, right] },
+  }
+
+  prove is_possible(nodes, now)
+  prove if is_single_bar(nodes[1]) {
+    waits_forever(nodes, now)
+  } else {
+    meets_at_single_bar(nodes, now)
   }
 }

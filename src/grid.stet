@@ -76,8 +76,7 @@ pub fn cells(line: [u8], line_number: Int, symbols: Symbols = :narrow) -> List<C
     place = Place { line: line_number, column }
     if grapheme == "\t" { fail Refusal { place, problem: :tab } }
     if grapheme.chars.any(c => c.is_unsafe_to_print()) {
-      spec start = text.trim_end().size - rest.size
-      prove text.bytes[start..start + grapheme.size] == grapheme.bytes
+      proof has_chars_of_part(text, grapheme, text.trim_end().size - rest.size)
       fail Refusal { place, problem: :control_character }
     }
 
@@ -138,4 +137,16 @@ fn symbol_of(grapheme: Str) -> Char {
     '\u{3000}' | '\u{a0}' => ' '
     else => first
   }
+}
+
+proof fn has_chars_of_part(text: Str, part: Str, start: Int) {
+  require part.size > 0, 0 <= start <= text.size - part.size
+  require text.bytes[start..start + part.size] == part.bytes
+  claim every at, code in utf8_chars(part) {
+    utf8_chars(text).get(utf8_chars(text.bytes[..start]).size + at) == code
+  }
+
+  utf8_chars_cut(text.bytes, start)
+  utf8_chars_join(part.bytes, text.bytes[start + part.size..])
+  prove text.bytes[start..] == part.bytes + text.bytes[start + part.size..]
 }

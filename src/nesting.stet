@@ -6,12 +6,11 @@ import ./block { Bars, Block, times_in }
 import ./drawing { Drawing, Kind, StepId }
 import ./refusal { Place, Problem, Refusal }
 import ./route {
-  Route, bottom, is_drawn, is_structure_of, is_whole_chart, kind_at, step_at, reads_as,
-  reads_as_branches, times_along, times_through, top,
+  Route, bottom, is_drawn, is_structure_of, is_whole_chart, kind_at, reads_as, reads_as_branches,
+  step_at, times_along, times_through, top,
 }
 import ./wiring {
-  Bar, Node, Wire, bottom_of, has_each_step, has_no_repeats, is_wired, is_wired_at, times_wired,
-  top_of,
+  Bar, Node, Wire, bottom_of, has_each_step, is_wired, is_wired_at, times_wired, top_of,
 }
 
 type SplitId = index of Sweep.splits
@@ -166,7 +165,6 @@ fn Sweep.send_down(edit self, take branch: Branch, bar: Bar, wires: [Wire], at: 
     return @put_on(only, branch)
   }
 
-  spec parent = branch
   split = @add_split(Split { bar, parent: branch, open_branches: wires.size, node: at })
   for done, wire in wires {
     invariant @is_sound()
@@ -198,9 +196,7 @@ fn Sweep.add_split(edit self, take split: Split) -> SplitId {
 fn Sweep.join(edit self, bar: Bar, wires: [Wire], at: ProofOnly<Int>) -> Branch {
   proved require is_bar_at(@nodes, at, bar) and wires == @nodes[at].above() and @has_passed(at)
   claim if succeeds { @has_joined(at, result) }
-  claim if fails reason {
-    reason.place == bar.place and is_bad_join(@nodes, at, reason.problem)
-  }
+  claim if fails reason { is_bar_at_fault(@nodes, at, reason) }
 
   prove is_wired_at(@nodes, at) and is_wired_at(@nodes, 0)
   prove every wire: Wire { wires.has(wire) == (bottom_of(@nodes, wire) == at) }
@@ -251,9 +247,7 @@ fn Sweep.close_whole_splits(edit self, edit waiting: List<Siblings>, bar: Bar, a
     @is_joining(at, waiting) and waiting.last() is some(last) and not @is_complete(last)
   }
 
-  claim if fails reason {
-    reason.place == bar.place and is_bad_join(@nodes, at, reason.problem)
-  }
+  claim if fails reason { is_bar_at_fault(@nodes, at, reason) }
 
   loop {
     invariant @is_joining(at, waiting) and waiting.size > 0
@@ -280,9 +274,7 @@ fn Sweep.close(edit self, take siblings: Siblings, bar: Bar, at: ProofOnly<Int>)
     siblings.split is some(inner) and outer < inner
   }
 
-  claim if fails reason {
-    reason.place == bar.place and is_bad_join(@nodes, at, reason.problem)
-  }
+  claim if fails reason { is_bar_at_fault(@nodes, at, reason) }
 
   proof counts_of_siblings(siblings)
   proof siblings_close_their_split(self, siblings, bar, at)
@@ -307,9 +299,7 @@ fn Sweep.merge_early(edit self, take siblings: Siblings, bar: Bar, at: ProofOnly
     @trades(old self, given: siblings.branches, taken: [result]) and @leads_to(result, at)
   }
 
-  claim if fails reason {
-    reason.place == bar.place and is_bad_join(@nodes, at, reason.problem)
-  }
+  claim if fails reason { is_bar_at_fault(@nodes, at, reason) }
 
   proof counts_of_siblings(siblings)
   proof siblings_close_their_split(self, siblings, bar, at)
@@ -327,6 +317,5 @@ fn group(bars: Bars, take branches: List<Branch>) -> Block {
 
   var blocks = List<Block>()
   for branch in take branches { blocks.push(branch.into_block()) }
-
   :group(bars, blocks)
 }

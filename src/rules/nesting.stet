@@ -5,11 +5,8 @@ pub spec fn is_misjoined(chart: Drawing, nodes: [Node], reason: Refusal) -> Bool
   if reason.problem is :no_steps {
     chart.steps.is_empty() and reason.place == Place { line: 1, column: 1 }
   } else {
-    any at, node in nodes {
-      is_step_at_fault(chart, nodes, at, reason)
-        or (node is :bar(bar, _, _)
-          and bar.place == reason.place
-          and is_bad_join(nodes, at, reason.problem))
+    any at in 0..nodes.size {
+      is_step_at_fault(chart, nodes, at, reason) or is_bar_at_fault(nodes, at, reason)
     }
   }
 }
@@ -35,6 +32,12 @@ spec fn is_step_at_fault(chart: Drawing, nodes: [Node], at: Int, reason: Refusal
         and any wire: Wire { 0 <= top_of(nodes, wire) < at < bottom_of(nodes, wire) }
       else => false
     }
+}
+
+spec fn is_bar_at_fault(nodes: [Node], at: Int, reason: Refusal) -> Bool {
+  nodes.get(at) is some(:bar(bar, _, _))
+    and bar.place == reason.place
+    and is_bad_join(nodes, at, reason.problem)
 }
 
 spec fn is_bad_join(nodes: [Node], at: Int, problem: Problem) -> Bool {
