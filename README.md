@@ -85,15 +85,47 @@ screen, where a full-width character takes two. If your font also draws symbols 
 
 ## What's proved, and what's tested
 
-These are proved, for the steps and the structure that were read from the chart:
-- A choice or a parallel group always has the same kind of bar at both ends.
-- Steps in different branches of a choice are never reported as competing.
-- Two steps are reported exactly when they're in parallel branches and claim the same resource.
+### Proved
 
-That the structure has every step exactly once is checked on every run, and it's proved that the
-outline's entries then do too.
+These hold for every chart that isn't refused. They go by the lines as they're drawn, and by every way
+that the robot could follow them, whatever is chosen and however long each step takes.
+- No double bar can be left waiting forever, so a choice that's closed by one is always rejected.
+- No single bar can be reached by two branches, so parallel work that's closed by one is too.
+- Two steps are reported as competing exactly when they claim the same resource and could be running
+  at the same moment. So steps in different branches of a choice never are.
+- The structure is the one that the lines draw. It uses each line once, each step is in the branch
+  where it's drawn, and each group has its own two bars, which are of one kind.
+- Nothing is passed over. Outside comments, each character is blank, or in a label, or part of a line,
+  a bar or a step's number that's read as one. Each of those steps has exactly one entry in the outline.
 
-The rest is only tested: reading the picture, matching names, finding which bar closes which split,
-the locations of refusals, and turning the results into text. The tests compare every arrangement of
-up to four splitting or joining bars and four lanes, and random deeper charts, with a model that runs
-each chart in every possible way.
+A refusal gives the place of a character, a line, a step or a bar that has the problem that it names.
+If it also names a split, a branch of that split leads there. The exceptions are listed below.
+
+Reading and checking a chart always end. Following its lines and recovering its structure can't crash,
+short of four billion splits or a column that doesn't fit in 64 bits.
+
+The main claims are on `read` in src/drawing.stet and `examine` in src/findings.stet. Their terms are
+defined in src/cycle.stet, src/route.stet and src/rules/, and their lemmas are in src/proofs/.
+
+### Only tested
+
+- What each character draws, how wide it is, and which lines are comments. The proofs take these as given.
+- Copying a step's number and label, reading the names in its brackets, and matching those names. So
+  "claim the same resource" above is about the claims that were read.
+- The order, headings and indentation of the outline, that no pair is listed twice, and all that's
+  printed, with the exit code.
+- Of refusals: which fault is reported when there are several, the column of a tab, a control character
+  or a byte that isn't UTF-8, and that a name which is called missing is really blank.
+- That a bar which is refused for crossing out of a split does come before that split's branches have
+  all rejoined. It's only proved that one of them meets an outside line there. So that a well nested
+  chart is always accepted is only tested.
+- That the rest of the program doesn't crash, on damaged charts and on very long, wide and deep ones.
+
+The tests compare every arrangement of up to four splitting or joining bars and four lanes, and random
+deeper and tangled charts, with a model that runs each chart in every possible way. Deeper charts also
+go through the whole command, and their reports have to match exactly.
+
+### Checked at run time
+
+The proofs rely on each line, bar and number being at least one column wide. That's checked as each is
+read, and the program would stop if one weren't. No character is known to cause that.
