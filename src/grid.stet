@@ -148,5 +148,4 @@ proof fn has_chars_of_part(text: Str, part: Str, start: Int) {
 
   utf8_chars_cut(text.bytes, start)
   utf8_chars_join(part.bytes, text.bytes[start + part.size..])
-  prove text.bytes[start..] == part.bytes + text.bytes[start + part.size..]
 }

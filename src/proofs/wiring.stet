@@ -11,7 +11,6 @@ proof fn filter_is_slice(row: [Mark], mark: Mark, start: Int, end: Int) {
 
   prove row[..start].filter(other => share_a_column(mark, other)).size == 0
   prove row[end..].filter(other => share_a_column(mark, other)).size == 0
-  prove row[start..end].filter(other => share_a_column(mark, other)) == row[start..end]
 }
 
 spec fn is_drawn(chart: Drawing, mark: Mark) -> Bool { row_at(chart, mark.place.line).has(mark) }
@@ -251,7 +250,5 @@ proof fn node_is_wired(chart: Drawing, nodes: [Node], at: Int) {
     every earlier in 0..later {
       lowest(chart, below[earlier]).place != lowest(chart, below[later]).place
     }
-  } by {
-    place_has_one_mark(chart, lowest(chart, below[earlier]), lowest(chart, below[later]))
   }
 }
