@@ -55,8 +55,10 @@ pub fn cells(line: [u8], line_number: Int, symbols: Symbols = :narrow) -> List<C
     reason.place.line == line_number and match reason.problem {
       :not_utf8 => line.utf8() is none
       :tab => line.has('\t')
-      :control_character => line.utf8() is some(text)
-        and any c in text.chars { c.is_unsafe_to_print() }
+      :control_character => any part: Text {
+        part.chars.any(c => c.is_unsafe_to_print())
+          and any at in 0..line.size { appears_at(line, part, at) }
+      }
       else => false
     }
   }
@@ -76,7 +78,7 @@ pub fn cells(line: [u8], line_number: Int, symbols: Symbols = :narrow) -> List<C
     place = Place { line: line_number, column }
     if grapheme == "\t" { fail Refusal { place, problem: :tab } }
     if grapheme.chars.any(c => c.is_unsafe_to_print()) {
-      proof has_chars_of_part(text, grapheme, text.trim_end().size - rest.size)
+      prove appears_at(line, grapheme, text.trim_end().size - rest.size)
       fail Refusal { place, problem: :control_character }
     }
 
@@ -137,15 +139,4 @@ fn symbol_of(grapheme: Str) -> Char {
     '\u{3000}' | '\u{a0}' => ' '
     else => first
   }
-}
-
-proof fn has_chars_of_part(text: Str, part: Str, start: Int) {
-  require part.size > 0, 0 <= start <= text.size - part.size
-  require text.bytes[start..start + part.size] == part.bytes
-  claim every at, code in utf8_chars(part) {
-    utf8_chars(text).get(utf8_chars(text.bytes[..start]).size + at) == code
-  }
-
-  utf8_chars_cut(text.bytes, start)
-  utf8_chars_join(part.bytes, text.bytes[start + part.size..])
 }
