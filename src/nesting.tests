@@ -149,6 +149,41 @@ test "a branch can't cross over into its neighbor" {
   expect refusal_of(picture) == refused(7, 1, :crosses_out_of(at(5, 4)))
 }
 
+test "a choice can't run straight into a double bar" {
+  picture = """
+    1
+    │
+    ╞════════╤═══╕
+    │        │   │
+    ├────┐   │   │
+    │    ╘═══╧═══╡
+    │            │
+    2            3
+    │            │
+    ╞════════════╛
+    │
+    4
+    """
+  expect refusal_of(picture)?.place == at(5, 1)
+}
+
+test "a branch can't jump sideways into its neighbor's step" {
+  picture = """
+    1
+    |
+    +=====+
+    |     |
+    +-----3
+    |     |
+    2     |
+    |     |
+    +=====+
+    |
+    4
+    """
+  expect refusal_of(picture)?.place == at(5, 7)
+}
+
 test "a chart has one start and one end" {
   expect refusal_of(each("", "# only a comment")) == refused(1, 1, :no_steps)
   expect refusal_of("1\n|\n2\n\n3") == refused(5, 1, :second_start(at(1, 1)))
