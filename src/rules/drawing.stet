@@ -62,9 +62,15 @@ spec fn is_mark_at(cells: [Cell], start: Int, mark: Mark) -> Bool {
     and match mark.shape {
       :line => role(cells, start) is :line
       :step(_) => role(cells, start) is :number
-      :bar(kind) => role(cells, start) is :bar and is_drawn_as(cells[start..end], kind)
+      :bar(kind) => role(cells, start) is :bar
+        and is_drawn_as(cells[start..end], kind)
+        and is_unmarked(cells, start - 1)
+        and is_unmarked(cells, end)
     }
 }
+
+// In a row that's accepted, there's no stray text, so such a cell is blank.
+spec fn is_unmarked(cells: [Cell], at: Int) -> Bool { role(cells, at) is :space | :stray }
 
 spec fn marks_before(cells: [Cell], end: Int) -> Int {
   claim result >= 0

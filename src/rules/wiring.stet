@@ -32,7 +32,13 @@ spec fn lowest(chart: Drawing, piece: Mark) -> Mark {
   }
 }
 
-// The node has the mark's shape, and the lines that touch the mark.
+spec fn touches_only_lines(chart: Drawing, mark: Mark) -> Bool {
+  (every other in neighbors(chart, mark, :above) { other.shape is :line })
+    and every other in neighbors(chart, mark, :below) { other.shape is :line }
+}
+
+// The node has the mark's shape, and the lines that touch the mark. Nothing else touches a bar, so
+// no link that's drawn to one is left out.
 spec fn is_node_of(chart: Drawing, mark: Mark, node: Node) -> Bool {
   node.above() == pieces_at(chart, mark, :above).map(piece => piece.place)
     and node.below() == pieces_at(chart, mark, :below).map(piece => lowest(chart, piece).place)
@@ -43,6 +49,7 @@ spec fn is_node_of(chart: Drawing, mark: Mark, node: Node) -> Bool {
         and bar.place == mark.place
         and above.size > 0
         and below.size > 0
+        and touches_only_lines(chart, mark)
     }
 }
 
