@@ -76,7 +76,7 @@ only flows downward, so leave out the line that goes back to the start of the cy
 - **A single bar,** `---`, chooses one of the lines below it, and is where they rejoin.
 - **A double bar,** `===`, starts all the lines below it, and waits for all those above it.
 - A bar has at least one line on each side, and joins every line that touches it, so lines never
-  cross. You can mark the joints with `+`.
+  cross. You can mark the joints with `+`. A bar can't touch another bar or a step's number.
 - **A comment** is a whole line that begins with `#`, above or below the chart.
 
 Full-width forms (`１｜－＝＋［］`) and box characters (`│─┬═╤`) work too. Columns are counted as on

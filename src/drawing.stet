@@ -170,11 +170,16 @@ fn mark_over(cells: [Cell], shape: Shape) -> Mark {
   Mark { shape, place: first.place, width: last.place.column + last.width - first.place.column }
 }
 
-// A line against a bar's end might be meant to join it, to cross it or to pass by, so don't guess.
+// What's against a bar's end might be meant to join it or to pass by, so don't guess.
 fn check_bar_ends(cells: [Cell], start: Int, end: Int) {
   for beside in [start - 1, end] {
-    if cells.get(beside) is some(cell) and is_vertical(cell) {
+    cell = cells.get(beside) else continue
+    if is_vertical(cell) {
       fail Refusal { place: cell.place, problem: :line_beside_bar }
+    }
+
+    if cell.symbol.is_digit() {
+      fail Refusal { place: cell.place, problem: :step_beside_bar }
     }
   }
 }

@@ -164,7 +164,7 @@ test "a choice can't run straight into a double bar" {
     │
     4
     """
-  expect refusal_of(picture)?.place == at(5, 1)
+  expect refusal_of(picture) == refused(5, 1, :crowded_bar)
 }
 
 test "a branch can't jump sideways into its neighbor's step" {
@@ -181,7 +181,7 @@ test "a branch can't jump sideways into its neighbor's step" {
     |
     4
     """
-  expect refusal_of(picture)?.place == at(5, 7)
+  expect refusal_of(picture) == refused(5, 7, :step_beside_bar)
 }
 
 test "a chart has one start and one end" {

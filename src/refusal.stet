@@ -15,6 +15,7 @@ pub type Problem =
   | control_character
   | stray_text
   | line_beside_bar
+  | step_beside_bar
   | mixed_bar
   | only_joints
   | no_space_after_number
@@ -24,6 +25,7 @@ pub type Problem =
   | line_touches_two
   | branches_without_bar
   | loose_bar
+  | crowded_bar
   | double_bar_without_branches
   | no_steps
   | second_start(first: Place)
@@ -42,6 +44,8 @@ pub fn Problem.message(self) -> Text {
     :stray_text => "this isn't a step, a line or a bar; a label ends at two spaces in a row"
     :line_beside_bar =>
       "this line touches a bar from the side; write + to join them, or leave a gap"
+    :step_beside_bar =>
+      "this step touches a bar from the side; join them with a vertical line, or leave a gap"
     :mixed_bar => "this bar is partly single and partly double"
     :only_joints => "this bar is neither single nor double; draw it with - or ="
     :no_space_after_number => "a step's number needs a space after it"
@@ -51,6 +55,8 @@ pub fn Problem.message(self) -> Text {
     :line_touches_two => "this wide line touches two things in one row; move them apart"
     :branches_without_bar => "lines can only split or join at a bar, not at a step"
     :loose_bar => "a bar needs a vertical line above it and one below it"
+    :crowded_bar =>
+      "this bar touches a bar or a step in the next row up or down; put a row of lines between them"
     :double_bar_without_branches => "a double bar has to start or wait for at least two branches"
     :no_steps => "the chart has no steps"
     :second_start(first) => "no line leads to this step, and the chart already starts at {first}"

@@ -90,6 +90,12 @@ fn lines_touching(chart: Drawing, mark: Mark, side: Side) -> List<Mark> {
   touching(chart, mark, side).filter(other => other.shape is :line)
 }
 
+fn is_crowded(chart: Drawing, mark: Mark, side: Side) -> Bool {
+  proved require is_within(chart, mark)
+
+  touching(chart, mark, side).any(other => other.shape is not :line)
+}
+
 fn check_line(chart: Drawing, piece: Mark) {
   proved require is_within(chart, piece) and piece.shape is :line
   claim if succeeds { is_attached(chart, piece) }
@@ -150,6 +156,11 @@ fn node_at(chart: Drawing, mark: Mark) -> Node? {
     }
     :bar(kind) => {
       if above.is_empty() or below.is_empty() { fail Refusal { place, problem: :loose_bar } }
+
+      // A bar or a step that's right against this one might be meant to join it, so don't guess.
+      if is_crowded(chart, mark, :above) or is_crowded(chart, mark, :below) {
+        fail Refusal { place, problem: :crowded_bar }
+      }
 
       // A single bar may just carry a line sideways, but a double one has to mean something.
       if kind is :parallel and above.size == 1 and below.size == 1 {

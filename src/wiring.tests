@@ -45,3 +45,15 @@ test "a bar needs lines on both sides, and a double bar needs branches" {
   expect refusal_of(["1", "|", "===", "|", "2"]) == refused(3, 1, :double_bar_without_branches)
   expect refusal_of(["1", "|", "+-+", "  |", "  2"]) is none
 }
+
+test "a bar can't touch another bar or a step, above or below" {
+  expect refusal_of(["1    2", "|    |", "+-+  |", "| +--+", "|    |", "3    4"])
+    == refused(3, 1, :crowded_bar)
+  expect refusal_of(["1   2", "|   |", "| +-+", "300 |", "    4"]) == refused(3, 3, :crowded_bar)
+  expect refusal_of(["1   2", "|   |", "300 |", "| +-+", "4   |", "    5"])
+    == refused(4, 3, :crowded_bar)
+}
+
+test "bars in neighboring rows that share no column don't touch" {
+  expect refusal_of(["1    2", "|    |", "+-+  |", "|  +-+", "|    |", "3    4"]) is none
+}

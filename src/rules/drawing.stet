@@ -148,6 +148,7 @@ spec fn is_fault_at(cells: [Cell], at: Int, reason: Refusal) -> Bool {
     :stray_text => role(cells, at) is :stray
     :line_beside_bar =>
       role(cells, at) is :line and (role(cells, at - 1) is :bar or role(cells, at + 1) is :bar)
+    :step_beside_bar => role(cells, at) is :number and role(cells, at - 1) is :bar
     :mixed_bar => any earlier in 0..at {
       (every between in earlier..at + 1 { role(cells, between) is :bar })
         and are_mixed(cells[earlier], cell)

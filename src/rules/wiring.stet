@@ -89,6 +89,7 @@ spec fn has_problem(chart: Drawing, mark: Mark, problem: Problem) -> Bool {
     :line_touches_two => mark.shape is :line and (above > 1 or below > 1)
     :branches_without_bar => mark.shape is :step(_) and (lines_in > 1 or lines_out > 1)
     :loose_bar => mark.shape is :bar(_) and (lines_in == 0 or lines_out == 0)
+    :crowded_bar => mark.shape is :bar(_) and not touches_only_lines(chart, mark)
     :double_bar_without_branches =>
       mark.shape is :bar(:parallel) and lines_in == 1 and lines_out == 1
     else => false
