@@ -1,3 +1,4 @@
+import ./helpers { at, refusal_from }
 import ./nesting
 import ./wiring
 
@@ -67,4 +68,26 @@ test "a step after a wait-for-all bar doesn't compete with those that it waited 
     6
     """
   expect clashes_in(picture) == ["a 2 4", "a 5 4"]
+}
+
+// Read as one bar, lines 5 and 9 would make step 6 wait for step 2.
+test "two bars that meet end to end don't hide competing steps" {
+  picture = """
+    1
+    │
+    ╞═══════╕
+    │       │
+    ╞══════╕╞══════╕
+    │      ││      │
+    2 [a]  │3      4
+    │      ││      │
+    ╞══════╛╞══════╛
+    │       │
+    5       6 [a]
+    │       │
+    ╞═══════╛
+    │
+    7
+    """
+  expect refusal_from(() => { _ = clashes_in(picture) })?.place == at(5, 9)
 }
