@@ -1,3 +1,4 @@
+import unicode
 import ./helpers { at, refusal_from, refused }
 
 fn steps_in(row: Str) -> List<Text> { read(row).steps.map(step => "{step.number}:{step.label}") }
@@ -56,6 +57,29 @@ test "each character draws its own kind of mark, or is refused" {
         expect shapes_in(symbol) == shapes
       } else {
         expect refusal_of(symbol) is some(reason) and reason.place == at(1, 1)
+      }
+    }
+  }
+}
+
+// The characters of each kind of bar, by the sides that their strokes reach.
+table Alphabet | kind: Kind | both: Str      | only_right: Str | only_left: Str {
+  single       | :choice    | "-－−ー―─┬┼┴+" | "┌├└"           | "┐┤┘"
+  double       | :parallel  | "=＝═╤╪╧╦╬╩+"  | "╒╞╘╔╠╚"        | "╕╡╛╗╣╝"
+}
+
+test "two characters are one bar only if their strokes meet" {
+  alphabet = each(Alphabet.all)
+  stroke = if alphabet is :single { "-" } else { "=" }
+  symbols = (alphabet.both + alphabet.only_right + alphabet.only_left).char_list()
+  for left in symbols {
+    for right in symbols {
+      start = if alphabet.only_right.contains("{left}") { "{left}" } else { "{stroke}{left}" }
+      row = "{start}{right}"
+      if alphabet.only_left.contains("{left}") or alphabet.only_right.contains("{right}") {
+        expect refusal_of(row)?.place == at(1, 1 + unicode.display_width(start))
+      } else {
+        expect shapes_in(row) == [:bar(alphabet.kind)]
       }
     }
   }
