@@ -1,4 +1,4 @@
-import ./helpers { at, refusal_from }
+import ./helpers { refusal_from, refused }
 import ./nesting
 import ./wiring
 
@@ -89,5 +89,5 @@ test "two bars that meet end to end don't hide competing steps" {
     │
     7
     """
-  expect refusal_from(() => { _ = clashes_in(picture) })?.place == at(5, 9)
+  expect refusal_from(() => { _ = clashes_in(picture) }) == refused(5, 9, :bars_end_to_end)
 }

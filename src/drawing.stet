@@ -38,6 +38,14 @@ table stroke_of(symbol: Char) -> Stroke? {
   else                             => none
 }
 
+fn is_left_end(symbol: Char) -> Bool {
+  symbol is '┌' | '├' | '└' | '╒' | '╞' | '╘' | '╔' | '╠' | '╚'
+}
+
+fn is_right_end(symbol: Char) -> Bool {
+  symbol is '┐' | '┤' | '┘' | '╕' | '╡' | '╛' | '╗' | '╣' | '╝'
+}
+
 pub fn read(file: [u8], symbols: Symbols = :narrow) -> Drawing {
   // Nothing that's drawn is passed over, and nothing is made up.
   claim if succeeds {
@@ -144,6 +152,7 @@ fn Drawing.read_mark(edit self, cells: [Cell], at: Size) -> (Mark, Size) {
     prove every i in at..at + bar.size { role(cells, i) is :bar }
     prove mark_end(cells, at + 1) == at + bar.size
     check_bar_ends(cells, at, at + bar.size)
+    check_unbroken(bar)
     (mark_over(bar, :bar(kind_of(bar))), at + bar.size)
   } else if cell.symbol.is_digit() {
     number = leading(cells[at..], digit => digit.symbol.is_digit())
@@ -180,6 +189,15 @@ fn check_bar_ends(cells: [Cell], start: Int, end: Int) {
 
     if cell.symbol.is_digit() {
       fail Refusal { place: cell.place, problem: :step_beside_bar }
+    }
+  }
+}
+
+// A box corner ends a bar, so ╘═╛╘═╛ is two bars that touch, or else one with a slip in it.
+fn check_unbroken(bar: [Cell]) {
+  for at in 1..bar.size {
+    if is_right_end(bar[at - 1].symbol) or is_left_end(bar[at].symbol) {
+      fail Refusal { place: bar[at].place, problem: :bars_end_to_end }
     }
   }
 }

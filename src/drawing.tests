@@ -77,7 +77,7 @@ test "two characters are one bar only if their strokes meet" {
       start = if alphabet.only_right.contains("{left}") { "{left}" } else { "{stroke}{left}" }
       row = "{start}{right}"
       if alphabet.only_left.contains("{left}") or alphabet.only_right.contains("{right}") {
-        expect refusal_of(row)?.place == at(1, 1 + unicode.display_width(start))
+        expect refusal_of(row) == refused(1, 1 + unicode.display_width(start), :bars_end_to_end)
       } else {
         expect shapes_in(row) == [:bar(alphabet.kind)]
       }

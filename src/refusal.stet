@@ -16,6 +16,7 @@ pub type Problem =
   | stray_text
   | line_beside_bar
   | step_beside_bar
+  | bars_end_to_end
   | mixed_bar
   | only_joints
   | no_space_after_number
@@ -46,6 +47,7 @@ pub fn Problem.message(self) -> Text {
       "this line touches a bar from the side; write + to join them, or leave a gap"
     :step_beside_bar =>
       "this step touches a bar from the side; join them with a vertical line, or leave a gap"
+    :bars_end_to_end => "one bar ends here and another begins; leave a gap, or draw them as one"
     :mixed_bar => "this bar is partly single and partly double"
     :only_joints => "this bar is neither single nor double; draw it with - or ="
     :no_space_after_number => "a step's number needs a space after it"

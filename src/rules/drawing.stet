@@ -149,6 +149,9 @@ spec fn is_fault_at(cells: [Cell], at: Int, reason: Refusal) -> Bool {
     :line_beside_bar =>
       role(cells, at) is :line and (role(cells, at - 1) is :bar or role(cells, at + 1) is :bar)
     :step_beside_bar => role(cells, at) is :number and role(cells, at - 1) is :bar
+    :bars_end_to_end => role(cells, at - 1) is :bar
+      and role(cells, at) is :bar
+      and (is_right_end(cells[at - 1].symbol) or is_left_end(cell.symbol))
     :mixed_bar => any earlier in 0..at {
       (every between in earlier..at + 1 { role(cells, between) is :bar })
         and are_mixed(cells[earlier], cell)
