@@ -102,6 +102,11 @@ test "no text is skipped" {
   expect refusal_of("1.5 Pick") == refused(1, 2, :no_space_after_number)
 }
 
+test "a comment doesn't hide the lines after a lone carriage return" {
+  expect refusal_of("1 Pick\n|\n2 Place\n# Then\r3 Drill\r|\r4 Unload\r")
+    == refused(4, 7, :control_character)
+}
+
 test "a number is used once, however it's written" {
   expect refusal_of("7 Pick\n ０７ Place") == refused(2, 2, :repeated_number("07", at(1, 1)))
   expect refusal_of("0  10  100  99999999999999999999999") is none
