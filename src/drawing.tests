@@ -107,6 +107,45 @@ test "a comment doesn't hide the lines after a lone carriage return" {
     == refused(4, 7, :control_character)
 }
 
+// Everything that Unicode says must end a line.
+table Ending     | text: Str {
+  line_feed      | "\n"
+  windows        | "\r\n"
+  old_mac        | "\r"
+  vertical_tab   | "\u{b}"
+  form_feed      | "\u{c}"
+  next_line      | "\u{85}"
+  line_separator | "\u{2028}"
+  paragraph      | "\u{2029}"
+}
+
+type Row = step | blank | comment | indented_comment
+
+test "however the lines end, each step is read or the chart is refused" (
+  rows: List<(Row, Ending)>,
+) {
+  var file = "", numbers = List<Text>()
+  for index, (row, ending) in rows {
+    if row is :step { numbers.push("{index}") }
+    file.add(match row {
+      :step => "{index} Go"
+      :blank => ""
+      :comment => "# 1 note"
+      :indented_comment => "\u{3000}＃メモ"
+    })
+
+    file.add(ending.text)
+  }
+
+  chart = read(file) catch reason {
+    expect reason.problem is :control_character
+    expect rows.any(((_, ending)) => ending is not :line_feed | :windows)
+    return
+  }
+
+  expect chart.steps.map(step => step.number) == numbers
+}
+
 test "a number is used once, however it's written" {
   expect refusal_of("7 Pick\n ０７ Place") == refused(2, 2, :repeated_number("07", at(1, 1)))
   expect refusal_of("0  10  100  99999999999999999999999") is none
