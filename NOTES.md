@@ -36,4 +36,6 @@ SPEC.md gives no notation, so the one in README.md is ours. These choices change
 - Competing steps are listed in pairs, once for each resource that they share. A resource goes by
   its first spelling in the chart.
 - Names in round brackets or `「」` are only part of the label, and claim nothing.
-- Tabs and control characters are refused, except in a comment or as blank space that ends a line.
+- Lines end with LF or CR LF. Any other line break with text after it is refused, even in a comment.
+- Tabs and other control characters are refused, except in a comment or in the ASCII blank space
+  that ends a line.

@@ -94,10 +94,13 @@ pub fn cells(line: [u8], line_number: Int, symbols: Symbols = :narrow) -> List<C
 // Returns the cells as they were written, without spaces at either end.
 pub fn text_of(row: [Cell]) -> Text { unicode.trim(row.map(cell => cell.text).join("")) }
 
+// An editor may show what follows a line break as more of the chart, so a comment can't hold one.
 fn is_comment(line: Str) -> Bool {
   content = unicode.trim(line)
-  content.starts_with("#") or content.starts_with("＃")
+  (content.starts_with("#") or content.starts_with("＃")) and not content.chars.any(is_line_break)
 }
+
+fn is_line_break(c: Char) -> Bool { c is '\n'..='\r' | '\u{85}' | '\u{2028}' | '\u{2029}' }
 
 fn first_bad_byte(line: [u8], line_number: Int, symbols: Symbols) -> Place {
   var at = 0
