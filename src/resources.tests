@@ -24,6 +24,11 @@ test "case, width and spaces don't make a different resource" {
   expect names_in("[jig 1-1, jig 11, バンド, ハンド]").size == 4
 }
 
+test "a hyphen or a voicing mark is the same, whichever way it was typed" {
+  expect names_in("[JIG-1, ＪＩＧ－１, ＪＩＧ−１, JIGー1]") == ["JIG-1"]
+  expect names_in("[グリッパ, ク゛リッハ゜]") == ["グリッパ"]
+}
+
 test "a slip in the brackets is refused" {
   expect refusal_of("Go [hand") == refused(1, 4, :unpaired_bracket)
   expect refusal_of("Go [a [b]") == refused(1, 4, :unpaired_bracket)
