@@ -71,7 +71,8 @@ only flows downward, so leave out the line that goes back to the start of the cy
 - **A step** is a number that no other step has, and then, if you like, a space and a label. The
   label ends at two spaces in a row, or at a vertical line.
 - **A claim** is a name in square brackets or `【】` in the label. Separate several with `,` or `、`.
-  Case, character width and spaces don't matter, so `治具 1` is `治具１`.
+  Case, character width, spaces and the kind of dash don't matter, so `治具 1` is `治具１`, and
+  `JIG-1` is `ＪＩＧー１`.
 - **A line** is a column of `|`. Each end touches a step's number or a bar.
 - **A single bar,** `---`, chooses one of the lines below it, and is where they rejoin.
 - **A double bar,** `===`, starts all the lines below it, and waits for all those above it.

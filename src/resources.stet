@@ -128,12 +128,23 @@ fn Resources.id_of(edit self, name: Str, place: Place) -> ResourceId {
   id
 }
 
-// Names are the same if they differ only in case, character width, spaces or invisible characters.
+// Names are the same if they differ only in case, character width, spaces, invisible characters or
+// the kind of dash.
 fn key_of(name: Str) -> Text {
-  var key = ""
-  for c in unicode.name_key(unicode.nfkc(name)).chars {
-    if c != ' ' and not unicode.is_default_ignorable(c) { key.push_char(c) }
+  var letters = ""
+  for c in unicode.nfkc(name).chars {
+    if not c.is_space() and not unicode.is_default_ignorable(c) { letters.push_char(plain_form(c)) }
   }
 
-  key
+  // This comes last, so that a voicing mark joins its kana once what was between them is gone.
+  unicode.name_key(letters)
+}
+
+// The hyphen and tilde keys give these too, depending on the computer and its input mode.
+fn plain_form(c: Char) -> Char {
+  match c {
+    '‐'..='―' | '−' | 'ー' | '─' => '-'
+    '〜' => '~'
+    else => c
+  }
 }
