@@ -105,6 +105,15 @@ test "a refused chart gets a location and no outline" with scenarios {
   })
 }
 
+test "the pointer is under a bad byte, even after a tab or a control character" with scenarios {
+  unprintable = each("\t", "\u{1b}", "\u{202e}")
+  with_tool(() => {
+    run = run_command("", input: concat(["#{unprintable}a", [0x8e]]))
+    expect run.stderr.starts_with("-:1:4: this isn't UTF-8")
+    expect run.stderr.ends_with("\n#\u{fffd}a\u{fffd}\n   ^\n")
+  })
+}
+
 test "a chart can't send commands to the terminal" with scenarios {
   with_tool(() => {
     run = run_command("", input: "1 Go\u{1b}[8m")
