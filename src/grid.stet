@@ -1,4 +1,5 @@
 // Lays a file's characters out as they appear on screen, so that what looks lined up is lined up.
+import printf
 import unicode
 import ./refusal { Place, Refusal }
 
@@ -105,7 +106,9 @@ fn is_line_break(c: Char) -> Bool { c is '\n'..='\r' | '\u{85}' | '\u{2028}' | '
 fn first_bad_byte(line: [u8], line_number: Int, symbols: Symbols) -> Place {
   var at = 0
   while line.decode_char(at) is some((_, size)) { at += size }
-  before = line[..at].utf8_lossy()
+
+  // A refusal shows each tab or control character as one column.
+  before = printf.replace_control_chars(line[..at].utf8_lossy())
   widths = unicode.graphemes(before).map(grapheme => width_of(grapheme, symbols))
   Place { line: line_number, column: 1 + widths.sum() }
 }
