@@ -55,7 +55,7 @@ pub fn read(file: [u8], symbols: Symbols = :narrow) -> Drawing {
     }
   }
 
-  claim if succeeds { is_laid_out(result) }
+  claim if succeeds { is_laid_out(result) and have_own_numbers(result.steps) }
   claim terminates
 
   // A refusal points at a cell that has the problem. `check_numbers` says so of a repeated number.
@@ -269,11 +269,7 @@ fn value_of(number: Str) -> Str { number[number.skip(0, "0")..] }
 
 fn check_numbers(steps: [Step]) {
   claim if fails reason { is_repeat(steps, reason) }
-  claim if succeeds {
-    every later, step in steps {
-      every earlier in steps[..later] { value_of(earlier.number) != value_of(step.number) }
-    }
-  }
+  claim if succeeds { have_own_numbers(steps) }
 
   var first_use = Map<Text, Place>()
   for at, step in steps {

@@ -189,6 +189,12 @@ spec fn is_slip_in_label(cells: [Cell], start: Int, reason: Refusal) -> Bool {
   }
 }
 
+spec fn have_own_numbers(steps: [Step]) -> Bool {
+  every later, step in steps {
+    every earlier in steps[..later] { value_of(earlier.number) != value_of(step.number) }
+  }
+}
+
 // The refusal points at a step whose number an earlier one has, and says where that one is.
 spec fn is_repeat(steps: [Step], reason: Refusal) -> Bool {
   reason.problem is :repeated_number(number, first) and any later, step in steps {
