@@ -5,12 +5,21 @@
 SPEC.md gives no notation, so the one in README.md is ours. These choices change which charts pass.
 
 - **May a chart loop back?** We say no. A chart is one pass of the cycle, from one first step down
-  to one last step, so the end of one pass is never compared with the start of the next.
+  to one last step, so the end of one pass is never compared with the start of the next. A line
+  that's meant to go back up between two single bars looks just like an option that skips steps, and
+  is read as one.
 - **How long does a step hold what it claims?** We say only while that step runs. A fixture that
   stays clamped for three steps has to be named on all three.
 - **May a branch stop without rejoining,** as an alarm might? We say no, and refuse the chart.
 - **Do competing steps make a chart invalid?** We say no. It gets its outline and the list, and an
   exit code of its own.
+- **Should other brackets claim too, or be refused?** We say that only `[]` and `【】` claim. But a
+  Japanese keyboard gives `「」` for those keys, and two steps with `「治具1」` get "No steps compete".
+  The other way round, `DO[1]` and `P[1]` in labels both claim something called 1.
+- **Should a chart list its grippers and fixtures?** We say no, so a slip makes a new name and can
+  hide a collision. `[jig 01]` isn't `[jig 1]`, and `[治具1・カメラ]` and `[a/b]` are one name each.
+- **May bars touch?** We say no, since we can't tell whether they're meant to join. That also refuses
+  a tightly drawn chart whose bars only overlap in neighboring rows.
 
 ## Rules that must always hold
 
@@ -35,7 +44,10 @@ SPEC.md gives no notation, so the one in README.md is ours. These choices change
 - Step numbers needn't be in order. 7, 07 and ７ are the same number.
 - Competing steps are listed in pairs, once for each resource that they share. A resource goes by
   its first spelling in the chart.
-- Names in round brackets or `「」` are only part of the label, and claim nothing.
+- A joint that no line touches, such as a spare `+` or `┬`, is only part of its bar, and starts no branch.
+- A box corner ends a bar, so one in the middle of a bar is refused.
+- A character draws the same with an accent or a voicing mark on it, and a space with one is blank.
+- `--wide` goes by Windows's Shift_JIS, so `—`, `¢`, `£` and `¬` still take one column.
 - Lines end with LF or CR LF. Any other line break with text after it is refused, even in a comment.
 - Tabs and other control characters are refused, except in a comment or in the ASCII blank space
   that ends a line.

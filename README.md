@@ -62,6 +62,7 @@ Competing steps:
 | 1 | The chart is sound, but some steps compete. |
 | 2 | The command line is wrong, the file can't be read, or the output can't be written. |
 | 3 | The chart is refused. There's no outline, and standard error has `FILE:LINE:COLUMN:` and the reason. |
+| 141 | The output went to a pipe that was closed early, as by `head`. |
 
 ## Drawing a chart
 
@@ -97,7 +98,9 @@ that the robot could follow them, whatever is chosen and however long each step 
 - The structure is the one that the lines draw. It uses each line once, each step is in the branch
   where it's drawn, and each group has its own two bars, which are of one kind.
 - Nothing is passed over. Outside comments, each character is blank, or in a label, or part of a line,
-  a bar or a step's number that's read as one. Each of those steps has exactly one entry in the outline.
+  a bar or a step's number that's read as one. Each of those steps has exactly one entry in the outline,
+  and a number that no other has.
+- A bar has blank space at both ends, and no other bar or step's number right above or below it.
 
 A refusal gives the place of a character, a line, a step or a bar that has the problem that it names.
 If it also names a split, a branch of that split leads there. The exceptions are listed below.
@@ -111,6 +114,7 @@ defined in src/cycle.stet, src/route.stet and src/rules/, and their lemmas are i
 ### Only tested
 
 - What each character draws, how wide it is, and which lines are comments. The proofs take these as given.
+- That a tab or a control character within the chart is refused, and so are two bars that meet end to end.
 - Copying a step's number and label, reading the names in its brackets, and matching those names. So
   "claim the same resource" above is about the claims that were read.
 - The order, headings and indentation of the outline, that no pair is listed twice, and all that's

@@ -118,7 +118,7 @@ fn width_of(grapheme: Str, symbols: Symbols) -> Int {
   if is_widened { 2 } else { unicode.display_width(grapheme) }
 }
 
-// These cover the two-byte symbols of Shift_JIS, and the rest of their Unicode blocks.
+// These cover the two-byte symbols of Windows's Shift_JIS, and the rest of their Unicode blocks.
 fn is_wide_in_japanese_fonts(c: Char) -> Bool {
   match c {
     '§' | '¨' | '°' | '±' | '´' | '¶' | '×' | '÷' => true
