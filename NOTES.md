@@ -2,24 +2,11 @@
 
 ## Open questions
 
-SPEC.md gives no notation, so the one in README.md is ours. These choices change which charts pass.
+SPEC.md gives no notation, so the one in README.md is ours.
 
-- **May a chart loop back?** We say no. A chart is one pass of the cycle, from one first step down
-  to one last step, so the end of one pass is never compared with the start of the next. A line
-  that's meant to go back up between two single bars looks just like an option that skips steps, and
-  is read as one.
-- **How long does a step hold what it claims?** We say only while that step runs. A fixture that
-  stays clamped for three steps has to be named on all three.
-- **May a branch stop without rejoining,** as an alarm might? We say no, and refuse the chart.
-- **Do competing steps make a chart invalid?** We say no. It gets its outline and the list, and an
-  exit code of its own.
 - **Should other brackets claim too, or be refused?** We say that only `[]` and `【】` claim. But a
   Japanese keyboard gives `「」` for those keys, and two steps with `「治具1」` get "No steps compete".
   The other way round, `DO[1]` and `P[1]` in labels both claim something called 1.
-- **Should a chart list its grippers and fixtures?** We say no, so a slip makes a new name and can
-  hide a collision. `[jig 01]` isn't `[jig 1]`, and `[治具1・カメラ]` and `[a/b]` are one name each.
-- **May bars touch?** We say no, since we can't tell whether they're meant to join. That also refuses
-  a tightly drawn chart whose bars only overlap in neighboring rows.
 
 ## Rules that must always hold
 
@@ -33,6 +20,14 @@ SPEC.md gives no notation, so the one in README.md is ours. These choices change
 
 ## Other rules that a user would notice
 
+- A chart doesn't loop back. It's one pass of the cycle, so the end of one pass is never compared
+  with the start of the next.
+- A name in brackets is claimed only while its step runs. A fixture that stays clamped for three
+  steps has to be named on all three.
+- Every branch rejoins. One that stops, as an alarm might, gets the chart refused.
+- Competing steps don't make a chart invalid. It gets its outline and the list.
+- A chart has no list of its resources, so a misspelled name is a new one, and can hide a collision.
+- Bars may not touch, even in a tightly drawn chart where they only overlap in neighboring rows.
 - Only the first fault is reported: faults in the text come first, then loose lines, then structure.
 - A branch may be empty, which is how a choice skips steps. It's a heading with nothing under it.
 - Some of a split's branches may rejoin before the others, and one bar may close several nested

@@ -67,7 +67,9 @@ Competing steps:
 ## Drawing a chart
 
 A chart is UTF-8 text that's lined up with spaces. It has one first step and one last step, and work
-only flows downward, so leave out the line that goes back to the start of the cycle.
+only flows downward, so leave out the line that goes back to the start of the cycle. **A chart
+doesn't loop back:** a line that's meant to go back up between two single bars is read as an option
+that skips steps, with no warning.
 
 - **A step** is a number that no other step has, and then, if you like, a space and a label. The
   label ends at two spaces in a row, or at a vertical line.
