@@ -1,5 +1,6 @@
 // These tests run the real main on a simulated machine.
 import tasks
+import unicode
 import server/scenarios { CommandResult, run_command, start_command, write_file }
 import ./sketch { Pen }
 import ./whole_charts
@@ -62,6 +63,36 @@ test "competing steps follow the outline, and exit with 1" with scenarios {
     """
   with_tool(() => {
     expect run_command("", input: weld) == CommandResult { exit_code: 1, stdout: expected }
+  })
+}
+
+// Draws steps 2 and 3 with these labels, between two bars of this stroke.
+fn side_by_side(stroke: Str, left: Str, right: Str) -> Text {
+  gap = unicode.display_width(left) + 4
+  (bar, lines) = ("+{stroke.repeat(gap)}+", "|{" ".repeat(gap)}|")
+  "1 start\n|\n{bar}\n{lines}\n2 {left}   3 {right}\n{lines}\n{bar}\n|\n4 end\n"
+}
+
+// Expects the whole report on two parallel steps, which compete for just these names.
+fn expect_competition(left: Str, right: Str, names: [Str]) {
+  outline =
+    "1 start\nparallel (lines 3-7)\n  branch 1\n    2 {left}\n  branch 2\n    3 {right}\n4 end\n"
+  pairs = names.map(name => "  {name}: step 2 (line 5) and step 3 (line 5)\n").join("")
+  expected = if names.is_empty() {
+    CommandResult { stdout: "{outline}\nNo steps compete.\n" }
+  } else {
+    CommandResult { exit_code: 1, stdout: "{outline}\nCompeting steps:\n{pairs}" }
+  }
+
+  expect run_command("", input: side_by_side("=", left, right)) == expected
+}
+
+test "corner brackets claim, and need their partners" with scenarios {
+  with_tool(() => {
+    expect_competition("クランプ「治具1」『完了』", "清掃｢治具１｣『完了』", ["治具1"])
+
+    run = run_command("", input: "1 Clamp 「jig 1\n|\n2 end\n")
+    expect run.exit_code == 3 and run.stdout.is_empty() and run.stderr.starts_with("-:1:9: ")
   })
 }
 
