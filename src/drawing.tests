@@ -170,14 +170,16 @@ table Brackets | open: Str | comma: Str | close: Str {
   ascii        | "["       | ","        | "]"
   full_width   | "［"      | "，"       | "］"
   lenticular   | "【"      | "、"       | "】"
-  half_width   | "["       | "､"        | "]"
+  corner       | "「"      | "、"       | "」"
+  half_width   | "｢"       | "､"        | "｣"
+  mixed        | "["       | "､"        | "」"
 }
 
 table Word | text: Str {
   english  | "Move 20 mm,"
   japanese | "搬送、待機"
   dashes   | "pre-heat+=#"
-  aside    | "(hand)「台」"
+  aside    | "(hand)『台』“x”"
 }
 
 table Gap    | text: Str {

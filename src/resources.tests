@@ -68,10 +68,40 @@ test "names are one resource exactly when they have the same letters" (one: Keys
   expect names_in("[{typed(one)},{typed(other)}]").size == if are_same { 1 } else { 2 }
 }
 
-test "a slip in the brackets is refused" {
-  expect refusal_of("Go [hand") == refused(1, 4, :unpaired_bracket)
-  expect refusal_of("Go [a [b]") == refused(1, 4, :unpaired_bracket)
-  expect refusal_of("Go hand]") == refused(1, 8, :unpaired_bracket)
-  expect refusal_of("Go []") == refused(1, 5, :missing_resource_name)
-  expect refusal_of("Go [a, ,b]") == refused(1, 8, :missing_resource_name)
+const opening_brackets = "[［【「｢"
+const closing_brackets = "]］】」｣"
+
+fn printable_characters() -> List<Char> {
+  var found = List<Char>()
+  for code in 0..0x110000 {
+    if Char.of(u32(code)) is some(c) and unicode.is_printable(c) { found.push(c) }
+  }
+
+  found
+}
+
+// The claims take it on trust which characters are brackets, so all of Unicode is tried.
+test "each character opens a claim, closes one or is plain text" {
+  set_time_limit(120s)
+  for c in printable_characters() {
+    if opening_brackets.chars.has(c) {
+      expect names_in("x {c}a] y") == ["a"]
+    } else if closing_brackets.chars.has(c) {
+      expect names_in("x [a{c} y") == ["a"]
+    } else {
+      expect names_in("x {c} y").is_empty()
+    }
+  }
+}
+
+test "a slip in the brackets is refused, whatever their kind" {
+  open = each(opening_brackets.char_list())
+  close = each(closing_brackets.char_list())
+  inside = 4 + unicode.char_width(open)
+  expect refusal_of("Go {open}hand") == refused(1, 4, :unpaired_bracket)
+  expect refusal_of("Go {open}a [b{close}") == refused(1, 4, :unpaired_bracket)
+  expect refusal_of("Go [a {open}b{close}") == refused(1, 4, :unpaired_bracket)
+  expect refusal_of("Go hand{close}") == refused(1, 8, :unpaired_bracket)
+  expect refusal_of("Go {open}{close}") == refused(1, inside, :missing_resource_name)
+  expect refusal_of("Go {open}a, ,b{close}") == refused(1, inside + 3, :missing_resource_name)
 }
