@@ -2,11 +2,7 @@
 
 ## Open questions
 
-SPEC.md gives no notation, so the one in README.md is ours.
-
-- **Should other brackets claim too, or be refused?** We say that only `[]` and `【】` claim. But a
-  Japanese keyboard gives `「」` for those keys, and two steps with `「治具1」` get "No steps compete".
-  The other way round, `DO[1]` and `P[1]` in labels both claim something called 1.
+SPEC.md gives no notation, so the one in README.md is ours. No question about it is open.
 
 ## Rules that must always hold
 

@@ -73,9 +73,7 @@ that skips steps, with no warning.
 
 - **A step** is a number that no other step has, and then, if you like, a space and a label. The
   label ends at two spaces in a row, or at a vertical line.
-- **A claim** is a name in square brackets or `【】` in the label. Separate several with `,` or `、`.
-  Case, character width, spaces and the kind of dash don't matter, so `治具 1` is `治具１`, and
-  `JIG-1` is `ＪＩＧー１`.
+- **A claim** is a name in brackets in the label, as the next section says.
 - **A line** is a column of `|`. Each end touches a step's number or a bar.
 - **A single bar,** `---`, chooses one of the lines below it, and is where they rejoin.
 - **A double bar,** `===`, starts all the lines below it, and waits for all those above it.
@@ -86,6 +84,19 @@ that skips steps, with no warning.
 Full-width forms (`１｜－＝＋［］`) and box characters (`│─┬═╤`) work too. Columns are counted as on
 screen, where a full-width character takes two. If your font also draws symbols such as `─`, `→` and
 `①` two columns wide, as MS Gothic does, add `--wide`.
+
+## Naming grippers and fixtures
+
+A step claims each name in its label's brackets, for as long as that step runs.
+
+- **The brackets that claim** are `[]`, `［］`, `【】`, `「」` and `｢｣`, and any of them closes any other.
+  So **quoted words in `「」` claim too,** and two parallel steps that both say `「完了」` compete. To
+  quote, use `『』`, round brackets or quotation marks, which are plain text. A bracket with no
+  partner, one pair inside another, as in `[治具「A」]`, and a blank name are refused.
+- **Separate names** with `,` or `、`.
+
+Case, character width, spaces and the kind of dash don't matter, so `治具 1` is `治具１`, and `JIG-1` is
+`ＪＩＧー１`.
 
 ## What's proved, and what's tested
 
