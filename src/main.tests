@@ -96,6 +96,15 @@ test "corner brackets claim, and need their partners" with scenarios {
   })
 }
 
+test "a number in brackets goes with the letters before it" with scenarios {
+  with_tool(() => {
+    expect_competition("DO[1]=ON", "J P[1] 100% FINE", [])
+    expect_competition("Clamp JIG[1] Load[hand] at [2]", "Clean [jig 1, hand] 治具[2]", [
+      "JIG[1]", "hand", "2",
+    ])
+  })
+}
+
 test "a generated chart gets exactly the report that it should" (seed: u64, pen: Pen)
     with scenarios {
   (drawn, outline) = whole_charts.deeper_chart(seed, pen)
