@@ -105,3 +105,56 @@ test "a slip in the brackets is refused, whatever their kind" {
   expect refusal_of("Go {open}{close}") == refused(1, inside, :missing_resource_name)
   expect refusal_of("Go {open}a, ,b{close}") == refused(1, inside + 3, :missing_resource_name)
 }
+
+// Returns every text of up to `longest` of these characters.
+fn texts_from(alphabet: Str, longest: Int) -> List<Text> {
+  if longest == 0 { return [""] }
+  var texts: List<Text> = [""]
+  for rest in texts_from(alphabet, longest - 1) {
+    for c in alphabet.chars { texts.push("{c}{rest}") }
+  }
+
+  texts
+}
+
+fn is_a_to_z(c: Char) -> Bool { c is 'A'..='Z' | 'a'..='z' | 'Ａ'..='Ｚ' | 'ａ'..='ｚ' }
+
+test "only a number that's alone in its brackets takes in the letters before them" {
+  set_time_limit(120s)
+  for before in texts_from("Dｏ治1 \u{301}\u{200b}", 3) {
+    (_, run) = unicode.split_suffix_where(before, c => is_a_to_z(c) or c == '\u{200b}')
+    (_, letters) = unicode.split_prefix_where(run, c => c == '\u{200b}')
+    for inside in texts_from("1２ a.,", 3) {
+      parts = inside.split(',').map(part => part.trim())
+      label = "{before}[{inside}]"
+      if parts.has("") {
+        expect refusal_of(label) is some(Refusal { problem: :missing_resource_name, .. })
+      } else if letters != "" and inside.chars.all(c => c is '1' | '２' | ' ') {
+        expect names_in("{label} [{letters} {inside}] [{inside}]")
+          == ["{letters}[{inside}]", inside.trim()]
+      } else {
+        expect names_in(label) == Set.of(parts.map(part => "{part}")).keys()
+      }
+    }
+  }
+}
+
+test "of all characters, only A to Z join the number after them" {
+  set_time_limit(120s)
+  for c in printable_characters() {
+    // A few signs make one character of themselves and whatever follows.
+    hides_bracket = unicode.grapheme_count("{c}[") == 1
+    if hides_bracket or "{opening_brackets}{closing_brackets}".chars.has(c) { continue }
+    expect names_in("x {c}[1]") == [if is_a_to_z(c) { "{c}[1]" } else { "1" }]
+  }
+}
+
+test "letters and their number are one name in any brackets, shown as they were typed" {
+  open = each(opening_brackets.char_list())
+  close = each(closing_brackets.char_list())
+  number = each("12", "１２", "\u{3000}1 2 ", "⑫", "1\u{200b}2")
+  name = "ｄO{open}{number}{close}"
+  expect names_in("No.{name}=ON [do 12] DO[12]") == [name]
+  expect names_in("[DO 12] {name}") == ["DO 12"]
+  expect names_in("{name}[3]R[4]") == [name, "3", "R[4]"]
+}
