@@ -35,6 +35,8 @@ SPEC.md gives no notation, so the one in README.md is ours. No question about it
 - Step numbers needn't be in order. 7, 07 and ７ are the same number.
 - Competing steps are listed in pairs, once for each resource that they share. A resource goes by
   its first spelling in the chart.
+- In `DO[1]`, whatever matches a digit counts as one, so `DO[①]` is the same. An invisible character
+  doesn't break the run of letters, and a letter with an accent does.
 - A joint that no line touches, such as a spare `+` or `┬`, is only part of its bar, and starts no branch.
 - A box corner ends a bar, so one in the middle of a bar is refused.
 - A character draws the same with an accent or a voicing mark on it, and a space with one is blank.

@@ -94,6 +94,12 @@ A step claims each name in its label's brackets, for as long as that step runs.
   quote, use `『』`, round brackets or quotation marks, which are plain text. A bracket with no
   partner, one pair inside another, as in `[治具「A」]`, and a blank name are refused.
 - **Separate names** with `,` or `、`.
+- **A number takes in the letters before it.** If brackets hold only digits, with or without spaces,
+  and open straight after a letter A to Z, the unbroken run of such letters is part of the name. That
+  goes for either case, either width and any of those brackets. So `DO[1]` is `[DO 1]`, and isn't
+  `P[1]`. If that's its first spelling, the report shows it as typed, from the first letter to the
+  closing bracket. Nothing else outside the brackets counts: `Clamp [1]`, `治具[1]` and `DO2[1]` all
+  claim "1", `DO[1,2]` claims "1" and "2", and `Load[hand]` claims "hand".
 
 Case, character width, spaces and the kind of dash don't matter, so `治具 1` is `治具１`, and `JIG-1` is
 `ＪＩＧー１`.

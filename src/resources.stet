@@ -48,12 +48,12 @@ pub fn Resources.claimed_in(edit self, label: [Cell]) -> List<ResourceId> {
         name_start = at + 1
       }
       some(:comma) if open_bracket is not none => {
-        claimed.add(@id_of(grid.text_of(label[name_start..at]), place))
+        claimed.add(@id_of(name_at(label, name_start, at), place))
         name_start = at + 1
       }
       some(:close) => {
         if open_bracket is none { fail Refusal { place, problem: :unpaired_bracket } }
-        claimed.add(@id_of(grid.text_of(label[name_start..at]), place))
+        claimed.add(@id_of(name_at(label, name_start, at), place))
         open_bracket = none
       }
       some(:comma) | none => {}
@@ -113,18 +113,51 @@ pub spec fn is_slip_at(label: [Cell], at: Int, reason: Refusal) -> Bool {
   }
 }
 
-fn Resources.id_of(edit self, name: Str, place: Place) -> ResourceId {
+// A name as it was typed, and what it's compared by.
+data Name { spelling: Text, key: Text }
+
+// Reads the name in `label[start..end]`, which has a bracket or a comma on each side. A number
+// that's alone in its brackets takes in the letters before them, so DO[1] is [DO 1].
+fn name_at(label: [Cell], start: Int, end: Int) -> Name {
+  inside = grid.text_of(label[start..end])
+  key = key_of(inside)
+  is_alone = punctuation_of(label[start - 1].symbol) is some(:open)
+    and punctuation_of(label[end].symbol) is some(:close)
+  if is_alone and is_number(key) and start_of_letters(label[..start - 1]) is some(first) {
+    letters = grid.text_of(label[first..start - 1])
+    return Name { spelling: grid.text_of(label[first..end + 1]), key: key_of(letters + inside) }
+  }
+
+  Name { spelling: inside, key }
+}
+
+fn is_number(key: Str) -> Bool { not key.is_empty() and key.chars.all(c => c.is_digit()) }
+
+// Returns where the run of letters A to Z that ends these cells begins. An invisible character
+// doesn't break the run, and a letter with an accent does, however that was typed.
+fn start_of_letters(cells: [Cell]) -> Int? {
+  var start: Int? = none
+  for at, cell in reverse cells {
+    visible = cell.text.char_list().count(c => not unicode.is_default_ignorable(c))
+    if visible == 0 { continue }
+    if visible > 1 or cell.symbol.lower_ascii() is not 'a'..='z' { break }
+    start = at
+  }
+
+  start
+}
+
+fn Resources.id_of(edit self, name: Name, place: Place) -> ResourceId {
   claim if fails reason {
     reason.place == place and reason.problem is :missing_resource_name
   }
 
-  key = key_of(name)
-  if key.is_empty() { fail Refusal { place, problem: :missing_resource_name } }
-  if @by_key.get(key) is some(known) { return known }
+  if name.key.is_empty() { fail Refusal { place, problem: :missing_resource_name } }
+  if @by_key.get(name.key) is some(known) { return known }
 
-  @names.push(name)
+  @names.push(name.spelling)
   id = ResourceId.at(@names, @names.size - 1)
-  @by_key[key] = id
+  @by_key[name.key] = id
   id
 }
 
