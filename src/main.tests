@@ -105,6 +105,12 @@ test "a number in brackets goes with the letters before it" with scenarios {
   })
 }
 
+test "a middle dot separates names, and a slash doesn't" with scenarios {
+  with_tool(() => {
+    expect_competition("検査[治具1・カメラ] [a/b]", "清掃[治具1･台] [a]", ["治具1"])
+  })
+}
+
 test "a generated chart gets exactly the report that it should" (seed: u64, pen: Pen)
     with scenarios {
   (drawn, outline) = whole_charts.deeper_chart(seed, pen)
