@@ -170,14 +170,14 @@ table Brackets | open: Str | comma: Str | close: Str {
   ascii        | "["       | ","        | "]"
   full_width   | "［"      | "，"       | "］"
   lenticular   | "【"      | "、"       | "】"
-  corner       | "「"      | "、"       | "」"
+  corner       | "「"      | "・"       | "」"
   half_width   | "｢"       | "､"        | "｣"
-  mixed        | "["       | "､"        | "」"
+  mixed        | "["       | "･"        | "」"
 }
 
 table Word | text: Str {
   english  | "Move 20 mm,"
-  japanese | "搬送、待機"
+  japanese | "搬送、待機・確認"
   dashes   | "pre-heat+=#"
   aside    | "(hand)『台』“x”"
 }

@@ -70,6 +70,11 @@ test "names are one resource exactly when they have the same letters" (one: Keys
 
 const opening_brackets = "[［【「｢"
 const closing_brackets = "]］】」｣"
+const separators = ",，、､・･"
+
+fn is_bracket(c: Char) -> Bool {
+  opening_brackets.chars.has(c) or closing_brackets.chars.has(c)
+}
 
 fn printable_characters() -> List<Char> {
   var found = List<Char>()
@@ -92,6 +97,20 @@ test "each character opens a claim, closes one or is plain text" {
       expect names_in("x {c} y").is_empty()
     }
   }
+}
+
+test "in brackets, each character separates two names or is part of one" {
+  set_time_limit(120s)
+  for c in printable_characters().filter(c => not is_bracket(c)) {
+    expected: List<Text> = if separators.chars.has(c) { ["a", "b"] } else { ["a{c}b"] }
+    expect names_in("[a{c}b]") == expected
+  }
+}
+
+test "every separator needs a name on both sides" {
+  comma = each(separators.char_list())
+  inside = each("{comma}a", "a{comma}", "a{comma} {comma}b")
+  expect refusal_of("[{inside}]") is some(Refusal { problem: :missing_resource_name, .. })
 }
 
 test "a slip in the brackets is refused, whatever their kind" {
@@ -144,7 +163,7 @@ test "of all characters, only A to Z join the number after them" {
   for c in printable_characters() {
     // A few signs make one character of themselves and whatever follows.
     hides_bracket = unicode.grapheme_count("{c}[") == 1
-    if hides_bracket or "{opening_brackets}{closing_brackets}".chars.has(c) { continue }
+    if hides_bracket or is_bracket(c) { continue }
     expect names_in("x {c}[1]") == [if is_a_to_z(c) { "{c}[1]" } else { "1" }]
   }
 }
