@@ -93,7 +93,8 @@ A step claims each name in its label's brackets, for as long as that step runs.
   So **quoted words in `「」` claim too,** and two parallel steps that both say `「完了」` compete. To
   quote, use `『』`, round brackets or quotation marks, which are plain text. A bracket with no
   partner, one pair inside another, as in `[治具「A」]`, and a blank name are refused.
-- **Separate names** with `,` or `、`.
+- **Separate names** with `,`, `、` or `・`, in either width. So a name can't have a `・` in it, and
+  `[ロボット・ハンド]` claims two things. Anything else is part of a name, so `[a/b]` claims one.
 - **A number takes in the letters before it.** If brackets hold only digits, with or without spaces,
   and open straight after a letter A to Z, the unbroken run of such letters is part of the name. That
   goes for either case, either width and any of those brackets. So `DO[1]` is `[DO 1]`, and isn't

@@ -67,10 +67,10 @@ pub fn Resources.claimed_in(edit self, label: [Cell]) -> List<ResourceId> {
 type Punctuation = open | comma | close
 
 table punctuation_of(symbol: Char) -> Punctuation? {
-  '[' or '【' or '「' or '｢' => :open
-  ',' or '、' or '､'         => :comma
-  ']' or '】' or '」' or '｣' => :close
-  else                       => none
+  '[' or '【' or '「' or '｢'        => :open
+  ',' or '、' or '､' or '・' or '･' => :comma
+  ']' or '】' or '」' or '｣'        => :close
+  else                              => none
 }
 
 // The nearest bracket before `at` is an opening one.
