@@ -111,6 +111,16 @@ test "a middle dot separates names, and a slash doesn't" with scenarios {
   })
 }
 
+test "zeros at the front of a number don't make a different resource" with scenarios {
+  with_tool(() => {
+    expect_competition(
+      "Fit [jig 01, No.01, pin 1.05, cam 00]",
+      "Wipe [jig 1, no.1, pin 1.5, cam]",
+      ["jig 01", "No.01"],
+    )
+  })
+}
+
 test "a generated chart gets exactly the report that it should" (seed: u64, pen: Pen)
     with scenarios {
   (drawn, outline) = whole_charts.deeper_chart(seed, pen)
