@@ -177,3 +177,48 @@ test "letters and their number are one name in any brackets, shown as they were 
   expect names_in("[DO 12] {name}") == ["DO 12"]
   expect names_in("{name}[3]R[4]") == [name, "3", "R[4]"]
 }
+
+// Expects two of these names to be one resource exactly when they have the same meaning.
+fn expect_matched_by(names: [Text], meaning_of: fn(Str) -> Text) {
+  var known = Resources(), first_by_meaning = Map<Text, Text>()
+  for name in names {
+    first = first_by_meaning.get_or_insert(meaning_of(name), name.trim())
+    claimed = known.claimed_in(grid.cells("[{name}]", 1))
+    expect claimed.map(id => known.names[id]) == [first]
+  }
+}
+
+// Writes a name with no spaces, and with each number as its value, unless it's a fraction.
+fn by_value(name: Str) -> Text {
+  runs = name.replace(" ", "").bytes.chunks_by(byte => byte.is_digit()).map(run => run.utf8_lossy())
+  var written = ""
+  for at, run in runs {
+    is_fraction = at >= 2 and runs[at - 1] == "."
+    written.add(
+      if run.parse_digits(10) is some(value) and not is_fraction { "{value}" } else { run }
+    )
+  }
+
+  written
+}
+
+test "numbers in names match by their value, and fractions by their digits" {
+  set_time_limit(120s)
+  expect_matched_by(texts_from("01.a- ", 6).filter(name => not name.is_blank()), by_value)
+}
+
+test "zeros and decimal points are the same however they're typed" {
+  zero = each("0", "０", "⓪", "0\u{3000}", "0\u{200b}")
+  point = each(".", "．", " . ")
+  digit = each(1..=9)
+  expect names_in("[治具{digit}, 治具{zero}{digit}]") == ["治具{digit}"]
+  expect names_in("[DO {digit}] DO[{zero}{digit}]") == ["DO {digit}"]
+  expect names_in("[DO 0, DO] DO[{zero}{zero}]") == ["DO 0", "DO"]
+  expect names_in("[No.{digit}, No{point}{zero}{digit}]") == ["No.{digit}"]
+  expect names_in("[{digit}.05, {zero}{digit}{point}{zero}5]") == ["{digit}.05"]
+}
+
+test "a number in a name can be of any length" {
+  long = "9".repeat(40)
+  expect names_in("[{long}1, 00{long}1, {long}2]") == ["{long}1", "{long}2"]
+}
