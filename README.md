@@ -101,6 +101,10 @@ A step claims each name in its label's brackets, for as long as that step runs.
   `P[1]`. If that's its first spelling, the report shows it as typed, from the first letter to the
   closing bracket. Nothing else outside the brackets counts: `Clamp [1]`, `治具[1]` and `DO2[1]` all
   claim "1", `DO[1,2]` claims "1" and "2", and `Load[hand]` claims "hand".
+- **Zeros at the front of a number don't matter,** once spaces are set aside. So `No.01` is `No.1`,
+  and `jig 00` is `jig 0`, which isn't `jig`, but `jig 1 01` is `jig 101`. Digits after a decimal
+  point, which is a `.` or `．` that follows a digit, keep their zeros: `pin 1.05` isn't `pin 1.5`, and
+  nor is `pin 1.50`.
 
 Case, character width, spaces and the kind of dash don't matter, so `治具 1` is `治具１`, and `JIG-1` is
 `ＪＩＧー１`.

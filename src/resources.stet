@@ -161,8 +161,8 @@ fn Resources.id_of(edit self, name: Name, place: Place) -> ResourceId {
   id
 }
 
-// Names are the same if they differ only in case, character width, spaces, invisible characters or
-// the kind of dash.
+// Names are the same if they differ only in case, character width, spaces, invisible characters,
+// the kind of dash or zeros at the front of a number.
 fn key_of(name: Str) -> Text {
   var letters = ""
   for c in unicode.nfkc(name).chars {
@@ -170,7 +170,23 @@ fn key_of(name: Str) -> Text {
   }
 
   // This comes last, so that a voicing mark joins its kana once what was between them is gone.
-  unicode.name_key(letters)
+  unicode.name_key(without_leading_zeros(letters))
+}
+
+fn without_leading_zeros(name: Str) -> Text {
+  var kept = ""
+  for c in name.chars {
+    if c.is_digit() and ends_in_lone_zero(kept) { _ = kept.pop() }
+    kept.push_char(c)
+  }
+
+  kept
+}
+
+// The text ends in a zero that follows neither a digit nor a decimal point.
+fn ends_in_lone_zero(text: Str) -> Bool {
+  before = text.strip_suffix("0") else return false
+  before.trim_suffix(".").bytes.last() is not some('0'..='9')
 }
 
 // The hyphen and tilde keys give these too, depending on the computer and its input mode.
