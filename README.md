@@ -106,8 +106,15 @@ A step claims each name in its label's brackets, for as long as that step runs.
   point, which is a `.` or `．` that follows a digit, keep their zeros: `pin 1.05` isn't `pin 1.5`, and
   nor is `pin 1.50`.
 
-Case, character width, spaces and the kind of dash don't matter, so `治具 1` is `治具１`, and `JIG-1` is
-`ＪＩＧー１`.
+Besides those zeros, just these are set aside when names are compared:
+- Case, spaces and invisible characters, so `Gripper A` is `grippera`.
+- Character width, and the other forms that Unicode's NFKC takes for the same text. So `治具1` is
+  `治具１` and `治具①`, and an accent or a voicing mark can be typed with its letter or after it.
+- The kind of dash or tilde, so `JIG-1` is `ＪＩＧー１`, and `1~3` is `1〜3`. The dashes are `-`, `‐`, `‒`,
+  `–`, `—`, `―`, `−`, `ー` and `─`.
+
+**Names that differ in anything else are different resources.** `jig 1.1` isn't `jig 11`, `a_b` isn't
+`ab`, and `ハンド` isn't `はんど`.
 
 ## What's proved, and what's tested
 

@@ -121,6 +121,31 @@ test "zeros at the front of a number don't make a different resource" with scena
   })
 }
 
+test "names that differ in a digit or a punctuation mark don't compete" with scenarios {
+  with_tool(() => {
+    expect_competition("Fit [jig 1.1, arm 10, a_b]", "Wipe [jig 11, arm 1, ab]", [])
+  })
+}
+
+test "the options of a choice don't compete, however they spell a name" with scenarios {
+  expected = """
+    1 start
+    choice (lines 3-7)
+      option 1
+        2 クランプ「治具01」
+      option 2
+        3 清掃[治具1・カメラ]
+    4 end
+
+    No steps compete.
+
+    """
+  with_tool(() => {
+    chart = side_by_side("-", "クランプ「治具01」", "清掃[治具1・カメラ]")
+    expect run_command("", input: chart) == CommandResult { stdout: expected }
+  })
+}
+
 test "a generated chart gets exactly the report that it should" (seed: u64, pen: Pen)
     with scenarios {
   (drawn, outline) = whole_charts.deeper_chart(seed, pen)

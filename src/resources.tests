@@ -222,3 +222,28 @@ test "a number in a name can be of any length" {
   long = "9".repeat(40)
   expect names_in("[{long}1, 00{long}1, {long}2]") == ["{long}1", "{long}2"]
 }
+
+fn visible_characters() -> List<Char> {
+  printable_characters().filter(c => c != ' ' and not unicode.is_default_ignorable(c))
+}
+
+test "no visible character can be left out of a name" {
+  set_time_limit(120s)
+  (before, after) = each(("1", "1"), ("", "x"), ("x", ""))
+  without = key_of("{before}{after}")
+  expect visible_characters().filter(c => key_of("{before}{c}{after}") == without) == []
+}
+
+const other_dashes_and_tildes = "‐‒–—―−ー─〜"
+
+test "no two characters match, apart from their case, their form and the kind of dash or tilde" {
+  set_time_limit(120s)
+  var first_by_key = Map<Text, Char>()
+  for c in visible_characters() {
+    name = "{c}"
+    is_plain = unicode.nfkc(unicode.fold_full(name)) == name
+    if is_plain and not other_dashes_and_tildes.chars.has(c) {
+      expect first_by_key.get_or_insert(key_of(name), c) == c
+    }
+  }
+}
