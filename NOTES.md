@@ -10,9 +10,12 @@ SPEC.md gives no notation, so the one in README.md is ours. No question about it
 2. Parallel branches that are closed by a single bar are always rejected, and so are branches that
    cross over or never rejoin.
 3. Steps in mutually exclusive branches are never reported as competing.
-4. Two steps that can run at once and claim the same gripper or fixture are always reported.
+4. Two steps that can run at once and claim the same gripper or fixture are always reported, however
+   each spells it within README.md's rules.
 5. Every drawn step appears exactly once in the outline, or the chart is refused with the offending
    location.
+6. Every name in a label's claiming brackets is claimed by that step, and nothing else is.
+7. Names that differ in anything but what README.md sets aside are different resources.
 
 ## Other rules that a user would notice
 

@@ -132,6 +132,8 @@ that the robot could follow them, whatever is chosen and however long each step 
   a bar or a step's number that's read as one. Each of those steps has exactly one entry in the outline,
   and a number that no other has.
 - A bar has blank space at both ends, and no other bar or step's number right above or below it.
+- Reading a label gives a resource for every name between its brackets and separators, and no others.
+  Two names get the same resource exactly when they match. Which names match is only tested.
 
 A refusal gives the place of a character, a line, a step or a bar that has the problem that it names.
 If it also names a split, a branch of that split leads there. The exceptions are listed below.
@@ -140,14 +142,17 @@ Reading and checking a chart always end. Following its lines and recovering its 
 short of four billion splits or a column that doesn't fit in 64 bits.
 
 The main claims are on `read` in src/drawing.stet and `examine` in src/findings.stet. Their terms are
-defined in src/cycle.stet, src/route.stet and src/rules/, and their lemmas are in src/proofs/.
+defined in src/cycle.stet, src/route.stet and src/rules/, and their lemmas are in src/proofs/. The
+claims about a label's names are in src/resources.stet, with their terms.
 
 ### Only tested
 
 - What each character draws, how wide it is, and which lines are comments. The proofs take these as given.
 - That a tab or a control character within the chart is refused, and so are two bars that meet end to end.
-- Copying a step's number and label, reading the names in its brackets, and matching those names. So
-  "claim the same resource" above is about the claims that were read.
+- That a step keeps its number, its label and the resources that were read from that label.
+- Which characters are brackets and separators, which letters a number takes in, and which names
+  match. Those are tried with every printable character in Unicode, and the rules for numbers with
+  every short name from a few characters. So "claim the same resource" above rests on those tests.
 - The order, headings and indentation of the outline, that no pair is listed twice, and all that's
   printed, with the exit code.
 - Of refusals: which fault is reported when there are several, the column of a tab, a control character

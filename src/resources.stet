@@ -7,6 +7,11 @@ pub type ResourceId = index of Resources.names
 
 // Each resource goes by the first spelling of it in the chart.
 pub type Resources { pub readonly names: List<Text>, by_key: Map<Text, ResourceId> }
+  // Names with different keys are never one resource.
+  claim every key, id in @by_key {
+    Int(id) < @names.size
+      and every other_key, other_id in @by_key { (id == other_id) == (key == other_key) }
+  }
 
 pub fn Resources.new() -> Resources { Resources { names: [], by_key: Map() } }
 
@@ -20,6 +25,24 @@ pub fn Resources.claimed_in(edit self, label: [Cell]) -> List<ResourceId> {
   claim if succeeds {
     every at in 0..label.size { not is_unpaired(label, at) }
   }
+
+  // Every name in brackets is claimed, and nothing else is.
+  claim if succeeds {
+    every end in 0..label.size {
+      if ends_name(label, end) {
+        any id in result { @is_named_at(label, end, id) }
+      }
+    }
+  }
+
+  claim if succeeds {
+    every id in result {
+      any end in 0..label.size { @is_named_at(label, end, id) }
+    }
+  }
+
+  // A name means the same resource as it did in earlier labels.
+  claim every key, id in old @by_key { @by_key.get(key) == id }
 
   var claimed = Set<ResourceId>(), open_bracket: Place? = none, name_start = 0
   spec var opened = 0
@@ -35,6 +58,19 @@ pub fn Resources.claimed_in(edit self, label: [Cell]) -> List<ResourceId> {
     invariant every done in 0..at {
       not is_unpaired(label, done) or (open_bracket is not none and done == opened)
     }
+
+    invariant if open_bracket is not none { name_start == start_of_name(label, at) }
+    invariant every end in 0..at {
+      if ends_name(label, end) {
+        any id in claimed { @is_named_at(label, end, id) }
+      }
+    }
+
+    invariant every id in claimed {
+      any end in 0..at { @is_named_at(label, end, id) }
+    }
+
+    invariant every key, id in old @by_key { @by_key.get(key) == id }
 
     place = cell.place
     match punctuation_of(cell.symbol) {
@@ -103,12 +139,30 @@ spec fn is_unpaired(label: [Cell], at: Int) -> Bool {
   }
 }
 
+spec fn ends_name(label: [Cell], at: Int) -> Bool {
+  label.get(at) is some(cell)
+    and in_brackets(label, at)
+    and punctuation_of(cell.symbol) is some(:comma | :close)
+}
+
+// A name begins after the nearest bracket or comma before its end.
+spec fn start_of_name(label: [Cell], end: Int) -> Int {
+  claim min(end, 0) <= result <= end
+
+  cell = label.get(end - 1) else return end
+  if punctuation_of(cell.symbol) is none { start_of_name(label, end - 1) } else { end }
+}
+
+// A name ends at `end`, and it's this resource's.
+spec fn Resources.is_named_at(self, label: [Cell], end: Int, id: ResourceId) -> Bool {
+  ends_name(label, end) and @by_key.get(name_at(label, start_of_name(label, end), end).key) == id
+}
+
 // The refusal points at this cell, which has the problem. That a name is blank is only tested.
 pub spec fn is_slip_at(label: [Cell], at: Int, reason: Refusal) -> Bool {
   label.get(at) is some(cell) and cell.place == reason.place and match reason.problem {
     :unpaired_bracket => is_unpaired(label, at)
-    :missing_resource_name =>
-      in_brackets(label, at) and punctuation_of(cell.symbol) is some(:comma | :close)
+    :missing_resource_name => ends_name(label, at)
     else => false
   }
 }
