@@ -42,3 +42,14 @@ awk 'BEGIN {
   gsub(/./, "=", lines); print lines "=\n|\n2"
 }' > deep
 check deep 0 3004
+
+# One label has 100,000 names, and then one with a million zeros. The last two compete.
+awk 'BEGIN {
+  bar = "========================"; lines = sprintf("%-23s|", "|")
+  print "1\n|\n" bar "\n" lines
+  printf "%-23s3 ", "2 [do 100000, jig 1]"
+  for (i = 1; i <= 100000; i++) printf "DO「%d」", i
+  printf "[jig "; for (i = 0; i < 1000000; i++) printf "0"; print "1]"
+  print lines "\n" bar "\n|\n4"
+}' > wordy
+check wordy 1 11
