@@ -133,7 +133,8 @@ that the robot could follow them, whatever is chosen and however long each step 
   and a number that no other has.
 - A bar has blank space at both ends, and no other bar or step's number right above or below it.
 - Reading a label gives a resource for every name between its brackets and separators, and no others.
-  Two names get the same resource exactly when they match. Which names match is only tested.
+  Two names get the same resource exactly when they match. Copying out each name's text, and
+  deciding which names match, are only tested.
 
 A refusal gives the place of a character, a line, a step or a bar that has the problem that it names.
 If it also names a split, a branch of that split leads there. The exceptions are listed below.

@@ -215,8 +215,8 @@ fn Resources.id_of(edit self, name: Name, place: Place) -> ResourceId {
   id
 }
 
-// Names are the same if they differ only in case, character width, spaces, invisible characters,
-// the kind of dash or zeros at the front of a number.
+// Names are the same if they differ only in case, forms such as character width, spaces, invisible
+// characters, the kind of dash or tilde, or zeros at the front of a number.
 fn key_of(name: Str) -> Text {
   var letters = ""
   for c in unicode.nfkc(name).chars {
