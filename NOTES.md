@@ -2,32 +2,44 @@
 
 ## Open questions
 
-SPEC.md gives no notation, so the one in README.md is ours. No question about it is open.
+SPEC.md gives no notation, so the one in README.md is ours. These are open, about jumps:
+
+- Does "no bar may touch it" mean the arrow, or the whole jump? We took the arrow, so a bar may pass
+  right above or below the number or the `END`, as it may a label.
+- Where is a chart refused if it can stop, but has no last step? We give its last jump.
 
 ## Rules that must always hold
 
 1. A choice that's closed by a wait-for-all bar is always rejected.
 2. Parallel branches that are closed by a single bar are always rejected, and so are branches that
-   cross over or never rejoin.
+   cross over or never rejoin. Only an option that leaves by a jump needn't rejoin.
 3. Steps in mutually exclusive branches are never reported as competing.
-4. Two steps that can run at once and claim the same gripper or fixture are always reported, however
-   each spells it within README.md's rules.
-5. Every drawn step appears exactly once in the outline, or the chart is refused with the offending
-   location.
+4. Two steps are reported exactly when they claim the same gripper or fixture and could run at once,
+   jumps included, however each spells it within README.md's rules.
+5. Every drawn step and jump appears exactly once in the outline, or the chart is refused with the
+   offending location.
 6. Every name in a label's claiming brackets is claimed by that step, and nothing else is.
 7. Names that differ in anything but what README.md sets aside are different resources.
+8. Whatever has been chosen so far, an accepted chart can still finish, with no branch left running
+   and no double bar left waiting.
 
 ## Other rules that a user would notice
 
-- A chart doesn't loop back. It's one pass of the cycle, so the end of one pass is never compared
-  with the start of the next.
+- A chart only loops back by a jump. The end of one cycle is never compared with the start of the next.
 - A name in brackets is claimed only while its step runs. A fixture that stays clamped for three
   steps has to be named on all three.
-- Every branch rejoins. One that stops, as an alarm might, gets the chart refused.
+- An alarm needs its `> END`. An option that just ends at a step is a second last step, and is refused.
+- Only a choice's options can leave. A parallel branch whose every way ends in a jump is refused at
+  one of those jumps, for one of README.md's four reasons.
+- Options are numbered from left to right, whether they leave or stay. Several that have rejoined
+  into one go by the leftmost.
+- An arrow that doesn't begin a whole jump, as in `>  3`, `> 3a` or `> 3|`, is stray text.
 - Competing steps don't make a chart invalid. It gets its outline and the list.
 - A chart has no list of its resources, so a misspelled name is a new one, and can hide a collision.
 - Bars may not touch, even in a tightly drawn chart where they only overlap in neighboring rows.
-- Only the first fault is reported: faults in the text come first, then loose lines, then structure.
+- Only the first fault is reported: faults in the text come first, then loose lines, then structure,
+  and then where jumps go. In the structure, an option that leaves comes before what's below its
+  choice. A jump with no way out is only reported if no jump has another fault.
 - A branch may be empty, which is how a choice skips steps. It's a heading with nothing under it.
 - Some of a split's branches may rejoin before the others, and one bar may close several nested
   splits, as long as the bars are all of one kind. The outline shows these as nested groups.
