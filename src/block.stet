@@ -1,5 +1,5 @@
 // A chart's nested structure.
-import ./drawing { Kind, StepId }
+import ./drawing { Drawing, Kind, StepId }
 import ./refusal { Refusal }
 import ./wiring { Bar }
 
@@ -36,6 +36,10 @@ pub fn Bars.new(split: Bar, join: Bar) -> Bars {
 }
 
 pub fn Bars.kind(self) -> Kind { @split.kind }
+
+pub fn ends_in_jump(chart: Drawing, parts: [Block]) -> Bool {
+  parts.last() is some(:step(id)) and chart.steps[id].is_jump()
+}
 
 // How many times a step appears in a block, at any depth.
 pub spec fn times_in(part: Block, id: StepId) -> Int {

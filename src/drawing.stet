@@ -1,4 +1,4 @@
-// Finds the steps, bars and pieces of vertical line in each row of a chart.
+// Finds the steps, jumps, bars and pieces of vertical line in each row of a chart.
 part rules/drawing, proofs/drawing
 
 import ./grid { Cell, Symbols, is_lined_up }
@@ -6,20 +6,38 @@ import ./refusal { Place, Refusal }
 import ./resources { ResourceId, Resources, is_slip_at }
 
 pub type StepId = index of Drawing.steps
-pub data Drawing { steps: List<Step>, rows: List<List<Mark>>, resources: Resources }
 
-// The number is kept as it's written, so that 010 is still 010 in the outline.
-pub data Step { number: Text, label: Text, place: Place, claims: List<ResourceId> }
+pub data Drawing {
+  steps: List<Step>,
+  rows: List<List<Mark>>,
+  resources: Resources,
+  by_number: Map<Text, StepId> = Map(),  // without the zeros at the front
+}
+
+// A jump stands where a step could, so it's kept as a step that does no work.
+pub type Action = work | go_to | stop
+
+// The number is kept as it's written, so that 010 is still 010 in the outline. A jump has none of
+// its own, and keeps what follows its arrow there.
+pub data Step { action: Action, number: Text, label: Text, place: Place, claims: List<ResourceId> }
+
+pub fn Step.is_jump(self) -> Bool { @action is not :work }
 
 pub fn Step.title(self) -> Text {
   if @label.is_empty() { @number } else { "{@number} {@label}" }
+}
+
+// Returns the step that a jump goes to. That's none for a stop, or if no step has its number.
+pub fn Drawing.target_of(self, jump: Step) -> StepId? {
+  if jump.action is :go_to { @by_number.get(value_of(jump.number)) } else { none }
 }
 
 // A single bar is a choice's, and a double bar is for parallel work.
 pub type Kind = choice | parallel
 pub type Shape = line | step(StepId) | bar(Kind)
 
-// Something that a line can touch from above or below. A step's mark covers only its number.
+// Something that a line can touch from above or below. A step's mark covers only its number, and a
+// jump's only its arrow.
 pub data Mark { shape: Shape, place: Place, width: Int } where width > 0
 
 pub fn Mark.end_column(self) -> Int { @place.column + @width }
@@ -56,9 +74,10 @@ pub fn read(file: [u8], symbols: Symbols = :narrow) -> Drawing {
   }
 
   claim if succeeds { is_laid_out(result) and have_own_numbers(result.steps) }
+  claim if succeeds { is_index_of(result.steps, result.by_number) }
   claim terminates
 
-  // A refusal points at a cell that has the problem. `check_numbers` says so of a repeated number.
+  // A refusal points at a cell that has the problem. `index_numbers` says so of a repeated number.
   claim if fails reason and reason.problem is not :repeated_number(_, _) {
     number = reason.place.line
     grid.lines(file).get(number - 1) is some(line)
@@ -78,7 +97,7 @@ pub fn read(file: [u8], symbols: Symbols = :narrow) -> Drawing {
     drawing.add_row(grid.cells(line, index + 1, symbols))
   }
 
-  check_numbers(drawing.steps)
+  drawing.by_number = index_numbers(drawing)
   drawing
 }
 
@@ -117,7 +136,7 @@ fn Drawing.add_row(edit self, cells: [Cell]) {
   @rows.push(marks)
 }
 
-// Returns the mark that begins at a cell, and where it ends, or for a step, where its label does.
+// Returns the mark that begins at a cell, and where it ends, or where its label or its jump does.
 fn Drawing.read_mark(edit self, cells: [Cell], at: Size) -> (Mark, Size) {
   proved require at < cells.size and cells[at].symbol != ' ' and is_between_marks(cells, at)
   proved require is_lined_up(cells, cells[at].place.line)
@@ -162,6 +181,10 @@ fn Drawing.read_mark(edit self, cells: [Cell], at: Size) -> (Mark, Size) {
     prove label_end(cells, at + number.size) == at + number.size + label.size
     @steps.push(read_step(number, label, edit @resources))
     (mark_over(number, :step(StepId.at(@steps, @steps.size - 1))), at + number.size + label.size)
+  } else if is_arrow(cell) {
+    (jump, end) = read_jump(cells, at)
+    @steps.push(jump)
+    (mark_over(cells[at..at + 1], :step(StepId.at(@steps, @steps.size - 1))), end)
   } else {
     fail Refusal { place: cell.place, problem: :stray_text }
   }
@@ -169,6 +192,7 @@ fn Drawing.read_mark(edit self, cells: [Cell], at: Size) -> (Mark, Size) {
 
 fn is_vertical(cell: Cell) -> Bool { stroke_of(cell.symbol) is some(:vertical) }
 fn is_horizontal(cell: Cell) -> Bool { stroke_of(cell.symbol) is some(:horizontal(_) | :joint) }
+fn is_arrow(cell: Cell) -> Bool { cell.symbol is '>' | '→' }
 
 fn leading(cells: [Cell], belongs: fn(Cell) -> Bool) -> [Cell] {
   cells[..cells.find_where(cell => not belongs(cell)) else cells.size]
@@ -255,33 +279,66 @@ fn read_step(number: [Cell], label: [Cell], edit known: Resources) -> Step {
     fail Refusal { place: cell.place, problem: :no_space_after_number }
   }
 
-  var digits = ""
-  for cell in number { digits.push_char(cell.symbol) }
   Step {
-    number: digits,
+    action: :work,
+    number: symbols_of(number),
     label: grid.text_of(label),
     place: number[0].place,
     claims: known.claimed_in(label),
   }
 }
 
+// Returns the jump that begins at an arrow, and where it ends.
+fn read_jump(cells: [Cell], at: Size) -> (Step, Size) {
+  place = cells[at].place
+  start = if cells.get(at + 1)?.symbol == ' ' { at + 2 } else { at + 1 }
+  word = leading(cells[start..], cell => cell.symbol != ' ')
+  action = jump_named(word) else fail Refusal { place, problem: :stray_text }
+  if cells.get(at - 1) is some(before) and is_horizontal(before) {
+    fail Refusal { place, problem: :bar_touches_jump }
+  }
+
+  (Step { action, number: symbols_of(word), label: "", place, claims: [] }, start + word.size)
+}
+
+fn jump_named(word: [Cell]) -> Action? {
+  match word {
+    [] => none
+    [e, n, d] if e.symbol is 'E' | 'e' and n.symbol is 'N' | 'n' and d.symbol is 'D' | 'd' => :stop
+    [first, second] if first.symbol == '終' and second.symbol == '了' => :stop
+    else => if word.all(cell => cell.symbol.is_digit()) { :go_to } else { none }
+  }
+}
+
+fn symbols_of(cells: [Cell]) -> Text {
+  var text = ""
+  for cell in cells { text.push_char(cell.symbol) }
+  text
+}
+
 fn value_of(number: Str) -> Str { number[number.skip(0, "0")..] }
 
-fn check_numbers(steps: [Step]) {
-  claim if fails reason { is_repeat(steps, reason) }
-  claim if succeeds { have_own_numbers(steps) }
-
-  var first_use = Map<Text, Place>()
-  for at, step in steps {
-    invariant every value, first in first_use {
-      any earlier in steps[..at] { earlier.place == first and value_of(earlier.number) == value }
-    }
-
-    value = value_of(step.number)
-    if first_use.get(value) is some(first) {
-      fail Refusal { place: step.place, problem: :repeated_number(step.number, first) }
-    }
-
-    first_use.put(value, step.place)
+fn index_numbers(chart: Drawing) -> Map<Text, StepId> {
+  claim if fails reason { is_repeat(chart.steps, reason) }
+  claim if succeeds {
+    have_own_numbers(chart.steps) and is_index_of(chart.steps, result)
   }
+
+  var by_number = Map<Text, StepId>()
+  for at, step in chart.steps {
+    invariant is_index_of(chart.steps[..at], by_number)
+
+    if step.is_jump() { continue }
+    value = value_of(step.number)
+    if by_number.get(value) is some(first) {
+      fail Refusal {
+        place: step.place,
+        problem: :repeated_number(step.number, chart.steps[first].place),
+      }
+    }
+
+    by_number.put(value, StepId.at(chart.steps, at))
+  }
+
+  by_number
 }

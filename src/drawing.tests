@@ -232,3 +232,64 @@ test "each step in a row keeps its whole label, and all its claims" (
     expect steps[index].claims.map(id => Int(id)) == claimed
   }
 }
+
+test "a jump is an arrow, at most one space, and a number or a word that stops the cycle" {
+  start = each(">", "＞", "→") + each("", " ", "\u{3000}")
+  after = each("", " ", "\u{3000}", " |", " ---")
+  for number in ["7", "007", "０７"] {
+    chart = read("70  07  {start}{number}{after}")
+    expect chart.steps is [_, _, jump] and chart.target_of(jump) is some(id) and Int(id) == 1
+  }
+
+  for word in ["END", "end", "eNd", "ＥＮｄ", "終了"] {
+    expect read("{start}{word}{after}").steps is [jump] and jump.action is :stop
+  }
+}
+
+test "a jump's number isn't a step's, and starts no label" {
+  chart = read("> 0 >00 0 Go [hand]  > 1")
+  expect chart.steps.map(step => chart.target_of(step).map(id => Int(id))) == [2, 2, none, none]
+  expect refusal_of(each("> 1 Retry", "> 1 [hand]")) == refused(1, 5, :stray_text)
+}
+
+test "a jump's mark covers only its arrow" {
+  expect read("> 10 ＞END →1").rows[0].map(mark => (mark.place.column, mark.width))
+    == [(1, 1), (6, 2), (12, 1)]
+  expect read("→1", :wide).rows[0] is [mark] and mark.width == 2
+}
+
+test "an arrow in a label is plain text" {
+  expect steps_in("1 > 2  2 搬出 →1  3 a >END") == ["1:> 2", "2:搬出 →1", "3:a >END"]
+}
+
+test "an arrow that doesn't begin a whole jump is stray text" {
+  row = each(
+    ">",
+    ">  3",
+    "> 3a",
+    "> 3|",
+    ">3-",
+    ">1>2",
+    ">>1",
+    "> -1",
+    ">EN",
+    ">ENDS",
+    ">終",
+    ">終了1",
+  )
+  expect refusal_of(row) == refused(1, 1, :stray_text)
+}
+
+test "only the three arrows begin a jump" {
+  for (first, last) in [(0x21, 0x7e), (0x2010, 0x30ff), (0xff01, 0xffef)] {
+    for code in first..=last {
+      symbol = "{Char.of(u32(code)) else panic("these are all characters")}"
+      is_jump = read("{symbol} 1").steps.any(step => step.is_jump()) catch _ { false }
+      expect is_jump == ">＞→".contains(symbol)
+    }
+  }
+}
+
+test "a bar can't run into a jump from the side" {
+  expect refusal_of(each("+--> 1", "===>END")) == refused(1, 4, :bar_touches_jump)
+}

@@ -3,6 +3,7 @@ import ./block { Block }
 import ./competition { Clash, both_claim, is_exclusive, parted_by }
 import ./cycle { always_rejoins, can_run_at_once }
 import ./drawing { Drawing, StepId, is_laid_out }
+import ./jumps
 import ./nesting { is_misjoined }
 import ./outline { Entry, times_listed }
 import ./route { Route, is_structure_of, is_whole_chart }
@@ -65,6 +66,7 @@ pub fn examine(chart: Drawing) -> Findings {
 
   nodes = wiring.nodes(chart)
   structure = nesting.recover(chart, nodes)
+  jumps.check(chart, structure)
   prove every route: Route {
     if is_whole_chart(nodes, route) { always_rejoins(nodes) }
   } by {

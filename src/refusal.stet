@@ -36,6 +36,9 @@ pub type Problem =
   | parallel_closed_by_single_bar(split: Place)
   | unpaired_bracket
   | missing_resource_name
+  | bar_touches_jump
+  | loose_jump
+  | no_last_step
 
 pub fn Problem.message(self) -> Text {
   match self {
@@ -70,5 +73,9 @@ pub fn Problem.message(self) -> Text {
       "this single bar doesn't wait for all the parallel branches that start at {split}"
     :unpaired_bracket => "this bracket has no partner in its label"
     :missing_resource_name => "a gripper's or fixture's name is missing before this"
+    :bar_touches_jump => "a bar can't touch a jump; join them with a vertical line, or leave a gap"
+    :loose_jump => "a jump needs one vertical line above its arrow, and none below it"
+    :no_last_step =>
+      "every way down ends in a jump; a chart needs a last step with no line below it"
   }
 }

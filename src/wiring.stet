@@ -1,7 +1,7 @@
 // Follows the vertical lines, to find what leads into and out of each step and bar.
 part rules/wiring, proofs/wiring
 
-import ./drawing { Drawing, Kind, Mark, StepId, is_laid_out, is_row, times_marked }
+import ./drawing { Drawing, Kind, Mark, StepId, is_in_place, is_laid_out, is_row, times_marked }
 import ./refusal { Place, Problem, Refusal }
 
 // A whole vertical line is known by the place of its lowest piece.
@@ -96,6 +96,12 @@ fn is_crowded(chart: Drawing, mark: Mark, side: Side) -> Bool {
   touching(chart, mark, side).any(other => other.shape is not :line)
 }
 
+fn touches_jump(chart: Drawing, mark: Mark, side: Side) -> Bool {
+  proved require is_within(chart, mark)
+
+  touching(chart, mark, side).any(other => other.shape is :step(id) and chart.steps[id].is_jump())
+}
+
 fn check_line(chart: Drawing, piece: Mark) {
   proved require is_within(chart, piece) and piece.shape is :line
   claim if succeeds { is_attached(chart, piece) }
@@ -134,7 +140,7 @@ fn wire_from(chart: Drawing, top: Mark) -> Wire {
 }
 
 fn node_at(chart: Drawing, mark: Mark) -> Node? {
-  proved require is_within(chart, mark)
+  proved require is_within(chart, mark) and is_in_place(mark, chart.steps)
   claim if succeeds {
     if result is some(node) { is_node_of(chart, mark, node) } else { mark.shape is :line }
   }
@@ -151,11 +157,19 @@ fn node_at(chart: Drawing, mark: Mark) -> Node? {
   match mark.shape {
     :line => none
     :step(id) => {
+      if chart.steps[id].is_jump() and (above.size != 1 or below.size > 0) {
+        fail Refusal { place, problem: :loose_jump }
+      }
+
       if above.size > 1 or below.size > 1 { fail Refusal { place, problem: :branches_without_bar } }
       :step(id, above.first(), below.first())
     }
     :bar(kind) => {
       if above.is_empty() or below.is_empty() { fail Refusal { place, problem: :loose_bar } }
+
+      if touches_jump(chart, mark, :above) or touches_jump(chart, mark, :below) {
+        fail Refusal { place, problem: :bar_touches_jump }
+      }
 
       // A bar or a step that's right against this one might be meant to join it, so don't guess.
       if is_crowded(chart, mark, :above) or is_crowded(chart, mark, :below) {

@@ -57,3 +57,18 @@ test "a bar can't touch another bar or a step, above or below" {
 test "bars in neighboring rows that share no column don't touch" {
   expect refusal_of(["1    2", "|    |", "+-+  |", "|  +-+", "|    |", "3    4"]) is none
 }
+
+test "a jump has one line above its arrow, and none below" {
+  expect refusal_of(["1", "|", "> 1"]) is none
+  expect refusal_of(["1", "> 1"]) == refused(2, 1, :loose_jump)
+  expect refusal_of(["1", "|", "> 1", "|", "2"]) == refused(3, 1, :loose_jump)
+  expect refusal_of(["1", "|", "--", "||", "＞1"]) == refused(5, 1, :loose_jump)
+  expect refusal_of(["  1", "  |", "> 1"]) == refused(2, 3, :nothing_below_line)
+}
+
+test "a bar can't touch a jump's arrow, above or below" {
+  expect refusal_of(["1", "|", "+--+", "|  > 1", "2"]) == refused(3, 1, :bar_touches_jump)
+  expect refusal_of(["1  2", "|  |", "|  > 1", "+--+", "|", "3"])
+    == refused(4, 1, :bar_touches_jump)
+  expect refusal_of(["1   2", "|   |", "> 1 |", "  +-+", "  |", "  3"]) is none
+}

@@ -1,15 +1,17 @@
 // Says what each cell of a row stands for, a cell at a time, as README.md describes it.
 part of drawing
 
-spec type Role = space | line | bar | number | label | stray
+spec type Role = space | line | bar | number | label | arrow | target | stray
 
 spec fn role(cells: [Cell], at: Int) -> Role {
   cell = cells.get(at) else return :space
   if in_label(cells, at) { return :label }
+  if in_target(cells, at) { return :target }
   match stroke_of(cell.symbol) {
     some(:vertical) => :line
     some(:horizontal(_) | :joint) => :bar
     none if cell.symbol.is_digit() => :number
+    none if spells_jump(cells, at) => :arrow
     none => if cell.symbol == ' ' { :space } else { :stray }
   }
 }
@@ -19,7 +21,34 @@ spec fn in_label(cells: [Cell], at: Int) -> Bool {
   0 < at < cells.size
     and not ends_label(cells, at)
     and (in_label(cells, at - 1)
-      or (cells[at - 1].symbol.is_digit() and not cells[at].symbol.is_digit()))
+      or (cells[at - 1].symbol.is_digit()
+        and not in_target(cells, at - 1)
+        and not cells[at].symbol.is_digit()))
+}
+
+// A jump's target begins after its arrow, perhaps with a space, and runs up to the next one.
+spec fn in_target(cells: [Cell], at: Int) -> Bool {
+  0 < at < cells.size
+    and if in_target(cells, at - 1) {
+      cells[at].symbol != ' '
+    } else {
+      spells_jump(cells, at - 1) and not in_label(cells, at - 1)
+    }
+}
+
+// There's an arrow here, at most one space, and then a whole word that says where to go.
+spec fn spells_jump(cells: [Cell], at: Int) -> Bool {
+  0 <= at < cells.size - 1 and is_arrow(cells[at]) and {
+    start = if cells[at + 1].symbol == ' ' { at + 2 } else { at + 1 }
+    jump_named(cells[start..word_end(cells, start)]) is not none
+  }
+}
+
+spec fn word_end(cells: [Cell], at: Int) -> Int {
+  decreases cells.size - at
+  claim at <= result <= max(at, cells.size)
+
+  if cells.get(at) is some(cell) and cell.symbol != ' ' { word_end(cells, at + 1) } else { at }
 }
 
 spec fn ends_label(cells: [Cell], at: Int) -> Bool {
@@ -28,13 +57,13 @@ spec fn ends_label(cells: [Cell], at: Int) -> Bool {
       or (cell.symbol == ' ' and cells.get(at + 1) is some(next) and next.symbol == ' '))
 }
 
-// A bar or a number may be several cells wide, and a line is always one.
+// A bar or a number may be several cells wide, and a line or an arrow is always one.
 spec fn carries_on(cells: [Cell], at: Int) -> Bool {
   role(cells, at) is :bar | :number and role(cells, at - 1) == role(cells, at)
 }
 
 spec fn starts_mark(cells: [Cell], at: Int) -> Bool {
-  role(cells, at) is :line | :bar | :number and not carries_on(cells, at)
+  role(cells, at) is :line | :bar | :number | :arrow and not carries_on(cells, at)
 }
 
 // Where the mark that has the cell before `at` ends.
@@ -61,7 +90,7 @@ spec fn is_mark_at(cells: [Cell], start: Int, mark: Mark) -> Bool {
     and mark.place.column + mark.width == cells[end - 1].end_column()
     and match mark.shape {
       :line => role(cells, start) is :line
-      :step(_) => role(cells, start) is :number
+      :step(_) => role(cells, start) is :number | :arrow
       :bar(kind) => role(cells, start) is :bar
         and is_drawn_as(cells[start..end], kind)
         and is_unmarked(cells, start - 1)
@@ -92,7 +121,8 @@ spec fn are_marks_before(cells: [Cell], end: Int, marks: [Mark]) -> Bool {
     }
 }
 
-// Each line, bar and number in the row has its mark, and the other cells are spaces or labels.
+// Each line, bar, number and arrow in the row has its mark, and the other cells are spaces, labels
+// or jumps' targets.
 spec fn are_marks_of(cells: [Cell], marks: [Mark]) -> Bool {
   are_marks_before(cells, cells.size, marks)
 }
@@ -149,6 +179,7 @@ spec fn is_fault_at(cells: [Cell], at: Int, reason: Refusal) -> Bool {
     :line_beside_bar =>
       role(cells, at) is :line and (role(cells, at - 1) is :bar or role(cells, at + 1) is :bar)
     :step_beside_bar => role(cells, at) is :number and role(cells, at - 1) is :bar
+    :bar_touches_jump => role(cells, at) is :arrow and role(cells, at - 1) is :bar
     :bars_end_to_end => role(cells, at - 1) is :bar
       and role(cells, at) is :bar
       and (is_right_end(cells[at - 1].symbol) or is_left_end(cell.symbol))
@@ -189,17 +220,34 @@ spec fn is_slip_in_label(cells: [Cell], start: Int, reason: Refusal) -> Bool {
   }
 }
 
+spec fn has_number(step: Step, value: Str) -> Bool {
+  not step.is_jump() and value_of(step.number) == value
+}
+
 spec fn have_own_numbers(steps: [Step]) -> Bool {
   every later, step in steps {
-    every earlier in steps[..later] { value_of(earlier.number) != value_of(step.number) }
+    every earlier in steps[..later] {
+      step.is_jump() or not has_number(earlier, value_of(step.number))
+    }
   }
+}
+
+// A number leads to a step exactly when the step has that number.
+spec fn is_index_of(steps: [Step], by_number: Map<Text, StepId>) -> Bool {
+  (every value, id in by_number { steps.get(Int(id)) is some(step) and has_number(step, value) })
+    and every at, step in steps {
+      step.is_jump() or (by_number.get(value_of(step.number)) is some(id) and Int(id) == at)
+    }
 }
 
 // The refusal points at a step whose number an earlier one has, and says where that one is.
 spec fn is_repeat(steps: [Step], reason: Refusal) -> Bool {
   reason.problem is :repeated_number(number, first) and any later, step in steps {
-    step.place == reason.place and step.number == number and any earlier in steps[..later] {
-      earlier.place == first and value_of(earlier.number) == value_of(number)
-    }
+    step.place == reason.place
+      and not step.is_jump()
+      and step.number == number
+      and any earlier in steps[..later] {
+        earlier.place == first and has_number(earlier, value_of(number))
+      }
   }
 }

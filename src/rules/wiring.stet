@@ -37,13 +37,19 @@ spec fn touches_only_lines(chart: Drawing, mark: Mark) -> Bool {
     and every other in neighbors(chart, mark, :below) { other.shape is :line }
 }
 
+spec fn is_arrow(chart: Drawing, mark: Mark) -> Bool {
+  mark.shape is :step(id) and chart.steps.get(Int(id)) is some(step) and step.is_jump()
+}
+
 // The node has the mark's shape, and the lines that touch the mark. Nothing else touches a bar, so
 // no link that's drawn to one is left out.
 spec fn is_node_of(chart: Drawing, mark: Mark, node: Node) -> Bool {
   node.above() == pieces_at(chart, mark, :above).map(piece => piece.place)
     and node.below() == pieces_at(chart, mark, :below).map(piece => lowest(chart, piece).place)
     and match node {
-      :step(id, _, _) => mark.shape is :step(marked) and marked == id
+      :step(id, above, below) => mark.shape is :step(marked)
+        and marked == id
+        and if is_arrow(chart, mark) { above is not none and below is none }
       :bar(bar, above, below) => mark.shape is :bar(kind)
         and bar.kind == kind
         and bar.place == mark.place
@@ -89,6 +95,10 @@ spec fn has_problem(chart: Drawing, mark: Mark, problem: Problem) -> Bool {
     :line_touches_two => mark.shape is :line and (above > 1 or below > 1)
     :branches_without_bar => mark.shape is :step(_) and (lines_in > 1 or lines_out > 1)
     :loose_bar => mark.shape is :bar(_) and (lines_in == 0 or lines_out == 0)
+    :loose_jump => is_arrow(chart, mark) and (lines_in != 1 or lines_out > 0)
+    :bar_touches_jump => mark.shape is :bar(_)
+      and ((any other in neighbors(chart, mark, :above) { is_arrow(chart, other) })
+        or any other in neighbors(chart, mark, :below) { is_arrow(chart, other) })
     :crowded_bar => mark.shape is :bar(_) and not touches_only_lines(chart, mark)
     :double_bar_without_branches =>
       mark.shape is :bar(:parallel) and lines_in == 1 and lines_out == 1
