@@ -23,10 +23,6 @@ pub data Step { action: Action, number: Text, label: Text, place: Place, claims:
 
 pub fn Step.is_jump(self) -> Bool { @action is not :work }
 
-pub fn Step.title(self) -> Text {
-  if @label.is_empty() { @number } else { "{@number} {@label}" }
-}
-
 // Returns the step that a jump goes to. That's none for a stop, or if no step has its number.
 pub fn Drawing.target_of(self, jump: Step) -> StepId? {
   if jump.action is :go_to { @by_number.get(value_of(jump.number)) } else { none }

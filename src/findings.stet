@@ -23,7 +23,7 @@ pub fn examine(chart: Drawing) -> Findings {
   // a single bar could be reached by two branches.
   claim if succeeds { wiring.nodes(chart) returns nodes and always_rejoins(nodes) }
 
-  // Every step is in the outline exactly once.
+  // Every step and jump is in the outline exactly once.
   claim if succeeds {
     every id: StepId {
       times_listed(result.outline, id) == if 0 <= Int(id) < chart.steps.size { 1 } else { 0 }
@@ -88,5 +88,5 @@ pub fn examine(chart: Drawing) -> Findings {
     cycle.parallel_is_at_once(nodes, structure, clash.first, clash.second)
   }
 
-  Findings { structure, outline: outline.entries(structure), clashes }
+  Findings { structure, outline: outline.entries(chart, structure), clashes }
 }

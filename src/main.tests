@@ -230,3 +230,39 @@ test "a damaged chart is outlined or refused, and never crashes" (position: u16,
     expect run.stderr.is_empty() == (run.exit_code != 3)
   })
 }
+
+test "options that leave are listed with those that stay, in full-width characters too"
+    with scenarios {
+  chart = """
+    １ 検査
+    ｜
+    ＋－－－－－＋－－－－－＋－－－－－＋
+    ｜          ｜          ｜          ｜
+    ２ 警報     ３ 良品     ４ 手直し   ＞０５
+    ｜          ｜          ｜
+    →終了       ＋－－－－－＋
+                ｜
+                ５ 搬出 →1
+
+    """
+  expected = """
+    1 検査
+    choice (lines 3-7)
+      option 1
+        2 警報
+        stop
+      option 2
+        3 良品
+      option 3
+        4 手直し
+      option 4
+        go to 5
+    5 搬出 →1
+
+    No steps compete.
+
+    """
+  with_tool(() => {
+    expect run_command("", input: chart) == CommandResult { stdout: expected }
+  })
+}

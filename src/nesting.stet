@@ -2,7 +2,7 @@
 // since its branch began, and a bar that joins wires folds them into a group.
 part rules/nesting, proofs/nesting
 
-import ./block { Bars, Block, times_in }
+import ./block { Bars, Block, Fork, times_in }
 import ./drawing { Drawing, Kind, StepId }
 import ./refusal { Place, Problem, Refusal }
 import ./route {
@@ -16,10 +16,25 @@ import ./wiring {
 type SplitId = index of Sweep.splits
 
 // A branch that's under way. The chart's trunk is the one with no split.
-type Branch { split: SplitId?, blocks: List<Block>, route: ProofOnly<Route> }
+type Branch {
+  split: SplitId?,
+  // Which of the split's lines it starts from, or for branches that have rejoined, one for each.
+  lanes: Lanes,
+  blocks: List<Block>,
+  route: ProofOnly<Route>,
+}
 
-// `parent` is the branch that ran into the bar. It resumes once all the others have rejoined.
-type Split { bar: Bar, parent: Branch?, open_branches: Int, node: ProofOnly<Int> }
+type Lanes = List<Int> where it.size > 0
+
+// `parent` is the branch that ran into the bar. It resumes once all the others have rejoined or
+// left. `exits` are those that have left.
+type Split {
+  bar: Bar,
+  parent: Branch?,
+  open_branches: Int,
+  exits: List<Branch> = [],
+  node: ProofOnly<Int>,
+}
 
 // Neighboring branches of one split, which have reached the same bar.
 type Siblings { split: SplitId?, branches: List<Branch> }
@@ -94,9 +109,9 @@ fn Sweep.pass_step(edit self, chart: Drawing, nodes: [Node], at: Size) {
   }
 
   var branch = if above is some(wire) {
-    @take_from(wire)
+    @resume_while_alone(@take_from(wire))
   } else {
-    Branch { split: none, blocks: [], route: proof_only(:start) }
+    Branch { split: none, lanes: [0], blocks: [], route: proof_only(:start) }
   }
 
   prove @is_sound() and @leads_to(branch, at)
@@ -114,6 +129,8 @@ fn Sweep.pass_step(edit self, chart: Drawing, nodes: [Node], at: Size) {
   if below is some(wire) {
     @put_on(wire, branch)
   } else if branch.split is some(split) {
+    if chart.steps[id].is_jump() and @splits[split].bar.kind is :choice { return @leave(branch) }
+
     proof if @on_wire.is_empty() { none_is_open(self, branch, 0) }
     prove runs_from(nodes, arrived.route, @splits[split].bar.place, at)
     prove any wire, _ in @on_wire { 0 <= top_of(nodes, wire) < at < bottom_of(nodes, wire) }
@@ -177,7 +194,7 @@ fn Sweep.send_down(edit self, take branch: Branch, bar: Bar, wires: [Wire], at: 
         == passed(@nodes, at, item) + count_bar(at, wires[..done], item)
     }
 
-    @put_on(wire, Branch { split, blocks: [], route: proof_only(:line(wire)) })
+    @put_on(wire, Branch { split, lanes: [done], blocks: [], route: proof_only(:line(wire)) })
   }
 }
 
@@ -219,12 +236,7 @@ fn Sweep.join(edit self, bar: Bar, wires: [Wire], at: ProofOnly<Int>) -> Branch 
     fail Refusal { place: bar.place, problem: :crosses_out_of(@splits[innermost].bar.place) }
   }
 
-  var siblings = waiting.remove(0)
-  if siblings.branches.size == 1 {
-    siblings.branches.remove(0)
-  } else {
-    @merge_early(siblings, bar, at)
-  }
+  @merge(waiting.remove(0), bar, at)
 }
 
 // Lines never cross, so the branches of one split always arrive next to each other.
@@ -255,7 +267,7 @@ fn Sweep.close_whole_splits(edit self, edit waiting: List<Siblings>, bar: Bar, a
 
     proof are_expected(self, at, waiting)
     if not @is_whole_split(waiting[waiting.size - 1]) { return }
-    add_arrival(edit waiting, @close(waiting.remove(waiting.size - 1), bar, at))
+    add_arrival(edit waiting, @resume(@merge(waiting.remove(waiting.size - 1), bar, at)))
   }
 }
 
@@ -263,59 +275,61 @@ fn Sweep.is_whole_split(self, siblings: Siblings) -> Bool {
   siblings.split is some(split) and siblings.branches.size == @splits[split].open_branches
 }
 
-// Joins all of a split's open branches, and resumes the branch that they came from.
-fn Sweep.close(edit self, take siblings: Siblings, bar: Bar, at: ProofOnly<Int>) -> Branch {
-  proved require @can_join(siblings, bar, at) and @is_complete(siblings)
-  claim if succeeds {
-    @trades(old self, given: siblings.branches, taken: [result]) and @leads_to(result, at)
+// Sets aside an option that has ended in a jump, so that its choice no longer waits for it.
+fn Sweep.leave(edit self, take option: Branch) {
+  edit split = @splits[option.split else never]
+  split.open_branches -= 1
+  split.exits.push(option)
+}
+
+// Once a choice's other options have left, the last one counts as the line that entered it.
+fn Sweep.resume_while_alone(edit self, take branch: Branch) -> Branch {
+  while branch.split is some(split) and @splits[split].open_branches == 1 {
+    branch = @resume(branch)
   }
 
-  claim if succeeds and result.split is some(outer) {
-    siblings.split is some(inner) and outer < inner
-  }
+  branch
+}
 
-  claim if fails reason { is_bar_at_fault(@nodes, at, reason) }
-
-  proof counts_of_siblings(siblings)
-  proof siblings_close_their_split(self, siblings, bar, at)
-  spec (before, branches) = (self, siblings.branches)
-  edit split = @splits[siblings.split else never]
+// Closes a split that's down to one open branch, and returns its parent with that branch added.
+fn Sweep.resume(edit self, take last: Branch) -> Branch {
+  edit split = @splits[last.split else never]
   var parent = split.parent.take() else never
-  spec upper = parent
-  parent.route = proof_only(:series(parent.route, split.node, side_by_side(branches)))
-  parent.blocks.push(group(Bars(split.bar, bar), take siblings.branches))
-  proof make_a_group(before, branches, at, parent.blocks[parent.blocks.size - 1])
-  prove parent.blocks[..parent.blocks.size - 1] == upper.blocks
-  prove parent.blocks[parent.blocks.size - 1..] == [parent.blocks[parent.blocks.size - 1]]
-  prove reads_as(@nodes, parent.route, parent.blocks)
-  prove tops(@splits) == tops(old @splits)
+  if not split.exits.is_empty() {
+    parent.add_exits(split.bar, replace(edit split.exits, []), last.lanes)
+  }
+
+  parent.blocks.append(take last.blocks)
   parent
 }
 
-// Joins some of a split's branches, which carry on as one branch of it.
-fn Sweep.merge_early(edit self, take siblings: Siblings, bar: Bar, at: ProofOnly<Int>) -> Branch {
-  proved require @can_join(siblings, bar, at) and not @is_complete(siblings)
-  claim if succeeds {
-    @trades(old self, given: siblings.branches, taken: [result]) and @leads_to(result, at)
-  }
-
-  claim if fails reason { is_bar_at_fault(@nodes, at, reason) }
-
-  proof counts_of_siblings(siblings)
-  proof siblings_close_their_split(self, siblings, bar, at)
-  spec (before, branches) = (self, siblings.branches)
-  edit split = @splits[siblings.split else never]
-  split.open_branches -= siblings.branches.size - 1
-  joined = group(Bars(split.bar, bar), take siblings.branches)
-  proof make_a_group(before, branches, at, joined)
-  prove tops(@splits) == tops(old @splits)
-  Branch { split: siblings.split, blocks: [joined], route: proof_only(side_by_side(branches)) }
+fn Branch.add_exits(edit self, split: Bar, take exits: List<Branch>, staying: [Int]) {
+  exits.sort_by(option => option.lanes[0])
+  exits_before = staying.map(lane => Int(exits.partition_point(option => option.lanes[0] < lane)))
+  @blocks.push(:exits(Fork { split, exits_before }, blocks_of(exits)))
 }
 
-fn group(bars: Bars, take branches: List<Branch>) -> Block {
-  claim result is :group(ends, blocks) and ends == bars and are_blocks_of(blocks, branches)
+// Joins some or all of a split's branches, which carry on as one branch of it.
+fn Sweep.merge(edit self, take siblings: Siblings, bar: Bar, _at: ProofOnly<Int>) -> Branch {
+  if siblings.branches.size == 1 { return siblings.branches.remove(0) }
+
+  spec branches = siblings.branches
+  edit split = @splits[siblings.split else never]
+  split.open_branches -= siblings.branches.size - 1
+  lanes = siblings.branches.map(branch => branch.lanes[0])
+  joined = Block.group(Bars(split.bar, bar), blocks_of(take siblings.branches))
+  Branch {
+    split: siblings.split,
+    lanes,
+    blocks: [joined],
+    route: proof_only(side_by_side(branches)),
+  }
+}
+
+fn blocks_of(take branches: List<Branch>) -> List<Block> {
+  claim are_blocks_of(result, branches)
 
   var blocks = List<Block>()
   for branch in take branches { blocks.push(branch.into_block()) }
-  :group(bars, blocks)
+  blocks
 }

@@ -1,10 +1,11 @@
 import ./helpers { at, refusal_from, refused }
 
-// Writes a choice as (a | b), and parallel branches as (a & b).
+// Writes a choice as (a | b), parallel branches as (a & b), and options that leave as <a | b>.
 fn formula(chart: Drawing, whole: Block) -> Text {
   match whole {
     :step(id) => chart.steps[id].number
     :sequence(parts) => parts.map(part => formula(chart, part)).join(" ")
+    :exits(_, options) => "<{options.map(option => formula(chart, option)).join(" | ")}>"
     :group(bars, branches) => {
       separator = if bars.kind() is :choice { " | " } else { " & " }
       "({branches.map(branch => formula(chart, branch)).join(separator)})"
@@ -189,4 +190,27 @@ test "a chart has one start and one end" {
   expect refusal_of("1\n|\n2\n\n3") == refused(5, 1, :second_start(at(1, 1)))
   expect refusal_of("1  2\n|  |\n====\n|\n3") == refused(1, 4, :second_start(at(1, 1)))
   expect refusal_of("1\n|\n----\n|  |\n2  3\n|\n4") == refused(5, 4, :never_rejoins(at(3, 1)))
+}
+
+// The right branch has a choice whose middle option jumps. `third` is the end of its last option.
+fn retry_before_double_bar(third: Str, below: Str) -> Text {
+  """
+    1
+    |
+    ====
+    |  |
+    2  -------
+    |  | |   |
+    |  | > 7 {third}
+    |  |     {below}
+    ==========
+    |
+    4
+    """
+}
+
+test "a choice may go straight on to a double bar only if just one option stays" {
+  expect formula_of(retry_before_double_bar("> 8", "")) == "1 (2 & <7 | 8>) 4"
+  expect refusal_of(retry_before_double_bar("3", "|"))
+    == refused(9, 1, :choice_closed_by_double_bar(at(5, 4)))
 }

@@ -39,6 +39,7 @@ pub type Problem =
   | bar_touches_jump
   | loose_jump
   | no_last_step
+  | no_such_step
 
 pub fn Problem.message(self) -> Text {
   match self {
@@ -75,6 +76,7 @@ pub fn Problem.message(self) -> Text {
     :missing_resource_name => "a gripper's or fixture's name is missing before this"
     :bar_touches_jump => "a bar can't touch a jump; join them with a vertical line, or leave a gap"
     :loose_jump => "a jump needs one vertical line above its arrow, and none below it"
+    :no_such_step => "no step has the number that this jump goes to"
     :no_last_step =>
       "every way down ends in a jump; a chart needs a last step with no line below it"
   }
