@@ -5,6 +5,7 @@ import ./cycle { always_rejoins, can_run_at_once }
 import ./drawing { Drawing, StepId, is_laid_out }
 import ./jumps
 import ./nesting { is_misjoined }
+import ./order
 import ./outline { Entry, times_listed }
 import ./route { Route, is_structure_of, is_whole_chart }
 import ./wiring { is_miswired }
@@ -16,12 +17,12 @@ pub fn examine(chart: Drawing) -> Findings {
 
   // The structure is the one that the chart's lines draw.
   claim if succeeds {
-    wiring.nodes(chart) returns nodes and is_structure_of(nodes, result.structure)
+    order.nodes(chart) returns nodes and is_structure_of(nodes, result.structure)
   }
 
   // A chart is refused if a double bar could wait forever, as one that closes a choice would, or if
   // a single bar could be reached by two branches.
-  claim if succeeds { wiring.nodes(chart) returns nodes and always_rejoins(nodes) }
+  claim if succeeds { order.nodes(chart) returns nodes and always_rejoins(nodes) }
 
   // Every step and jump is in the outline exactly once.
   claim if succeeds {
@@ -49,7 +50,7 @@ pub fn examine(chart: Drawing) -> Findings {
   // By the lines alone, two steps with a shared claim are reported exactly when some choices and
   // some timing would have both running at the same moment.
   claim if succeeds {
-    wiring.nodes(chart) returns nodes and every clash: Clash {
+    order.nodes(chart) returns nodes and every clash: Clash {
       (result.clashes.has(clash)
           or result.clashes.has(Clash { ..clash, first: clash.second, second: clash.first }))
         == (both_claim(chart, clash) and can_run_at_once(nodes, clash.first, clash.second))
@@ -59,12 +60,12 @@ pub fn examine(chart: Drawing) -> Findings {
   // A refusal points at a line, a step or a bar that has the problem.
   claim if fails reason {
     is_miswired(chart, reason)
-      or (wiring.nodes(chart) returns nodes and is_misjoined(chart, nodes, reason))
+      or (order.nodes(chart) returns nodes and is_misjoined(chart, nodes, reason))
   }
 
   claim terminates
 
-  nodes = wiring.nodes(chart)
+  nodes = order.nodes(chart)
   structure = nesting.recover(chart, nodes)
   jumps.check(chart, structure)
   prove every route: Route {

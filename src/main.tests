@@ -266,3 +266,133 @@ test "options that leave are listed with those that stay, in full-width characte
     expect run_command("", input: chart) == CommandResult { stdout: expected }
   })
 }
+
+test "a retry and an alarm may be drawn below the last step" with scenarios {
+  chart = """
+    01 Pick [hand]
+    |
+    2 Check the grip
+    |
+    +---------------+
+    |               |
+    3 Place [hand]  5 Open [hand]
+    |               |
+    4 Home          +-------+
+                    |       |
+                    > 1     6 Alarm
+                            |
+                            >end
+
+    """
+  expected = """
+    01 Pick [hand]
+    2 Check the grip
+    choice (line 5)
+      option 1
+        continue
+      option 2
+        5 Open [hand]
+        choice (line 9)
+          option 1
+            go to 01
+          option 2
+            6 Alarm
+            stop
+    3 Place [hand]
+    4 Home
+
+    No steps compete.
+
+    """
+  with_tool(() => {
+    expect run_command("", input: chart) == CommandResult { stdout: expected }
+  })
+}
+
+test "options that rejoin each other and then leave are one option" with scenarios {
+  chart = """
+    1 Inspect
+    |
+    +---------+----------------+
+    |         |                |
+    2 Pack    3 Scrap [hand]   4 Set aside [hand]
+              |                |
+              +----------------+
+              |
+              5 Log it
+              |
+              > END
+
+    """
+  expected = """
+    1 Inspect
+    choice (line 3)
+      option 1
+        continue
+      option 2
+        choice (lines 3-7)
+          option 1
+            3 Scrap [hand]
+          option 2
+            4 Set aside [hand]
+        5 Log it
+        stop
+    2 Pack
+
+    No steps compete.
+
+    """
+  with_tool(() => {
+    expect run_command("", input: chart) == CommandResult { stdout: expected }
+  })
+}
+
+test "steps in a retry compete like any others, and a loop lists them once" with scenarios {
+  chart = """
+    1 Start
+    |
+    +===============+
+    |               |
+    2 Clamp [jig]   3 Pick [hand]
+    |               |
+    |               +-----+
+    |               |     |
+    |               |     4 Reseat [hand, jig]
+    |               |     |
+    |               |     > 3
+    |               |
+    +===============+
+    |
+    +--------+
+    |        |
+    5 Weld   > 1
+
+    """
+  expected = """
+    1 Start
+    parallel (lines 3-13)
+      branch 1
+        2 Clamp [jig]
+      branch 2
+        3 Pick [hand]
+        choice (line 7)
+          option 1
+            continue
+          option 2
+            4 Reseat [hand, jig]
+            go to 3
+    choice (line 15)
+      option 1
+        continue
+      option 2
+        go to 1
+    5 Weld
+
+    Competing steps:
+      jig: step 2 (line 5) and step 4 (line 9)
+
+    """
+  with_tool(() => {
+    expect run_command("", input: chart) == CommandResult { exit_code: 1, stdout: expected }
+  })
+}

@@ -1,4 +1,5 @@
 import ./helpers { at, refusal_from, refused }
+import ./order
 
 // Writes a choice as (a | b), parallel branches as (a & b), and options that leave as <a | b>.
 fn formula(chart: Drawing, whole: Block) -> Text {
@@ -15,7 +16,7 @@ fn formula(chart: Drawing, whole: Block) -> Text {
 
 fn formula_of(picture: Str) -> Text {
   chart = drawing.read(picture)
-  formula(chart, recover(chart, wiring.nodes(chart)))
+  formula(chart, recover(chart, order.nodes(chart)))
 }
 
 fn refusal_of(picture: Str) -> Refusal? {
@@ -213,4 +214,56 @@ test "a choice may go straight on to a double bar only if just one option stays"
   expect formula_of(retry_before_double_bar("> 8", "")) == "1 (2 & <7 | 8>) 4"
   expect refusal_of(retry_before_double_bar("3", "|"))
     == refused(9, 1, :choice_closed_by_double_bar(at(5, 4)))
+}
+
+// Step 3's option is still going when step 2's meets a line from outside their choice.
+fn ends_lower_down(ending: Str) -> Text {
+  """
+    1
+    |
+    ====
+    |  |
+    |  ----
+    |  |  |
+    |  2  3
+    |  |  |
+    ====  |
+    |     |
+    4     |
+          {ending}
+    """
+}
+
+test "an option that leaves may be drawn past the end of everything else" {
+  expect formula_of(ends_lower_down("> 2")) == "1 ( & <3 2> 2) 4"
+  expect refusal_of(ends_lower_down("5")) == refused(9, 1, :crosses_out_of(at(5, 4)))
+}
+
+test "a fault in an option that leaves isn't blamed on the last step" {
+  picture = """
+    1
+    |
+    -------
+    |  |  |
+    2  3  4
+       |  |
+       ====
+       |
+       > 1
+    """
+  expect refusal_of(picture) == refused(7, 4, :choice_closed_by_double_bar(at(3, 1)))
+}
+
+test "of two last steps, the first is refused, even if it comes after a jump" {
+  picture = """
+    1
+    |
+    --------
+    |      |
+    ----   |
+    |  |   |
+    2  > 1 |
+           3
+    """
+  expect refusal_of(picture) == refused(7, 1, :never_rejoins(at(3, 1)))
 }

@@ -61,6 +61,23 @@ pub fn nodes(chart: Drawing) -> List<Node> {
   found
 }
 
+// Returns, for each node, the positions of the nodes that its lines lead down to.
+pub fn nodes_below(all: [Node]) -> List<List<Size>> {
+  var bottoms = Map<Wire, Size>()
+  for at, node in all {
+    match node {
+      :step(_, above, _) => if above is some(wire) { bottoms[wire] = at }
+      :bar(_, above, _) => for wire in above { bottoms[wire] = at }
+    }
+  }
+
+  all.map(node => match node {
+    :step(_, _, none) => List<Size>()
+    :step(_, _, some(wire)) => [bottoms[wire]]
+    :bar(_, _, below) => below.map(wire => bottoms[wire])
+  })
+}
+
 table Side | offset: Int {
   above    | -1
   below    | 1
