@@ -1,17 +1,73 @@
 // Checks that a chart's jumps always let the cycle finish.
 import ./block { Block }
-import ./drawing { Drawing }
-import ./refusal { Refusal }
+import ./drawing { Drawing, StepId }
+import ./refusal { Problem, Refusal }
 
 pub fn check(chart: Drawing, whole: Block) {
   last_jump = chart.steps.last_where(step => step.is_jump()) else return
-  for step in chart.steps {
-    if step.action is :go_to and chart.target_of(step) is none {
-      fail Refusal { place: step.place, problem: :no_such_step }
+  check_targets(chart, whole, is_parallel_branch: false)
+  if whole is :sequence(parts) and block.ends_in_jump(chart, parts) {
+    fail Refusal { place: last_jump.place, problem: :no_last_step }
+  }
+}
+
+// Says what's wrong with a parallel branch in which every way down ends in a jump, such as `last`.
+pub fn refusal_of_branch(chart: Drawing, branch: Block, last: StepId) -> Refusal {
+  check_targets(chart, branch, is_parallel_branch: true) catch reason { return reason }
+
+  // All its jumps stay inside it, so none of them has a way out.
+  var first = last
+  for id in branch.steps() {
+    if id < first and chart.steps[id].is_jump() { first = id }
+  }
+
+  Refusal { place: chart.steps[first].place, problem: :no_way_out }
+}
+
+// Refuses the first jump that has no step to go to, or that would upset parallel work.
+fn check_targets(chart: Drawing, part: Block, is_parallel_branch: Bool) {
+  var local_jumps = Set<StepId>()
+  level = level_of(edit local_jumps, chart, part)
+  for id in part.steps().sorted() {
+    step = chart.steps[id]
+    problem: Problem = match step.action {
+      :go_to if chart.target_of(step) is none => :no_such_step
+      :go_to if not local_jumps.has(id) => :jump_across_parallel
+      :stop if is_parallel_branch or not level.has(id) => :stop_in_parallel
+      :work | :go_to | :stop => continue
+    }
+
+    fail Refusal { place: step.place, problem }
+  }
+}
+
+// Returns a block's level, which is its steps and jumps that are outside all its parallel groups.
+// A jump is local if its step is on the same level, and this adds those at any depth.
+fn level_of(edit local_jumps: Set<StepId>, chart: Drawing, part: Block) -> Set<StepId> {
+  var level = Set<StepId>()
+  add_to_level(edit level, edit local_jumps, chart, part)
+  for id in level {
+    if chart.target_of(chart.steps[id]) is some(target) and level.has(target) {
+      local_jumps.add(id)
     }
   }
 
-  if whole is :sequence(parts) and block.ends_in_jump(chart, parts) {
-    fail Refusal { place: last_jump.place, problem: :no_last_step }
+  level
+}
+
+fn add_to_level(
+  edit level: Set<StepId>,
+  edit local_jumps: Set<StepId>,
+  chart: Drawing,
+  part: Block,
+) {
+  match part {
+    :step(id) => level.add(id)
+    :group(bars, branches) if bars.kind() is :parallel => for branch in branches {
+      _ = level_of(edit local_jumps, chart, branch)
+    }
+    :sequence(parts) | :group(_, parts) | :exits(_, parts) => for inner in parts {
+      add_to_level(edit level, edit local_jumps, chart, inner)
+    }
   }
 }

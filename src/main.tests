@@ -396,3 +396,76 @@ test "steps in a retry compete like any others, and a loop lists them once" with
     expect run_command("", input: chart) == CommandResult { exit_code: 1, stdout: expected }
   })
 }
+
+fn expect_refusal(chart: Str, first_line: Str) {
+  run = run_command("", input: chart)
+  expect run.exit_code == 3 and run.stdout.is_empty()
+  expect run.stderr.lines()[0] == first_line
+}
+
+test "a jump out of a parallel branch is refused" with scenarios {
+  chart = """
+    1 Start
+    |
+    +=========+
+    |         |
+    2 Clamp   3 Pick
+    |         |
+    |         +-----+
+    |         |     |
+    |         |     > 1
+    |         |
+    +=========+
+    |
+    4 Weld
+
+    """
+  with_tool(
+    () => expect_refusal(chart, "-:9:17: this jump goes into, out of or between parallel branches")
+  )
+}
+
+test "a jump into a parallel branch is refused" with scenarios {
+  chart = """
+    1 Start
+    |
+    +=========+
+    |         |
+    2 Clamp   3 Pick
+    |         |
+    +=========+
+    |
+    +---------+
+    |         |
+    4 Weld    > 3
+
+    """
+  with_tool(
+    () => expect_refusal(chart, "-:11:11: this jump goes into, out of or between parallel branches")
+  )
+}
+
+test "a stop inside a parallel branch is refused" with scenarios {
+  chart = """
+    1 Start
+    |
+    +=========+
+    |         |
+    2 Clamp   3 Pick
+    |         |
+    |         +-----+
+    |         |     |
+    |         |     > END
+    |         |
+    +=========+
+    |
+    4 Weld
+
+    """
+  with_tool(
+    () => expect_refusal(
+      chart,
+      "-:9:17: this stops the cycle inside a parallel branch, while others may be running",
+    )
+  )
+}

@@ -4,6 +4,7 @@ part rules/nesting, proofs/nesting
 
 import ./block { Bars, Block, Fork, times_in }
 import ./drawing { Drawing, Kind, StepId }
+import ./jumps
 import ./refusal { Place, Problem, Refusal }
 import ./route {
   Route, bottom, is_drawn, is_structure_of, is_whole_chart, kind_at, reads_as, reads_as_branches,
@@ -129,7 +130,10 @@ fn Sweep.pass_step(edit self, chart: Drawing, nodes: [Node], at: Size) {
   if below is some(wire) {
     @put_on(wire, branch)
   } else if branch.split is some(split) {
-    if chart.steps[id].is_jump() and @splits[split].bar.kind is :choice { return @leave(branch) }
+    if chart.steps[id].is_jump() {
+      if @splits[split].bar.kind is :choice { return @leave(branch) }
+      fail jumps.refusal_of_branch(chart, branch.into_block(), id)
+    }
 
     proof if @on_wire.is_empty() { none_is_open(self, branch, 0) }
     prove runs_from(nodes, arrived.route, @splits[split].bar.place, at)

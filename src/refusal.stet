@@ -40,6 +40,9 @@ pub type Problem =
   | loose_jump
   | no_last_step
   | no_such_step
+  | jump_across_parallel
+  | stop_in_parallel
+  | no_way_out
 
 pub fn Problem.message(self) -> Text {
   match self {
@@ -77,6 +80,10 @@ pub fn Problem.message(self) -> Text {
     :bar_touches_jump => "a bar can't touch a jump; join them with a vertical line, or leave a gap"
     :loose_jump => "a jump needs one vertical line above its arrow, and none below it"
     :no_such_step => "no step has the number that this jump goes to"
+    :jump_across_parallel => "this jump goes into, out of or between parallel branches"
+    :stop_in_parallel =>
+      "this stops the cycle inside a parallel branch, while others may be running"
+    :no_way_out => "after this jump, no choices could ever lead to the last step or to a stop"
     :no_last_step =>
       "every way down ends in a jump; a chart needs a last step with no line below it"
   }
