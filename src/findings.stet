@@ -67,7 +67,7 @@ pub fn examine(chart: Drawing) -> Findings {
 
   nodes = order.nodes(chart)
   structure = nesting.recover(chart, nodes)
-  jumps.check(chart, structure)
+  jumps.check(chart, nodes, structure)
   prove every route: Route {
     if is_whole_chart(nodes, route) { always_rejoins(nodes) }
   } by {

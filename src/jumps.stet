@@ -2,10 +2,16 @@
 import ./block { Block }
 import ./drawing { Drawing, StepId }
 import ./refusal { Problem, Refusal }
+import ./way_out
+import ./wiring { Node }
 
-pub fn check(chart: Drawing, whole: Block) {
+pub fn check(chart: Drawing, nodes: [Node], whole: Block) {
   last_jump = chart.steps.last_where(step => step.is_jump()) else return
   check_targets(chart, whole, is_parallel_branch: false)
+  if way_out.first_trapped_jump(chart, nodes) is some(id) {
+    fail Refusal { place: chart.steps[id].place, problem: :no_way_out }
+  }
+
   if whole is :sequence(parts) and block.ends_in_jump(chart, parts) {
     fail Refusal { place: last_jump.place, problem: :no_last_step }
   }

@@ -61,3 +61,42 @@ test "a parallel branch that only jumps is refused at the jump that's at fault" 
   expect refusal_of(branch_that_only_jumps("3", "9")) == refused(9, 10, :no_such_step)
   expect refusal_of(branch_that_only_jumps("3", "3")) == refused(9, 4, :no_way_out)
 }
+
+// The right option has a sound retry in a parallel branch, and then two more jumps.
+fn retry_within_loop(left: Str, right: Str) -> Text {
+  """
+    1
+    |
+    ----
+    |  |
+    2  3
+       |
+       ===
+       | |
+       | 4
+       | |
+       | ---
+       | | |
+       | | > 4
+       | |
+       ===
+       |
+       -------
+       |     |
+       > {left.pad_end(3)} > {right}
+    """
+}
+
+test "a loop is sound if it has a way out, to the last step or to a stop" {
+  expect refusal_of(retry_within_loop("3", each("1", "2", "END"))) is none
+}
+
+test "a jump has no way out if all that it leads to is a loop with none" {
+  expect refusal_of(retry_within_loop("3", "3")) == refused(13, 8, :no_way_out)
+  expect refusal_of("1\n|\n> 1") == refused(3, 1, :no_way_out)
+}
+
+test "a jump's other faults come before an earlier one's having no way out" {
+  expect refusal_of(retry_within_loop("3", "9")) == refused(19, 10, :no_such_step)
+  expect refusal_of(retry_within_loop("3", "4")) == refused(19, 10, :jump_across_parallel)
+}

@@ -469,3 +469,22 @@ test "a stop inside a parallel branch is refused" with scenarios {
     )
   )
 }
+
+test "a loop with no way out is refused at its first jump" with scenarios {
+  chart = """
+    1 Start
+    |
+    +---------+---------+
+    |         |         |
+    2 Done    3 Wait    4 Blow
+              |         |
+              > 4       > 3
+
+    """
+  with_tool(
+    () => expect_refusal(
+      chart,
+      "-:7:11: after this jump, no choices could ever lead to the last step or to a stop",
+    )
+  )
+}

@@ -53,3 +53,36 @@ awk 'BEGIN {
   print lines "\n" bar "\n|\n4"
 }' > wordy
 check wordy 1 11
+
+# Draws 50,000 steps, each with an option that jumps $1 steps on, or back.
+jumping() {
+  awk -v offset="$1" 'BEGIN {
+    for (i = 1; i <= 50000; i++) print i " Grip [hand]\n|\n---\n| |\n| > " i + offset "\n|"
+    print "0\n|\n" i
+  }'
+}
+
+jumping -1 > retries
+check retries 0 300004
+jumping 1 > skips
+check skips 0 300004
+
+# One choice has 50,000 options that each jump into the next. The last jumps to $1.
+relay() {
+  awk -v last="$1" '
+    function lines(  i) { for (i = 1; i <= 50000; i++) printf "%-10s", "|"; print "" }
+    BEGIN {
+      print "0\n|"; for (i = 0; i <= 50000; i++) printf "----------"
+      printf "\n%-10s", "|"; lines()
+      for (i = 1; i <= 50001; i++) printf "%-10s", i
+      print ""; lines()
+      for (i = 2; i <= 50000; i++) printf "%-10s", "> " i
+      print "> " last
+    }'
+}
+
+relay END > relayed
+check relayed 0 150007
+relay 1 > endless
+check endless 3 0 2> err
+grep -q '^endless:7:1: after this jump' err
