@@ -21,7 +21,8 @@ pub fn first_at_fault(chart: Sketch) -> Int? {
 
 // Returns what's left of the lines down to the node `last`, by dropping a line that runs between
 // the same two bars as another, if they're of one kind, and by removing whatever a line only passes
-// through. A line that goes on past `last` gets an end of its own.
+// through. A line that goes on past `last` gets an end of its own. An option that has shrunk to
+// just a jump is dropped too, if its choice has another.
 fn shrunk(chart: Sketch, last: Int) -> List<(Int, Int)> {
   var lines = List<(Int, Int)>()
   for from, node in chart.nodes[..last] {
@@ -39,6 +40,12 @@ fn shrunk(chart: Sketch, last: Int) -> List<(Int, Int)> {
       if lines[index - 1] == (from, to) and chart.nodes[from].part == chart.nodes[to].part {
         _ = lines.remove(index)
       }
+    }
+
+    for index in reverse 0..lines.size {
+      (from, to) = lines[index]
+      is_option = chart.nodes[from].part is :bar(false) and lines.count(line => line.0 == from) > 1
+      if is_option and chart.nodes.get(to)?.part is some(:jump(_)) { _ = lines.remove(index) }
     }
 
     for node in 0..chart.nodes.size {
@@ -85,6 +92,7 @@ fn continuations(take run: Run, chart: Sketch, number: Int) -> List<Run> {
       run.waited_for[number] = finished
       finished.add(number)
     }
+    :jump(_) => panic("a chart that may loop is run by jump_model")
     :bar(true) => if arrivals.size < node.inputs.size { run.went_wrong = true }
     :bar(false) => {
       if arrivals.size > 1 { run.went_wrong = true }

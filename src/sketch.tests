@@ -1,7 +1,8 @@
 // Builds a chart as a plain graph and draws it, without using any of the program's code.
 import unicode
 
-pub type Part = step(claims: List<Text>) | bar(is_double: Bool)
+// A jump with no target stops the cycle.
+pub type Part = step(claims: List<Text>) | bar(is_double: Bool) | jump(target: Int?)
 
 // Wires are numbered as they're made. A step's number is its node's position in the sketch.
 pub data Node { part: Part, inputs: List<Int>, outputs: List<Int> }
@@ -43,10 +44,10 @@ pub fn Sketch.add(edit self, take part: Part, lane: Int, inputs: Int, outputs: I
   @nodes.push(node)
 }
 
-pub table Pen | line: Str | single: Str | double: Str | label: Str {
-  ascii       | "|"       | "-"         | "="         | "Go"
-  boxes       | "│"       | "─"         | "═"         | "Move 2 mm"
-  full_width  | "｜"      | "－"        | "＝"        | "搬送"
+pub table Pen | line: Str | single: Str | double: Str | label: Str  | arrow: Str | stop: Str {
+  ascii       | "|"       | "-"         | "="         | "Go"        | "> "       | "END"
+  boxes       | "│"       | "─"         | "═"         | "Move 2 mm" | "→"        | "end"
+  full_width  | "｜"      | "－"        | "＝"        | "搬送"      | "＞"       | "終了"
 }
 
 pub fn title(number: Int, claims: [Text], pen: Pen) -> Text {
@@ -62,6 +63,8 @@ pub fn Sketch.picture(self, pen: Pen) -> Text {
     columns = @columns_of(node)
     text = match node.part {
       :step(claims) => title(number, claims, pen)
+      :jump(some(target)) => "{pen.arrow}{target}"
+      :jump(none) => "{pen.arrow}{pen.stop}"
       :bar(is_double) => {
         stroke = if is_double { pen.double } else { pen.single }
         stroke.repeat((columns[columns.size - 1] - columns[0]) / unicode.display_width(stroke) + 1)

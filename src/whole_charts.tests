@@ -40,7 +40,7 @@ fn claims_of(drawn: Sketch, number: Int) -> [Text] {
   claims
 }
 
-fn place_of(drawn: Sketch, number: Int) -> Place {
+pub fn place_of(drawn: Sketch, number: Int) -> Place {
   Place { line: line_of(number), column: drawn.columns_of(drawn.nodes[number])[0] + 1 }
 }
 
@@ -84,7 +84,7 @@ fn compare_with_model(drawn: Sketch, pen: Pen) -> Bool {
 }
 
 fn line_of(number: Int) -> Int { 2 * number + 1 }
-fn mention(number: Int) -> Text { "step {number} (line {line_of(number)})" }
+pub fn mention(number: Int) -> Text { "step {number} (line {line_of(number)})" }
 
 const max_lanes = 4
 const resources: List<Text> = ["hand", "治具"]
