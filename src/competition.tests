@@ -1,10 +1,9 @@
 import ./helpers { refusal_from, refused }
-import ./nesting
-import ./wiring
+import ./findings
 
 fn clashes_in(picture: Str) -> List<Text> {
   chart = drawing.read(picture)
-  clashes(chart, nesting.recover(chart, wiring.nodes(chart))).map(clash => {
+  findings.examine(chart).clashes.map(clash => {
     name = chart.resources.names[clash.resource]
     "{name} {chart.steps[clash.first].number} {chart.steps[clash.second].number}"
   })

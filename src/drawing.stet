@@ -177,8 +177,10 @@ fn Drawing.read_mark(edit self, cells: [Cell], at: Size) -> (Mark, Size) {
     prove label_end(cells, at + number.size) == at + number.size + label.size
     @steps.push(read_step(number, label, edit @resources))
     (mark_over(number, :step(StepId.at(@steps, @steps.size - 1))), at + number.size + label.size)
-  } else if is_arrow(cell) {
-    (jump, end) = read_jump(cells, at)
+  } else if jump_at(cells, at) is some((jump, end)) {
+    prove every i in at + 1..end { in_target(cells, i) and not in_label(cells, i) }
+    prove role(cells, at) is :arrow and role(cells, end - 1) is :target
+    prove mark_end(cells, at + 1) == at + 1
     @steps.push(jump)
     (mark_over(cells[at..at + 1], :step(StepId.at(@steps, @steps.size - 1))), end)
   } else {
@@ -210,6 +212,10 @@ fn check_bar_ends(cells: [Cell], start: Int, end: Int) {
     if cell.symbol.is_digit() {
       fail Refusal { place: cell.place, problem: :step_beside_bar }
     }
+  }
+
+  if jump_at(cells, end) is not none {
+    fail Refusal { place: cells[end].place, problem: :bar_touches_jump }
   }
 }
 
@@ -284,17 +290,33 @@ fn read_step(number: [Cell], label: [Cell], edit known: Resources) -> Step {
   }
 }
 
-// Returns the jump that begins at an arrow, and where it ends.
-fn read_jump(cells: [Cell], at: Size) -> (Step, Size) {
-  place = cells[at].place
-  start = if cells.get(at + 1)?.symbol == ' ' { at + 2 } else { at + 1 }
-  word = leading(cells[start..], cell => cell.symbol != ' ')
-  action = jump_named(word) else fail Refusal { place, problem: :stray_text }
-  if cells.get(at - 1) is some(before) and is_horizontal(before) {
-    fail Refusal { place, problem: :bar_touches_jump }
+// Returns the jump that begins at a cell, if one does, and where it ends.
+fn jump_at(cells: [Cell], at: Int) -> (Step, Size)? {
+  claim (result is not none) == spells_jump(cells, at)
+  claim if result is some((jump, end)) {
+    jump.place == cells[at].place
+      and at + 1 < end <= cells.size
+      and (every i in at + 2..end { cells[i].symbol != ' ' })
+      and (end == cells.size or cells[end].symbol == ' ')
   }
 
-  (Step { action, number: symbols_of(word), label: "", place, claims: [] }, start + word.size)
+  arrow = try cells.get(at)
+  if not is_arrow(arrow) { return none }
+
+  start = if cells.get(at + 1)?.symbol == ' ' { at + 2 } else { at + 1 }
+  word = leading(cells[start..], cell => cell.symbol != ' ')
+  end = start + word.size
+  prove word_end(cells, start) == end and word == cells[start..end]
+  (
+    Step {
+      action: try jump_named(word),
+      number: symbols_of(word),
+      label: "",
+      place: arrow.place,
+      claims: [],
+    },
+    end,
+  )
 }
 
 fn jump_named(word: [Cell]) -> Action? {

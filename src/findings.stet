@@ -3,7 +3,7 @@ import ./block { Block }
 import ./competition { Clash, both_claim, is_exclusive, parted_by }
 import ./cycle { always_rejoins, can_run_at_once }
 import ./drawing { Drawing, StepId, is_laid_out }
-import ./jumps
+import ./jumps { LostBranch }
 import ./nesting { is_misjoined }
 import ./order
 import ./outline { Entry, times_listed }
@@ -66,7 +66,7 @@ pub fn examine(chart: Drawing) -> Findings {
   claim terminates
 
   nodes = order.nodes(chart)
-  structure = nesting.recover(chart, nodes)
+  structure = nesting.recover(chart, nodes) catch LostBranch(lost) { fail lost.refusal(chart) }
   jumps.check(chart, nodes, structure)
   prove every route: Route {
     if is_whole_chart(nodes, route) { always_rejoins(nodes) }

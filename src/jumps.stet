@@ -5,6 +5,9 @@ import ./refusal { Problem, Refusal }
 import ./way_out
 import ./wiring { Node }
 
+// A parallel branch in which every way down ends in a jump, such as `last`.
+pub data LostBranch { branch: Block, last: StepId }
+
 pub fn check(chart: Drawing, nodes: [Node], whole: Block) {
   last_jump = chart.steps.last_where(step => step.is_jump()) else return
   check_targets(chart, whole, is_parallel_branch: false)
@@ -17,13 +20,12 @@ pub fn check(chart: Drawing, nodes: [Node], whole: Block) {
   }
 }
 
-// Says what's wrong with a parallel branch in which every way down ends in a jump, such as `last`.
-pub fn refusal_of_branch(chart: Drawing, branch: Block, last: StepId) -> Refusal {
-  check_targets(chart, branch, is_parallel_branch: true) catch reason { return reason }
+pub fn LostBranch.refusal(self, chart: Drawing) -> Refusal {
+  check_targets(chart, @branch, is_parallel_branch: true) catch reason { return reason }
 
   // All its jumps stay inside it, so none of them has a way out.
-  var first = last
-  for id in branch.steps() {
+  var first = @last
+  for id in @branch.steps() {
     if id < first and chart.steps[id].is_jump() { first = id }
   }
 

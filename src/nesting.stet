@@ -4,11 +4,11 @@ part rules/nesting, proofs/nesting
 
 import ./block { Bars, Block, Fork, times_in }
 import ./drawing { Drawing, Kind, StepId }
-import ./jumps
+import ./jumps { LostBranch }
 import ./refusal { Place, Problem, Refusal }
 import ./route {
-  Route, bottom, is_drawn, is_structure_of, is_whole_chart, kind_at, reads_as, reads_as_branches,
-  step_at, times_along, times_through, top,
+  Route, bottom, can_run_between, is_drawn, is_structure_of, is_whole_chart, kind_at, reads_as,
+  reads_as_branches, step_at, times_along, times_through, top,
 }
 import ./wiring {
   Bar, Node, Wire, bottom_of, has_each_step, is_wired, is_wired_at, times_wired, top_of,
@@ -63,8 +63,14 @@ pub fn recover(chart: Drawing, nodes: [Node]) -> Block {
   // It's what the lines draw, so each step is in its own branch, and each split has its own join.
   claim if succeeds { is_structure_of(nodes, result) }
 
+  // Whatever leaves ends in jumps, so there's at most one last step.
+  claim if succeeds {
+    result is :sequence(trunk) and ends_only_in_trunk(chart, nodes, trunk)
+  }
+
   // A refusal points at a step or a bar that has the problem, and names a split that it comes from.
-  claim if fails reason { is_misjoined(chart, nodes, reason) }
+  claim if fails Refusal(reason) { is_misjoined(chart, nodes, reason) }
+  claim if fails LostBranch(lost) { chart.has_jump(lost.last) }
 
   if nodes.is_empty() {
     fail Refusal { place: Place { line: 1, column: 1 }, problem: :no_steps }
@@ -74,6 +80,7 @@ pub fn recover(chart: Drawing, nodes: [Node]) -> Block {
   for at, node in nodes {
     // Each line that's under way has a branch, which holds what's drawn since its split.
     invariant sweep.nodes == nodes and sweep.has_passed(at)
+    invariant ends_only_in_trunk(chart, nodes[..at], sweep.trunk_blocks())
 
     match node {
       :step(_, _, _) => sweep.pass_step(chart, nodes, at)
@@ -96,8 +103,11 @@ pub fn recover(chart: Drawing, nodes: [Node]) -> Block {
 fn Sweep.pass_step(edit self, chart: Drawing, nodes: [Node], at: Size) {
   proved require @nodes == nodes and has_each_step(nodes, chart) and @has_passed(at)
   proved require nodes.get(at) is some(:step(_, _, _))
+  proved require ends_only_in_trunk(chart, nodes[..at], @trunk_blocks())
   claim if succeeds { @has_passed(at + 1) }
-  claim if fails reason { is_step_at_fault(chart, nodes, at, reason) }
+  claim if succeeds { ends_only_in_trunk(chart, nodes[..at + 1], @trunk_blocks()) }
+  claim if fails Refusal(reason) { is_step_at_fault(chart, nodes, at, reason) }
+  claim if fails LostBranch(lost) { chart.has_jump(lost.last) }
 
   :step(id, above, below) = nodes[at] else never
   prove is_wired_at(nodes, at) and is_wired_at(nodes, 0)
@@ -110,7 +120,7 @@ fn Sweep.pass_step(edit self, chart: Drawing, nodes: [Node], at: Size) {
   }
 
   var branch = if above is some(wire) {
-    @resume_while_alone(@take_from(wire))
+    @resume_while_alone(@take_from(wire), proof_only(at))
   } else {
     Branch { split: none, lanes: [0], blocks: [], route: proof_only(:start) }
   }
@@ -132,14 +142,15 @@ fn Sweep.pass_step(edit self, chart: Drawing, nodes: [Node], at: Size) {
   } else if branch.split is some(split) {
     if chart.steps[id].is_jump() {
       if @splits[split].bar.kind is :choice { return @leave(branch) }
-      fail jumps.refusal_of_branch(chart, branch.into_block(), id)
+      fail LostBranch { branch: branch.into_block(), last: id }
     }
 
-    proof if @on_wire.is_empty() { none_is_open(self, branch, 0) }
+    proof if @on_wire.is_empty() { none_is_open(self, branch, Int(split)) }
     prove runs_from(nodes, arrived.route, @splits[split].bar.place, at)
     prove any wire, _ in @on_wire { 0 <= top_of(nodes, wire) < at < bottom_of(nodes, wire) }
     fail Refusal { place, problem: :never_rejoins(@splits[split].bar.place) }
   } else {
+    prove @trunk is none
     @trunk = branch
   }
 }
@@ -271,7 +282,8 @@ fn Sweep.close_whole_splits(edit self, edit waiting: List<Siblings>, bar: Bar, a
 
     proof are_expected(self, at, waiting)
     if not @is_whole_split(waiting[waiting.size - 1]) { return }
-    add_arrival(edit waiting, @resume(@merge(waiting.remove(waiting.size - 1), bar, at)))
+    merged = @merge(waiting.remove(waiting.size - 1), bar, at)
+    add_arrival(edit waiting, @resume(merged, at))
   }
 }
 
@@ -281,47 +293,117 @@ fn Sweep.is_whole_split(self, siblings: Siblings) -> Bool {
 
 // Sets aside an option that has ended in a jump, so that its choice no longer waits for it.
 fn Sweep.leave(edit self, take option: Branch) {
+  proved require @is_sound() and @leads_to(option, @nodes.size) and @open_with(option) >= 2
+  proved require kind_at(@nodes, top(@nodes, option.route)) is some(:choice)
+  claim @trades(old self, given: [option], taken: [])
+
   edit split = @splits[option.split else never]
   split.open_branches -= 1
   split.exits.push(option)
+  prove tops(@splits) == tops(old @splits)
 }
 
 // Once a choice's other options have left, the last one counts as the line that entered it.
-fn Sweep.resume_while_alone(edit self, take branch: Branch) -> Branch {
+fn Sweep.resume_while_alone(edit self, take branch: Branch, at: ProofOnly<Int>) -> Branch {
+  proved require @has_joined(at, branch)
+  claim @has_joined(at, result) and (result.split is none or @open_with(result) >= 2)
+
   while branch.split is some(split) and @splits[split].open_branches == 1 {
-    branch = @resume(branch)
+    invariant @has_joined(at, branch)
+    decreases if branch.split is some(id) { Int(id) + 1 } else { 0 }
+
+    prove @surplus(:branch_of(branch.split)) + 1 == passed(@nodes, at, :branch_of(branch.split))
+    branch = @resume(branch, at)
   }
 
+  prove @surplus(:branch_of(branch.split)) + 1 == passed(@nodes, at, :branch_of(branch.split))
   branch
 }
 
 // Closes a split that's down to one open branch, and returns its parent with that branch added.
-fn Sweep.resume(edit self, take last: Branch) -> Branch {
+fn Sweep.resume(edit self, take last: Branch, at: ProofOnly<Int>) -> Branch {
+  proved require @is_sound() and @leads_to(last, at) and @open_with(last) == 1
+  claim @trades(old self, given: [last], taken: [result]) and @leads_to(result, at)
+  claim if result.split is some(outer) { last.split is some(inner) and outer < inner }
+
   edit split = @splits[last.split else never]
   var parent = split.parent.take() else never
   if not split.exits.is_empty() {
-    parent.add_exits(split.bar, replace(edit split.exits, []), last.lanes)
+    parent.add_exits(split.bar, replace(edit split.exits, []), last.lanes, @nodes)
   }
 
-  parent.blocks.append(take last.blocks)
+  parent.go_on_with(last, @nodes)
+  prove tops(@splits) == tops(old @splits)
   parent
 }
 
-fn Branch.add_exits(edit self, split: Bar, take exits: List<Branch>, staying: [Int]) {
+fn Branch.add_exits(
+  edit self,
+  split: Bar,
+  take exits: List<Branch>,
+  staying: [Int],
+  nodes: ProofOnly<List<Node>>,
+) {
+  spec from = top(nodes, old @route)
+  spec to = bottom(nodes, old @route)
+  proved require @spans(nodes, from, to) and is_bar_at(nodes, to, split) and split.kind is :choice
+  proved require exits.size > 0 and every option in exits { option.spans(nodes, to, nodes.size) }
+  claim @spans(nodes, from, to)
+  claim every item: Item {
+    @count(item) == (old self).count(item) + count_ended(old exits, item)
+  }
+
   exits.sort_by(option => option.lanes[0])
   exits_before = staying.map(lane => Int(exits.partition_point(option => option.lanes[0] < lane)))
-  @blocks.push(:exits(Fork { split, exits_before }, blocks_of(exits)))
+  spec sorted = exits
+  options = blocks_of(exits)
+  proof fit_side_by_side(nodes, sorted, options, to, nodes.size)
+  @blocks.push(:exits(Fork { split, exits_before }, options))
+  @route = proof_only(:exits(@route, side_by_side(sorted)))
+  prove @blocks[..@blocks.size - 1] == old @blocks
+}
+
+fn Branch.go_on_with(edit self, take lower: Branch, nodes: ProofOnly<List<Node>>) {
+  spec from = top(nodes, old @route)
+  spec joint = bottom(nodes, old @route)
+  spec to = bottom(nodes, (old lower).route)
+  proved require @spans(nodes, from, joint)
+    and lower.spans(nodes, joint, to)
+    and step_at(nodes, joint) is none
+  claim @spans(nodes, from, to)
+  claim every item: Item {
+    @count(item)
+      == (old self).count(item) + count_bar(joint, [], item) + count_ended([old lower], item)
+  }
+
+  spec added = lower.blocks
+  @route = proof_only(:series(@route, joint, lower.route))
+  @blocks.append(take lower.blocks)
+  prove @blocks[..old @blocks.size] == old @blocks and @blocks[old @blocks.size..] == added
 }
 
 // Joins some or all of a split's branches, which carry on as one branch of it.
-fn Sweep.merge(edit self, take siblings: Siblings, bar: Bar, _at: ProofOnly<Int>) -> Branch {
-  if siblings.branches.size == 1 { return siblings.branches.remove(0) }
+fn Sweep.merge(edit self, take siblings: Siblings, bar: Bar, at: ProofOnly<Int>) -> Branch {
+  proved require @can_join(siblings, bar, at)
+  claim if succeeds {
+    @trades(old self, given: siblings.branches, taken: [result]) and @leads_to(result, at)
+  }
 
-  spec branches = siblings.branches
+  claim if succeeds and (old self).is_complete(siblings) { @open_with(result) == 1 }
+  claim if fails reason { is_bar_at_fault(@nodes, at, reason) }
+
+  spec (before, branches) = (self, siblings.branches)
+  proof counts_of_siblings(siblings)
+  proof if branches.size > 1 { siblings_close_their_split(self, siblings, bar, at) }
+  var arrived = take siblings.branches
+  if arrived.size == 1 { return arrived.remove(0) }
+
   edit split = @splits[siblings.split else never]
-  split.open_branches -= siblings.branches.size - 1
-  lanes = siblings.branches.map(branch => branch.lanes[0])
-  joined = Block.group(Bars(split.bar, bar), blocks_of(take siblings.branches))
+  split.open_branches -= arrived.size - 1
+  lanes = arrived.map(branch => branch.lanes[0])
+  joined = Block.group(Bars(split.bar, bar), blocks_of(arrived))
+  proof make_a_group(before, branches, at, joined)
+  prove tops(@splits) == tops(old @splits)
   Branch {
     split: siblings.split,
     lanes,

@@ -16,7 +16,8 @@ fn formula(chart: Drawing, whole: Block) -> Text {
 
 fn formula_of(picture: Str) -> Text {
   chart = drawing.read(picture)
-  formula(chart, recover(chart, order.nodes(chart)))
+  whole = recover(chart, order.nodes(chart)) catch LostBranch(lost) { fail lost.refusal(chart) }
+  formula(chart, whole)
 }
 
 fn refusal_of(picture: Str) -> Refusal? {

@@ -4,20 +4,22 @@ import ./block { Bars, Block }
 import ./drawing { Kind, StepId }
 import ./wiring { Node, Wire, bottom_of, top_of }
 
-// A node is known by its position. `start` leads into the first one, and `end` out of the last.
+// A node is known by its position. `start` leads into the first one, and `end` out of the last step
+// or a jump. `exits` adds options that leave from the bar at a route's bottom.
 pub spec type Route =
   | start
   | end(Int)
   | line(Wire)
   | series(upper: Route, node: Int, lower: Route)
   | beside(left: Route, right: Route)
+  | exits(upper: Route, options: Route)
 
 pub spec fn top(nodes: [Node], route: Route) -> Int {
   match route {
     :start => -1
     :end(node) => node
     :line(wire) => top_of(nodes, wire)
-    :series(first, _, _) | :beside(first, _) => top(nodes, first)
+    :series(first, _, _) | :beside(first, _) | :exits(first, _) => top(nodes, first)
   }
 }
 
@@ -26,7 +28,7 @@ pub spec fn bottom(nodes: [Node], route: Route) -> Int {
     :start => 0
     :end(_) => nodes.size
     :line(wire) => bottom_of(nodes, wire)
-    :series(_, _, last) | :beside(_, last) => bottom(nodes, last)
+    :series(_, _, last) | :beside(_, last) | :exits(last, _) => bottom(nodes, last)
   }
 }
 
@@ -39,13 +41,13 @@ pub spec fn step_at(nodes: [Node], at: Int) -> StepId? {
 }
 
 // The route's lines really do meet, and those that are side by side run between two bars of one
-// kind.
+// kind, unless they're options that leave.
 pub spec fn is_drawn(nodes: [Node], route: Route) -> Bool {
   claim if result { -1 <= top(nodes, route) < bottom(nodes, route) <= nodes.size }
 
   match route {
     :start => nodes.size > 0
-    :end(node) => 0 <= node < nodes.size
+    :end(node) => nodes.get(node) is some(:step(_, _, none))
     :line(wire) => 0 <= top_of(nodes, wire) < bottom_of(nodes, wire)
     :series(upper, node, lower) => is_drawn(nodes, upper)
       and is_drawn(nodes, lower)
@@ -55,9 +57,18 @@ pub spec fn is_drawn(nodes: [Node], route: Route) -> Bool {
       and is_drawn(nodes, right)
       and top(nodes, left) == top(nodes, right)
       and bottom(nodes, left) == bottom(nodes, right)
-      and kind_at(nodes, top(nodes, left)) is not none
-      and kind_at(nodes, top(nodes, left)) == kind_at(nodes, bottom(nodes, left))
+      and can_run_between(nodes, top(nodes, left), bottom(nodes, left))
+    :exits(upper, options) => is_drawn(nodes, upper)
+      and is_drawn(nodes, options)
+      and top(nodes, options) == bottom(nodes, upper)
+      and bottom(nodes, options) == nodes.size
+      and kind_at(nodes, top(nodes, options)) is some(:choice)
   }
+}
+
+pub spec fn can_run_between(nodes: [Node], from: Int, to: Int) -> Bool {
+  kind_at(nodes, from) is some(kind)
+    and if to == nodes.size { kind is :choice } else { kind_at(nodes, to) == kind }
 }
 
 pub spec fn times_along(route: Route, wire: Wire) -> Int {
@@ -66,7 +77,7 @@ pub spec fn times_along(route: Route, wire: Wire) -> Int {
   match route {
     :start | :end(_) => 0
     :line(found) => if found == wire { 1 } else { 0 }
-    :series(one, _, other) | :beside(one, other) =>
+    :series(one, _, other) | :beside(one, other) | :exits(one, other) =>
       times_along(one, wire) + times_along(other, wire)
   }
 }
@@ -79,7 +90,7 @@ pub spec fn times_through(route: Route, at: Int) -> Int {
     :start | :end(_) | :line(_) => 0
     :series(upper, node, lower) =>
       times_through(upper, at) + (if node == at { 1 } else { 0 }) + times_through(lower, at)
-    :beside(left, right) => times_through(left, at) + times_through(right, at)
+    :beside(one, other) | :exits(one, other) => times_through(one, at) + times_through(other, at)
   }
 }
 
@@ -99,7 +110,8 @@ pub spec fn line_count(route: Route) -> Int {
 
   match route {
     :start | :end(_) | :line(_) => 1
-    :series(one, _, other) | :beside(one, other) => line_count(one) + line_count(other)
+    :series(one, _, other) | :beside(one, other) | :exits(one, other) =>
+      line_count(one) + line_count(other)
   }
 }
 
@@ -112,12 +124,14 @@ pub spec fn block_count(nodes: [Node], route: Route) -> Int {
       + (if step_at(nodes, node) is none { 0 } else { 1 })
       + block_count(nodes, lower)
     :beside(_, _) => 1
+    :exits(upper, _) => block_count(nodes, upper) + 1
   }
 }
 
 // The blocks are the route's steps and groups, in order, and each group has its own bars.
 pub spec fn reads_as(nodes: [Node], route: Route, blocks: [Block]) -> Bool {
   decreases 2 * line_count(route)
+  claim if result { blocks.size == block_count(nodes, route) }
 
   match route {
     :start | :end(_) | :line(_) => blocks.size == 0
@@ -131,6 +145,11 @@ pub spec fn reads_as(nodes: [Node], route: Route, blocks: [Block]) -> Bool {
         none => reads_as(nodes, upper, blocks[..cut])
       }
     }
+    :exits(upper, options) => blocks.last() is some(:exits(fork, leaving))
+      and nodes.get(top(nodes, options)) is some(:bar(split, _, _))
+      and fork.split == split
+      and reads_as_branches(nodes, options, leaving)
+      and reads_as(nodes, upper, blocks[..blocks.size - 1])
     :beside(left, right) => blocks is [:group(bars, branches)]
       and are_ends(nodes, route, bars)
       and branches.last() is some(:sequence(last))

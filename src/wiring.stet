@@ -63,8 +63,14 @@ pub fn nodes(chart: Drawing) -> List<Node> {
 
 // Returns, for each node, the positions of the nodes that its lines lead down to.
 pub fn nodes_below(all: [Node]) -> List<List<Size>> {
+  proved require is_wired(all)
+  claim are_nodes_below(all, result)
+
   var bottoms = Map<Wire, Size>()
   for at, node in all {
+    invariant every wire, bottom in bottoms { bottom == bottom_of(all, wire) }
+
+    prove is_wired_at(all, at)
     match node {
       :step(_, above, _) => if above is some(wire) { bottoms[wire] = at }
       :bar(_, above, _) => for wire in above { bottoms[wire] = at }

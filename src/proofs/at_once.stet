@@ -9,7 +9,8 @@ spec fn times_on(nodes: [Node], route: Route, id: StepId) -> Int {
     :series(upper, at, lower) => times_on(nodes, upper, id)
       + (if step_at(nodes, at) is some(found) and found == id { 1 } else { 0 })
       + times_on(nodes, lower, id)
-    :beside(left, right) => times_on(nodes, left, id) + times_on(nodes, right, id)
+    :beside(left, right) | :exits(left, right) =>
+      times_on(nodes, left, id) + times_on(nodes, right, id)
   }
 }
 
@@ -23,7 +24,8 @@ spec fn are_parallel(nodes: [Node], route: Route, a: StepId, b: StepId) -> Bool 
 
   match route {
     :start | :end(_) | :line(_) => false
-    :series(upper, _, lower) => are_parallel(nodes, upper, a, b) or are_parallel(nodes, lower, a, b)
+    :series(upper, _, lower) | :exits(upper, lower) =>
+      are_parallel(nodes, upper, a, b) or are_parallel(nodes, lower, a, b)
     :beside(left, right) => are_parallel(nodes, left, a, b)
       or are_parallel(nodes, right, a, b)
       or (not is_choice(nodes, route)
@@ -97,7 +99,8 @@ spec fn runs_on(nodes: [Node], route: Route, now: Progress, id: StepId) -> Bool 
         and found == id
         and is_finished(nodes, upper, now)
         and not is_entered(lower, now))
-    :beside(left, right) => runs_on(nodes, left, now, id) or runs_on(nodes, right, now, id)
+    :beside(left, right) | :exits(left, right) =>
+      runs_on(nodes, left, now, id) or runs_on(nodes, right, now, id)
   }
 }
 
@@ -158,6 +161,7 @@ spec fn toward(nodes: [Node], route: Route, a: StepId, b: StepId) -> [Wire] {
   match route {
     :start | :end(_) => []
     :line(wire) => [wire]
+    :exits(upper, _) => toward(nodes, upper, a, b)
     :series(upper, at, lower) => {
       is_held_up =
         has_either(nodes, upper, a, b) or (step_at(nodes, at) is some(id) and (id == a or id == b))

@@ -6,7 +6,7 @@ spec fn is_entered(route: Route, now: Progress) -> Bool {
     :start => true
     :end(_) => false
     :line(wire) => now.reached.has(wire)
-    :series(upper, _, _) => is_entered(upper, now)
+    :series(upper, _, _) | :exits(upper, _) => is_entered(upper, now)
     :beside(left, right) => is_entered(left, now) or is_entered(right, now)
   }
 }
@@ -18,7 +18,7 @@ spec fn is_choice(nodes: [Node], route: Route) -> Bool {
 spec fn is_finished(nodes: [Node], route: Route, now: Progress) -> Bool {
   match route {
     :start | :end(_) | :line(_) => is_entered(route, now)
-    :series(_, _, lower) => is_finished(nodes, lower, now)
+    :series(_, _, lower) | :exits(lower, _) => is_finished(nodes, lower, now)
     :beside(left, right) => if is_choice(nodes, route) {
       is_finished(nodes, left, now) or is_finished(nodes, right, now)
     } else {
@@ -31,7 +31,7 @@ spec fn is_finished(nodes: [Node], route: Route, now: Progress) -> Bool {
 spec fn is_orderly(nodes: [Node], route: Route, now: Progress) -> Bool {
   match route {
     :start | :end(_) | :line(_) => true
-    :series(upper, _, lower) => is_orderly(nodes, upper, now)
+    :series(upper, _, lower) | :exits(upper, lower) => is_orderly(nodes, upper, now)
       and is_orderly(nodes, lower, now)
       and (is_finished(nodes, upper, now) or not is_entered(lower, now))
     :beside(left, right) => is_orderly(nodes, left, now)

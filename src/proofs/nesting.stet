@@ -25,7 +25,9 @@ spec fn count_if_any(branch: Branch?, item: Item) -> Int {
 spec fn Split.count(self, item: Item) -> Int {
   claim result >= 0
 
-  count_if_any(@parent, item) + if @parent is not none and item == :node(@node) { 1 } else { 0 }
+  count_if_any(@parent, item)
+    + count_ended(@exits, item)
+    + if @parent is not none and item == :node(@node) { 1 } else { 0 }
 }
 
 spec fn count_bar(at: Int, below: [Wire], item: Item) -> Int {
@@ -36,6 +38,13 @@ spec fn count_in(branches: [Branch], item: Item) -> Int {
   claim result >= 0
 
   branches.sum(branch => branch.count(item))
+}
+
+// What's in some branches that their split no longer waits for.
+spec fn count_ended(branches: [Branch], item: Item) -> Int {
+  claim result >= 0
+
+  if item is :branch_of(_) { 0 } else { count_in(branches, item) }
 }
 
 spec fn count_waiting(waiting: [Siblings], item: Item) -> Int {
@@ -63,6 +72,12 @@ spec fn expected(splits: [Split], item: Item) -> Int {
   }
 }
 
+spec fn Sweep.open_with(self, branch: Branch) -> Int { expected(@splits, :branch_of(branch.split)) }
+
+spec fn Sweep.trunk_blocks(self) -> [Block] {
+  if @trunk is some(trunk) { trunk.blocks } else { [] }
+}
+
 spec fn Sweep.surplus(self, item: Item) -> Int { @held(item) - expected(@splits, item) }
 
 // What the nodes before `end` have put into the sweep.
@@ -87,28 +102,35 @@ spec fn are_above(splits: [Int], at: Int) -> Bool {
   every node in splits { node < at }
 }
 
-// The branch's blocks are what's drawn on its route, from its split down to the node `at`.
+// The branch's blocks are what's drawn on its route, between these two nodes.
+spec fn Branch.spans(self, nodes: [Node], from: Int, to: Int) -> Bool {
+  is_drawn(nodes, @route)
+    and reads_as(nodes, @route, @blocks)
+    and top(nodes, @route) == from
+    and bottom(nodes, @route) == to
+}
+
+// The branch runs from its split down to the node `at`.
 spec fn is_branch(nodes: [Node], splits: [Int], branch: Branch, at: Int) -> Bool {
-  is_drawn(nodes, branch.route)
-    and reads_as(nodes, branch.route, branch.blocks)
-    and bottom(nodes, branch.route) == at
-    and match branch.split {
-      some(id) => Int(id) < splits.size and top(nodes, branch.route) == splits[Int(id)]
-      none => top(nodes, branch.route) == -1
-    }
+  match branch.split {
+    some(id) => Int(id) < splits.size and branch.spans(nodes, splits[Int(id)], at)
+    none => branch.spans(nodes, -1, at)
+  }
 }
 
 spec fn Sweep.leads_to(self, branch: Branch, at: Int) -> Bool {
   is_branch(@nodes, tops(@splits), branch, at)
 }
 
-// An open split is inside an earlier one, and has at least two branches.
+// An open split is inside an earlier one, and has a branch that hasn't left.
 spec fn Sweep.is_sound_split(self, split: Split, id: Int) -> Bool {
   is_bar_at(@nodes, split.node, split.bar)
     and @nodes[split.node].below().size > 1
+    and (split.exits.is_empty() or (split.parent is not none and split.bar.kind is :choice))
+    and (every option in split.exits { option.spans(@nodes, split.node, @nodes.size) })
     and if split.parent is some(parent) {
       @leads_to(parent, split.node)
-        and split.open_branches >= 2
+        and split.open_branches >= 1
         and if parent.split is some(outer) { Int(outer) < id }
     }
 }
@@ -189,7 +211,7 @@ spec fn Sweep.can_join(self, siblings: Siblings, bar: Bar, at: Int) -> Bool {
     and is_bar_at(@nodes, at, bar)
     and siblings.are_of_one_split()
     and share_nothing(siblings.branches)
-    and 2 <= siblings.branches.size <= expected(@splits, :branch_of(siblings.split))
+    and siblings.branches.size <= max(1, expected(@splits, :branch_of(siblings.split)))
     and every branch in siblings.branches { @leads_to(branch, at) }
 }
 
@@ -251,7 +273,7 @@ proof fn are_expected(sweep: Sweep, at: Int, waiting: [Siblings]) {
 }
 
 proof fn siblings_close_their_split(sweep: Sweep, siblings: Siblings, bar: Bar, at: Int) {
-  require sweep.can_join(siblings, bar, at)
+  require sweep.can_join(siblings, bar, at), siblings.branches.size > 1
   claim siblings.split is some(id)
     and sweep.splits.get(Int(id)) is some(split)
     and closes(sweep.nodes, at, split.bar.place, split.bar.kind)
@@ -297,13 +319,8 @@ proof fn crosses_out(sweep: Sweep, at: Int, waiting: [Siblings], innermost: Spli
 // Branches that run between the same two bars of one kind can go side by side.
 proof fn fit_side_by_side(nodes: [Node], branches: [Branch], blocks: [Block], from: Int, to: Int) {
   require branches.size > 0, are_blocks_of(blocks, branches)
-  require kind_at(nodes, from) is not none, kind_at(nodes, from) == kind_at(nodes, to)
-  require every branch in branches {
-    is_drawn(nodes, branch.route)
-      and reads_as(nodes, branch.route, branch.blocks)
-      and top(nodes, branch.route) == from
-      and bottom(nodes, branch.route) == to
-  }
+  require can_run_between(nodes, from, to)
+  require every branch in branches { branch.spans(nodes, from, to) }
 
   spec route = side_by_side(branches)
   claim is_drawn(nodes, route) and top(nodes, route) == from and bottom(nodes, route) == to
@@ -360,6 +377,7 @@ proof fn none_is_open(sweep: Sweep, loose: Branch?, from: Int) {
     sweep.surplus(:branch_of(id)) + count_if_any(loose, :branch_of(id)) == 0
   }
 
+  require if loose is some(branch) { sweep.open_with(branch) >= 2 }
   decreases sweep.splits.size - from
   claim every at in from..sweep.splits.size { sweep.splits[at].parent is none }
 

@@ -251,3 +251,7 @@ spec fn is_repeat(steps: [Step], reason: Refusal) -> Bool {
       }
   }
 }
+
+pub spec fn Drawing.has_jump(self, id: StepId) -> Bool {
+  @steps.get(Int(id)) is some(step) and step.is_jump()
+}

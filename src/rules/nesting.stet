@@ -87,3 +87,12 @@ spec fn are_apart(nodes: [Node], one: Route, other: Route) -> Bool {
   (every wire: Wire { times_along(one, wire) + times_along(other, wire) <= 1 })
     and every at in 0..nodes.size { times_through(one, at) + times_through(other, at) <= 1 }
 }
+
+// Of these nodes, only the one that ends the trunk is a step with no line below it and no jump.
+pub spec fn ends_only_in_trunk(chart: Drawing, nodes: [Node], trunk: [Block]) -> Bool {
+  every node in nodes {
+    if node is :step(id, _, none) and not chart.has_jump(id) {
+      trunk.last() is some(:step(last)) and last == id
+    }
+  }
+}

@@ -38,7 +38,7 @@ spec fn touches_only_lines(chart: Drawing, mark: Mark) -> Bool {
 }
 
 spec fn is_arrow(chart: Drawing, mark: Mark) -> Bool {
-  mark.shape is :step(id) and chart.steps.get(Int(id)) is some(step) and step.is_jump()
+  mark.shape is :step(id) and chart.has_jump(id)
 }
 
 // The node has the mark's shape, and the lines that touch the mark. Nothing else touches a bar, so
@@ -180,4 +180,15 @@ pub spec fn has_each_step(nodes: [Node], chart: Drawing) -> Bool {
   every id: StepId {
     times_wired(nodes, id) == if 0 <= Int(id) < chart.steps.size { 1 } else { 0 }
   }
+}
+
+// For each node, `next` has the positions of the nodes at the bottom of its lines.
+pub spec fn are_nodes_below(nodes: [Node], next: [List<Size>]) -> Bool {
+  next.size == nodes.size
+    and every at, node in nodes { are_bottoms_of(nodes, node.below(), next[at]) }
+}
+
+pub spec fn are_bottoms_of(nodes: [Node], wires: [Wire], bottoms: [Size]) -> Bool {
+  bottoms.size == wires.size
+    and every index, wire in wires { bottoms[index] == bottom_of(nodes, wire) }
 }
