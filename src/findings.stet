@@ -3,7 +3,7 @@ import ./block { Block }
 import ./competition { Clash, both_claim, is_exclusive, parted_by }
 import ./cycle { always_rejoins, can_run_at_once }
 import ./drawing { Drawing, StepId, is_laid_out }
-import ./jumps { LostBranch }
+import ./jumps { LostBranch, are_jumps_local, is_bad_jump }
 import ./nesting { is_misjoined }
 import ./order
 import ./outline { Entry, times_listed }
@@ -23,6 +23,9 @@ pub fn examine(chart: Drawing) -> Findings {
   // A chart is refused if a double bar could wait forever, as one that closes a choice would, or if
   // a single bar could be reached by two branches.
   claim if succeeds { order.nodes(chart) returns nodes and always_rejoins(nodes) }
+
+  // No jump goes into, out of or between parallel branches, and no stop is inside one.
+  claim if succeeds { are_jumps_local(chart, result.structure) }
 
   // Every step and jump is in the outline exactly once.
   claim if succeeds {
@@ -57,9 +60,10 @@ pub fn examine(chart: Drawing) -> Findings {
     }
   }
 
-  // A refusal points at a line, a step or a bar that has the problem.
+  // A refusal points at a line, a step, a jump or a bar that has the problem.
   claim if fails reason {
     is_miswired(chart, reason)
+      or is_bad_jump(chart, reason)
       or (order.nodes(chart) returns nodes and is_misjoined(chart, nodes, reason))
   }
 

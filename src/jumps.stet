@@ -1,14 +1,24 @@
 // Checks that a chart's jumps always let the cycle finish.
-import ./block { Block }
+part rules/jumps
+
+import ./block { Block, times_in }
 import ./drawing { Drawing, StepId }
 import ./refusal { Problem, Refusal }
-import ./way_out
-import ./wiring { Node }
+import ./way_out { all_lead_out }
+import ./wiring { Node, is_wired }
 
 // A parallel branch in which every way down ends in a jump, such as `last`.
 pub data LostBranch { branch: Block, last: StepId }
 
 pub fn check(chart: Drawing, nodes: [Node], whole: Block) {
+  proved require is_wired(nodes)
+  claim if succeeds { are_jumps_local(chart, whole) and all_lead_out(chart, nodes) }
+  claim if fails reason { is_bad_jump(chart, reason) }
+
+  proof if every step in chart.steps { not step.is_jump() } {
+    way_out.jumps_are_enough(chart, nodes, way_out.Ranking { nodes: [] }, nodes.size)
+  }
+
   last_jump = chart.steps.last_where(step => step.is_jump()) else return
   check_targets(chart, whole, is_parallel_branch: false)
   if way_out.first_trapped_jump(chart, nodes) is some(id) {
@@ -21,6 +31,8 @@ pub fn check(chart: Drawing, nodes: [Node], whole: Block) {
 }
 
 pub fn LostBranch.refusal(self, chart: Drawing) -> Refusal {
+  claim if chart.has_jump(@last) { is_bad_jump(chart, result) }
+
   check_targets(chart, @branch, is_parallel_branch: true) catch reason { return reason }
 
   // All its jumps stay inside it, so none of them has a way out.
@@ -34,9 +46,18 @@ pub fn LostBranch.refusal(self, chart: Drawing) -> Refusal {
 
 // Refuses the first jump that has no step to go to, or that would upset parallel work.
 fn check_targets(chart: Drawing, part: Block, is_parallel_branch: Bool) {
+  claim if succeeds { are_jumps_local(chart, part) }
+  claim if fails reason {
+    is_bad_jump(chart, reason) and (is_parallel_branch or not are_jumps_local(chart, part))
+  }
+
   var local_jumps = Set<StepId>()
   level = level_of(edit local_jumps, chart, part)
-  for id in part.steps().sorted() {
+  ids = part.steps().sorted()
+  prove every id: StepId { ids.has(id) == (times_in(part, id) > 0) }
+  for at, id in ids {
+    invariant every done in ids[..at] { is_local(chart, part, done) }
+
     step = chart.steps[id]
     problem: Problem = match step.action {
       :go_to if chart.target_of(step) is none => :no_such_step
@@ -52,6 +73,14 @@ fn check_targets(chart: Drawing, part: Block, is_parallel_branch: Bool) {
 // Returns a block's level, which is its steps and jumps that are outside all its parallel groups.
 // A jump is local if its step is on the same level, and this adds those at any depth.
 fn level_of(edit local_jumps: Set<StepId>, chart: Drawing, part: Block) -> Set<StepId> {
+  claim every id: StepId { result.has(id) == (times_on_level(part, id) > 0) }
+  claim every id: StepId {
+    local_jumps.has(id)
+      == ((old local_jumps).has(id)
+        or jumps_within_branch(chart, part, id)
+        or (chart.target(id) is some(target) and are_on_level(part, id, target)))
+  }
+
   var level = Set<StepId>()
   add_to_level(edit level, edit local_jumps, chart, part)
   for id in level {
@@ -69,6 +98,14 @@ fn add_to_level(
   chart: Drawing,
   part: Block,
 ) {
+  claim every id: StepId {
+    level.has(id) == ((old level).has(id) or times_on_level(part, id) > 0)
+  }
+
+  claim every id: StepId {
+    local_jumps.has(id) == ((old local_jumps).has(id) or jumps_within_branch(chart, part, id))
+  }
+
   match part {
     :step(id) => level.add(id)
     :group(bars, branches) if bars.kind() is :parallel => for branch in branches {

@@ -255,3 +255,11 @@ spec fn is_repeat(steps: [Step], reason: Refusal) -> Bool {
 pub spec fn Drawing.has_jump(self, id: StepId) -> Bool {
   @steps.get(Int(id)) is some(step) and step.is_jump()
 }
+
+pub spec fn Drawing.target(self, id: StepId) -> StepId? {
+  opaque
+
+  claim if result is not none { @steps.get(Int(id)) is some(step) and step.action is :go_to }
+
+  @target_of(try @steps.get(Int(id)))
+}
