@@ -1,80 +1,132 @@
-// Says how the robot goes through a chart, from SPEC.md's words and the lines alone: a single bar
-// chooses one branch, and a double bar starts or waits for all its branches. Only claims use this.
-part proofs/cycle, proofs/at_once
+// Says how the robot goes through a chart, from the lines and the jumps alone: a single bar chooses
+// one branch, a double bar starts or waits for all its branches, and a jump goes to its step. Only
+// claims use this.
+part proofs/route, proofs/cycle, proofs/levels, proofs/at_once
 
 import ./block { Block, times_in }
 import ./competition { in_two_branches, parted_by }
-import ./drawing { Kind, StepId }
+import ./drawing { Drawing, StepId }
+import ./jumps { are_jumps_local, is_local, share_a_branch, times_on_level }
+import ./nesting { ends_only_in_trunk }
 import ./route {
   Route, bottom, is_drawn, is_structure_of, is_whole_chart, block_count, kind_at, line_count,
   reads_as, reads_as_branches, step_at, times_along, times_through, top,
 }
-import ./wiring { Node, Wire, bottom_of, has_no_repeats, is_wired, is_wired_at, top_of }
-
-// The lines that work has got to so far, in one pass of the cycle.
-pub spec data Progress { reached: List<Wire> }
-
-spec fn Progress.has_any(self, wires: [Wire]) -> Bool {
-  any wire in wires { @reached.has(wire) }
+import ./wiring {
+  Node, Wire, bottom_of, has_each_step, has_no_repeats, is_wired, is_wired_at, times_wired, top_of,
 }
 
-spec fn Progress.has_all(self, wires: [Wire]) -> Bool {
-  every wire in wires { @reached.has(wire) }
-}
+// Where some work can be. It's `done` once it has gone through the last step or a stop.
+pub spec type Spot = start | line(Wire) | done
 
-spec fn Progress.has_two(self, wires: [Wire]) -> Bool {
-  any one in wires {
-    any other in wires { one != other and @reached.has(one) and @reached.has(other) }
+// All that has happened so far, in order. Work passes through one step, jump or single bar at a
+// time, or crosses a double bar.
+pub spec type Progress =
+  | at_start
+  | passed(before: Progress, from: Spot, to: Spot)
+  | crossed(before: Progress, bar: Int)
+
+// The position of the node that a spot leads into.
+spec fn node_after(nodes: [Node], spot: Spot) -> Int {
+  match spot {
+    :start => 0
+    :line(wire) => bottom_of(nodes, wire)
+    :done => nodes.size
   }
 }
 
-spec fn is_single_bar(node: Node) -> Bool { node is :bar(bar, _, _) and bar.kind is :choice }
-
-// A single bar needs one of the lines above it. Anything else waits for them all.
-spec fn is_ready(node: Node, now: Progress) -> Bool {
-  if is_single_bar(node) { now.has_any(node.above()) } else { now.has_all(node.above()) }
+spec fn node_before(nodes: [Node], spot: Spot) -> Int {
+  if spot is :line(wire) { top_of(nodes, wire) } else { -1 }
 }
 
-// Work only leaves a node that's ready. It leaves a single bar by one line, and a double bar by
-// all.
-spec fn is_obeyed(node: Node, now: Progress) -> Bool {
-  if now.has_any(node.below()) {
-    is_ready(node, now)
-      and if is_single_bar(node) {
-        not now.has_two(node.below())
-      } else {
-        now.has_all(node.below())
+spec fn is_single_bar(nodes: [Node], at: Int) -> Bool { kind_at(nodes, at) is some(:choice) }
+spec fn is_double_bar(nodes: [Node], at: Int) -> Bool { kind_at(nodes, at) is some(:parallel) }
+
+// How many branches are now at a spot.
+spec fn work_at(nodes: [Node], now: Progress, spot: Spot) -> Int {
+  match now {
+    :at_start => one_if(spot is :start)
+    :passed(before, from, to) =>
+      work_at(nodes, before, spot) - one_if(spot == from) + one_if(spot == to)
+    :crossed(before, bar) => work_at(nodes, before, spot)
+      - one_if(node_after(nodes, spot) == bar)
+      + one_if(node_before(nodes, spot) == bar)
+  }
+}
+
+spec fn one_if(condition: Bool) -> Int {
+  if condition { 1 } else { 0 }
+}
+
+// Work that passes through the node `at` may go on to this spot.
+spec fn leads_to(chart: Drawing, nodes: [Node], at: Int, to: Spot) -> Bool {
+  match nodes.get(at) {
+    some(:step(id, _, none)) => match chart.target(id) {
+      some(target) => step_at(nodes, node_after(nodes, to)) == target
+      none => to is :done
+    }
+    some(_) => not is_double_bar(nodes, at) and node_before(nodes, to) == at
+    none => false
+  }
+}
+
+// A double bar waits for all the lines above it. Anything else needs just one.
+spec fn is_ready(nodes: [Node], now: Progress, at: Int) -> Bool {
+  0 <= at < nodes.size
+    and if is_double_bar(nodes, at) {
+      every spot: Spot {
+        if node_after(nodes, spot) == at { work_at(nodes, now, spot) > 0 }
       }
+    } else {
+      has_arrival(nodes, now, at)
+    }
+}
+
+spec fn has_arrival(nodes: [Node], now: Progress, at: Int) -> Bool {
+  any spot: Spot {
+    node_after(nodes, spot) == at and work_at(nodes, now, spot) > 0
   }
 }
 
 // The robot could get this far, by some choices and some timing.
-pub spec fn is_possible(nodes: [Node], now: Progress) -> Bool {
-  every node in nodes { is_obeyed(node, now) }
+pub spec fn is_possible(chart: Drawing, nodes: [Node], now: Progress) -> Bool {
+  match now {
+    :at_start => true
+    :passed(before, from, to) => is_possible(chart, nodes, before)
+      and work_at(nodes, before, from) > 0
+      and leads_to(chart, nodes, node_after(nodes, from), to)
+    :crossed(before, bar) => is_possible(chart, nodes, before)
+      and is_double_bar(nodes, bar)
+      and is_ready(nodes, before, bar)
+  }
 }
 
 // The robot can get no further.
 spec fn is_at_rest(nodes: [Node], now: Progress) -> Bool {
-  every node in nodes {
-    if is_ready(node, now) and node.below().size > 0 { now.has_any(node.below()) }
-  }
+  every at in 0..nodes.size { not is_ready(nodes, now, at) }
 }
 
 // A double bar has one of its lines, and the others will never come.
 pub spec fn waits_forever(nodes: [Node], now: Progress) -> Bool {
-  is_at_rest(nodes, now)
-    and any node in nodes { now.has_any(node.above()) and not is_ready(node, now) }
+  is_at_rest(nodes, now) and any at in 0..nodes.size { has_arrival(nodes, now, at) }
 }
 
 // Two branches have both reached a single bar, which would let the first go on without the other.
 pub spec fn meets_at_single_bar(nodes: [Node], now: Progress) -> Bool {
-  any node in nodes { is_single_bar(node) and now.has_two(node.above()) }
+  any one: Spot {
+    any other: Spot {
+      is_single_bar(nodes, node_after(nodes, one))
+        and node_after(nodes, other) == node_after(nodes, one)
+        and work_at(nodes, now, one) > 0
+        and work_at(nodes, now, other) > one_if(one == other)
+    }
+  }
 }
 
 // Whatever is chosen, and however long each step takes, the branches rejoin in the right way.
-pub spec fn always_rejoins(nodes: [Node]) -> Bool {
+pub spec fn always_rejoins(chart: Drawing, nodes: [Node]) -> Bool {
   every now: Progress {
-    if is_possible(nodes, now) {
+    if is_possible(chart, nodes, now) {
       not waits_forever(nodes, now) and not meets_at_single_bar(nodes, now)
     }
   }
@@ -82,22 +134,26 @@ pub spec fn always_rejoins(nodes: [Node]) -> Bool {
 
 // Work has got to this step, and hasn't left it.
 spec fn is_running(nodes: [Node], now: Progress, id: StepId) -> Bool {
-  any node in nodes {
-    node is :step(found, _, _)
-      and found == id
-      and is_ready(node, now)
-      and not now.has_any(node.below())
+  any spot: Spot {
+    step_at(nodes, node_after(nodes, spot)) == id and work_at(nodes, now, spot) > 0
   }
 }
 
-pub spec fn can_run_at_once(nodes: [Node], a: StepId, b: StepId) -> Bool {
+pub spec fn can_run_at_once(chart: Drawing, nodes: [Node], a: StepId, b: StepId) -> Bool {
   a != b and any now: Progress {
-    is_possible(nodes, now) and is_running(nodes, now, a) and is_running(nodes, now, b)
+    is_possible(chart, nodes, now) and is_running(nodes, now, a) and is_running(nodes, now, b)
   }
 }
 
 // `always_rejoins` does rule out a split that's closed by the other kind of bar.
-pub proof fn mismatch_never_passes(nodes: [Node], into: Wire, left: Wire, right: Wire, out: Wire) {
+pub proof fn mismatch_never_passes(
+  chart: Drawing,
+  nodes: [Node],
+  into: Wire,
+  left: Wire,
+  right: Wire,
+  out: Wire,
+) {
   require nodes is [
     :step(_, none, some(first)),
     :bar(split, to_split, from_split),
@@ -112,14 +168,30 @@ pub proof fn mismatch_never_passes(nodes: [Node], into: Wire, left: Wire, right:
     and last == out
     and split.kind != join.kind
   require has_no_repeats([into, left, right, out])
-  claim not always_rejoins(nodes)
+  claim not always_rejoins(chart, nodes)
 
-  now = Progress {
-    reached: if is_single_bar(nodes[1]) { [into, left] } else { [into, left, right] },
+  prove nodes[0].below().has(into) and nodes[1].above().has(into)
+  prove every wire in [left, right] { nodes[1].below().has(wire) and nodes[2].above().has(wire) }
+  prove top_of(nodes, into) == 0 and bottom_of(nodes, into) == 1
+  prove every wire in [left, right] { top_of(nodes, wire) == 1 and bottom_of(nodes, wire) == 2 }
+
+  at_split = Progress.passed(:at_start, :start, :line(into))
+  prove is_possible(chart, nodes, at_split)
+  prove every spot: Spot {
+    work_at(nodes, at_split, spot) == one_if(spot == :line(into))
   }
 
-  prove is_possible(nodes, now)
-  prove if is_single_bar(nodes[1]) {
+  now: Progress = if is_single_bar(nodes, 1) {
+    :passed(at_split, :line(into), :line(left))
+  } else {
+    :crossed(at_split, 1)
+  }
+
+  prove is_possible(chart, nodes, now)
+  prove work_at(nodes, now, :line(left)) == 1
+  prove work_at(nodes, now, :line(right)) == one_if(is_double_bar(nodes, 1))
+  prove has_arrival(nodes, now, 2)
+  prove if is_single_bar(nodes, 1) {
     waits_forever(nodes, now)
   } else {
     meets_at_single_bar(nodes, now)

@@ -7,7 +7,7 @@ import ./jumps { LostBranch, are_jumps_local, is_bad_jump }
 import ./nesting { is_misjoined }
 import ./order
 import ./outline { Entry, times_listed }
-import ./route { Route, is_structure_of, is_whole_chart }
+import ./route { is_structure_of }
 import ./wiring { is_miswired }
 
 pub data Findings { structure: Block, outline: List<Entry>, clashes: List<Clash> }
@@ -22,7 +22,9 @@ pub fn examine(chart: Drawing) -> Findings {
 
   // A chart is refused if a double bar could wait forever, as one that closes a choice would, or if
   // a single bar could be reached by two branches.
-  claim if succeeds { order.nodes(chart) returns nodes and always_rejoins(nodes) }
+  claim if succeeds {
+    order.nodes(chart) returns nodes and always_rejoins(chart, nodes)
+  }
 
   // No jump goes into, out of or between parallel branches, and no stop is inside one.
   claim if succeeds { are_jumps_local(chart, result.structure) }
@@ -50,13 +52,13 @@ pub fn examine(chart: Drawing) -> Findings {
     }
   }
 
-  // By the lines alone, two steps with a shared claim are reported exactly when some choices and
-  // some timing would have both running at the same moment.
+  // By the lines and jumps, two steps with a shared claim are reported exactly when some choices
+  // and some timing would have both running at the same moment.
   claim if succeeds {
     order.nodes(chart) returns nodes and every clash: Clash {
       (result.clashes.has(clash)
           or result.clashes.has(Clash { ..clash, first: clash.second, second: clash.first }))
-        == (both_claim(chart, clash) and can_run_at_once(nodes, clash.first, clash.second))
+        == (both_claim(chart, clash) and can_run_at_once(chart, nodes, clash.first, clash.second))
     }
   }
 
@@ -72,11 +74,7 @@ pub fn examine(chart: Drawing) -> Findings {
   nodes = order.nodes(chart)
   structure = nesting.recover(chart, nodes) catch LostBranch(lost) { fail lost.refusal(chart) }
   jumps.check(chart, nodes, structure)
-  prove every route: Route {
-    if is_whole_chart(nodes, route) { always_rejoins(nodes) }
-  } by {
-    cycle.whole_chart_rejoins(nodes, route)
-  }
+  proof cycle.accepted_chart_rejoins(chart, nodes, structure)
 
   clashes = competition.clashes(chart, structure)
   prove every clash in clashes {
@@ -86,11 +84,11 @@ pub fn examine(chart: Drawing) -> Findings {
   }
 
   prove every clash: Clash {
-    can_run_at_once(nodes, clash.first, clash.second)
+    can_run_at_once(chart, nodes, clash.first, clash.second)
       == (parted_by(structure, :parallel, clash.first, clash.second)
         or parted_by(structure, :parallel, clash.second, clash.first))
   } by {
-    cycle.parallel_is_at_once(nodes, structure, clash.first, clash.second)
+    cycle.parallel_is_at_once(chart, nodes, structure, clash.first, clash.second)
   }
 
   Findings { structure, outline: outline.entries(chart, structure), clashes }

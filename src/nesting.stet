@@ -389,6 +389,7 @@ fn Sweep.merge(edit self, take siblings: Siblings, bar: Bar, at: ProofOnly<Int>)
     @trades(old self, given: siblings.branches, taken: [result]) and @leads_to(result, at)
   }
 
+  claim if succeeds { result.split == siblings.split }
   claim if succeeds and (old self).is_complete(siblings) { @open_with(result) == 1 }
   claim if fails reason { is_bar_at_fault(@nodes, at, reason) }
 

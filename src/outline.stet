@@ -19,6 +19,17 @@ spec fn has_added(outline: [Entry], before: [Entry], parts: [Block]) -> Bool {
   }
 }
 
+spec fn size_of(part: Block) -> Int {
+  claim result > 0
+
+  match part {
+    :step(_) => 1
+    :sequence(parts) | :group(_, parts) | :exits(_, parts) => 1 + parts.sum(inner => size_of(inner))
+  }
+}
+
+spec fn size_of_all(parts: [Block]) -> Int { parts.sum(inner => size_of(inner)) }
+
 // Returns an entry for each line of the outline.
 pub fn entries(chart: Drawing, whole: Block) -> List<Entry> {
   // The outline neither drops a step or a jump nor repeats one.
@@ -30,6 +41,7 @@ pub fn entries(chart: Drawing, whole: Block) -> List<Entry> {
 }
 
 fn add_entries(edit outline: List<Entry>, chart: Drawing, part: Block, depth: Int) {
+  decreases (size_of(part), 0)
   claim every id: StepId {
     times_listed(outline, id) == times_listed(old outline, id) + times_in(part, id)
   }
@@ -53,6 +65,7 @@ fn add_branches(
   depth: Int,
   first_number: Int,
 ) {
+  decreases (size_of_all(branches), 1)
   claim has_added(outline, old outline, branches)
 
   for index, branch in branches {
@@ -64,6 +77,7 @@ fn add_branches(
 }
 
 fn add_sequence(edit outline: List<Entry>, chart: Drawing, parts: [Block], depth: Int) {
+  decreases (size_of_all(parts), 1)
   claim has_added(outline, old outline, parts)
 
   var at = 0
@@ -88,6 +102,7 @@ fn add_choice(
   rest: [Block],
   depth: Int,
 ) -> Size {
+  decreases (size_of_all(exits) + size_of_all(rest), 2)
   claim result <= rest.size and has_added(outline, old outline, exits + rest[..result])
 
   rest_leaves = block.ends_in_jump(chart, rest)
@@ -120,6 +135,7 @@ fn add_interleaved(
   staying: [Block],
   depth: Int,
 ) {
+  decreases (size_of_all(exits) + size_of_all(staying), 2)
   claim has_added(outline, old outline, exits + staying)
 
   var done = 0

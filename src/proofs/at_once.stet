@@ -1,19 +1,6 @@
 // Two steps can run at once exactly when a parallel group has them in different branches.
 part of cycle
 
-spec fn times_on(nodes: [Node], route: Route, id: StepId) -> Int {
-  claim result >= 0
-
-  match route {
-    :start | :end(_) | :line(_) => 0
-    :series(upper, at, lower) => times_on(nodes, upper, id)
-      + (if step_at(nodes, at) is some(found) and found == id { 1 } else { 0 })
-      + times_on(nodes, lower, id)
-    :beside(left, right) | :exits(left, right) =>
-      times_on(nodes, left, id) + times_on(nodes, right, id)
-  }
-}
-
 // This is `parted_by` a parallel group, for a route.
 spec fn are_parallel(nodes: [Node], route: Route, a: StepId, b: StepId) -> Bool {
   claim if result {
@@ -56,6 +43,11 @@ proof fn blocks_agree(nodes: [Node], route: Route, blocks: [Block], a: StepId, b
     blocks_agree(nodes, right, last, a, b)
     one_more_branch(branches, a, b)
   }
+
+  if route is :exits(upper, options) and blocks.last() is some(:exits(_, leaving)) {
+    blocks_agree(nodes, upper, blocks[..blocks.size - 1], a, b)
+    branches_agree(nodes, options, leaving, a, b)
+  }
 }
 
 proof fn branches_agree(nodes: [Node], route: Route, branches: [Block], a: StepId, b: StepId) {
@@ -87,202 +79,344 @@ proof fn one_more_branch(branches: [Block], a: StepId, b: StepId) {
       or (earlier.sum(inner => times_in(inner, a)) > 0 and times_in(last, b) > 0))
 }
 
-// This is `is_running`, for a route.
-spec fn runs_on(nodes: [Node], route: Route, now: Progress, id: StepId) -> Bool {
-  claim if result { times_on(nodes, route, id) > 0 }
-
-  match route {
-    :start | :end(_) | :line(_) => false
-    :series(upper, at, lower) => runs_on(nodes, upper, now, id)
-      or runs_on(nodes, lower, now, id)
-      or (step_at(nodes, at) is some(found)
-        and found == id
-        and is_finished(nodes, upper, now)
-        and not is_entered(lower, now))
-    :beside(left, right) | :exits(left, right) =>
-      runs_on(nodes, left, now, id) or runs_on(nodes, right, now, id)
-  }
-}
-
-proof fn running_agrees(nodes: [Node], route: Route, now: Progress, id: StepId) {
-  require is_self_contained(nodes, route)
-  claim runs_on(nodes, route, now, id) == any at, node in nodes {
-    times_through(route, at) > 0
-      and node is :step(found, _, _)
-      and found == id
-      and is_ready(node, now)
-      and not now.has_any(node.below())
-  }
+proof fn parallel_is_abreast(
+  nodes: [Node],
+  route: Route,
+  one: Spot,
+  other: Spot,
+  a: StepId,
+  b: StepId,
+) {
+  require is_self_contained(nodes, route), is_spot_of(nodes, one, a), is_spot_of(nodes, other, b)
+  claim are_parallel(nodes, route, a, b) == are_abreast(nodes, route, one, other)
 
   parts_are_self_contained(nodes, route)
-  if route is :series(one, _, other) | :beside(one, other) {
-    running_agrees(nodes, one, now, id)
-    running_agrees(nodes, other, now, id)
-  }
-
-  if route is :series(upper, at, lower) { at_the_joint(nodes, upper, at, lower, now) }
-}
-
-proof fn running_is_under_way(nodes: [Node], route: Route, now: Progress, id: StepId) {
-  require is_orderly(nodes, route, now)
-  claim if runs_on(nodes, route, now, id) {
-    is_entered(route, now) and not is_finished(nodes, route, now)
-  }
-
-  if route is :series(one, _, other) | :beside(one, other) {
-    running_is_under_way(nodes, one, now, id)
-    running_is_under_way(nodes, other, now, id)
-    entered_comes_first(nodes, one, now)
-    entered_comes_first(nodes, other, now)
+  spot_goes_with_step(nodes, route, one, a)
+  spot_goes_with_step(nodes, route, other, b)
+  if route is :series(first, _, second) | :beside(first, second) | :exits(first, second) {
+    parallel_is_abreast(nodes, first, one, other, a, b)
+    parallel_is_abreast(nodes, second, one, other, a, b)
   }
 }
 
-proof fn at_once_is_parallel(nodes: [Node], route: Route, now: Progress, a: StepId, b: StepId) {
-  require is_orderly(nodes, route, now)
-  claim if a != b and runs_on(nodes, route, now, a) and runs_on(nodes, route, now, b) {
-    are_parallel(nodes, route, a, b) or are_parallel(nodes, route, b, a)
-  }
+proof fn at_once_is_parallel(
+  chart: Drawing,
+  nodes: [Node],
+  route: Route,
+  now: Progress,
+  a: StepId,
+  b: StepId,
+) {
+  require is_sound(chart, nodes, route), has_each_step(nodes, chart), is_possible(chart, nodes, now)
+  require a != b, is_running(nodes, now, a), is_running(nodes, now, b)
+  claim are_parallel(nodes, route, a, b) or are_parallel(nodes, route, b, a)
 
-  if route is :series(one, _, other) | :beside(one, other) {
-    at_once_is_parallel(nodes, one, now, a, b)
-    at_once_is_parallel(nodes, other, now, a, b)
-    running_is_under_way(nodes, one, now, a)
+  possible_is_balanced(chart, nodes, route, now)
+  prove every one: Spot {
+    every other: Spot {
+      if step_at(nodes, node_after(nodes, one)) == a
+          and step_at(nodes, node_after(nodes, other)) == b
+          and work_at(nodes, now, one) > 0
+          and work_at(nodes, now, other) > 0 {
+        are_parallel(nodes, route, a, b) or are_parallel(nodes, route, b, a)
+      }
+    }
+  } by {
+    step_has_one_node(chart, nodes, one, a)
+    step_has_one_node(chart, nodes, other, b)
+    parallel_is_abreast(nodes, route, one, other, a, b)
+    parallel_is_abreast(nodes, route, other, one, b, a)
+    load_covers_work(nodes, route, now, one, other)
   }
 }
 
-spec fn has_either(nodes: [Node], route: Route, a: StepId, b: StepId) -> Bool {
-  times_on(nodes, route, a) > 0 or times_on(nodes, route, b) > 0
+spec fn has_either(route: Route, a: Spot, b: Spot) -> Bool {
+  times_at(route, a) > 0 or times_at(route, b) > 0
 }
 
-// The lines that are reached if each choice leads toward two steps, and neither step ends.
-spec fn toward(nodes: [Node], route: Route, a: StepId, b: StepId) -> [Wire] {
-  claim every wire in result { times_along(route, wire) > 0 }
-
+// Where to enter a route, if each choice leads toward two spots, or else to the left.
+spec fn first_spot(route: Route, a: Spot, b: Spot) -> Spot {
   match route {
-    :start | :end(_) => []
-    :line(wire) => [wire]
-    :exits(upper, _) => toward(nodes, upper, a, b)
-    :series(upper, at, lower) => {
-      is_held_up =
-        has_either(nodes, upper, a, b) or (step_at(nodes, at) is some(id) and (id == a or id == b))
-      if is_held_up {
-        toward(nodes, upper, a, b)
+    :start => :start
+    :end(_) => :done
+    :line(wire) => :line(wire)
+    :beside(_, right) if has_either(right, a, b) => first_spot(right, a, b)
+    :series(first, _, _) | :beside(first, _) | :exits(first, _) => first_spot(first, a, b)
+  }
+}
+
+// Where a route ends, if each choice leads to the left.
+spec fn last_spot(route: Route) -> Spot {
+  match route {
+    :start => :start
+    :end(_) => :done
+    :line(wire) => :line(wire)
+    :series(_, _, last) | :beside(last, _) | :exits(last, _) => last_spot(last)
+  }
+}
+
+proof fn spots_are_at_its_ends(nodes: [Node], route: Route, a: Spot, b: Spot) {
+  require is_drawn(nodes, route)
+  claim if has_either(route, a, b) or bottom(nodes, route) < nodes.size {
+    times_at(route, first_spot(route, a, b)) > 0
+      and node_before(nodes, first_spot(route, a, b)) == top(nodes, route)
+  }
+
+  claim if bottom(nodes, route) < nodes.size {
+    times_at(route, last_spot(route)) > 0
+      and node_after(nodes, last_spot(route)) == bottom(nodes, route)
+  }
+
+  if route is :series(one, _, other) | :beside(one, other) | :exits(one, other) {
+    spots_are_at_its_ends(nodes, one, a, b)
+    spots_are_at_its_ends(nodes, other, a, b)
+  }
+}
+
+// Goes through the node between two routes.
+spec fn handed_on(
+  nodes: [Node],
+  upper: Route,
+  lower: Route,
+  now: Progress,
+  a: Spot,
+  b: Spot,
+) -> Progress {
+  if is_double_bar(nodes, top(nodes, lower)) {
+    :crossed(now, top(nodes, lower))
+  } else {
+    :passed(now, last_spot(upper), first_spot(lower, a, b))
+  }
+}
+
+// Goes down a route as far as it can, if each choice leads toward two spots, and work stays there.
+spec fn toward(nodes: [Node], route: Route, now: Progress, a: Spot, b: Spot) -> Progress {
+  match route {
+    :start | :end(_) | :line(_) => now
+    :series(upper, _, lower) | :exits(upper, lower) => {
+      halfway = toward(nodes, upper, now, a, b)
+      if goes_on(route, a, b) {
+        toward(nodes, lower, handed_on(nodes, upper, lower, halfway, a, b), a, b)
       } else {
-        toward(nodes, upper, a, b) + toward(nodes, lower, a, b)
+        halfway
       }
     }
     :beside(left, right) => if not is_choice(nodes, route) {
-      toward(nodes, left, a, b) + toward(nodes, right, a, b)
-    } else if has_either(nodes, right, a, b) {
-      toward(nodes, right, a, b)
+      toward(nodes, right, toward(nodes, left, now, a, b), a, b)
+    } else if has_either(right, a, b) {
+      toward(nodes, right, now, a, b)
     } else {
-      toward(nodes, left, a, b)
+      toward(nodes, left, now, a, b)
     }
   }
 }
 
-proof fn idle_is_orderly(nodes: [Node], route: Route, now: Progress) {
-  require is_drawn(nodes, route), top(nodes, route) >= 0
-  require every wire in now.reached { times_along(route, wire) == 0 }
-  claim is_orderly(nodes, route, now) and not is_entered(route, now)
+spec fn goes_on(route: Route, a: Spot, b: Spot) -> Bool {
+  (route is :series(upper, _, _) and not has_either(upper, a, b))
+    or (route is :exits(_, options) and has_either(options, a, b))
+}
 
-  if route is :series(one, _, other) | :beside(one, other) {
-    idle_is_orderly(nodes, one, now)
-    idle_is_orderly(nodes, other, now)
+spec fn is_entered(nodes: [Node], route: Route, now: Progress, a: Spot, b: Spot) -> Bool {
+  if is_double_bar(nodes, top(nodes, route)) {
+    every spot: Spot {
+      if times_at(route, spot) > 0 and node_before(nodes, spot) == top(nodes, route) {
+        work_at(nodes, now, spot) > 0
+      }
+    }
+  } else {
+    work_at(nodes, now, first_spot(route, a, b)) > 0
   }
 }
 
-proof fn both_get_to_run(nodes: [Node], route: Route, now: Progress, a: StepId, b: StepId) {
-  require is_drawn(nodes, route), every wire: Wire { times_along(route, wire) <= 1 }
-  require times_on(nodes, route, a) <= 1, times_on(nodes, route, b) <= 1, a != b
-  require if times_on(nodes, route, a) > 0 and times_on(nodes, route, b) > 0 {
-    are_parallel(nodes, route, a, b)
+spec fn is_at_bottom(nodes: [Node], route: Route, now: Progress) -> Bool {
+  if is_double_bar(nodes, bottom(nodes, route)) {
+    every spot: Spot {
+      if times_at(route, spot) > 0 and node_after(nodes, spot) == bottom(nodes, route) {
+        work_at(nodes, now, spot) > 0
+      }
+    }
+  } else {
+    work_at(nodes, now, last_spot(route)) > 0
   }
+}
 
-  require every wire: Wire {
-    if times_along(route, wire) > 0 {
-      now.reached.has(wire) == toward(nodes, route, a, b).has(wire)
+// No work has been taken from outside the route.
+spec fn spares_others(nodes: [Node], route: Route, before: Progress, now: Progress) -> Bool {
+  every spot: Spot {
+    if times_at(route, spot) == 0 { work_at(nodes, now, spot) >= work_at(nodes, before, spot) }
+  }
+}
+
+proof fn can_hand_on(
+  chart: Drawing,
+  nodes: [Node],
+  route: Route,
+  upper: Route,
+  lower: Route,
+  now: Progress,
+  a: Spot,
+  b: Spot,
+) {
+  require is_self_contained(nodes, route),
+    route == :series(upper, top(nodes, lower), lower) or route == :exits(upper, lower)
+  require is_possible(chart, nodes, now), is_at_bottom(nodes, upper, now)
+  require has_either(lower, a, b) or bottom(nodes, lower) < nodes.size
+
+  spec later = handed_on(nodes, upper, lower, now, a, b)
+  claim is_possible(chart, nodes, later)
+  claim is_entered(nodes, lower, later, a, b)
+  claim spares_others(nodes, route, now, later)
+
+  possible_has_no_debts(chart, nodes, now)
+  spots_are_at_its_ends(nodes, upper, a, b)
+  spots_are_at_its_ends(nodes, lower, a, b)
+  lies_between_its_ends(nodes, lower)
+  if is_double_bar(nodes, top(nodes, lower)) {
+    prove every spot: Spot {
+      if node_after(nodes, spot) == top(nodes, lower) {
+        times_at(route, spot) > 0 and times_at(lower, spot) == 0
+      }
     }
   }
+}
 
-  claim is_orderly(nodes, route, now)
-  claim if bottom(nodes, route) < nodes.size {
-    is_entered(route, now) and (has_either(nodes, route, a, b) or is_finished(nodes, route, now))
-  }
+proof fn both_get_to_run(
+  chart: Drawing,
+  nodes: [Node],
+  route: Route,
+  now: Progress,
+  a: Spot,
+  b: Spot,
+) {
+  require is_self_contained(nodes, route),
+    is_possible(chart, nodes, now),
+    is_entered(nodes, route, now, a, b)
+  require has_either(route, a, b) or bottom(nodes, route) < nodes.size
+  require if times_at(route, a) > 0 and times_at(route, b) > 0 { are_abreast(nodes, route, a, b) }
 
-  claim if times_on(nodes, route, a) > 0 { runs_on(nodes, route, now, a) }
-  claim if times_on(nodes, route, b) > 0 { runs_on(nodes, route, now, b) }
+  spec later = toward(nodes, route, now, a, b)
+  claim is_possible(chart, nodes, later)
+  claim spares_others(nodes, route, now, later)
+  claim has_either(route, a, b) or is_at_bottom(nodes, route, later)
+  claim if times_at(route, a) > 0 { work_at(nodes, later, a) > 0 }
+  claim if times_at(route, b) > 0 { work_at(nodes, later, b) > 0 }
 
-  if route is :series(upper, at, lower) {
-    both_get_to_run(nodes, upper, now, a, b)
-    if has_either(nodes, upper, a, b) or (step_at(nodes, at) is some(id) and (id == a or id == b)) {
-      idle_is_orderly(nodes, lower, now)
-    } else {
-      both_get_to_run(nodes, lower, now, a, b)
+  parts_are_self_contained(nodes, route)
+  prove times_at(route, a) <= 1 and times_at(route, b) <= 1
+  if route is :series(upper, _, lower) | :exits(upper, lower) {
+    lies_between_its_ends(nodes, upper)
+    both_get_to_run(chart, nodes, upper, now, a, b)
+    if goes_on(route, a, b) {
+      halfway = toward(nodes, upper, now, a, b)
+      can_hand_on(chart, nodes, route, upper, lower, halfway, a, b)
+      both_get_to_run(chart, nodes, lower, handed_on(nodes, upper, lower, halfway, a, b), a, b)
     }
   }
 
   if route is :beside(left, right) {
     if not is_choice(nodes, route) {
-      both_get_to_run(nodes, left, now, a, b)
-      both_get_to_run(nodes, right, now, a, b)
-    } else if has_either(nodes, right, a, b) {
-      idle_is_orderly(nodes, left, now)
-      both_get_to_run(nodes, right, now, a, b)
+      prove every spot: Spot {
+        times_at(route, spot) == times_at(left, spot) + times_at(right, spot) <= 1
+      }
+
+      both_get_to_run(chart, nodes, left, now, a, b)
+      both_get_to_run(chart, nodes, right, toward(nodes, left, now, a, b), a, b)
+    } else if has_either(right, a, b) {
+      both_get_to_run(chart, nodes, right, now, a, b)
     } else {
-      both_get_to_run(nodes, left, now, a, b)
-      idle_is_orderly(nodes, right, now)
+      both_get_to_run(chart, nodes, left, now, a, b)
     }
   }
 }
 
-proof fn parallel_can_run_at_once(nodes: [Node], route: Route, a: StepId, b: StepId) {
-  require is_wired(nodes), is_whole_chart(nodes, route)
-  require times_on(nodes, route, a) <= 1,
-    times_on(nodes, route, b) <= 1,
-    are_parallel(nodes, route, a, b)
-  claim can_run_at_once(nodes, a, b) and can_run_at_once(nodes, b, a)
-
-  now = Progress { reached: toward(nodes, route, a, b) }
-  possible_is_orderly(nodes, route, now)
-  both_get_to_run(nodes, route, now, a, b)
-  running_agrees(nodes, route, now, a)
-  running_agrees(nodes, route, now, b)
+// The spot that leads into a step, if the route has that step.
+spec fn spot_into(nodes: [Node], route: Route, id: StepId) -> Spot {
+  match route {
+    :start | :end(_) | :line(_) => :done
+    :series(upper, at, _) if step_at(nodes, at) == id => last_spot(upper)
+    :series(one, _, other) | :beside(one, other) | :exits(one, other) => if times_on(nodes, one, id)
+        > 0 {
+      spot_into(nodes, one, id)
+    } else {
+      spot_into(nodes, other, id)
+    }
+  }
 }
 
-pub proof fn parallel_is_at_once(nodes: [Node], whole: Block, a: StepId, b: StepId) {
-  require is_wired(nodes),
-    is_structure_of(nodes, whole),
-    times_in(whole, a) <= 1,
-    times_in(whole, b) <= 1
-  claim can_run_at_once(nodes, a, b)
+proof fn step_has_a_spot(chart: Drawing, nodes: [Node], route: Route, id: StepId) {
+  require is_drawn(nodes, route), has_each_step(nodes, chart), times_on(nodes, route, id) > 0
+  claim is_spot_of(nodes, spot_into(nodes, route, id), id)
+
+  if route is :series(upper, at, _) and step_at(nodes, at) == id {
+    spots_are_at_its_ends(nodes, upper, :done, :done)
+    step_has_one_node(chart, nodes, last_spot(upper), id)
+  } else if route is :series(one, _, other) | :beside(one, other) | :exits(one, other) {
+    if times_on(nodes, one, id) > 0 {
+      step_has_a_spot(chart, nodes, one, id)
+    } else {
+      step_has_a_spot(chart, nodes, other, id)
+    }
+  }
+}
+
+proof fn parallel_can_run_at_once(
+  chart: Drawing,
+  nodes: [Node],
+  route: Route,
+  a: StepId,
+  b: StepId,
+) {
+  require is_sound(chart, nodes, route),
+    has_each_step(nodes, chart),
+    are_parallel(nodes, route, a, b)
+  claim can_run_at_once(chart, nodes, a, b) and can_run_at_once(chart, nodes, b, a)
+
+  (one, other) = (spot_into(nodes, route, a), spot_into(nodes, route, b))
+  step_has_a_spot(chart, nodes, route, a)
+  step_has_a_spot(chart, nodes, route, b)
+  spot_goes_with_step(nodes, route, one, a)
+  parallel_is_abreast(nodes, route, one, other, a, b)
+  spots_are_at_its_ends(nodes, route, one, other)
+  prove first_spot(route, one, other) is :start
+  both_get_to_run(chart, nodes, route, :at_start, one, other)
+  now = toward(nodes, route, :at_start, one, other)
+  prove is_running(nodes, now, a) and is_running(nodes, now, b)
+}
+
+pub proof fn parallel_is_at_once(
+  chart: Drawing,
+  nodes: [Node],
+  whole: Block,
+  a: StepId,
+  b: StepId,
+) {
+  require is_accepted(chart, nodes, whole)
+  claim can_run_at_once(chart, nodes, a, b)
     == (parted_by(whole, :parallel, a, b) or parted_by(whole, :parallel, b, a))
 
   if whole is :sequence(blocks) {
     prove every route: Route {
-      if is_whole_chart(nodes, route) and reads_as(nodes, route, blocks) {
-        can_run_at_once(nodes, a, b)
+      if is_route_of(nodes, route, whole) {
+        can_run_at_once(chart, nodes, a, b)
           == (parted_by(whole, :parallel, a, b) or parted_by(whole, :parallel, b, a))
       }
     } by {
+      accepted_is_sound(chart, nodes, whole, route)
       blocks_agree(nodes, route, blocks, a, b)
       blocks_agree(nodes, route, blocks, b, a)
-      if are_parallel(nodes, route, a, b) { parallel_can_run_at_once(nodes, route, a, b) }
+      if are_parallel(nodes, route, a, b) { parallel_can_run_at_once(chart, nodes, route, a, b) }
 
       // Either step may be the one on the left.
-      if are_parallel(nodes, route, b, a) { parallel_can_run_at_once(nodes, route, b, a) }
+      if are_parallel(nodes, route, b, a) { parallel_can_run_at_once(chart, nodes, route, b, a) }
       prove every now: Progress {
         if a != b
-            and is_possible(nodes, now)
+            and is_possible(chart, nodes, now)
             and is_running(nodes, now, a)
             and is_running(nodes, now, b) {
           are_parallel(nodes, route, a, b) or are_parallel(nodes, route, b, a)
         }
       } by {
-        possible_is_orderly(nodes, route, now)
-        running_agrees(nodes, route, now, a)
-        running_agrees(nodes, route, now, b)
-        at_once_is_parallel(nodes, route, now, a, b)
+        at_once_is_parallel(chart, nodes, route, now, a, b)
       }
     }
   }

@@ -1,348 +1,296 @@
-// Restates the robot's progress in terms of a Route, where it can be followed by induction.
+// Whatever has happened, the two sides of each parallel split hold the same amount of work, and the
+// whole chart, counting those sides as one, holds just one piece of it.
 part of cycle
 
-spec fn is_entered(route: Route, now: Progress) -> Bool {
+spec fn load(nodes: [Node], route: Route, now: Progress) -> Int {
   match route {
-    :start => true
-    :end(_) => false
-    :line(wire) => now.reached.has(wire)
-    :series(upper, _, _) | :exits(upper, _) => is_entered(upper, now)
-    :beside(left, right) => is_entered(left, now) or is_entered(right, now)
+    :start => work_at(nodes, now, :start)
+    :end(_) => 0
+    :line(wire) => work_at(nodes, now, :line(wire))
+    :beside(left, _) if not is_choice(nodes, route) => load(nodes, left, now)
+    :series(one, _, other) | :beside(one, other) | :exits(one, other) =>
+      load(nodes, one, now) + load(nodes, other, now)
   }
 }
 
-spec fn is_choice(nodes: [Node], route: Route) -> Bool {
-  kind_at(nodes, top(nodes, route)) is some(:choice)
+spec fn is_parallel(nodes: [Node], route: Route) -> Bool {
+  route is :beside(_, _) and not is_choice(nodes, route)
 }
 
-spec fn is_finished(nodes: [Node], route: Route, now: Progress) -> Bool {
-  match route {
-    :start | :end(_) | :line(_) => is_entered(route, now)
-    :series(_, _, lower) | :exits(lower, _) => is_finished(nodes, lower, now)
-    :beside(left, right) => if is_choice(nodes, route) {
-      is_finished(nodes, left, now) or is_finished(nodes, right, now)
-    } else {
-      is_finished(nodes, left, now) and is_finished(nodes, right, now)
-    }
-  }
-}
-
-// This is `is_possible`, for a route.
-spec fn is_orderly(nodes: [Node], route: Route, now: Progress) -> Bool {
+spec fn is_balanced(nodes: [Node], route: Route, now: Progress) -> Bool {
   match route {
     :start | :end(_) | :line(_) => true
-    :series(upper, _, lower) | :exits(upper, lower) => is_orderly(nodes, upper, now)
-      and is_orderly(nodes, lower, now)
-      and (is_finished(nodes, upper, now) or not is_entered(lower, now))
-    :beside(left, right) => is_orderly(nodes, left, now)
-      and is_orderly(nodes, right, now)
-      and if is_choice(nodes, route) {
-        not (is_entered(left, now) and is_entered(right, now))
-      } else {
-        is_entered(left, now) == is_entered(right, now)
+    :series(one, _, other) | :beside(one, other) | :exits(one, other) => is_balanced(
+      nodes, one, now,
+    )
+      and is_balanced(nodes, other, now)
+      and if is_parallel(nodes, route) { load(nodes, one, now) == load(nodes, other, now) }
+  }
+}
+
+// The spots are inside exactly the same parallel branches.
+spec fn are_level(nodes: [Node], route: Route, a: Spot, b: Spot) -> Bool {
+  match route {
+    :start | :end(_) | :line(_) => true
+    :series(one, _, other) | :beside(one, other) | :exits(one, other) => are_level(nodes, one, a, b)
+      and are_level(nodes, other, a, b)
+      and if is_parallel(nodes, route) {
+        times_at(one, a) == times_at(one, b) and times_at(other, a) == times_at(other, b)
       }
   }
 }
 
-// The route has nothing twice, and has all the lines of each node that it goes through.
-spec fn is_self_contained(nodes: [Node], route: Route) -> Bool {
-  is_wired(nodes)
-    and is_drawn(nodes, route)
-    and (every at in 0..nodes.size { times_through(route, at) <= 1 })
-    and (every wire: Wire { times_along(route, wire) <= 1 })
-    and every wire: Wire {
-      if times_through(route, top_of(nodes, wire)) > 0
-          or times_through(route, bottom_of(nodes, wire)) > 0 {
-        times_along(route, wire) > 0
-      }
-    }
+// A parallel split has the spots on its two sides.
+spec fn are_abreast(nodes: [Node], route: Route, a: Spot, b: Spot) -> Bool {
+  claim if result { times_at(route, a) > 0 and times_at(route, b) > 0 }
+
+  match route {
+    :start | :end(_) | :line(_) => false
+    :series(one, _, other) | :beside(one, other) | :exits(one, other) => are_abreast(
+      nodes, one, a, b,
+    )
+      or are_abreast(nodes, other, a, b)
+      or (is_parallel(nodes, route) and times_at(one, a) > 0 and times_at(other, b) > 0)
+  }
 }
 
-proof fn lies_between_its_ends(nodes: [Node], route: Route) {
+// The route is the whole chart, and only a double bar takes work into or out of a parallel branch.
+spec fn is_sound(chart: Drawing, nodes: [Node], route: Route) -> Bool {
+  is_self_contained(nodes, route) and is_whole_chart(nodes, route) and every from: Spot {
+    every to: Spot {
+      if leads_to(chart, nodes, node_after(nodes, from), to) { are_level(nodes, route, from, to) }
+    }
+  }
+}
+
+spec fn has_no_debts(nodes: [Node], now: Progress) -> Bool {
+  every spot: Spot { work_at(nodes, now, spot) >= 0 }
+}
+
+proof fn possible_has_no_debts(chart: Drawing, nodes: [Node], now: Progress) {
+  require is_possible(chart, nodes, now)
+  claim has_no_debts(nodes, now)
+
+  if now is :passed(before, _, _) | :crossed(before, _) {
+    possible_has_no_debts(chart, nodes, before)
+  }
+}
+
+proof fn passing_keeps_balance(
+  nodes: [Node],
+  route: Route,
+  before: Progress,
+  from: Spot,
+  to: Spot,
+) {
+  require is_balanced(nodes, route, before), are_level(nodes, route, from, to)
+
+  spec now = Progress.passed(before, from, to)
+  claim is_balanced(nodes, route, now)
+  claim load(nodes, route, now)
+    == load(nodes, route, before) - times_at(route, from) + times_at(route, to)
+
+  if route is :series(one, _, other) | :beside(one, other) | :exits(one, other) {
+    passing_keeps_balance(nodes, one, before, from, to)
+    passing_keeps_balance(nodes, other, before, from, to)
+  }
+}
+
+proof fn crossing_keeps_balance(nodes: [Node], route: Route, before: Progress, bar: Int) {
+  require is_drawn(nodes, route),
+    is_balanced(nodes, route, before),
+    is_double_bar(nodes, bar),
+    bar > 0
+
+  spec now = Progress.crossed(before, bar)
+  claim is_balanced(nodes, route, now)
+  claim load(nodes, route, now)
+    == load(nodes, route, before)
+      - one_if(bottom(nodes, route) == bar)
+      + one_if(top(nodes, route) == bar)
+
+  if route is :series(one, _, other) | :beside(one, other) | :exits(one, other) {
+    crossing_keeps_balance(nodes, one, before, bar)
+    crossing_keeps_balance(nodes, other, before, bar)
+  }
+}
+
+proof fn possible_is_balanced(chart: Drawing, nodes: [Node], route: Route, now: Progress) {
+  require is_sound(chart, nodes, route), is_possible(chart, nodes, now)
+  claim is_balanced(nodes, route, now) and has_no_debts(nodes, now)
+  claim load(nodes, route, now) + work_at(nodes, now, :done) == 1
+  claim every spot: Spot {
+    spot is :done or times_at(route, spot) > 0 or work_at(nodes, now, spot) == 0
+  }
+
+  possible_has_no_debts(chart, nodes, now)
+  match now {
+    :at_start => starts_balanced(nodes, route)
+    :passed(before, from, to) => {
+      possible_is_balanced(chart, nodes, route, before)
+      passing_keeps_balance(nodes, route, before, from, to)
+      prove times_at(route, from) == 1 and times_at(route, to) == one_if(to is not :done)
+    }
+    :crossed(before, bar) => {
+      possible_is_balanced(chart, nodes, route, before)
+      prove is_wired_at(nodes, bar)
+      crossing_keeps_balance(nodes, route, before, bar)
+    }
+  }
+}
+
+proof fn starts_balanced(nodes: [Node], route: Route) {
   require is_drawn(nodes, route)
+  claim is_balanced(nodes, route, :at_start)
+    and load(nodes, route, :at_start) == one_if(top(nodes, route) == -1)
 
-  spec (from, to) = (top(nodes, route), bottom(nodes, route))
-  claim every at in -1..nodes.size + 1 {
-    if times_through(route, at) > 0 { from < at < to }
+  if route is :series(one, _, other) | :beside(one, other) | :exits(one, other) {
+    starts_balanced(nodes, one)
+    starts_balanced(nodes, other)
+  }
+}
+
+spec fn work_on(nodes: [Node], route: Route, now: Progress, spot: Spot) -> Int {
+  if times_at(route, spot) > 0 { work_at(nodes, now, spot) } else { 0 }
+}
+
+proof fn load_covers_work(nodes: [Node], route: Route, now: Progress, a: Spot, b: Spot) {
+  require is_balanced(nodes, route, now), has_no_debts(nodes, now)
+  claim work_on(nodes, route, now, a) <= load(nodes, route, now)
+  claim work_on(nodes, route, now, b) <= load(nodes, route, now)
+  claim if a != b and not are_abreast(nodes, route, a, b) and not are_abreast(nodes, route, b, a) {
+    work_on(nodes, route, now, a) + work_on(nodes, route, now, b) <= load(nodes, route, now)
   }
 
-  claim every wire: Wire {
-    (upper, lower) = (top_of(nodes, wire), bottom_of(nodes, wire))
-    if times_along(route, wire) > 0 {
-      0 <= upper < lower
-        and (upper == from or times_through(route, upper) > 0)
-        and (lower == to or times_through(route, lower) > 0)
+  if route is :series(one, _, other) | :beside(one, other) | :exits(one, other) {
+    load_covers_work(nodes, one, now, a, b)
+    load_covers_work(nodes, other, now, a, b)
+  }
+}
+
+proof fn neighbors_are_level(nodes: [Node], route: Route, a: Spot, b: Spot, at: Int) {
+  require is_self_contained(nodes, route),
+    touches(nodes, a, at),
+    touches(nodes, b, at),
+    not is_double_bar(nodes, at)
+  claim are_level(nodes, route, a, b)
+    and not are_abreast(nodes, route, a, b)
+    and not are_abreast(nodes, route, b, a)
+
+  parts_are_self_contained(nodes, route)
+  if route is :series(one, _, other) | :beside(one, other) | :exits(one, other) {
+    neighbors_are_level(nodes, one, a, b, at)
+    neighbors_are_level(nodes, other, a, b, at)
+    if is_parallel(nodes, route) {
+      spot_goes_with_node(nodes, one, a, at)
+      spot_goes_with_node(nodes, one, b, at)
+      spot_goes_with_node(nodes, other, a, at)
+      spot_goes_with_node(nodes, other, b, at)
+      prove times_at(route, a) <= 1
     }
   }
+}
 
-  claim if from >= 0 and to < nodes.size {
-    any wire in nodes[from].below() { times_along(route, wire) > 0 }
-  }
+// No spot ever has two branches at once, and nor has any node but a double bar.
+proof fn arrives_alone(
+  chart: Drawing,
+  nodes: [Node],
+  route: Route,
+  now: Progress,
+  a: Spot,
+  b: Spot,
+) {
+  require is_sound(chart, nodes, route), is_possible(chart, nodes, now)
+  require node_after(nodes, a) == node_after(nodes, b), 0 <= node_after(nodes, a) < nodes.size
+  claim work_at(nodes, now, a) <= 1
+  claim a == b
+    or is_double_bar(nodes, node_after(nodes, a))
+    or work_at(nodes, now, a) + work_at(nodes, now, b) <= 1
 
-  if route is :series(one, _, other) | :beside(one, other) {
-    lies_between_its_ends(nodes, one)
-    lies_between_its_ends(nodes, other)
+  possible_is_balanced(chart, nodes, route, now)
+  load_covers_work(nodes, route, now, a, b)
+  if not is_double_bar(nodes, node_after(nodes, a)) {
+    neighbors_are_level(nodes, route, a, b, node_after(nodes, a))
   }
 }
 
-proof fn wires_know_their_ends(nodes: [Node], at: Int) {
-  require is_wired(nodes), 0 <= at < nodes.size
-  claim every wire: Wire {
-    nodes[at].above().has(wire) == (bottom_of(nodes, wire) == at)
-  }
-
-  claim every wire: Wire { nodes[at].below().has(wire) == (top_of(nodes, wire) == at) }
-}
-
-proof fn whole_is_self_contained(nodes: [Node], route: Route) {
-  require is_wired(nodes), is_whole_chart(nodes, route)
-  claim is_self_contained(nodes, route)
-
-  lies_between_its_ends(nodes, route)
-}
-
-proof fn parts_are_self_contained(nodes: [Node], route: Route) {
-  require is_self_contained(nodes, route)
-  claim if route is :series(one, _, other) | :beside(one, other) {
-    is_self_contained(nodes, one) and is_self_contained(nodes, other)
-  }
-
-  if route is :series(one, _, other) | :beside(one, other) {
-    lies_between_its_ends(nodes, one)
-    lies_between_its_ends(nodes, other)
-  }
-}
-
-proof fn entered_by_first_wires(nodes: [Node], route: Route, now: Progress) {
-  require is_wired(nodes), is_drawn(nodes, route), top(nodes, route) >= 0
-  claim is_entered(route, now) == any wire in nodes[top(nodes, route)].below() {
-    times_along(route, wire) > 0 and now.reached.has(wire)
-  }
-
-  if route is :series(upper, _, lower) {
-    entered_by_first_wires(nodes, upper, now)
-    lies_between_its_ends(nodes, lower)
-  }
-
-  if route is :beside(left, right) {
-    entered_by_first_wires(nodes, left, now)
-    entered_by_first_wires(nodes, right, now)
-  }
-}
-
-proof fn finished_by_last_wires(nodes: [Node], route: Route, now: Progress) {
-  require is_wired(nodes), is_drawn(nodes, route), bottom(nodes, route) < nodes.size
-
-  spec node = nodes[bottom(nodes, route)]
-  claim is_finished(nodes, route, now)
-    == if is_single_bar(node) {
-      any wire in node.above() { times_along(route, wire) > 0 and now.reached.has(wire) }
-    } else {
-      every wire in node.above() { times_along(route, wire) == 0 or now.reached.has(wire) }
-    }
-
-  if route is :series(upper, _, lower) {
-    finished_by_last_wires(nodes, lower, now)
-    lies_between_its_ends(nodes, upper)
-  }
-
-  if route is :beside(left, right) {
-    finished_by_last_wires(nodes, left, now)
-    finished_by_last_wires(nodes, right, now)
-  }
-}
-
-// The node in the middle of a series has just the lines that end one part and begin the other.
-proof fn at_the_joint(nodes: [Node], upper: Route, at: Int, lower: Route, now: Progress) {
-  require is_self_contained(nodes, :series(upper, at, lower))
-  claim 0 <= at < nodes.size
-  claim every wire in nodes[at].above() { times_along(upper, wire) > 0 }
-  claim every wire in nodes[at].below() { times_along(lower, wire) > 0 }
-  claim is_finished(nodes, upper, now) == is_ready(nodes[at], now)
-  claim is_entered(lower, now) == now.has_any(nodes[at].below())
-
-  lies_between_its_ends(nodes, upper)
-  lies_between_its_ends(nodes, lower)
-  finished_by_last_wires(nodes, upper, now)
-  entered_by_first_wires(nodes, lower, now)
-}
-
-// The node at the route's top is obeyed, as far as this route's lines go.
-spec fn starts_well(nodes: [Node], route: Route, now: Progress) -> Bool {
-  node = nodes.get(top(nodes, route)) else return true
-  every one in node.below() {
-    every other in node.below() {
-      if times_along(route, one) > 0 and times_along(route, other) > 0 and now.reached.has(one) {
-        if is_single_bar(node) {
-          one == other or not now.reached.has(other)
-        } else {
-          now.reached.has(other)
-        }
+// If nothing can move, any work on a route is at its bottom, on all its lines into a double bar.
+proof fn runs_to_its_end(nodes: [Node], route: Route, now: Progress) {
+  require is_self_contained(nodes, route), is_balanced(nodes, route, now), is_at_rest(nodes, now)
+  claim if load(nodes, route, now) > 0 {
+    is_double_bar(nodes, bottom(nodes, route)) and every spot: Spot {
+      if times_at(route, spot) > 0 and node_after(nodes, spot) == bottom(nodes, route) {
+        work_at(nodes, now, spot) > 0
       }
     }
   }
-}
-
-spec fn is_obeyed_inside(nodes: [Node], route: Route, now: Progress) -> Bool {
-  every at, node in nodes {
-    if times_through(route, at) > 0 { is_obeyed(node, now) }
-  }
-}
-
-proof fn orderly_is_obeyed(nodes: [Node], route: Route, now: Progress) {
-  require is_self_contained(nodes, route)
-  claim is_orderly(nodes, route, now)
-    == (starts_well(nodes, route, now) and is_obeyed_inside(nodes, route, now))
 
   parts_are_self_contained(nodes, route)
-  if route is :series(upper, at, lower) {
-    orderly_is_obeyed(nodes, upper, now)
-    orderly_is_obeyed(nodes, lower, now)
-    at_the_joint(nodes, upper, at, lower, now)
-    lies_between_its_ends(nodes, lower)
-    if top(nodes, route) >= 0 { wires_know_their_ends(nodes, top(nodes, route)) }
-    prove starts_well(nodes, route, now) == starts_well(nodes, upper, now)
-    prove is_obeyed(nodes[at], now)
-      == (starts_well(nodes, lower, now)
-        and (is_finished(nodes, upper, now) or not is_entered(lower, now)))
-  }
-
-  if route is :beside(left, right) {
-    orderly_is_obeyed(nodes, left, now)
-    orderly_is_obeyed(nodes, right, now)
-    starting_side_by_side(nodes, left, right, now)
-  }
-}
-
-proof fn starting_side_by_side(nodes: [Node], left: Route, right: Route, now: Progress) {
-  spec route = Route.beside(left, right)
-
-  require is_self_contained(nodes, route)
-
-  claim starts_well(nodes, route, now)
-    == (starts_well(nodes, left, now)
-      and starts_well(nodes, right, now)
-      and if is_choice(nodes, route) {
-        not (is_entered(left, now) and is_entered(right, now))
-      } else {
-        is_entered(left, now) == is_entered(right, now)
-      })
-
-  lies_between_its_ends(nodes, left)
-  lies_between_its_ends(nodes, right)
-  entered_by_first_wires(nodes, left, now)
-  entered_by_first_wires(nodes, right, now)
-}
-
-proof fn possible_is_orderly(nodes: [Node], route: Route, now: Progress) {
-  require is_wired(nodes), is_whole_chart(nodes, route)
-  claim is_self_contained(nodes, route)
-  claim is_possible(nodes, now) == is_orderly(nodes, route, now)
-
-  whole_is_self_contained(nodes, route)
-  orderly_is_obeyed(nodes, route, now)
-}
-
-proof fn entered_comes_first(nodes: [Node], route: Route, now: Progress) {
-  require is_orderly(nodes, route, now)
-  claim if is_finished(nodes, route, now) { is_entered(route, now) }
-  claim every wire in now.reached {
-    if times_along(route, wire) > 0 { is_entered(route, now) }
-  }
-
-  if route is :series(one, _, other) | :beside(one, other) {
-    entered_comes_first(nodes, one, now)
-    entered_comes_first(nodes, other, now)
-  }
-}
-
-proof fn choice_ends_once(nodes: [Node], route: Route, now: Progress, one: Wire, other: Wire) {
-  require is_drawn(nodes, route), is_orderly(nodes, route, now)
-  require kind_at(nodes, bottom(nodes, route)) is some(:choice)
-  require every wire in [one, other] {
-    times_along(route, wire) > 0
-      and now.reached.has(wire)
-      and bottom_of(nodes, wire) == bottom(nodes, route)
-  }
-
-  claim one == other
-
-  if route is :series(upper, _, lower) {
-    lies_between_its_ends(nodes, upper)
-    choice_ends_once(nodes, lower, now, one, other)
-  }
-
-  if route is :beside(left, right) {
-    entered_comes_first(nodes, left, now)
-    entered_comes_first(nodes, right, now)
-    if is_entered(left, now) {
-      choice_ends_once(nodes, left, now, one, other)
-    } else {
-      choice_ends_once(nodes, right, now, one, other)
-    }
-  }
-}
-
-proof fn runs_to_its_end(nodes: [Node], route: Route, now: Progress) {
-  require is_self_contained(nodes, route), is_orderly(nodes, route, now), is_at_rest(nodes, now)
-  require bottom(nodes, route) < nodes.size
-  claim if is_entered(route, now) { is_finished(nodes, route, now) }
-
-  parts_are_self_contained(nodes, route)
-  if route is :series(one, _, other) | :beside(one, other) {
+  prove not is_ready(nodes, now, bottom(nodes, route))
+  if route is :series(one, _, other) | :beside(one, other) | :exits(one, other) {
     runs_to_its_end(nodes, one, now)
     runs_to_its_end(nodes, other, now)
   }
 
   if route is :series(upper, at, lower) {
-    at_the_joint(nodes, upper, at, lower, now)
+    lies_between_its_ends(nodes, upper)
     lies_between_its_ends(nodes, lower)
-  }
-}
-
-proof fn joins_well(nodes: [Node], route: Route, now: Progress, at: Int) {
-  require is_self_contained(nodes, route), is_orderly(nodes, route, now)
-  require 0 <= at < nodes.size, times_through(route, at) > 0
-
-  spec node = nodes[at]
-  claim if is_at_rest(nodes, now) and now.has_any(node.above()) { is_ready(node, now) }
-  claim if is_single_bar(node) { not now.has_two(node.above()) }
-
-  parts_are_self_contained(nodes, route)
-  if route is :series(one, _, other) | :beside(one, other) {
-    if times_through(one, at) > 0 { joins_well(nodes, one, now, at) }
-    if times_through(other, at) > 0 { joins_well(nodes, other, now, at) }
-  }
-
-  if route is :series(upper, joint, lower) and joint == at {
-    at_the_joint(nodes, upper, at, lower, now)
-    entered_comes_first(nodes, upper, now)
-    if is_at_rest(nodes, now) { runs_to_its_end(nodes, upper, now) }
-    prove every one in node.above() {
-      every other in node.above() {
-        if is_single_bar(node) and now.reached.has(one) and now.reached.has(other) { one == other }
-      }
-    } by {
-      choice_ends_once(nodes, upper, now, one, other)
+    prove every spot: Spot {
+      if node_after(nodes, spot) == at { times_at(route, spot) > 0 and times_at(lower, spot) == 0 }
     }
+
+    prove not is_ready(nodes, now, at)
+    prove load(nodes, upper, now) <= 0
   }
 }
 
-pub proof fn whole_chart_rejoins(nodes: [Node], route: Route) {
-  require is_wired(nodes), is_whole_chart(nodes, route)
-  claim always_rejoins(nodes)
+// The robot only comes to rest once all the work is done.
+proof fn rests_when_done(chart: Drawing, nodes: [Node], route: Route, now: Progress) {
+  require is_sound(chart, nodes, route), is_possible(chart, nodes, now)
+  claim if is_at_rest(nodes, now) or work_at(nodes, now, :done) > 0 {
+    every spot: Spot { work_at(nodes, now, spot) == one_if(spot is :done) }
+  }
+
+  possible_is_balanced(chart, nodes, route, now)
+  if is_at_rest(nodes, now) { runs_to_its_end(nodes, route, now) }
+  load_covers_work(nodes, route, now, :done, :done)
+  prove every spot: Spot { work_on(nodes, route, now, spot) <= load(nodes, route, now) } by {
+    load_covers_work(nodes, route, now, spot, spot)
+  }
+}
+
+proof fn sound_chart_rejoins(chart: Drawing, nodes: [Node], route: Route) {
+  require is_sound(chart, nodes, route)
+  claim always_rejoins(chart, nodes)
 
   prove every now: Progress {
-    if is_possible(nodes, now) {
+    if is_possible(chart, nodes, now) {
       not waits_forever(nodes, now) and not meets_at_single_bar(nodes, now)
     }
   } by {
-    possible_is_orderly(nodes, route, now)
-    prove every at, node in nodes {
-      (if is_at_rest(nodes, now) and now.has_any(node.above()) { is_ready(node, now) })
-        and if is_single_bar(node) { not now.has_two(node.above()) }
+    rests_when_done(chart, nodes, route, now)
+    prove every one: Spot {
+      every other: Spot {
+        if is_single_bar(nodes, node_after(nodes, one))
+            and node_after(nodes, other) == node_after(nodes, one)
+            and work_at(nodes, now, one) > 0 {
+          work_at(nodes, now, other) <= one_if(one == other)
+        }
+      }
     } by {
-      joins_well(nodes, route, now, at)
+      arrives_alone(chart, nodes, route, now, one, other)
     }
+  }
+}
+
+pub proof fn accepted_chart_rejoins(chart: Drawing, nodes: [Node], whole: Block) {
+  require is_accepted(chart, nodes, whole)
+  claim always_rejoins(chart, nodes)
+
+  prove every route: Route {
+    if is_route_of(nodes, route, whole) { always_rejoins(chart, nodes) }
+  } by {
+    accepted_is_sound(chart, nodes, whole, route)
+    sound_chart_rejoins(chart, nodes, route)
   }
 }
