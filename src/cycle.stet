@@ -1,7 +1,7 @@
 // Says how the robot goes through a chart, from the lines and the jumps alone: a single bar chooses
 // one branch, a double bar starts or waits for all its branches, and a jump goes to its step. Only
 // claims use this.
-part proofs/route, proofs/cycle, proofs/levels, proofs/at_once
+part proofs/route, proofs/cycle, proofs/levels, proofs/at_once, proofs/finishing
 
 import ./block { Block, times_in }
 import ./competition { in_two_branches, parted_by }
@@ -12,6 +12,7 @@ import ./route {
   Route, bottom, is_drawn, is_structure_of, is_whole_chart, block_count, kind_at, line_count,
   reads_as, reads_as_branches, step_at, times_along, times_through, top,
 }
+import ./way_out { Ranking, all_lead_out, is_ranked, leads_out_by }
 import ./wiring {
   Node, Wire, bottom_of, has_each_step, has_no_repeats, is_wired, is_wired_at, times_wired, top_of,
 }
@@ -128,6 +129,35 @@ pub spec fn always_rejoins(chart: Drawing, nodes: [Node]) -> Bool {
   every now: Progress {
     if is_possible(chart, nodes, now) {
       not waits_forever(nodes, now) and not meets_at_single_bar(nodes, now)
+    }
+  }
+}
+
+// The cycle has ended, with no branch left running and no double bar left waiting.
+spec fn is_finished(nodes: [Node], now: Progress) -> Bool {
+  every spot: Spot { work_at(nodes, now, spot) == one_if(spot is :done) }
+}
+
+// The last step or a stop has ended the cycle while there's still work somewhere else.
+spec fn ends_too_soon(nodes: [Node], now: Progress) -> Bool {
+  work_at(nodes, now, :done) > 0 and not is_finished(nodes, now)
+}
+
+spec fn follows(later: Progress, now: Progress) -> Bool {
+  later == now or (later is :passed(before, _, _) | :crossed(before, _) and follows(before, now))
+}
+
+spec fn can_finish(chart: Drawing, nodes: [Node], now: Progress) -> Bool {
+  any later: Progress {
+    follows(later, now) and is_possible(chart, nodes, later) and is_finished(nodes, later)
+  }
+}
+
+// Whatever has been chosen so far, some further choices finish the cycle.
+pub spec fn can_always_finish(chart: Drawing, nodes: [Node]) -> Bool {
+  every now: Progress {
+    if is_possible(chart, nodes, now) {
+      can_finish(chart, nodes, now) and not ends_too_soon(nodes, now)
     }
   }
 }

@@ -1,7 +1,7 @@
 // All that's worked out about a drawing, with the promises that hold from end to end.
 import ./block { Block }
 import ./competition { Clash, both_claim, is_exclusive, parted_by }
-import ./cycle { always_rejoins, can_run_at_once }
+import ./cycle { always_rejoins, can_always_finish, can_run_at_once }
 import ./drawing { Drawing, StepId, is_laid_out }
 import ./jumps { LostBranch, are_jumps_local, is_bad_jump }
 import ./nesting { is_misjoined }
@@ -24,6 +24,12 @@ pub fn examine(chart: Drawing) -> Findings {
   // a single bar could be reached by two branches.
   claim if succeeds {
     order.nodes(chart) returns nodes and always_rejoins(chart, nodes)
+  }
+
+  // Whatever has been chosen so far, the cycle can still finish, with nothing left running or
+  // waiting.
+  claim if succeeds {
+    order.nodes(chart) returns nodes and can_always_finish(chart, nodes)
   }
 
   // No jump goes into, out of or between parallel branches, and no stop is inside one.
@@ -75,6 +81,7 @@ pub fn examine(chart: Drawing) -> Findings {
   structure = nesting.recover(chart, nodes) catch LostBranch(lost) { fail lost.refusal(chart) }
   jumps.check(chart, nodes, structure)
   proof cycle.accepted_chart_rejoins(chart, nodes, structure)
+  proof cycle.accepted_chart_finishes(chart, nodes, structure)
 
   clashes = competition.clashes(chart, structure)
   prove every clash in clashes {
