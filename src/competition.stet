@@ -66,18 +66,7 @@ fn add_within(edit found: List<Clash>, chart: Drawing, part: Block) {
     }
     :group(bars, branches) => {
       if bars.kind() is :parallel { add_between(edit found, chart, branches) }
-      spec before = found
-      for at, branch in branches {
-        invariant every clash: Clash {
-          found.has(clash)
-            == (before.has(clash)
-              or (both_claim(chart, clash) and any i in 0..at {
-                parted_by(branches[i], :parallel, clash.first, clash.second)
-              }))
-        }
-
-        add_within(edit found, chart, branch)
-      }
+      for branch in branches { add_within(edit found, chart, branch) }
     }
   }
 }

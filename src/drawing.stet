@@ -85,10 +85,6 @@ pub fn read(file: [u8], symbols: Symbols = :narrow) -> Drawing {
   lines = grid.lines(file)
   for index, line in lines {
     invariant is_laid_out(drawing) and drawing.rows.size == index
-    invariant every done in 0..index {
-      grid.cells(lines[done], done + 1, symbols) returns cells
-        and are_marks_of(cells, drawing.rows[done])
-    }
 
     drawing.add_row(grid.cells(line, index + 1, symbols))
   }
@@ -306,7 +302,6 @@ fn jump_at(cells: [Cell], at: Int) -> (Step, Size)? {
   start = if cells.get(at + 1)?.symbol == ' ' { at + 2 } else { at + 1 }
   word = leading(cells[start..], cell => cell.symbol != ' ')
   end = start + word.size
-  prove word_end(cells, start) == end and word == cells[start..end]
   (
     Step {
       action: try jump_named(word),

@@ -80,7 +80,6 @@ pub fn recover(chart: Drawing, nodes: [Node]) -> Block {
   for at, node in nodes {
     // Each line that's under way has a branch, which holds what's drawn since its split.
     invariant sweep.nodes == nodes and sweep.has_passed(at)
-    invariant ends_only_in_trunk(chart, nodes[..at], sweep.trunk_blocks())
 
     match node {
       :step(_, _, _) => sweep.pass_step(chart, nodes, at)
@@ -312,11 +311,9 @@ fn Sweep.resume_while_alone(edit self, take branch: Branch, at: ProofOnly<Int>) 
     invariant @has_joined(at, branch)
     decreases if branch.split is some(id) { Int(id) + 1 } else { 0 }
 
-    prove @surplus(:branch_of(branch.split)) + 1 == passed(@nodes, at, :branch_of(branch.split))
     branch = @resume(branch, at)
   }
 
-  prove @surplus(:branch_of(branch.split)) + 1 == passed(@nodes, at, :branch_of(branch.split))
   branch
 }
 
@@ -376,10 +373,8 @@ fn Branch.go_on_with(edit self, take lower: Branch, nodes: ProofOnly<List<Node>>
       == (old self).count(item) + count_bar(joint, [], item) + count_ended([old lower], item)
   }
 
-  spec added = lower.blocks
   @route = proof_only(:series(@route, joint, lower.route))
   @blocks.append(take lower.blocks)
-  prove @blocks[..old @blocks.size] == old @blocks and @blocks[old @blocks.size..] == added
 }
 
 // Joins some or all of a split's branches, which carry on as one branch of it.

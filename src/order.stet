@@ -22,12 +22,6 @@ pub fn nodes(chart: Drawing) -> List<Node> {
   if not chart.steps.any(step => step.is_jump()) { return drawn }
 
   next = wiring.nodes_below(drawn)
-  prove every at in 0..next.size {
-    every below in next[at] { below > at }
-  } by {
-    prove is_wired_at(drawn, at)
-  }
-
   in_turn(drawn, turns_of(next, pieces_of(chart, drawn, next)))
 }
 
@@ -43,7 +37,6 @@ fn in_turn(drawn: [Node], turns: [Int]) -> List<Node> {
 
   var positions: List<Int> = List.filled_by(drawn.size, at => at)
   prove positions == range_list(0, drawn.size)
-  prove positions.map(at => drawn[at]) == drawn
   positions.sort_by(at => (turns[at], at))
   moved = positions.map(at => drawn[at])
   prove is_downward(drawn, positions)
@@ -84,8 +77,6 @@ fn pieces_of(chart: Drawing, drawn: [Node], next: [List<Size>]) -> List<Piece> {
     invariant go_upward(pieces, at)
 
     for below in next[at] {
-      invariant go_upward(pieces, at)
-
       top = top_of_piece(edit pieces, below)
       pieces[top].lines_in -= 1
     }
@@ -134,10 +125,6 @@ fn top_of_piece(edit pieces: [Piece], node: Size) -> Size {
 
   var at = node
   while pieces[at].part_of is some(larger) {
-    invariant every highest: Int {
-      if go_upward(old pieces, highest) { go_upward(pieces, highest) and at >= min(node, highest) }
-    }
-
     decreases at
 
     further = pieces[larger].part_of else return larger
@@ -162,7 +149,6 @@ fn turns_of(next: [List<Size>], take pieces: List<Piece>) -> List<Int> {
 
   var turns = List.filled(next.size, 0), held_until = List.filled(next.size, 0)
   for at in 0..next.size {
-    invariant go_upward(pieces, 0) and turns.size == next.size
     invariant every done in 0..at {
       every below in next[done] { below < next.size and turns[done] <= turns[below] }
     }
@@ -171,13 +157,11 @@ fn turns_of(next: [List<Size>], take pieces: List<Piece>) -> List<Int> {
     turn = max(turns[at], held_until[top])
     turns[at] = turn
     held_until[top] = turn + pieces[at].leaving_size
-    for index, below in next[at] {
+    for below in next[at] {
       invariant turns.size == next.size and turns[at] == turn
       invariant every done in 0..at {
         every lower in next[done] { lower < next.size and turns[done] <= turns[lower] }
       }
-
-      invariant every lower in next[at][..index] { lower < next.size and turn <= turns[lower] }
 
       turns[below] = max(turns[below], turn)
     }

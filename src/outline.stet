@@ -69,8 +69,6 @@ fn add_branches(
   claim has_added(outline, old outline, branches)
 
   for index, branch in branches {
-    invariant has_added(outline, old outline, branches[..index])
-
     outline.push(Entry { depth: depth + 1, item: :branch(kind, first_number + index) })
     add_entries(edit outline, chart, branch, depth + 2)
   }

@@ -70,7 +70,6 @@ pub fn nodes_below(all: [Node]) -> List<List<Size>> {
   for at, node in all {
     invariant every wire, bottom in bottoms { bottom == bottom_of(all, wire) }
 
-    prove is_wired_at(all, at)
     match node {
       :step(_, above, _) => if above is some(wire) { bottoms[wire] = at }
       :bar(_, above, _) => for wire in above { bottoms[wire] = at }

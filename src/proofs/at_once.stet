@@ -60,7 +60,6 @@ proof fn branches_agree(nodes: [Node], route: Route, branches: [Block], a: StepI
       or any inner in branches { parted_by(inner, :parallel, a, b) })
 
   if branches.last() is some(:sequence(last)) {
-    one_more_branch(branches, a, b)
     if branches.size == 1 {
       blocks_agree(nodes, route, last, a, b)
     } else if route is :beside(left, right) {
@@ -122,6 +121,7 @@ proof fn at_once_is_parallel(
       }
     }
   } by {
+    // Each step goes with its spot, and spots that aren't abreast can't both have work.
     step_has_one_node(chart, nodes, one, a)
     step_has_one_node(chart, nodes, other, b)
     parallel_is_abreast(nodes, route, one, other, a, b)
@@ -349,7 +349,6 @@ proof fn step_has_a_spot(chart: Drawing, nodes: [Node], route: Route, id: StepId
 
   if route is :series(upper, at, _) and step_at(nodes, at) == id {
     spots_are_at_its_ends(nodes, upper, :done, :done)
-    step_has_one_node(chart, nodes, last_spot(upper), id)
   } else if route is :series(one, _, other) | :beside(one, other) | :exits(one, other) {
     if times_on(nodes, one, id) > 0 {
       step_has_a_spot(chart, nodes, one, id)
@@ -377,8 +376,9 @@ proof fn parallel_can_run_at_once(
   spot_goes_with_step(nodes, route, one, a)
   parallel_is_abreast(nodes, route, one, other, a, b)
   spots_are_at_its_ends(nodes, route, one, other)
-  prove first_spot(route, one, other) is :start
   both_get_to_run(chart, nodes, route, :at_start, one, other)
+
+  // This is the run that has them both going.
   now = toward(nodes, route, :at_start, one, other)
   prove is_running(nodes, now, a) and is_running(nodes, now, b)
 }

@@ -123,13 +123,11 @@ proof fn possible_is_balanced(chart: Drawing, nodes: [Node], route: Route, now: 
     spot is :done or times_at(route, spot) > 0 or work_at(nodes, now, spot) == 0
   }
 
-  possible_has_no_debts(chart, nodes, now)
   match now {
     :at_start => starts_balanced(nodes, route)
     :passed(before, from, to) => {
       possible_is_balanced(chart, nodes, route, before)
       passing_keeps_balance(nodes, route, before, from, to)
-      prove times_at(route, from) == 1 and times_at(route, to) == one_if(to is not :done)
     }
     :crossed(before, bar) => {
       possible_is_balanced(chart, nodes, route, before)
@@ -181,13 +179,7 @@ proof fn neighbors_are_level(nodes: [Node], route: Route, a: Spot, b: Spot, at: 
   if route is :series(one, _, other) | :beside(one, other) | :exits(one, other) {
     neighbors_are_level(nodes, one, a, b, at)
     neighbors_are_level(nodes, other, a, b, at)
-    if is_parallel(nodes, route) {
-      spot_goes_with_node(nodes, one, a, at)
-      spot_goes_with_node(nodes, one, b, at)
-      spot_goes_with_node(nodes, other, a, at)
-      spot_goes_with_node(nodes, other, b, at)
-      prove times_at(route, a) <= 1
-    }
+    if is_parallel(nodes, route) { spot_goes_with_node(nodes, one, a, at) }
   }
 }
 
@@ -226,7 +218,6 @@ proof fn runs_to_its_end(nodes: [Node], route: Route, now: Progress) {
   }
 
   parts_are_self_contained(nodes, route)
-  prove not is_ready(nodes, now, bottom(nodes, route))
   if route is :series(one, _, other) | :beside(one, other) | :exits(one, other) {
     runs_to_its_end(nodes, one, now)
     runs_to_its_end(nodes, other, now)
@@ -239,7 +230,6 @@ proof fn runs_to_its_end(nodes: [Node], route: Route, now: Progress) {
       if node_after(nodes, spot) == at { times_at(route, spot) > 0 and times_at(lower, spot) == 0 }
     }
 
-    prove not is_ready(nodes, now, at)
     prove load(nodes, upper, now) <= 0
   }
 }
@@ -253,7 +243,6 @@ proof fn rests_when_done(chart: Drawing, nodes: [Node], route: Route, now: Progr
 
   possible_is_balanced(chart, nodes, route, now)
   if is_at_rest(nodes, now) { runs_to_its_end(nodes, route, now) }
-  load_covers_work(nodes, route, now, :done, :done)
   prove every spot: Spot { work_on(nodes, route, now, spot) <= load(nodes, route, now) } by {
     load_covers_work(nodes, route, now, spot, spot)
   }

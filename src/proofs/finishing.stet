@@ -21,7 +21,6 @@ proof fn has_a_nearer_spot(chart: Drawing, nodes: [Node], route: Route, at: Int,
     leads_to(chart, nodes, at, to) and is_nearer(nodes, to, nearer)
   }
 
-  prove is_wired_at(nodes, at)
   prove every wire in nodes[at].below() { leads_to(chart, nodes, at, :line(wire)) }
 
   if nodes[at] is :step(id, _, none) {
@@ -82,11 +81,8 @@ proof fn crossing_gets_nearer(
   require are_ready_among(nodes, now, nearer + [bar]), leads_out_by(chart, nodes, bar, nearer)
   claim are_ready_among(nodes, :crossed(now, bar), nearer)
 
-  prove is_wired_at(nodes, bar)
-
   first = Spot.line(nodes[bar].above()[0])
   arrives_alone(chart, nodes, route, now, first, first)
-  prove work_at(nodes, :crossed(now, bar), first) == 0
   prove every spot: Spot {
     if node_before(nodes, spot) == bar { nearer.has(node_after(nodes, spot)) }
   }
@@ -126,7 +122,6 @@ proof fn finishes_by_rank(
 
   if ranking.last() is some(at) {
     nearer = ranking[..ranking.size - 1]
-    prove ranking == nearer + [at]
     if not is_ready(nodes, now, at) {
       finishes_by_rank(chart, nodes, route, now, nearer)
     } else if is_double_bar(nodes, at) {
@@ -145,6 +140,7 @@ proof fn finishes_by_rank(
           }
         }
       } by {
+        // As at a double bar, make one move and finish from there.
         passing_gets_nearer(chart, nodes, route, now, from, to, nearer)
         finishes_by_rank(chart, nodes, route, :passed(now, from, to), nearer)
         finishes_by_way_of(chart, nodes, now, :passed(now, from, to))
@@ -152,7 +148,6 @@ proof fn finishes_by_rank(
     }
   } else {
     rests_when_done(chart, nodes, route, now)
-    prove follows(now, now) and is_finished(nodes, now)
   }
 }
 

@@ -114,8 +114,6 @@ spec fn is_spot_of(nodes: [Node], spot: Spot, id: StepId) -> Bool {
 proof fn step_has_one_node(chart: Drawing, nodes: [Node], spot: Spot, id: StepId) {
   require has_each_step(nodes, chart), step_at(nodes, node_after(nodes, spot)) == id
   claim is_spot_of(nodes, spot, id)
-
-  prove times_wired(nodes, id) <= 1
 }
 
 proof fn step_goes_with_node(nodes: [Node], route: Route, spot: Spot, id: StepId) {
@@ -141,7 +139,5 @@ proof fn spot_goes_with_step(nodes: [Node], route: Route, spot: Spot, id: StepId
   step_goes_with_node(nodes, route, spot, id)
   if route is :beside(left, right) and not is_choice(nodes, route) {
     spot_goes_with_node(nodes, left, spot, node_after(nodes, spot))
-    spot_goes_with_node(nodes, right, spot, node_after(nodes, spot))
-    step_goes_with_node(nodes, left, spot, id)
   }
 }

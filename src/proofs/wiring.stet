@@ -189,8 +189,6 @@ proof fn wire_has_two_ends(
   i = marks.find(top) else 0
   j = marks.find(bottom) else 0
   prove is_node_of(chart, top, nodes[i]) and is_node_of(chart, bottom, nodes[j])
-  prove nodes[i].below().has(last.place)
-  prove nodes[j].above().has(last.place)
   prove is_node_of(chart, marks[upper], nodes[upper])
     and is_node_of(chart, marks[lower], nodes[lower])
   prove marks.has(marks[upper]) and marks.has(marks[lower])
