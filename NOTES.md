@@ -30,7 +30,7 @@ SPEC.md gives no notation, so the one in README.md is ours. These are open, abou
   steps has to be named on all three.
 - An alarm needs its `> END`. An option that just ends at a step is a second last step, and is refused.
 - Only a choice's options can leave. A parallel branch whose every way ends in a jump is refused at
-  one of those jumps, for one of README.md's four reasons.
+  one of those jumps, for one of README.md's four reasons. That counts as a fault in the structure.
 - Options are numbered from left to right, whether they leave or stay. Several that have rejoined
   into one go by the leftmost.
 - An arrow that doesn't begin a whole jump, as in `>  3`, `> 3a` or `> 3|`, is stray text.
@@ -39,7 +39,8 @@ SPEC.md gives no notation, so the one in README.md is ours. These are open, abou
 - Bars may not touch, even in a tightly drawn chart where they only overlap in neighboring rows.
 - Only the first fault is reported: faults in the text come first, then loose lines, then structure,
   and then where jumps go. In the structure, an option that leaves comes before what's below its
-  choice. A jump with no way out is only reported if no jump has another fault.
+  choice. Of jumps, the first in reading order is reported, but one that just has no way out comes
+  after all that have another fault.
 - A branch may be empty, which is how a choice skips steps. It's a heading with nothing under it.
 - Some of a split's branches may rejoin before the others, and one bar may close several nested
   splits, as long as the bars are all of one kind. The outline shows these as nested groups.

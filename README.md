@@ -66,24 +66,88 @@ Competing steps:
 
 ## Drawing a chart
 
-A chart is UTF-8 text that's lined up with spaces. It has one first step and one last step, and work
-only flows downward, so leave out the line that goes back to the start of the cycle. **A chart
-doesn't loop back:** a line that's meant to go back up between two single bars is read as an option
-that skips steps, with no warning.
+A chart is UTF-8 text that's lined up with spaces. It has one first step and one last step, and lines
+only flow downward, so leave out the line that goes back to the start of the cycle. **To loop back,
+use a jump:** a line that's meant to go back up between two single bars is read as an option that
+skips steps, with no warning.
 
 - **A step** is a number that no other step has, and then, if you like, a space and a label. The
   label ends at two spaces in a row, or at a vertical line.
-- **A claim** is a name in brackets in the label, as the next section says.
-- **A line** is a column of `|`. Each end touches a step's number or a bar.
+- **A claim** is a name in brackets in the label, as "Naming grippers and fixtures" says.
+- **A jump,** such as `> 3` or `> END`, ends an option, as the next section says.
+- **A line** is a column of `|`. Each end touches a step's number, a jump's arrow or a bar.
 - **A single bar,** `---`, chooses one of the lines below it, and is where they rejoin.
 - **A double bar,** `===`, starts all the lines below it, and waits for all those above it.
 - A bar has at least one line on each side, and joins every line that touches it, so lines never
-  cross. You can mark the joints with `+`. A bar can't touch another bar or a step's number.
+  cross. You can mark the joints with `+`. A bar can't touch another bar, a step's number or a
+  jump's arrow.
 - **A comment** is a whole line that begins with `#`, above or below the chart.
 
 Full-width forms (`１｜－＝＋［］`) and box characters (`│─┬═╤`) work too. Columns are counted as on
 screen, where a full-width character takes two. If your font also draws symbols such as `─`, `→` and
 `①` two columns wide, as MS Gothic does, add `--wide`.
+
+## Retries and alarms
+
+An option can jump to a step, or stop the cycle. examples/retry.txt tries a failed grip again, or
+gives up with an alarm:
+
+```text
+1 Pick [hand]
+|
+2 Check the grip
+|
++---------------+
+|               |
+3 Place [hand]  5 Open [hand]
+|               |
+4 Home          +-------+
+                |       |
+                > 1     6 Alarm
+                        |
+                        > END
+```
+
+```text
+1 Pick [hand]
+2 Check the grip
+choice (line 5)
+  option 1
+    continue
+  option 2
+    5 Open [hand]
+    choice (line 9)
+      option 1
+        go to 1
+      option 2
+        6 Alarm
+        stop
+3 Place [hand]
+4 Home
+
+No steps compete.
+```
+
+A jump stands where a step could. It's an arrow (`>`, `＞` or `→`), at most one space, and then a step's
+number, or `END` or `終了`, which stop the cycle. Case, width and leading zeros don't matter, and blank
+space or the end of the row must follow. One line touches the arrow from above, and none from below.
+A jump has no label and claims nothing. An arrow inside a label is plain text, so leave two spaces
+between a label and a jump beside it.
+
+An option *leaves* if every way down it ends in a jump without meeting a line from outside it. It
+needn't rejoin, and its steps compete like any others. The other options *stay*.
+- If two or more stay, the heading gives the bar where those have all rejoined.
+- If one stays, it holds only `continue`, and its steps follow the choice. Its line counts as the one
+  that entered the choice, so it may go straight on to a double bar.
+- Options that rejoin each other and then leave are one option, unless they're all of the choice's.
+
+A jump may go up or down, into another option, or over a whole parallel group. The chart is refused
+at its arrow if:
+1. No step has that number.
+2. It goes into, out of or between parallel branches. It and its step must be inside exactly the same
+   parallel branches of the outline.
+3. It stops the cycle inside a parallel branch.
+4. After it, no choices could ever lead to the last step or to a stop. A loop with a way out is sound.
 
 ## Naming grippers and fixtures
 
@@ -120,27 +184,35 @@ Besides those zeros, just these are set aside when names are compared:
 
 ### Proved
 
-These hold for every chart that isn't refused. They go by the lines as they're drawn, and by every way
-that the robot could follow them, whatever is chosen and however long each step takes.
+These hold for every chart that isn't refused. They go by the lines and jumps as they're drawn, and by
+every way that the robot could follow them, whatever is chosen, however often it loops and however
+long each step takes.
+- Whatever has been chosen so far, some further choices finish the cycle. Once the last step or a stop
+  has ended it, no branch is left running and no double bar is left waiting.
+- Each jump goes to the step that has its number, inside exactly the same parallel branches. No stop
+  is inside one, and there's at most one last step.
 - No double bar can be left waiting forever, so a choice that's closed by one is always rejected.
 - No single bar can be reached by two branches, so parallel work that's closed by one is too.
 - Two steps are reported as competing exactly when they claim the same resource and could be running
   at the same moment. So steps in different branches of a choice never are.
-- The structure is the one that the lines draw. It uses each line once, each step is in the branch
-  where it's drawn, and each group has its own two bars, which are of one kind.
+- The structure is the one that the lines draw. It uses each line once, each step and jump is in the
+  branch where it's drawn, and each group that rejoins has its own two bars, which are of one kind.
+  Only a choice has options that leave.
 - Nothing is passed over. Outside comments, each character is blank, or in a label, or part of a line,
-  a bar or a step's number that's read as one. Each of those steps has exactly one entry in the outline,
-  and a number that no other has.
-- A bar has blank space at both ends, and no other bar or step's number right above or below it.
+  a bar, a jump or a step's number that's read as one. Each of those steps and jumps has exactly one
+  entry in the outline, and each step has a number that no other has.
+- A bar has blank space at both ends, and no other bar, step's number or jump's arrow right above or
+  below it. A jump has one line above it, and none below.
 - Reading a label gives a resource for every name between its brackets and separators, and no others.
   Two names get the same resource exactly when they match. Copying out each name's text, and
   deciding which names match, are only tested.
 
-A refusal gives the place of a character, a line, a step or a bar that has the problem that it names.
-If it also names a split, a branch of that split leads there. The exceptions are listed below.
+A refusal gives the place of a character, a line, a step, a jump or a bar that has the problem that it
+names. If it also names a split, a branch of that split leads there. The exceptions are listed below.
 
 Reading and checking a chart always end. Following its lines and recovering its structure can't crash,
-short of four billion splits or a column that doesn't fit in 64 bits.
+short of four billion splits or a column that doesn't fit in 64 bits. That leaves out working out which
+options leave, and checking where jumps go.
 
 The main claims are on `read` in src/drawing.stet and `examine` in src/findings.stet. Their terms are
 defined in src/cycle.stet, src/route.stet and src/rules/, and their lemmas are in src/proofs/. The
@@ -148,26 +220,33 @@ claims about a label's names are in src/resources.stet, with their terms.
 
 ### Only tested
 
-- What each character draws, how wide it is, and which lines are comments. The proofs take these as given.
+- What each character draws, how wide it is, which words may follow an arrow, and which lines are
+  comments. The proofs take these as given.
 - That a tab or a control character within the chart is refused, and so are two bars that meet end to end.
-- That a step keeps its number, its label and the resources that were read from that label.
+- That a step keeps its number, its label and the resources that were read from that label. That an arrow
+  is kept as a jump or a stop, as it's written, and claims nothing.
+- That a chart with no last step is refused.
 - Which characters are brackets and separators, which letters a number takes in, and which names
   match. Those are tried with every printable character in Unicode, and the rules for numbers with
   every short name from a few characters. So "claim the same resource" above rests on those tests.
 - The order, headings and indentation of the outline, that no pair is listed twice, and all that's
   printed, with the exit code.
 - Of refusals: which fault is reported when there are several, the column of a tab, a control character
-  or a byte that isn't UTF-8, and that a name which is called missing is really blank.
+  or a byte that isn't UTF-8, and that a name which is called missing is really blank. That a jump which is
+  refused for crossing parallel branches, stopping inside one or having no way out really does so.
+  That a step which is refused for not rejoining isn't just the last one, beside options that leave.
 - That a bar which is refused for crossing out of a split does come before that split's branches have
-  all rejoined. It's only proved that one of them meets an outside line there. So that a well nested
-  chart is always accepted is only tested.
+  all rejoined or left. It's only proved that one of them meets an outside line there. So that a well
+  nested chart is always accepted is only tested.
 - That the rest of the program doesn't crash, on damaged charts and on very long, wide and deep ones.
 
 The tests compare every arrangement of up to four splitting or joining bars and four lanes, and random
 deeper and tangled charts, with a model that runs each chart in every possible way. Deeper charts also
-go through the whole command, and their reports have to match exactly.
+go through the whole command, and their reports have to match exactly. Thousands of random charts with
+jumps are compared with such a model too, for their outlines, their competing steps and the jump that's
+refused.
 
 ### Checked at run time
 
-The proofs rely on each line, bar and number being at least one column wide. That's checked as each is
-read, and the program would stop if one weren't. No character is known to cause that.
+The proofs rely on each line, bar, number and arrow being at least one column wide. That's checked as
+each is read, and the program would stop if one weren't. No character is known to cause that.

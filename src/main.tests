@@ -7,6 +7,7 @@ import ./whole_charts
 
 const weld: [u8] = embed "../examples/weld.txt"
 const drill: [u8] = embed "../examples/drill.txt"
+const retry: [u8] = embed "../examples/retry.txt"
 
 fn with_tool(scene: fn()) {
   scenarios.run(main, autostart: false, () => {
@@ -221,7 +222,8 @@ test "a reader that goes away ends the tool with 141" with scenarios {
 
 test "a damaged chart is outlined or refused, and never crashes" (position: u16, new_byte: u8?)
     with scenarios {
-  var input = copy drill
+  chart = each(drill, retry)
+  var input = copy chart
   index = Int(position) % input.size
   if new_byte is some(byte) { input[index] = byte } else { input.truncate(index) }
   with_tool(() => {

@@ -1,5 +1,6 @@
 // Recovers a chart's nested structure in one sweep from top to bottom. Each wire carries the blocks
-// since its branch began, and a bar that joins wires folds them into a group.
+// since its branch began, and a bar that joins wires folds them into a group. An option that ends
+// in a jump is set aside, and order.stet sees to it that this happens before the others go on.
 part rules/nesting, proofs/nesting
 
 import ./block { Bars, Block, Fork, times_in }
