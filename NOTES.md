@@ -2,11 +2,13 @@
 
 ## Open questions
 
-SPEC.md gives no notation, so the one in README.md is ours. These are open, about jumps:
+SPEC.md gives no notation, so the one in README.md is ours. These are open, about dittos:
 
-- Does "no bar may touch it" mean the arrow, or the whole jump? We took the arrow, so a bar may pass
-  right above or below the number or the `END`, as it may a label.
-- Where is a chart refused if it can stop, but has no last step? We give its last jump.
+- What does a ditto repeat on a step that a jump goes to? The ticket doesn't mention jumps. In a retry,
+  either of two steps may have run just before it, so we refuse it as having no one step to repeat,
+  even if both claim the same. It's accepted only if its line and every jump to it come from one step.
+- Should curly quotes be dittos? A Japanese keyboard often gives `”` for the `"` key. By the rules for
+  matching names they differ, so `[”]` is an ordinary name, and can hide a collision.
 
 ## Rules that must always hold
 
@@ -18,16 +20,24 @@ SPEC.md gives no notation, so the one in README.md is ours. These are open, abou
    jumps included, however each spells it within README.md's rules.
 5. Every drawn step and jump appears exactly once in the outline, or the chart is refused with the
    offending location.
-6. Every name in a label's claiming brackets is claimed by that step, and nothing else is.
+6. Every name in a label's claiming brackets is claimed by that step, and nothing else is, except that
+   a ditto stands for all that the step which ran just before it claimed. It's never a resource itself.
 7. Names that differ in anything but what README.md sets aside are different resources.
 8. Whatever has been chosen so far, an accepted chart can still finish, with no branch left running
    and no double bar left waiting.
+9. An accepted chart has the same competing steps as it would with its dittos written out as names.
 
 ## Other rules that a user would notice
 
 - A chart only loops back by a jump. The end of one cycle is never compared with the start of the next.
 - A name in brackets is claimed only while its step runs. A fixture that stays clamped for three
-  steps has to be named on all three.
+  steps needs its name or a ditto on all three.
+- A ditto after lines have rejoined is refused even if those branches were all empty, or if the bar
+  splits again. Names beside a ditto don't save it from either of its refusals.
+- Several dittos in one label count as one.
+- It's a jump's arrow that no bar may touch. A bar may pass right above or below the number or the
+  `END`, as it may a label.
+- A chart that can stop, but has no last step, is refused at its last jump.
 - An alarm needs its `> END`. An option that just ends at a step is a second last step, and is refused.
 - Only a choice's options can leave. A parallel branch whose every way ends in a jump is refused at
   one of those jumps, for one of README.md's four reasons. That counts as a fault in the structure.
@@ -38,9 +48,9 @@ SPEC.md gives no notation, so the one in README.md is ours. These are open, abou
 - A chart has no list of its resources, so a misspelled name is a new one, and can hide a collision.
 - Bars may not touch, even in a tightly drawn chart where they only overlap in neighboring rows.
 - Only the first fault is reported: faults in the text come first, then loose lines, then structure,
-  and then where jumps go. In the structure, an option that leaves comes before what's below its
-  choice. Of jumps, the first in reading order is reported, but one that just has no way out comes
-  after all that have another fault.
+  then where jumps go, and then dittos. In the structure, an option that leaves comes before what's
+  below its choice. Of jumps, the first in reading order is reported, but one that just has no way out
+  comes after all that have another fault. Of dittos, it's the first in reading order, for either reason.
 - A branch may be empty, which is how a choice skips steps. It's a heading with nothing under it.
 - Some of a split's branches may rejoin before the others, and one bar may close several nested
   splits, as long as the bars are all of one kind. The outline shows these as nested groups.
