@@ -31,7 +31,7 @@ pub spec fn in_two_branches(branches: [Block], a: StepId, b: StepId) -> Bool {
 }
 
 pub spec fn is_claimed(chart: Drawing, id: StepId, resource: ResourceId) -> Bool {
-  chart.steps.get(Int(id)) is some(step) and step.claims.has(resource)
+  chart.steps.get(Int(id)) is some(step) and step.named.has(resource)
 }
 
 pub spec fn both_claim(chart: Drawing, clash: Clash) -> Bool {
@@ -86,7 +86,7 @@ fn uses_in(chart: Drawing, part: Block) -> List<Use> {
       found.has(use) == (steps[..at].has(use.step) and is_claimed(chart, use.step, use.resource))
     }
 
-    add_uses(edit found, step, chart.steps[step].claims)
+    add_uses(edit found, step, chart.steps[step].named)
   }
 
   found

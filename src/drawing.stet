@@ -3,7 +3,7 @@ part rules/drawing, proofs/drawing
 
 import ./grid { Cell, Symbols, is_lined_up }
 import ./refusal { Place, Refusal }
-import ./resources { ResourceId, Resources, is_slip_at }
+import ./resources { Claimed, ResourceId, Resources, is_slip_at }
 
 pub type StepId = index of Drawing.steps
 
@@ -19,7 +19,14 @@ pub type Action = work | go_to | stop
 
 // The number is kept as it's written, so that 010 is still 010 in the outline. A jump has none of
 // its own, and keeps what follows its arrow there.
-pub data Step { action: Action, number: Text, label: Text, place: Place, claims: List<ResourceId> }
+pub data Step {
+  action: Action,
+  number: Text,
+  label: Text,
+  place: Place,
+  named: List<ResourceId>,  // A step with a ditto claims more than these.
+  has_ditto: Bool,
+}
 
 pub fn Step.is_jump(self) -> Bool { @action is not :work }
 
@@ -277,12 +284,14 @@ fn read_step(number: [Cell], label: [Cell], edit known: Resources) -> Step {
     fail Refusal { place: cell.place, problem: :no_space_after_number }
   }
 
+  Claimed { named, has_ditto } = known.claimed_in(label)
   Step {
     action: :work,
     number: symbols_of(number),
     label: grid.text_of(label),
     place: number[0].place,
-    claims: known.claimed_in(label),
+    named,
+    has_ditto,
   }
 }
 
@@ -308,7 +317,8 @@ fn jump_at(cells: [Cell], at: Int) -> (Step, Size)? {
       number: symbols_of(word),
       label: "",
       place: arrow.place,
-      claims: [],
+      named: [],
+      has_ditto: false,
     },
     end,
   )

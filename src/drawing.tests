@@ -152,7 +152,7 @@ test "a number is used once, however it's written" {
 }
 
 test "steps that name the same resource share it" {
-  expect read("1 [hand]  2 Go [jig, Hand]  3").steps.map(step => step.claims.map(id => Int(id)))
+  expect read("1 [hand]  2 Go [jig, Hand]  3").steps.map(step => step.named.map(id => Int(id)))
     == [[0], [1, 0], []]
 }
 
@@ -229,7 +229,7 @@ test "each step in a row keeps its whole label, and all its claims" (
     }
 
     expect steps[index].number == "{index}" and steps[index].label == texts[index]
-    expect steps[index].claims.map(id => Int(id)) == claimed
+    expect steps[index].named.map(id => Int(id)) == claimed
   }
 }
 

@@ -13,11 +13,17 @@ pub type Resources { pub readonly names: List<Text>, by_key: Map<Text, ResourceI
       and every other_key, other_id in @by_key { (id == other_id) == (key == other_key) }
   }
 
+  // A ditto is never a resource.
+  claim every key, _ in @by_key { not is_ditto(key) }
+
 pub fn Resources.new() -> Resources { Resources { names: [], by_key: Map() } }
+
+// What's in a label's brackets. dittos.stet works out what a ditto stands for.
+pub data Claimed { named: List<ResourceId>, has_ditto: Bool }
 
 // Returns what a label claims, each resource once. A slip in the brackets is refused, since a claim
 // that was passed over could hide a collision.
-pub fn Resources.claimed_in(edit self, label: [Cell]) -> List<ResourceId> {
+pub fn Resources.claimed_in(edit self, label: [Cell]) -> Claimed {
   claim if fails reason {
     any at in 0..label.size { is_slip_at(label, at, reason) }
   }
@@ -26,25 +32,29 @@ pub fn Resources.claimed_in(edit self, label: [Cell]) -> List<ResourceId> {
     every at in 0..label.size { not is_unpaired(label, at) }
   }
 
-  // Every name in brackets is claimed, and nothing else is.
+  // Every name in brackets is claimed unless it's a ditto, and nothing else is.
   claim if succeeds {
     every end in 0..label.size {
-      if ends_name(label, end) {
-        any id in result { @is_named_at(label, end, id) }
+      if ends_name(label, end) and not is_ditto_at(label, end) {
+        any id in result.named { @is_named_at(label, end, id) }
       }
     }
   }
 
   claim if succeeds {
-    every id in result {
+    every id in result.named {
       any end in 0..label.size { @is_named_at(label, end, id) }
     }
+  }
+
+  claim if succeeds {
+    result.has_ditto == any end in 0..label.size { is_ditto_at(label, end) }
   }
 
   // A name means the same resource as it did in earlier labels.
   claim every key, id in old @by_key { @by_key.get(key) == id }
 
-  var claimed = Set<ResourceId>(), open_bracket: Place? = none, name_start = 0
+  var claimed = Set<ResourceId>(), has_ditto = false, open_bracket: Place? = none, name_start = 0
   spec var opened = 0
   for at, cell in label {
     invariant (open_bracket is not none) == in_brackets(label, at)
@@ -61,7 +71,7 @@ pub fn Resources.claimed_in(edit self, label: [Cell]) -> List<ResourceId> {
 
     invariant if open_bracket is not none { name_start == start_of_name(label, at) }
     invariant every end in 0..at {
-      if ends_name(label, end) {
+      if ends_name(label, end) and not is_ditto_at(label, end) {
         any id in claimed { @is_named_at(label, end, id) }
       }
     }
@@ -70,6 +80,7 @@ pub fn Resources.claimed_in(edit self, label: [Cell]) -> List<ResourceId> {
       any end in 0..at { @is_named_at(label, end, id) }
     }
 
+    invariant has_ditto == any end in 0..at { is_ditto_at(label, end) }
     invariant every key, id in old @by_key { @by_key.get(key) == id }
 
     place = cell.place
@@ -83,21 +94,19 @@ pub fn Resources.claimed_in(edit self, label: [Cell]) -> List<ResourceId> {
         spec opened = at
         name_start = at + 1
       }
-      some(:comma) if open_bracket is not none => {
-        claimed.add(@id_of(name_at(label, name_start, at), place))
+      some(ending) if open_bracket is not none => {
+        name = name_at(label, name_start, at)
+        if is_ditto(name.key) { has_ditto = true } else { claimed.add(@id_of(name, place)) }
+        if ending is :close { open_bracket = none }
         name_start = at + 1
       }
-      some(:close) => {
-        if open_bracket is none { fail Refusal { place, problem: :unpaired_bracket } }
-        claimed.add(@id_of(name_at(label, name_start, at), place))
-        open_bracket = none
-      }
+      some(:close) => fail Refusal { place, problem: :unpaired_bracket }
       some(:comma) | none => {}
     }
   }
 
   if open_bracket is some(place) { fail Refusal { place, problem: :unpaired_bracket } }
-  claimed.keys()
+  Claimed { named: claimed.keys(), has_ditto }
 }
 
 type Punctuation = open | comma | close
@@ -158,6 +167,10 @@ spec fn Resources.is_named_at(self, label: [Cell], end: Int, id: ResourceId) -> 
   ends_name(label, end) and @by_key.get(name_at(label, start_of_name(label, end), end).key) == id
 }
 
+spec fn is_ditto_at(label: [Cell], end: Int) -> Bool {
+  ends_name(label, end) and is_ditto(name_at(label, start_of_name(label, end), end).key)
+}
+
 // The refusal points at this cell, which has the problem. That a name is blank is only tested.
 pub spec fn is_slip_at(label: [Cell], at: Int, reason: Refusal) -> Bool {
   label.get(at) is some(cell) and cell.place == reason.place and match reason.problem {
@@ -185,6 +198,9 @@ fn name_at(label: [Cell], start: Int, end: Int) -> Name {
   Name { spelling: inside, key }
 }
 
+// U+3003 is the ditto mark.
+fn is_ditto(key: Str) -> Bool { key is "\u{3003}" | "同上" | "\"" }
+
 fn is_number(key: Str) -> Bool { not key.is_empty() and key.chars.all(c => c.is_digit()) }
 
 // Returns where the run of letters A to Z that ends these cells begins. An invisible character
@@ -202,6 +218,7 @@ fn start_of_letters(cells: [Cell]) -> Int? {
 }
 
 fn Resources.id_of(edit self, name: Name, place: Place) -> ResourceId {
+  proved require not is_ditto(name.key)
   claim if fails reason {
     reason.place == place and reason.problem is :missing_resource_name
   }

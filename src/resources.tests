@@ -3,7 +3,7 @@ import ./helpers { refusal_from, refused }
 fn names_in(label: Str) -> List<Text> {
   var known = Resources()
   claimed = known.claimed_in(grid.cells(label, 1))
-  claimed.map(id => known.names[id])
+  claimed.named.map(id => known.names[id])
 }
 
 fn refusal_of(label: Str) -> Refusal? {
@@ -184,7 +184,7 @@ fn expect_matched_by(names: [Text], meaning_of: fn(Str) -> Text) {
   for name in names {
     first = first_by_meaning.get_or_insert(meaning_of(name), name.trim())
     claimed = known.claimed_in(grid.cells("[{name}]", 1))
-    expect claimed.map(id => known.names[id]) == [first]
+    expect claimed.named.map(id => known.names[id]) == [first]
   }
 }
 
@@ -246,4 +246,42 @@ test "no two characters match, apart from their case, their form and the kind of
       expect first_by_key.get_or_insert(key_of(name), c) == c
     }
   }
+}
+
+fn has_ditto(label: Str) -> Bool {
+  var known = Resources()
+  known.claimed_in(grid.cells(label, 1)).has_ditto
+}
+
+test "a ditto is matched like any name, and isn't a resource" {
+  open = each(opening_brackets.char_list())
+  close = each(closing_brackets.char_list())
+  mark = each("\u{3003}", "同上", `"`, "\u{ff02}", " 同\u{3000}上 ", "同㊤", "\u{200b}\u{3003}")
+  alone = "DO{open}{mark}{close}"
+  expect has_ditto(alone) and names_in(alone).is_empty()
+
+  among_others = "{open}a・{mark}、b{close} [{mark}] [c]"
+  expect has_ditto(among_others) and names_in(among_others) == ["a", "b", "c"]
+}
+
+test "a ditto is a whole name, in brackets that claim" {
+  name = each(
+    `pin 1/4"`,
+    `"a"`,
+    `""`,
+    "\u{3003}\u{3003}",
+    "\u{3003}1",
+    "同上治具",
+    "同",
+    "''",
+    "\u{201d}",
+    "々",
+  )
+  label = "\u{3003} 同上 \" (\u{3003}) 『同上』, [{name}] \u{3003}"
+  expect not has_ditto(label) and names_in(label) == [name]
+}
+
+test "of all characters, only three are a ditto by themselves" {
+  set_time_limit(120s)
+  expect visible_characters().filter(c => is_ditto(key_of("{c}"))) == ['"', '\u{3003}', '\u{ff02}']
 }
