@@ -2,8 +2,10 @@
 part proofs/competition
 
 import ./block { Block, times_in }
+import ./dittos { Claims, is_claimed }
 import ./drawing { Drawing, Kind, StepId }
 import ./resources { ResourceId }
+import ./wiring { Node }
 
 // `first` is the step that the outline lists first.
 pub data Clash { resource: ResourceId, first: StepId, second: StepId }
@@ -30,43 +32,45 @@ pub spec fn in_two_branches(branches: [Block], a: StepId, b: StepId) -> Bool {
   }
 }
 
-pub spec fn is_claimed(chart: Drawing, id: StepId, resource: ResourceId) -> Bool {
-  chart.steps.get(Int(id)) is some(step) and step.named.has(resource)
+spec fn both_claim(claims: Claims, clash: Clash) -> Bool {
+  claims.has(clash.first, clash.resource) and claims.has(clash.second, clash.resource)
 }
 
-pub spec fn both_claim(chart: Drawing, clash: Clash) -> Bool {
-  is_claimed(chart, clash.first, clash.resource) and is_claimed(chart, clash.second, clash.resource)
+// Both steps would name the resource, if the chart's dittos were written out.
+pub spec fn is_shared(chart: Drawing, nodes: [Node], clash: Clash) -> Bool {
+  is_claimed(chart, nodes, clash.first, clash.resource)
+    and is_claimed(chart, nodes, clash.second, clash.resource)
 }
 
 // Returns the clashes by resource, and then in the order that their steps are drawn.
-pub fn clashes(chart: Drawing, whole: Block) -> List<Clash> {
+pub fn clashes(claims: Claims, whole: Block) -> List<Clash> {
   // Two steps are reported exactly when they're in parallel branches and claim the same resource.
   claim every clash: Clash {
     result.has(clash)
-      == (both_claim(chart, clash) and parted_by(whole, :parallel, clash.first, clash.second))
+      == (both_claim(claims, clash) and parted_by(whole, :parallel, clash.first, clash.second))
   }
 
   var found = List<Clash>()
-  add_within(edit found, chart, whole)
+  add_within(edit found, claims, whole)
   found.sort_by(clash => (clash.resource, clash.first, clash.second))
   found
 }
 
-fn add_within(edit found: List<Clash>, chart: Drawing, part: Block) {
+fn add_within(edit found: List<Clash>, claims: Claims, part: Block) {
   claim every clash: Clash {
     found.has(clash)
       == ((old found).has(clash)
-        or (both_claim(chart, clash) and parted_by(part, :parallel, clash.first, clash.second)))
+        or (both_claim(claims, clash) and parted_by(part, :parallel, clash.first, clash.second)))
   }
 
   match part {
     :step(_) => {}
     :sequence(parts) | :exits(_, parts) => for inner in parts {
-      add_within(edit found, chart, inner)
+      add_within(edit found, claims, inner)
     }
     :group(bars, branches) => {
-      if bars.kind() is :parallel { add_between(edit found, chart, branches) }
-      for branch in branches { add_within(edit found, chart, branch) }
+      if bars.kind() is :parallel { add_between(edit found, claims, branches) }
+      for branch in branches { add_within(edit found, claims, branch) }
     }
   }
 }
@@ -74,49 +78,49 @@ fn add_within(edit found: List<Clash>, chart: Drawing, part: Block) {
 // One step's claim on one resource.
 data Use { resource: ResourceId, step: StepId }
 
-fn uses_in(chart: Drawing, part: Block) -> List<Use> {
+fn uses_in(claims: Claims, part: Block) -> List<Use> {
   claim every use: Use {
-    result.has(use) == (times_in(part, use.step) > 0 and is_claimed(chart, use.step, use.resource))
+    result.has(use) == (times_in(part, use.step) > 0 and claims.has(use.step, use.resource))
   }
 
   var found = List<Use>()
   steps = part.steps()
   for at, step in steps {
     invariant every use: Use {
-      found.has(use) == (steps[..at].has(use.step) and is_claimed(chart, use.step, use.resource))
+      found.has(use) == (steps[..at].has(use.step) and claims.has(use.step, use.resource))
     }
 
-    add_uses(edit found, step, chart.steps[step].named)
+    add_uses(edit found, step, claims.of_step(step))
   }
 
   found
 }
 
-fn add_uses(edit found: List<Use>, step: StepId, claims: [ResourceId]) {
+fn add_uses(edit found: List<Use>, step: StepId, claimed: [ResourceId]) {
   claim every use: Use {
-    found.has(use) == ((old found).has(use) or (use.step == step and claims.has(use.resource)))
+    found.has(use) == ((old found).has(use) or (use.step == step and claimed.has(use.resource)))
   }
 
-  for resource in claims { found.push(Use { resource, step }) }
+  for resource in claimed { found.push(Use { resource, step }) }
 }
 
 // Each branch is looked up in an index of those before it, so steps that don't clash cost nothing.
-fn add_between(edit found: List<Clash>, chart: Drawing, branches: [Block]) {
+fn add_between(edit found: List<Clash>, claims: Claims, branches: [Block]) {
   claim every clash: Clash {
     found.has(clash)
       == ((old found).has(clash)
-        or (both_claim(chart, clash) and in_two_branches(branches, clash.first, clash.second)))
+        or (both_claim(claims, clash) and in_two_branches(branches, clash.first, clash.second)))
   }
 
   var earlier = Users {}
   for at, branch in branches {
     invariant every use: Use {
       earlier.has(use)
-        == (is_claimed(chart, use.step, use.resource)
+        == (claims.has(use.step, use.resource)
           and any left in 0..at { times_in(branches[left], use.step) > 0 })
     }
 
-    later = uses_in(chart, branch)
+    later = uses_in(claims, branch)
     add_against(edit found, earlier, later)
     earlier.add_all(later)
   }

@@ -90,3 +90,18 @@ test "two bars that meet end to end don't hide competing steps" {
     """
   expect refusal_from(() => { _ = clashes_in(picture) }) == refused(5, 9, :bars_end_to_end)
 }
+
+test "a resource that a step both names and repeats counts once" {
+  picture = """
+    1 [a, b]
+    |
+    ===============
+    |             |
+    2 [B, ", "]   3 [", c, A]
+    |             |
+    ===============
+    |
+    4
+    """
+  expect clashes_in(picture) == ["a 2 3", "b 2 3"]
+}

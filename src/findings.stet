@@ -1,7 +1,8 @@
 // All that's worked out about a drawing, with the promises that hold from end to end.
 import ./block { Block }
-import ./competition { Clash, both_claim, is_exclusive, parted_by }
+import ./competition { Clash, is_exclusive, is_shared, parted_by }
 import ./cycle { always_rejoins, can_always_finish, can_run_at_once }
+import ./dittos
 import ./drawing { Drawing, StepId, is_laid_out }
 import ./jumps { LostBranch, are_jumps_local, is_bad_jump }
 import ./nesting { is_misjoined }
@@ -42,11 +43,12 @@ pub fn examine(chart: Drawing) -> Findings {
     }
   }
 
-  // Two steps are reported exactly when they're in parallel branches and claim the same resource.
+  // Two steps are reported exactly when they're in parallel branches and claim the same resource,
+  // by its name or by a ditto.
   claim if succeeds {
-    every clash: Clash {
+    order.nodes(chart) returns nodes and every clash: Clash {
       result.clashes.has(clash)
-        == (both_claim(chart, clash)
+        == (is_shared(chart, nodes, clash)
           and parted_by(result.structure, :parallel, clash.first, clash.second))
     }
   }
@@ -64,7 +66,8 @@ pub fn examine(chart: Drawing) -> Findings {
     order.nodes(chart) returns nodes and every clash: Clash {
       (result.clashes.has(clash)
           or result.clashes.has(Clash { ..clash, first: clash.second, second: clash.first }))
-        == (both_claim(chart, clash) and can_run_at_once(chart, nodes, clash.first, clash.second))
+        == (is_shared(chart, nodes, clash)
+          and can_run_at_once(chart, nodes, clash.first, clash.second))
     }
   }
 
@@ -83,7 +86,8 @@ pub fn examine(chart: Drawing) -> Findings {
   proof cycle.accepted_chart_rejoins(chart, nodes, structure)
   proof cycle.accepted_chart_finishes(chart, nodes, structure)
 
-  clashes = competition.clashes(chart, structure)
+  claims = dittos.resolve(chart, nodes)
+  clashes = competition.clashes(claims, structure)
   prove every clash in clashes {
     not is_exclusive(structure, clash.first, clash.second) and clash.first != clash.second
   } by {

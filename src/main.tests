@@ -490,3 +490,156 @@ test "a loop with no way out is refused at its first jump" with scenarios {
     )
   )
 }
+
+test "a ditto carries a claim on from step to step, with other names beside it" with scenarios {
+  chart = """
+    1 Start
+    |
+    +==================+
+    |                  |
+    2 Clamp [Jig 1]    5 Blow [jig1]
+    |                  |
+    3 Drill ["]        6 Look [camera]
+    |                  |
+    4 Tap [", camera]  |
+    |                  |
+    +==================+
+    |
+    7 Done
+
+    """
+  expected = """
+    1 Start
+    parallel (lines 3-11)
+      branch 1
+        2 Clamp [Jig 1]
+        3 Drill ["]
+        4 Tap [", camera]
+      branch 2
+        5 Blow [jig1]
+        6 Look [camera]
+    7 Done
+
+    Competing steps:
+      Jig 1: step 2 (line 5) and step 5 (line 5)
+      Jig 1: step 3 (line 7) and step 5 (line 5)
+      Jig 1: step 4 (line 9) and step 5 (line 5)
+      camera: step 4 (line 9) and step 6 (line 7)
+
+    """
+  with_tool(() => {
+    expect run_command("", input: chart) == CommandResult { exit_code: 1, stdout: expected }
+  })
+}
+
+test "the first step of each parallel branch can repeat the step above the split" with scenarios {
+  chart = """
+    1 把持 [ハンド・治具1]
+    |
+    +================+
+    |                |
+    2 搬送 【\u{3003}】    3 確認 「同上、治具１」
+    |                |
+    +================+
+    |
+    4 完了
+
+    """
+  expected = """
+    1 把持 [ハンド・治具1]
+    parallel (lines 3-7)
+      branch 1
+        2 搬送 【\u{3003}】
+      branch 2
+        3 確認 「同上、治具１」
+    4 完了
+
+    Competing steps:
+      ハンド: step 2 (line 5) and step 3 (line 5)
+      治具1: step 2 (line 5) and step 3 (line 5)
+
+    """
+  with_tool(() => {
+    expect run_command("", input: chart) == CommandResult { exit_code: 1, stdout: expected }
+  })
+}
+
+test "a ditto mark within a name or outside the brackets is plain text" with scenarios {
+  chart = """
+    1 Start
+    |
+    +================+
+    |                |
+    2 Grip [hand]    4 Fit [pin 1/4"]
+    |                |
+    3 Lift [\u{3003}]      5 Press [\u{3003}] "
+    |                |
+    +================+
+    |
+    6 Done \u{3003}
+
+    """
+  expected = """
+    1 Start
+    parallel (lines 3-9)
+      branch 1
+        2 Grip [hand]
+        3 Lift [\u{3003}]
+      branch 2
+        4 Fit [pin 1/4"]
+        5 Press [\u{3003}] "
+    6 Done \u{3003}
+
+    No steps compete.
+
+    """
+  with_tool(() => {
+    expect run_command("", input: chart) == CommandResult { stdout: expected }
+  })
+}
+
+test "a ditto repeats a step across a choice's split and a sideways bar" with scenarios {
+  chart = """
+    1 Start
+    |
+    +=========================+
+    |                         |
+    2 Grip [hand] DO[1]       6 Reset DO[01]
+    |                         |
+    +------------+            |
+    |            |            |
+    3 Turn [\u{ff02}]  +--+         |
+    |               |         |
+    |               4 Go ["]  |
+    |               |         |
+    +---------------+         |
+    |                         |
+    +=========================+
+    |
+    7 Done
+
+    """
+  expected = """
+    1 Start
+    parallel (lines 3-15)
+      branch 1
+        2 Grip [hand] DO[1]
+        choice (lines 7-13)
+          option 1
+            3 Turn [\u{ff02}]
+          option 2
+            4 Go ["]
+      branch 2
+        6 Reset DO[01]
+    7 Done
+
+    Competing steps:
+      DO[1]: step 2 (line 5) and step 6 (line 5)
+      DO[1]: step 3 (line 9) and step 6 (line 5)
+      DO[1]: step 4 (line 11) and step 6 (line 5)
+
+    """
+  with_tool(() => {
+    expect run_command("", input: chart) == CommandResult { exit_code: 1, stdout: expected }
+  })
+}
