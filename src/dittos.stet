@@ -2,6 +2,7 @@
 part rules/dittos
 
 import ./drawing { Drawing, Step, StepId }
+import ./refusal { Refusal }
 import ./resources { ResourceId }
 import ./route { step_at }
 import ./wiring { Node, Wire, top_of }
@@ -28,7 +29,23 @@ pub fn resolve(chart: Drawing, nodes: [Node]) -> Claims {
     }
   }
 
+  check(chart, above, claims)
   claims
+}
+
+// Refuses the first ditto that stands for nothing. The steps are in reading order, which the nodes
+// may not be.
+fn check(chart: Drawing, above: Map<StepId, StepId>, claims: Claims) {
+  for at, step in chart.steps {
+    if not step.has_ditto { continue }
+
+    place = step.place
+    id = StepId.at(chart.steps, at)
+    repeated = above.get(id) else fail Refusal { place, problem: :no_step_to_repeat }
+    if claims.of_step(repeated).is_empty() {
+      fail Refusal { place, problem: :nothing_to_repeat(chart.steps[repeated].place) }
+    }
+  }
 }
 
 // Returns the step that leads down to each step or jump. The first step has none, and nor does one

@@ -643,3 +643,50 @@ test "a ditto repeats a step across a choice's split and a sideways bar" with sc
     expect run_command("", input: chart) == CommandResult { exit_code: 1, stdout: expected }
   })
 }
+
+const no_step_to_repeat = "this step's ditto has no one step to repeat; write the names out"
+
+test "a ditto on the first step is refused" with scenarios {
+  chart = """
+    1 Grip [\u{3003}, hand]
+    |
+    2 Done
+
+    """
+  with_tool(() => expect_refusal(chart, "-:1:1: {no_step_to_repeat}"))
+}
+
+test "a ditto is refused where lines have just rejoined" with scenarios {
+  chart = """
+    1 Start
+    |
+    +---------------+
+    |               |
+    2 Grip [hand]   3 Suck [pad]
+    |               |
+    +---------------+
+      |
+      4 Lift [同上]
+
+    """
+  with_tool(() => expect_refusal(chart, "-:9:3: {no_step_to_repeat}"))
+}
+
+test "a ditto is refused after a step that claims nothing" with scenarios {
+  chart = """
+    1 Grip [hand]
+    |
+    2 Wait
+    |
+    3 Lift [\u{3003}]
+    |
+    4 Place [\u{3003}]
+
+    """
+  with_tool(
+    () => expect_refusal(
+      chart,
+      "-:5:1: this step's ditto repeats the step at line 3, column 1, which claims nothing",
+    )
+  )
+}

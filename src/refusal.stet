@@ -43,6 +43,8 @@ pub type Problem =
   | jump_across_parallel
   | stop_in_parallel
   | no_way_out
+  | no_step_to_repeat
+  | nothing_to_repeat(step: Place)
 
 pub fn Problem.message(self) -> Text {
   match self {
@@ -86,5 +88,7 @@ pub fn Problem.message(self) -> Text {
     :no_way_out => "after this jump, no choices could ever lead to the last step or to a stop"
     :no_last_step =>
       "every way down ends in a jump; a chart needs a last step with no line below it"
+    :no_step_to_repeat => "this step's ditto has no one step to repeat; write the names out"
+    :nothing_to_repeat(step) => "this step's ditto repeats the step at {step}, which claims nothing"
   }
 }
