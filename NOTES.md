@@ -6,7 +6,8 @@ SPEC.md gives no notation, so the one in README.md is ours. These are open, abou
 
 - What does a ditto repeat on a step that a jump goes to? The ticket doesn't mention jumps. In a retry,
   either of two steps may have run just before it, so we refuse it as having no one step to repeat,
-  even if both claim the same. It's accepted only if its line and every jump to it come from one step.
+  even if both claim the same. It's accepted only if its line and every jump to it come from one step,
+  with no lines rejoining on the way.
 - Should curly quotes be dittos? A Japanese keyboard often gives `”` for the `"` key. By the rules for
   matching names they differ, so `[”]` is an ordinary name, and can hide a collision.
 

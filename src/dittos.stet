@@ -36,12 +36,14 @@ pub fn resolve(chart: Drawing, nodes: [Node]) -> Claims {
 // Refuses the first ditto that stands for nothing. The steps are in reading order, which the nodes
 // may not be.
 fn check(chart: Drawing, above: Map<StepId, StepId>, claims: Claims) {
+  unsure = entered_from_elsewhere(chart, above)
   for at, step in chart.steps {
     if not step.has_ditto { continue }
 
     place = step.place
     id = StepId.at(chart.steps, at)
     repeated = above.get(id) else fail Refusal { place, problem: :no_step_to_repeat }
+    if unsure.has(id) { fail Refusal { place, problem: :no_step_to_repeat } }
     if claims.of_step(repeated).is_empty() {
       fail Refusal { place, problem: :nothing_to_repeat(chart.steps[repeated].place) }
     }
@@ -66,6 +68,17 @@ fn steps_above(nodes: [Node]) -> Map<StepId, StepId> {
   }
 
   above
+}
+
+// Returns the steps that have a jump to them which doesn't come straight from the step above them.
+fn entered_from_elsewhere(chart: Drawing, above: Map<StepId, StepId>) -> Set<StepId> {
+  var found = Set<StepId>()
+  for at, step in chart.steps {
+    target = chart.target_of(step) else continue
+    if above.get(StepId.at(chart.steps, at)) != above.get(target) { found.add(target) }
+  }
+
+  found
 }
 
 fn union(named: [ResourceId], repeated: [ResourceId]) -> List<ResourceId> {

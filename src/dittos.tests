@@ -42,3 +42,51 @@ test "the first bad ditto in reading order is given, even beside an option that 
     """
   expect refusal_of(picture) == refused(5, 1, :nothing_to_repeat(helpers.at(1, 1)))
 }
+
+fn retry(target: Int) -> Text {
+  """
+    1 [a]
+    |
+    2 ["]
+    |
+    --------
+    |      |
+    3 ["]  4 [", b]
+    |      |
+    5 [c]  > {target}
+    """
+}
+
+test "a ditto has no one step to repeat if a jump comes to it from another" {
+  expect refusal_of(retry(each(1, 5))) is none
+  expect refusal_of(retry(2)) == refused(3, 1, :no_step_to_repeat)
+  expect refusal_of(retry(3)) == refused(7, 1, :no_step_to_repeat)
+  expect refusal_of(retry(4)) == refused(9, 8, :no_way_out)
+  expect refusal_of("1 [a]\n|\n2 [\"]\n|\n----\n|  |\n3  > 2") == refused(3, 1, :no_step_to_repeat)
+}
+
+test "a jump doesn't give the first step one to repeat" {
+  expect refusal_of("1 [\"]\n|\n2 [a]\n|\n----\n|  |\n3  > 1") == refused(1, 1, :no_step_to_repeat)
+}
+
+test "a jump may come from the step that a ditto repeats, unless lines rejoin on the way" {
+  straight = """
+    1 [a]
+    |
+    --------
+    |      |
+    2 ["]  > 2
+    """
+  expect refusal_of(straight) is none
+
+  rejoining = """
+    1 [a]
+    |
+    ----------
+    |      | |
+    2 ["]  ---
+           |
+           > 2
+    """
+  expect refusal_of(rejoining) == refused(5, 1, :no_step_to_repeat)
+}
