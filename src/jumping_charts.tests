@@ -11,7 +11,7 @@ import ./whole_charts { mention, place_of }
 
 // Returns a chart of single bars, whose lanes split, join and end anywhere. One ends at the last
 // step, and the others stop.
-fn any_shape(edit rng: random.Rng) -> Sketch {
+pub fn any_shape(edit rng: random.Rng) -> Sketch {
   var drawn = Sketch.started(), splits_left = 1 + rng.below(4), ends = List<Int>()
 
   // Parallel work is only possible where some lanes are kept going until they rejoin.
@@ -44,7 +44,7 @@ fn any_shape(edit rng: random.Rng) -> Sketch {
 }
 
 // Doubles some pairs of bars that suit each other, and now and then a pair that doesn't.
-fn double_some_bars(edit drawn: Sketch, edit rng: random.Rng) {
+pub fn double_some_bars(edit drawn: Sketch, edit rng: random.Rng) {
   for join in 0..drawn.nodes.size {
     for split in 0..join {
       if drawn.nodes[split].outputs.size < 2 or drawn.nodes[join].inputs.size < 2 { continue }
@@ -59,7 +59,7 @@ fn double_some_bars(edit drawn: Sketch, edit rng: random.Rng) {
 }
 
 // Most jumps go to a step in their own parallel branches, or few charts would be accepted.
-fn aim_jumps(edit drawn: Sketch, edit rng: random.Rng) {
+pub fn aim_jumps(edit drawn: Sketch, edit rng: random.Rng) {
   lines = jump_model.outline(drawn, :ascii)
   steps = lines.filter(line => line.node is some(number) and drawn.nodes[number].part is :step(_))
   for line in lines {
