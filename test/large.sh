@@ -86,3 +86,18 @@ check relayed 0 150007
 relay 1 > endless
 check endless 3 0 2> err
 grep -q '^endless:7:1: after this jump' err
+
+# Draws $1 steps that carry a jig on by dittos, beside one step that names it. Each also names a
+# tool, out of $2.
+carrying() {
+  awk -v steps="$1" -v tools="$2" 'BEGIN {
+    print "0\n|\n==========\n|        |\n1 [jig]  2 [jig]\n|        |"
+    for (i = 3; i < steps + 3; i++) print "|        " i " [同上, tool " i % tools "]\n|        |"
+    print "==========\n|\n" i
+  }'
+}
+
+carrying 200000 1 > carried
+check carried 1 400010
+carrying 3000 3000 > piled
+check piled 1 6010
