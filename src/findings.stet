@@ -2,7 +2,7 @@
 import ./block { Block }
 import ./competition { Clash, is_exclusive, is_shared, parted_by }
 import ./cycle { always_rejoins, can_always_finish, can_run_at_once }
-import ./dittos
+import ./dittos { has_bad_ditto, is_first_bad_ditto }
 import ./drawing { Drawing, StepId, is_laid_out }
 import ./jumps { LostBranch, are_jumps_local, is_bad_jump }
 import ./nesting { is_misjoined }
@@ -35,6 +35,11 @@ pub fn examine(chart: Drawing) -> Findings {
 
   // No jump goes into, out of or between parallel branches, and no stop is inside one.
   claim if succeeds { are_jumps_local(chart, result.structure) }
+
+  // Each ditto has one step to repeat, which claims something.
+  claim if succeeds {
+    order.nodes(chart) returns nodes and every id: StepId { not has_bad_ditto(chart, nodes, id) }
+  }
 
   // Every step and jump is in the outline exactly once.
   claim if succeeds {
@@ -75,7 +80,8 @@ pub fn examine(chart: Drawing) -> Findings {
   claim if fails reason {
     is_miswired(chart, reason)
       or is_bad_jump(chart, reason)
-      or (order.nodes(chart) returns nodes and is_misjoined(chart, nodes, reason))
+      or (order.nodes(chart) returns nodes
+        and (is_misjoined(chart, nodes, reason) or is_first_bad_ditto(chart, nodes, reason)))
   }
 
   claim terminates
