@@ -1,11 +1,14 @@
 // Says how the robot goes through a chart, from the lines and the jumps alone: a single bar chooses
 // one branch, a double bar starts or waits for all its branches, and a jump goes to its step. Only
 // claims use this.
-part proofs/route, proofs/cycle, proofs/levels, proofs/at_once, proofs/finishing
+part proofs/route, proofs/cycle, proofs/levels, proofs/at_once, proofs/finishing, proofs/repeating
 
 import ./block { Block, times_in }
 import ./competition { in_two_branches, parted_by }
-import ./drawing { Drawing, StepId }
+import ./dittos {
+  has_bad_ditto, has_ditto, has_one_step_before, position_of, step_above, step_up_from,
+}
+import ./drawing { Drawing, StepId, is_index_of }
 import ./jumps { are_jumps_local, is_local, share_a_branch, times_on_level }
 import ./nesting { ends_only_in_trunk }
 import ./route {
@@ -14,7 +17,8 @@ import ./route {
 }
 import ./way_out { Ranking, all_lead_out, is_ranked, leads_out_by }
 import ./wiring {
-  Node, Wire, bottom_of, has_each_step, has_no_repeats, is_wired, is_wired_at, times_wired, top_of,
+  Node, Wire, bottom_of, has_each_step, has_no_repeats, is_wired, is_wired_at, jumps_end_lines,
+  times_wired, top_of,
 }
 
 // Where some work can be. It's `done` once it has gone through the last step or a stop.
@@ -172,6 +176,39 @@ spec fn is_running(nodes: [Node], now: Progress, id: StepId) -> Bool {
 pub spec fn can_run_at_once(chart: Drawing, nodes: [Node], a: StepId, b: StepId) -> Bool {
   a != b and any now: Progress {
     is_possible(chart, nodes, now) and is_running(nodes, now, a) and is_running(nodes, now, b)
+  }
+}
+
+// The work that last got to a spot had run this step, and no other since. A jump does no work.
+// Below a double bar that waits, each of its branches has such a step.
+spec fn ran_last(chart: Drawing, nodes: [Node], now: Progress, spot: Spot, id: StepId) -> Bool {
+  match now {
+    :at_start => false
+    :passed(before, from, to) if to == spot => match step_at(nodes, node_after(nodes, from)) {
+      some(step) if not chart.has_jump(step) => step == id
+      else => ran_last(chart, nodes, before, from, id)
+    }
+    :crossed(before, bar) if node_before(nodes, spot) == bar => any from: Spot {
+      node_after(nodes, from) == bar and ran_last(chart, nodes, before, from, id)
+    }
+    :passed(before, _, _) | :crossed(before, _) => ran_last(chart, nodes, before, spot, id)
+  }
+}
+
+// However the robot gets to a step with a ditto, the step that it repeats ran just before it, and
+// no other did.
+pub spec fn dittos_repeat_what_ran(chart: Drawing, nodes: [Node]) -> Bool {
+  every now: Progress {
+    every spot: Spot {
+      if is_possible(chart, nodes, now)
+          and work_at(nodes, now, spot) > 0
+          and step_at(nodes, node_after(nodes, spot)) is some(id)
+          and has_ditto(chart, id) {
+        every last: StepId {
+          ran_last(chart, nodes, now, spot, last) == (step_above(nodes, id) == last)
+        }
+      }
+    }
   }
 }
 

@@ -1,9 +1,9 @@
 // All that's worked out about a drawing, with the promises that hold from end to end.
 import ./block { Block }
 import ./competition { Clash, is_exclusive, is_shared, parted_by }
-import ./cycle { always_rejoins, can_always_finish, can_run_at_once }
+import ./cycle { always_rejoins, can_always_finish, can_run_at_once, dittos_repeat_what_ran }
 import ./dittos { has_bad_ditto, is_first_bad_ditto }
-import ./drawing { Drawing, StepId, is_laid_out }
+import ./drawing { Drawing, StepId, is_index_of, is_laid_out }
 import ./jumps { LostBranch, are_jumps_local, is_bad_jump }
 import ./nesting { is_misjoined }
 import ./order
@@ -14,7 +14,7 @@ import ./wiring { is_miswired }
 pub data Findings { structure: Block, outline: List<Entry>, clashes: List<Clash> }
 
 pub fn examine(chart: Drawing) -> Findings {
-  proved require is_laid_out(chart)
+  proved require is_laid_out(chart) and is_index_of(chart.steps, chart.by_number)
 
   // The structure is the one that the chart's lines draw.
   claim if succeeds {
@@ -39,6 +39,11 @@ pub fn examine(chart: Drawing) -> Findings {
   // Each ditto has one step to repeat, which claims something.
   claim if succeeds {
     order.nodes(chart) returns nodes and every id: StepId { not has_bad_ditto(chart, nodes, id) }
+  }
+
+  // In every run, retries included, that's the step which ran just before it.
+  claim if succeeds {
+    order.nodes(chart) returns nodes and dittos_repeat_what_ran(chart, nodes)
   }
 
   // Every step and jump is in the outline exactly once.
@@ -93,6 +98,8 @@ pub fn examine(chart: Drawing) -> Findings {
   proof cycle.accepted_chart_finishes(chart, nodes, structure)
 
   claims = dittos.resolve(chart, nodes)
+  proof cycle.accepted_dittos_repeat(chart, nodes)
+
   clashes = competition.clashes(claims, structure)
   prove every clash in clashes {
     not is_exclusive(structure, clash.first, clash.second) and clash.first != clash.second

@@ -5,7 +5,8 @@ part proofs/order
 
 import ./drawing { Drawing, is_laid_out }
 import ./wiring {
-  Node, Wire, are_nodes_below, bottom_of, has_each_step, is_miswired, is_wired, is_wired_at, top_of,
+  Node, Wire, are_nodes_below, bottom_of, has_each_step, is_miswired, is_wired, is_wired_at,
+  jumps_end_lines, top_of,
 }
 
 // Returns the chart's nodes, each after all that lead to it.
@@ -16,6 +17,7 @@ pub fn nodes(chart: Drawing) -> List<Node> {
   }
 
   claim if succeeds { is_wired(result) and has_each_step(result, chart) }
+  claim if succeeds { jumps_end_lines(chart, result) }
   claim if fails reason { is_miswired(chart, reason) }
 
   drawn = wiring.nodes(chart)

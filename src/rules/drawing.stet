@@ -233,7 +233,7 @@ spec fn have_own_numbers(steps: [Step]) -> Bool {
 }
 
 // A number leads to a step exactly when the step has that number.
-spec fn is_index_of(steps: [Step], by_number: Map<Text, StepId>) -> Bool {
+pub spec fn is_index_of(steps: [Step], by_number: Map<Text, StepId>) -> Bool {
   (every value, id in by_number { steps.get(Int(id)) is some(step) and has_number(step, value) })
     and every at, step in steps {
       step.is_jump() or (by_number.get(value_of(step.number)) is some(id) and Int(id) == at)

@@ -182,6 +182,13 @@ pub spec fn has_each_step(nodes: [Node], chart: Drawing) -> Bool {
   }
 }
 
+// No line goes on down from a jump.
+pub spec fn jumps_end_lines(chart: Drawing, nodes: [Node]) -> Bool {
+  every node in nodes {
+    if node is :step(id, _, some(_)) { not chart.has_jump(id) }
+  }
+}
+
 // For each node, `next` has the positions of the nodes at the bottom of its lines.
 pub spec fn are_nodes_below(nodes: [Node], next: [List<Size>]) -> Bool {
   next.size == nodes.size
