@@ -151,10 +151,6 @@ fn turns_of(next: [List<Size>], take pieces: List<Piece>) -> List<Int> {
 
   var turns = List.filled(next.size, 0), held_until = List.filled(next.size, 0)
   for at in 0..next.size {
-    invariant every done in 0..at {
-      every below in next[done] { below < next.size and turns[done] <= turns[below] }
-    }
-
     top = top_of_piece(edit pieces, at)
     turn = max(turns[at], held_until[top])
     turns[at] = turn

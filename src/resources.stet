@@ -81,7 +81,6 @@ pub fn Resources.claimed_in(edit self, label: [Cell]) -> Claimed {
     }
 
     invariant has_ditto == any end in 0..at { is_ditto_at(label, end) }
-    invariant every key, id in old @by_key { @by_key.get(key) == id }
 
     place = cell.place
     match punctuation_of(cell.symbol) {

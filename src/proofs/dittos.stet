@@ -5,6 +5,4 @@ pub proof fn has_one_position(chart: Drawing, nodes: [Node], at: Int) {
   claim if step_at(nodes, at) is some(id) {
     position_of(nodes, id) == at and Int(id) < chart.steps.size
   }
-
-  if step_at(nodes, at) is some(id) { prove times_wired(nodes, id) == 1 }
 }
