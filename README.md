@@ -73,7 +73,8 @@ skips steps, with no warning.
 
 - **A step** is a number that no other step has, and then, if you like, a space and a label. The
   label ends at two spaces in a row, or at a vertical line.
-- **A claim** is a name in brackets in the label, as "Naming grippers and fixtures" says.
+- **A claim** is a name in brackets in the label, as "Naming grippers and fixtures" says. A ditto,
+  `[〃]`, carries on the claims of the step before.
 - **A jump,** such as `> 3` or `> END`, ends an option, as the next section says.
 - **A line** is a column of `|`. Each end touches a step's number, a jump's arrow or a bar.
 - **A single bar,** `---`, chooses one of the lines below it, and is where they rejoin.
@@ -180,6 +181,47 @@ Besides those zeros, just these are set aside when names are compared:
 **Names that differ in anything else are different resources.** `jig 1.1` isn't `jig 11`, `a_b` isn't
 `ab`, and `ハンド` isn't `はんど`.
 
+## Carrying claims on with a ditto
+
+A ditto claims everything that the step which ran just before it claimed, including what that step got
+by its own ditto. Here the jig stays clamped for steps 2 to 4:
+
+```text
+1 Start
+|
++====================+
+|                    |
+2 Clamp [Jig 1]      5 Blow [jig1]
+|                    |
+3 Drill [〃]         6 Look [camera]
+|                    |
+4 Tap [〃, camera]   |
+|                    |
++====================+
+|
+7 Done
+```
+
+The outline shows each label as it's typed, and the report ends like this:
+
+```text
+Competing steps:
+  Jig 1: step 2 (line 5) and step 5 (line 5)
+  Jig 1: step 3 (line 7) and step 5 (line 5)
+  Jig 1: step 4 (line 9) and step 5 (line 5)
+  camera: step 4 (line 9) and step 6 (line 7)
+```
+
+A ditto is a whole name in claiming brackets that matches `〃`, `同上` or `"`, by the rules above. So `【＂】`
+is one, but `[pin 1/4"]` is an ordinary name, and **so is a curly quote, `[”]`.** A ditto is never a
+resource itself, and other names may stand beside it. A split or a sideways bar makes no difference, so
+the first step of an option or of a parallel branch can repeat the step above the split.
+
+A chart with no other fault is refused at the number of the first step whose ditto:
+- **Has no one step to repeat.** That's on the first step, where lines have rejoined with no step since,
+  and where a jump arrives from a different step, as in a retry. Write the names out there.
+- **Repeats a step that claims nothing.**
+
 ## What's proved, and what's tested
 
 ### Proved
@@ -194,7 +236,10 @@ long each step takes.
 - No double bar can be left waiting forever, so a choice that's closed by one is always rejected.
 - No single bar can be reached by two branches, so parallel work that's closed by one is too.
 - Two steps are reported as competing exactly when they claim the same resource and could be running
-  at the same moment. So steps in different branches of a choice never are.
+  at the same moment. So steps in different branches of a choice never are. A step with a ditto counts
+  as claiming just what it would with the ditto written out as names.
+- However the robot gets to a step with a ditto, the step that it repeats is the one that ran just
+  before it, and that step claims something.
 - The structure is the one that the lines draw. It uses each line once, each step and jump is in the
   branch where it's drawn, and each group that rejoins has its own two bars, which are of one kind.
   Only a choice has options that leave.
@@ -203,16 +248,17 @@ long each step takes.
   entry in the outline, and each step has a number that no other has.
 - A bar has blank space at both ends, and no other bar, step's number or jump's arrow right above or
   below it. A jump has one line above it, and none below.
-- Reading a label gives a resource for every name between its brackets and separators, and no others.
-  Two names get the same resource exactly when they match. Copying out each name's text, and
-  deciding which names match, are only tested.
+- Reading a label gives a resource for every name between its brackets and separators, and no others,
+  except that a ditto is noted and never becomes a resource. Two names get the same resource exactly
+  when they match. Copying out each name's text, and deciding which names match or are dittos, are only
+  tested.
 
 A refusal gives the place of a character, a line, a step, a jump or a bar that has the problem that it
 names. If it also names a split, a branch of that split leads there. The exceptions are listed below.
 
 Reading and checking a chart always end. Following its lines and recovering its structure can't crash,
 short of four billion splits or a column that doesn't fit in 64 bits. That leaves out working out which
-options leave, and checking where jumps go.
+options leave, checking where jumps go, and writing out dittos.
 
 The main claims are on `read` in src/drawing.stet and `examine` in src/findings.stet. Their terms are
 defined in src/cycle.stet, src/route.stet and src/rules/, and their lemmas are in src/proofs/. The
@@ -223,12 +269,13 @@ claims about a label's names are in src/resources.stet, with their terms.
 - What each character draws, how wide it is, which words may follow an arrow, and which lines are
   comments. The proofs take these as given.
 - That a tab or a control character within the chart is refused, and so are two bars that meet end to end.
-- That a step keeps its number, its label and the resources that were read from that label. That an arrow
-  is kept as a jump or a stop, as it's written, and claims nothing.
+- That a step keeps its number, its label, and the resources and any ditto that were read from that
+  label. That an arrow is kept as a jump or a stop, as it's written, and claims nothing.
 - That a chart with no last step is refused.
 - Which characters are brackets and separators, which letters a number takes in, and which names
-  match. Those are tried with every printable character in Unicode, and the rules for numbers with
-  every short name from a few characters. So "claim the same resource" above rests on those tests.
+  match or are dittos. Those are tried with every printable character in Unicode, and the rules for
+  numbers with every short name from a few characters. So "claim the same resource" above rests on
+  those tests.
 - The order, headings and indentation of the outline, that no pair is listed twice, and all that's
   printed, with the exit code.
 - Of refusals: which fault is reported when there are several, the column of a tab, a control character
@@ -244,7 +291,8 @@ The tests compare every arrangement of up to four splitting or joining bars and 
 deeper and tangled charts, with a model that runs each chart in every possible way. Deeper charts also
 go through the whole command, and their reports have to match exactly. Thousands of random charts with
 jumps are compared with such a model too, for their outlines, their competing steps and the jump that's
-refused.
+refused. Thousands more have dittos, and must get the same list of competing steps as they do with those
+written out, or else the refusal that a model gives.
 
 ### Checked at run time
 
