@@ -228,18 +228,20 @@ A chart with no other fault is refused at the number of the first step whose dit
 
 These hold for every chart that isn't refused. They go by the lines and jumps as they're drawn, and by
 every way that the robot could follow them, whatever is chosen, however often it loops and however
-long each step takes.
+long each step takes. It's only tested that every sound chart is accepted, and that the results are
+printed correctly.
 - Whatever has been chosen so far, some further choices finish the cycle. Once the last step or a stop
   has ended it, no branch is left running and no double bar is left waiting.
-- Each jump goes to the step that has its number, inside exactly the same parallel branches. No stop
-  is inside one, and there's at most one last step.
+- No jump goes into, out of or between parallel branches, and no stop is inside one. There's at most one
+  last step. That a jump goes to the step with its number is only tested.
 - No double bar can be left waiting forever, so a choice that's closed by one is always rejected.
-- No single bar can be reached by two branches, so parallel work that's closed by one is too.
+- No single bar can be reached by two branches, so parallel work that's closed by one is always
+  rejected.
 - Two steps are reported as competing exactly when they claim the same resource and could be running
-  at the same moment. So steps in different branches of a choice never are. A step with a ditto counts
-  as claiming just what it would with the ditto written out as names.
+  at the same moment. So steps in different options of a choice are never reported. A step with a ditto
+  counts as claiming just what it would with the ditto written out as names.
 - However the robot gets to a step with a ditto, the step that it repeats is the one that ran just
-  before it, and that step claims something.
+  before it along that way, and that step claims something.
 - The structure is the one that the lines draw. It uses each line once, each step and jump is in the
   branch where it's drawn, and each group that rejoins has its own two bars, which are of one kind.
   Only a choice has options that leave.
@@ -248,17 +250,15 @@ long each step takes.
   entry in the outline, and each step has a number that no other has.
 - A bar has blank space at both ends, and no other bar, step's number or jump's arrow right above or
   below it. A jump has one line above it, and none below.
-- Reading a label gives a resource for every name between its brackets and separators, and no others,
-  except that a ditto is noted and never becomes a resource. Two names get the same resource exactly
-  when they match. Copying out each name's text, and deciding which names match or are dittos, are only
-  tested.
+- Each name in a label's brackets is read as a resource or a ditto, and nothing else is. A ditto never
+  becomes a resource. Two names are the same resource exactly when they match. Copying out each name's
+  text, and deciding which names match or are dittos, are only tested.
 
 A refusal gives the place of a character, a line, a step, a jump or a bar that has the problem that it
 names. If it also names a split, a branch of that split leads there. The exceptions are listed below.
 
-Reading and checking a chart always end. Following its lines and recovering its structure can't crash,
-short of four billion splits or a column that doesn't fit in 64 bits. That leaves out working out which
-options leave, checking where jumps go, and writing out dittos.
+Reading and checking a chart never go on forever. Following its lines and pairing its splits with their
+joins can't crash, short of four billion splits or a column that doesn't fit in 64 bits.
 
 The main claims are on `read` in src/drawing.stet and `examine` in src/findings.stet. Their terms are
 defined in src/cycle.stet, src/route.stet and src/rules/, and their lemmas are in src/proofs/. The
@@ -271,6 +271,7 @@ claims about a label's names are in src/resources.stet, with their terms.
 - That a tab or a control character within the chart is refused, and so are two bars that meet end to end.
 - That a step keeps its number, its label, and the resources and any ditto that were read from that
   label. That an arrow is kept as a jump or a stop, as it's written, and claims nothing.
+- That 7, 07 and ７ are the same step number.
 - That a chart with no last step is refused.
 - Which characters are brackets and separators, which letters a number takes in, and which names
   match or are dittos. Those are tried with every printable character in Unicode, and the rules for
@@ -278,13 +279,14 @@ claims about a label's names are in src/resources.stet, with their terms.
   those tests.
 - The order, headings and indentation of the outline, that no pair is listed twice, and all that's
   printed, with the exit code.
-- Of refusals: which fault is reported when there are several, the column of a tab, a control character
-  or a byte that isn't UTF-8, and that a name which is called missing is really blank. That a jump which is
-  refused for crossing parallel branches, stopping inside one or having no way out really does so.
-  That a step which is refused for not rejoining isn't just the last one, beside options that leave.
-- That a bar which is refused for crossing out of a split does come before that split's branches have
-  all rejoined or left. It's only proved that one of them meets an outside line there. So that a well
-  nested chart is always accepted is only tested.
+- Which fault is reported when there are several, and the column of a tab, a control character or a byte
+  that isn't UTF-8.
+- That these refusals are deserved:
+  - A name is missing, or the chart has no last step.
+  - A jump crosses parallel branches, stops inside one or has no way out.
+  - A step ends its branch without rejoining. It's only proved that a branch ends there while another
+    line goes on, as may happen at a sound chart's last step.
+  - A bar joins a branch to an outside line too soon. It's only proved that the two meet there.
 - That the rest of the program doesn't crash, on damaged charts and on very long, wide and deep ones.
 
 The tests compare every arrangement of up to four splitting or joining bars and four lanes, and random
