@@ -65,3 +65,45 @@ These all follow README.md or NOTES.md, but could hurt a user. The first four gi
        |
        > END
    ```
+
+## 2027-01-08, at 0b23663 (second look)
+
+**No bug found.** This looked where the review above didn't.
+
+### What was tried
+
+- The place and reason of faults in the structure. 60,000 random charts, with options drawn to ragged
+  depths, were compared with a new model that reduces the graph. No sound structure was refused as
+  unsound, and the 18,448 refusals of a bad join or a loose end each named a fault that the chart has.
+  The 20,542 accepted outlines were read back, and each step led on to just what the lines draw.
+- Those accepted charts with one slip each: a bar of the wrong kind, or an alarm with no `> END`. All were
+  refused. Every mismatch that was reported named the changed bar, and item 1 has the alarms.
+- 12,465 sound charts with a character added or dropped, a row doubled, the end cut off, or the wrong
+  choice of `--wide`. None crashed. See item 5.
+- The command itself: wrong arguments, a folder, a looping link, Shift_JIS and control characters in a
+  file's name, a slow pipe, non-blocking and closed streams, a terminal, and a full standard error.
+- 44 pairs of labels, with half-width kana, robot instructions, units and odd separators.
+- 20,000 alarms in one loop, 10,000 retries in a parallel branch, 100,000 parallel groups in a row and a
+  line 2,000,000 rows long. Each took under 0.3 s.
+
+### For the owner to decide
+
+These are besides the five above. They all follow README.md or NOTES.md.
+
+1. **A forgotten `> END` may be blamed on the real last step.** Take the last two rows off
+   examples/retry.txt, and it's refused at `4 Home`, which "ends without rejoining the others". The
+   message mentions neither `6 Alarm` nor `> END`. In the random charts, 30% of such refusals pointed
+   somewhere other than the alarm. Should the refusal name both ends?
+2. **More likely spellings hide a collision,** with no warning: `[グリッパ]` beside `[グリッパー]`,
+   `[治具Ⅱ]` or `[治具1～3]` beside `[治具2]`, and `[治具·台]` or `[治具•台]` beside `[治具]`, where the
+   dot only looks like `・`. A list of each chart's resources in the report would show all of these.
+3. **Ordinary text in brackets competes,** so a good chart gets exit code 1. That happens to units, as in
+   `送り 10[mm]` beside `下降 5[mm]`, to two steps that say `[なし]` or `[-]` for "nothing", and to
+   `DO[1:Clamp]` beside `RO[1:Clamp]`. README.md warns only of quoted words.
+4. **A cycle that ends in a jump back to its start gets a very deep outline.** If the last step is a
+   shutdown near the top, both options of every alarm check below it leave. So each check nests all the
+   rest, in place of `continue`, and 30 checks indent the outline by 124 columns.
+5. **A damaged chart can be read as another sound one,** with no warning. A file that's cut off just
+   after a step can be a shorter cycle, since nothing marks a chart's end. More rarely, a stray space
+   changes the structure, as by cutting a bar in two (3 of 12,706), or `--wide` does, on a chart that
+   was drawn with narrow box characters (4 of 12,465).
