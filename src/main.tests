@@ -122,6 +122,17 @@ test "zeros at the front of a number don't make a different resource" with scena
   })
 }
 
+test "a dash after a katakana letter doesn't make a different resource" with scenarios {
+  with_tool(() => {
+    expect_competition(
+      "把持 [グリッパー・センサユニット・ハンド-01・JIG-1]",
+      "清掃 [ｸﾞﾘｯﾊﾟ・センサーユニット・ハンド1・JIG1]",
+      ["グリッパー", "センサユニット", "ハンド-01"],
+    )
+    expect_competition("[ビル, コンベヤ]", "[ビール, コンベア]", ["ビル"])
+  })
+}
+
 test "names that differ in a digit or a punctuation mark don't compete" with scenarios {
   with_tool(() => {
     expect_competition("Fit [jig 1.1, arm 10, a_b]", "Wipe [jig 11, arm 1, ab]", [])
