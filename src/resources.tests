@@ -60,11 +60,26 @@ fn typed(keys: [Key]) -> Text {
     .join("")
 }
 
-test "names are one resource exactly when they have the same letters" (one: Keys, other: Keys) {
-  plain = typed(one.map(key => Key { letter: key.letter, spelling: 0, filler: :nothing }))
+// Returns the letters, without the hyphens that come straight after katakana.
+fn letters_that_count(keys: [Key]) -> List<Letter> {
+  var letters = List<Letter>()
+  for key in keys {
+    if key.letter is :hyphen and letters.last() is some(:ku | :gu | :ha | :pa) { continue }
+    letters.push(key.letter)
+  }
+
+  letters
+}
+
+test "names are one resource exactly when the letters that count are the same" (
+  one: Keys,
+  other: Keys,
+) {
+  plain =
+    typed(letters_that_count(one).map(letter => Key { letter, spelling: 0, filler: :nothing }))
   expect names_in("[{plain},{typed(one)}]") == [plain]
 
-  are_same = one.map(key => key.letter) == other.map(key => key.letter)
+  are_same = letters_that_count(one) == letters_that_count(other)
   expect names_in("[{typed(one)},{typed(other)}]").size == if are_same { 1 } else { 2 }
 }
 
@@ -207,6 +222,15 @@ test "numbers in names match by their value, and fractions by their digits" {
   expect_matched_by(texts_from("01.a- ", 6).filter(name => not name.is_blank()), by_value)
 }
 
+test "dashes after katakana don't count, and the zeros after them still lead a number" {
+  set_time_limit(120s)
+  expect_matched_by(texts_from("ドaー01 ", 6).filter(name => not name.is_blank()), name => {
+    var written = by_value(name)
+    while written.contains("ドー") { written = written.replace("ドー", "ド") }
+    written
+  })
+}
+
 test "zeros and decimal points are the same however they're typed" {
   zero = each("0", "０", "⓪", "0\u{3000}", "0\u{200b}")
   point = each(".", "．", " . ")
@@ -232,6 +256,21 @@ test "no visible character can be left out of a name" {
   (before, after) = each(("1", "1"), ("", "x"), ("x", ""))
   without = key_of("{before}{after}")
   expect visible_characters().filter(c => key_of("{before}{c}{after}") == without) == []
+}
+
+test "of all characters, only katakana letters make a dash after them not count" {
+  set_time_limit(120s)
+  for c in visible_characters() {
+    // This takes in half-width letters, and signs such as ㌢ that stand for whole words.
+    ends_in_katakana = unicode.nfkc("{c}").chars.last() is some('ァ'..='ヺ')
+    expect (key_of("x{c}-x") == key_of("x{c}x")) == ends_in_katakana
+  }
+}
+
+test "a voicing mark goes with its katakana letter, on either side of a dash" {
+  mark = each("\u{309a}", "゜", "ﾟ")
+  expect names_in("[パ, ハ{mark}ー, ハー{mark}, ハー{mark}ー, ハ]") == ["パ", "ハ"]
+  expect names_in("[カ{mark}, カ{mark}ー, は{mark}, は{mark}ー]").size == 3
 }
 
 const other_dashes_and_tildes = "‐‒–—―−ー─〜"
