@@ -66,6 +66,8 @@ SPEC.md gives no notation, so the one in README.md is ours. These are open, abou
   doesn't break the run of letters, and a letter with an accent does.
 - `。` isn't a decimal point, so `[1。05]` is `[1。5]`, and isn't `[1.05]`. Kanji such as `〇` and `一` aren't
   digits.
+- A katakana letter is still one with a voicing mark on it, so `ア゛ー` is `ア゛`. An invisible character
+  doesn't part a dash from its letter.
 - A joint that no line touches, such as a spare `+` or `┬`, is only part of its bar, and starts no branch.
 - A box corner ends a bar, so one in the middle of a bar is refused.
 - A character draws the same with an accent or a voicing mark on it, and a space with one is blank.

@@ -177,9 +177,12 @@ Besides those zeros, just these are set aside when names are compared:
   `治具１` and `治具①`, and an accent or a voicing mark can be typed with its letter or after it.
 - The kind of dash or tilde, so `JIG-1` is `ＪＩＧー１`, and `1~3` is `1〜3`. The dashes are `-`, `‐`, `‒`,
   `–`, `—`, `―`, `−`, `ー` and `─`.
+- Dashes straight after a katakana letter (`ァ` to `ヺ`, in either width), once spaces are set aside. So
+  `グリッパー` is `グリッパ`, `センサーユニット` is `センサユニット`, and `ハンド-01` is `ハンド1`. That also
+  makes **`ビル` the same as `ビール`.** Other dashes count, so `JIG-1` isn't `JIG1`.
 
 **Names that differ in anything else are different resources.** `jig 1.1` isn't `jig 11`, `a_b` isn't
-`ab`, and `ハンド` isn't `はんど`.
+`ab`, `ハンド` isn't `はんど`, and `コンベヤ` isn't `コンベア`.
 
 ## Carrying claims on with a ditto
 

@@ -232,16 +232,24 @@ fn Resources.id_of(edit self, name: Name, place: Place) -> ResourceId {
 }
 
 // Names are the same if they differ only in case, forms such as character width, spaces, invisible
-// characters, the kind of dash or tilde, or zeros at the front of a number.
+// characters, the kind of dash or tilde, dashes after katakana, or zeros at the front of a number.
 fn key_of(name: Str) -> Text {
-  var letters = ""
+  var letters = "", follows_katakana = false
   for c in unicode.nfkc(name).chars {
-    if not c.is_space() and not unicode.is_default_ignorable(c) { letters.push_char(plain_form(c)) }
+    if c.is_space() or unicode.is_default_ignorable(c) { continue }
+
+    plain = plain_form(c)
+    if plain == '-' and follows_katakana { continue }
+    if not is_voicing_mark(c) { follows_katakana = c is 'ァ'..='ヺ' }
+    letters.push_char(plain)
   }
 
   // This comes last, so that a voicing mark joins its kana once what was between them is gone.
   unicode.name_key(without_leading_zeros(letters))
 }
+
+// NFKC gives one of these for any mark that it couldn't join to its kana.
+fn is_voicing_mark(c: Char) -> Bool { c is '\u{3099}' | '\u{309a}' }
 
 fn without_leading_zeros(name: Str) -> Text {
   var kept = ""

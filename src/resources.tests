@@ -261,8 +261,8 @@ test "no visible character can be left out of a name" {
 test "of all characters, only katakana letters make a dash after them not count" {
   set_time_limit(120s)
   for c in visible_characters() {
-    // This takes in half-width letters, and signs such as ㌢ that stand for whole words.
-    ends_in_katakana = unicode.nfkc("{c}").chars.last() is some('ァ'..='ヺ')
+    // This takes in half-width letters, and signs such as ㌢ and ㌍ that stand for whole words.
+    ends_in_katakana = unicode.nfkc("{c}").trim_suffix("ー").chars.last() is some('ァ'..='ヺ')
     expect (key_of("x{c}-x") == key_of("x{c}x")) == ends_in_katakana
   }
 }
