@@ -701,3 +701,63 @@ test "a ditto is refused after a step that claims nothing" with scenarios {
     )
   )
 }
+
+test "curly quotes and a double prime are dittos, but not in a longer name" with scenarios {
+  chart = """
+    1 Clamp [jig]
+    |
+    +======================+
+    |                      |
+    2 Blow [jig]           4 Look [”]
+    |                      |
+    3 Fit [pin 1/4"]       5 Probe [“, pin 1/4”]
+    |                      |
+    |                      6 Mark [\u{2033}]
+    |                      |
+    +======================+
+    |
+    7 Done
+
+    """
+  expected = """
+    1 Clamp [jig]
+    parallel (lines 3-11)
+      branch 1
+        2 Blow [jig]
+        3 Fit [pin 1/4"]
+      branch 2
+        4 Look [”]
+        5 Probe [“, pin 1/4”]
+        6 Mark [\u{2033}]
+    7 Done
+
+    Competing steps:
+      jig: step 2 (line 5) and step 4 (line 5)
+      jig: step 2 (line 5) and step 5 (line 7)
+      jig: step 2 (line 5) and step 6 (line 9)
+
+    """
+  with_tool(() => {
+    expect run_command("", input: chart) == CommandResult { exit_code: 1, stdout: expected }
+  })
+}
+
+test "a longer name that holds a ditto is refused where it ends" with scenarios {
+  chart = """
+    1 Clamp [jig]
+    |
+    +==============+
+    |              |
+    2 Blow [jig]   3 Look [\u{3003} camera]
+    |              |
+    +==============+
+    |
+    4 Done
+
+    """
+  reason = "the name before this holds a ditto; set the ditto apart with a comma"
+  with_tool(() => {
+    expect_refusal(chart, "-:5:33: {reason}")
+    expect_refusal("1 把持 [治具]\n|\n2 確認 [同上。・カメラ]\n", "-:3:15: {reason}")
+  })
+}
