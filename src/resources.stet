@@ -13,8 +13,10 @@ pub type Resources { pub readonly names: List<Text>, by_key: Map<Text, ResourceI
       and every other_key, other_id in @by_key { (id == other_id) == (key == other_key) }
   }
 
-  // A ditto is never a resource.
-  claim every key, _ in @by_key { not is_ditto(key) }
+  // A ditto is never a resource, and nor is a name with the ditto mark or 同上 in it.
+  claim every key, _ in @by_key {
+    not is_ditto(key) and not key.contains("\u{3003}") and not key.contains("同上")
+  }
 
 pub fn Resources.new() -> Resources { Resources { names: [], by_key: Map() } }
 

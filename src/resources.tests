@@ -295,7 +295,19 @@ fn has_ditto(label: Str) -> Bool {
 test "a ditto is matched like any name, and isn't a resource" {
   open = each(opening_brackets.char_list())
   close = each(closing_brackets.char_list())
-  mark = each("\u{3003}", "同上", `"`, "\u{ff02}", " 同\u{3000}上 ", "同㊤", "\u{200b}\u{3003}")
+  mark = each(
+    "\u{3003}",
+    "同上",
+    `"`,
+    "\u{ff02}",
+    " 同\u{3000}上 ",
+    "同㊤",
+    "\u{200b}\u{3003}",
+    "”",
+    "“",
+    "\u{2033}",
+    "′′",
+  )
   alone = "DO{open}{mark}{close}"
   expect has_ditto(alone) and names_in(alone).is_empty()
 
@@ -304,23 +316,46 @@ test "a ditto is matched like any name, and isn't a resource" {
 }
 
 test "a ditto is a whole name, in brackets that claim" {
-  name = each(
-    `pin 1/4"`,
-    `"a"`,
-    `""`,
-    "\u{3003}\u{3003}",
-    "\u{3003}1",
-    "同上治具",
-    "同",
-    "''",
-    "\u{201d}",
-    "々",
-  )
+  name = each(`pin 1/4"`, `"a"`, `""`, "pin 1/4”", "“a”", "\u{2033}\u{2033}", "′", "同", "''", "々")
   label = "\u{3003} 同上 \" (\u{3003}) 『同上』, [{name}] \u{3003}"
   expect not has_ditto(label) and names_in(label) == [name]
 }
 
-test "of all characters, only three are a ditto by themselves" {
+test "of all characters, only six are a ditto by themselves" {
   set_time_limit(120s)
-  expect visible_characters().filter(c => is_ditto(key_of("{c}"))) == ['"', '\u{3003}', '\u{ff02}']
+  expect visible_characters().filter(c => is_ditto(key_of("{c}")))
+    == ['"', '“', '”', '\u{2033}', '\u{3003}', '\u{ff02}']
+}
+
+// The refusal points just past `start`, at what ends its last name.
+fn is_refused_for_a_ditto(start: Str, rest: Str) -> Bool {
+  refusal_of("{start}{rest}") is some(reason)
+    and reason.place.column == 1 + unicode.display_width(start)
+    and reason.problem.message().ends_with("set the ditto apart with a comma")
+}
+
+test "every short name is a ditto, is refused for holding one, or is a resource" {
+  set_time_limit(120s)
+  for name in texts_from("\u{3003}同上㊤\"”\u{2033}。 \u{200b}", 4) {
+    letters = name.replace(" ", "").replace("\u{200b}", "").replace("㊤", "上")
+    label = "[{name}]"
+    if letters is "\u{3003}" | "同上" | "\"" | "”" | "\u{2033}" {
+      expect has_ditto(label) and names_in(label).is_empty()
+    } else if letters.contains("\u{3003}") or letters.contains("同上") {
+      expect is_refused_for_a_ditto("[{name}", "]")
+    } else if letters != "" {
+      expect not has_ditto(label) and names_in(label) == [name.trim()]
+    }
+  }
+}
+
+test "a name that holds a ditto is refused when it ends, just as a blank one is" {
+  ending = each((closing_brackets + separators).char_list())
+  expect is_refused_for_a_ditto("[a, \u{3003} b", "{ending},] [")
+  expect refusal_of("[,\u{3003} b{ending}") == refused(1, 2, :missing_resource_name)
+  expect refusal_of("[\u{3003} b[{ending}") == refused(1, 1, :unpaired_bracket)
+}
+
+test "in a longer name, each kind of quote is a different character" {
+  expect names_in("[1/4\", 1/4”, 1/4“, 1/4\u{2033}]").size == 4
 }
