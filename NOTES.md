@@ -2,14 +2,7 @@
 
 ## Open questions
 
-SPEC.md gives no notation, so the one in README.md is ours. These are open, about dittos:
-
-- What does a ditto repeat on a step that a jump goes to? The ticket doesn't mention jumps. In a retry,
-  either of two steps may have run just before it, so we refuse it as having no one step to repeat,
-  even if both claim the same. It's accepted only if its line and every jump to it come from one step,
-  with no lines rejoining on the way.
-- Should curly quotes be dittos? A Japanese keyboard often gives `”` for the `"` key. By the rules for
-  matching names they differ, so `[”]` is an ordinary name, and can hide a collision.
+None. SPEC.md gives no notation, so the one in README.md is ours.
 
 ## Rules that must always hold
 
@@ -27,6 +20,10 @@ SPEC.md gives no notation, so the one in README.md is ours. These are open, abou
 8. Whatever has been chosen so far, an accepted chart can still finish, with no branch left running
    and no double bar left waiting.
 9. An accepted chart has the same competing steps as it would with its dittos written out as names.
+10. A ditto on a step that a jump reaches from another step is refused, even if both claim the same.
+    It's accepted only if its line and every jump to it come from one step, with no lines rejoining on
+    the way.
+11. No resource's name holds `〃` or `同上`.
 
 ## Other rules that a user would notice
 
@@ -36,6 +33,9 @@ SPEC.md gives no notation, so the one in README.md is ours. These are open, abou
 - A ditto after lines have rejoined is refused even if those branches were all empty, or if the bar
   splits again. Names beside a ditto don't save it from either of its refusals.
 - Several dittos in one label count as one.
+- `[′′]`, with two primes, matches `[″]`, so it's a ditto. `[””]` is an ordinary name.
+- A name is refused for holding `同上` even by chance, as in `[共同上型]`. Among other faults, that ranks as a
+  blank name does.
 - It's a jump's arrow that no bar may touch. A bar may pass right above or below the number or the
   `END`, as it may a label.
 - A chart that can stop, but has no last step, is refused at its last jump.

@@ -215,10 +215,13 @@ Competing steps:
   camera: step 4 (line 9) and step 6 (line 7)
 ```
 
-A ditto is a whole name in claiming brackets that matches `〃`, `同上` or `"`, by the rules above. So `【＂】`
-is one, but `[pin 1/4"]` is an ordinary name, and **so is a curly quote, `[”]`.** A ditto is never a
+A ditto is a whole name in claiming brackets that matches `〃`, `同上`, `"`, `”`, `“` or `″`, by the rules
+above. So `【＂】` is one, but `[pin 1/4"]` and `[pin 1/4”]` are two ordinary names. A ditto is never a
 resource itself, and other names may stand beside it. A split or a sideways bar makes no difference, so
 the first step of an option or of a parallel branch can repeat the step above the split.
+
+A longer name that holds `〃` or `同上`, such as `[〃 camera]` or `[同上。]`, is refused at the bracket or
+separator that ends it. Set the ditto apart with a comma, as in `[〃, camera]`.
 
 A chart with no other fault is refused at the number of the first step whose ditto:
 - **Has no one step to repeat.** That's on the first step, where lines have rejoined with no step since,
@@ -254,8 +257,9 @@ printed correctly.
 - A bar has blank space at both ends, and no other bar, step's number or jump's arrow right above or
   below it. A jump has one line above it, and none below.
 - Each name in a label's brackets is read as a resource or a ditto, and nothing else is. A ditto never
-  becomes a resource. Two names are the same resource exactly when they match. Copying out each name's
-  text, and deciding which names match or are dittos, are only tested.
+  becomes a resource, and nor does a name that holds `〃` or `同上`. Two names are the same resource
+  exactly when they match. Copying out each name's text, putting it in the form that's compared, and
+  deciding which names are dittos, are only tested.
 
 A refusal gives the place of a character, a line, a step, a jump or a bar that has the problem that it
 names. If it also names a split, a branch of that split leads there. The exceptions are listed below.
@@ -285,7 +289,7 @@ claims about a label's names are in src/resources.stet, with their terms.
 - Which fault is reported when there are several, and the column of a tab, a control character or a byte
   that isn't UTF-8.
 - That these refusals are deserved:
-  - A name is missing, or the chart has no last step.
+  - The chart has no last step.
   - A jump crosses parallel branches, stops inside one or has no way out.
   - A step ends its branch without rejoining. It's only proved that a branch ends there while another
     line goes on, as may happen at a sound chart's last step.

@@ -36,6 +36,7 @@ pub type Problem =
   | parallel_closed_by_single_bar(split: Place)
   | unpaired_bracket
   | missing_resource_name
+  | ditto_in_name
   | bar_touches_jump
   | loose_jump
   | no_last_step
@@ -79,6 +80,7 @@ pub fn Problem.message(self) -> Text {
       "this single bar doesn't wait for all the parallel branches that start at {split}"
     :unpaired_bracket => "this bracket has no partner in its label"
     :missing_resource_name => "a gripper's or fixture's name is missing before this"
+    :ditto_in_name => "the name before this holds a ditto; set the ditto apart with a comma"
     :bar_touches_jump => "a bar can't touch a jump; join them with a vertical line, or leave a gap"
     :loose_jump => "a jump needs one vertical line above its arrow, and none below it"
     :no_such_step => "no step has the number that this jump goes to"

@@ -1,7 +1,7 @@
 // Reads the grippers and fixtures that a step's label claims in brackets.
 import unicode
 import ./grid { Cell }
-import ./refusal { Place, Refusal }
+import ./refusal { Place, Problem, Refusal }
 
 pub type ResourceId = index of Resources.names
 
@@ -172,11 +172,19 @@ spec fn is_ditto_at(label: [Cell], end: Int) -> Bool {
   ends_name(label, end) and is_ditto(name_at(label, start_of_name(label, end), end).key)
 }
 
-// The refusal points at this cell, which has the problem. That a name is blank is only tested.
+// The refusal points at this cell, which has the problem.
 pub spec fn is_slip_at(label: [Cell], at: Int, reason: Refusal) -> Bool {
   label.get(at) is some(cell) and cell.place == reason.place and match reason.problem {
     :unpaired_bracket => is_unpaired(label, at)
-    :missing_resource_name => ends_name(label, at)
+    else => ends_name(label, at)
+      and is_bad_name(name_at(label, start_of_name(label, at), at).key, reason.problem)
+  }
+}
+
+spec fn is_bad_name(key: Str, problem: Problem) -> Bool {
+  match problem {
+    :missing_resource_name => key.is_empty()
+    :ditto_in_name => not is_ditto(key) and (key.contains("\u{3003}") or key.contains("同上"))
     else => false
   }
 }
@@ -199,8 +207,11 @@ fn name_at(label: [Cell], start: Int, end: Int) -> Name {
   Name { spelling: inside, key }
 }
 
-// U+3003 is the ditto mark.
-fn is_ditto(key: Str) -> Bool { key is "\u{3003}" | "同上" | "\"" }
+// U+3003 is the ditto mark. The key of a double prime, U+2033, is two primes.
+fn is_ditto(key: Str) -> Bool { key is "\u{3003}" | "同上" | "\"" | "”" | "“" | "′′" }
+
+// Quotes don't count here, since in a longer name they may mean inches.
+fn holds_ditto(key: Str) -> Bool { key.contains("\u{3003}") or key.contains("同上") }
 
 fn is_number(key: Str) -> Bool { not key.is_empty() and key.chars.all(c => c.is_digit()) }
 
@@ -221,10 +232,11 @@ fn start_of_letters(cells: [Cell]) -> Int? {
 fn Resources.id_of(edit self, name: Name, place: Place) -> ResourceId {
   proved require not is_ditto(name.key)
   claim if fails reason {
-    reason.place == place and reason.problem is :missing_resource_name
+    reason.place == place and is_bad_name(name.key, reason.problem)
   }
 
   if name.key.is_empty() { fail Refusal { place, problem: :missing_resource_name } }
+  if holds_ditto(name.key) { fail Refusal { place, problem: :ditto_in_name } }
   if @by_key.get(name.key) is some(known) { return known }
 
   @names.push(name.spelling)

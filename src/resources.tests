@@ -117,8 +117,12 @@ test "each character opens a claim, closes one or is plain text" {
 test "in brackets, each character separates two names or is part of one" {
   set_time_limit(120s)
   for c in printable_characters().filter(c => not is_bracket(c)) {
-    expected: List<Text> = if separators.chars.has(c) { ["a", "b"] } else { ["a{c}b"] }
-    expect names_in("[a{c}b]") == expected
+    if c == '\u{3003}' {
+      expect refusal_of("[a{c}b]") == refused(1, 6, :ditto_in_name)
+    } else {
+      expected: List<Text> = if separators.chars.has(c) { ["a", "b"] } else { ["a{c}b"] }
+      expect names_in("[a{c}b]") == expected
+    }
   }
 }
 
