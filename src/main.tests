@@ -106,6 +106,17 @@ test "a number in brackets goes with the letters before it" with scenarios {
   })
 }
 
+test "a signal's comment isn't part of its name, and claims nothing" with scenarios {
+  with_tool(() => {
+    expect_competition(
+      "DO[1:Clamp] RO[2:Open, \u{3003}] GO[3:] AO [4:Air]",
+      "DO[01] DI[1:Clamp] [ro 2, open] go［３：段］ AO[4]",
+      ["DO[1:Clamp]", "RO[2:Open, \u{3003}]", "GO[3:]"],
+    )
+    expect_competition("DO[1:Clamp]", "DI[1:Clamp]", [])
+  })
+}
+
 test "a middle dot separates names, and a slash doesn't" with scenarios {
   with_tool(() => {
     expect_competition("検査[治具1・カメラ] [a/b]", "清掃[治具1･台] [a]", ["治具1"])
