@@ -16,6 +16,7 @@ None. SPEC.md gives no notation, so the one in README.md is ours.
    offending location.
 6. Every name in a label's claiming brackets is claimed by that step, and nothing else is, except that
    a ditto stands for all that the step which ran just before it claimed. It's never a resource itself.
+   A signal's comment claims nothing.
 7. Names that differ in anything but what README.md sets aside are different resources.
 8. Whatever has been chosen so far, an accepted chart can still finish, with no branch left running
    and no double bar left waiting.
@@ -23,7 +24,7 @@ None. SPEC.md gives no notation, so the one in README.md is ours.
 10. A ditto on a step that a jump reaches from another step is refused, even if both claim the same.
     It's accepted only if its line and every jump to it come from one step, with no lines rejoining on
     the way.
-11. No resource's name holds `〃` or `同上`.
+11. No resource's name holds `〃` or `同上`, apart from a signal's comment.
 
 ## Other rules that a user would notice
 
@@ -64,6 +65,8 @@ None. SPEC.md gives no notation, so the one in README.md is ours.
   its first spelling in the chart.
 - In `DO[1]`, whatever matches a digit counts as one, so `DO[①]` is the same. An invisible character
   doesn't break the run of letters, and a letter with an accent does.
+- Two spaces in a row or a `|` end a label even in a signal's comment, which leaves its bracket with no
+  partner.
 - `。` isn't a decimal point, so `[1。05]` is `[1。5]`, and isn't `[1.05]`. Kanji such as `〇` and `一` aren't
   digits.
 - A katakana letter is still one with a voicing mark on it, so `ア゛ー` is `ア゛`. An invisible character

@@ -166,12 +166,17 @@ A step claims each name in its label's brackets, for as long as that step runs.
   `P[1]`. If that's its first spelling, the report shows it as typed, from the first letter to the
   closing bracket. Nothing else outside the brackets counts: `Clamp [1]`, `治具[1]` and `DO2[1]` all
   claim "1", `DO[1,2]` claims "1" and "2", and `Load[hand]` claims "hand".
+- **A signal may have a comment,** as the controller lists it. Wherever a number would take in the letters
+  before it, it may be followed by `:` or `：` and a comment, which runs to the closing bracket. So
+  `DO[1:Clamp]` is `DO[1]`, and isn't `DI[1:Clamp]`. The comment claims nothing, and may be blank or hold
+  separators or ditto marks, but no brackets that claim. A first spelling is shown with its comment. Any
+  other colon is part of a name, as in `DO [1:Clamp]` or `[a:b]`.
 - **Zeros at the front of a number don't matter,** once spaces are set aside. So `No.01` is `No.1`,
   and `jig 00` is `jig 0`, which isn't `jig`, but `jig 1 01` is `jig 101`. Digits after a decimal
   point, which is a `.` or `．` that follows a digit, keep their zeros: `pin 1.05` isn't `pin 1.5`, and
   nor is `pin 1.50`.
 
-Besides those zeros, just these are set aside when names are compared:
+Besides those comments and zeros, just these are set aside when names are compared:
 - Case, spaces and invisible characters, so `Gripper A` is `grippera`.
 - Character width, and the other forms that Unicode's NFKC takes for the same text. So `治具1` is
   `治具１` and `治具①`, and an accent or a voicing mark can be typed with its letter or after it.

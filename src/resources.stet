@@ -57,6 +57,7 @@ pub fn Resources.claimed_in(edit self, label: [Cell]) -> Claimed {
   claim every key, id in old @by_key { @by_key.get(key) == id }
 
   var claimed = Set<ResourceId>(), has_ditto = false, open_bracket: Place? = none, name_start = 0
+  var has_comment = false
   spec var opened = 0
   for at, cell in label {
     invariant (open_bracket is not none) == in_brackets(label, at)
@@ -71,6 +72,7 @@ pub fn Resources.claimed_in(edit self, label: [Cell]) -> Claimed {
       not is_unpaired(label, done) or (open_bracket is not none and done == opened)
     }
 
+    invariant if open_bracket is not none { has_comment == in_commented_signal(label, at) }
     invariant if open_bracket is not none { name_start == start_of_name(label, at) }
     invariant every end in 0..at {
       if ends_name(label, end) and not is_ditto_at(label, end) {
@@ -94,7 +96,9 @@ pub fn Resources.claimed_in(edit self, label: [Cell]) -> Claimed {
         open_bracket = place
         spec opened = at
         name_start = at + 1
+        has_comment = start_of_comment(label, at) is not none
       }
+      some(:comma) if has_comment => {}
       some(ending) if open_bracket is not none => {
         name = name_at(label, name_start, at)
         if is_ditto(name.key) { has_ditto = true } else { claimed.add(@id_of(name, place)) }
@@ -129,6 +133,16 @@ spec fn in_brackets(label: [Cell], at: Int) -> Bool {
   }
 }
 
+// The nearest bracket before `at` opens a signal that has a comment.
+spec fn in_commented_signal(label: [Cell], at: Int) -> Bool {
+  cell = label.get(at - 1) else return false
+  match punctuation_of(cell.symbol) {
+    some(:open) => start_of_comment(label, at - 1) is not none
+    some(:close) => false
+    some(:comma) | none => in_commented_signal(label, at - 1)
+  }
+}
+
 // The first bracket from `at` on is a closing one.
 spec fn is_closed(label: [Cell], at: Int) -> Bool {
   decreases label.size - at
@@ -149,18 +163,27 @@ spec fn is_unpaired(label: [Cell], at: Int) -> Bool {
   }
 }
 
+// There's a bracket here, or a comma that isn't in a comment.
+spec fn is_boundary(label: [Cell], at: Int) -> Bool {
+  label.get(at) is some(cell) and match punctuation_of(cell.symbol) {
+    some(:open | :close) => true
+    some(:comma) => not in_commented_signal(label, at)
+    none => false
+  }
+}
+
 spec fn ends_name(label: [Cell], at: Int) -> Bool {
   label.get(at) is some(cell)
     and in_brackets(label, at)
-    and punctuation_of(cell.symbol) is some(:comma | :close)
+    and is_boundary(label, at)
+    and punctuation_of(cell.symbol) is not some(:open)
 }
 
-// A name begins after the nearest bracket or comma before its end.
+// A name begins after the nearest boundary before its end.
 spec fn start_of_name(label: [Cell], end: Int) -> Int {
   claim min(end, 0) <= result <= end
 
-  cell = label.get(end - 1) else return end
-  if punctuation_of(cell.symbol) is none { start_of_name(label, end - 1) } else { end }
+  if end <= 0 or is_boundary(label, end - 1) { end } else { start_of_name(label, end - 1) }
 }
 
 // A name ends at `end`, and it's this resource's.
@@ -193,9 +216,10 @@ spec fn is_bad_name(key: Str, problem: Problem) -> Bool {
 data Name { spelling: Text, key: Text }
 
 // Reads the name in `label[start..end]`, which has a bracket or a comma on each side. A number
-// that's alone in its brackets takes in the letters before them, so DO[1] is [DO 1].
+// that's alone in its brackets takes in the letters before them, so DO[1] is [DO 1]. A comment
+// after it is only part of the spelling.
 fn name_at(label: [Cell], start: Int, end: Int) -> Name {
-  inside = grid.text_of(label[start..end])
+  inside = grid.text_of(label[start..start_of_comment(label, start - 1) else end])
   key = key_of(inside)
   is_alone = punctuation_of(label[start - 1].symbol) is some(:open)
     and punctuation_of(label[end].symbol) is some(:close)
@@ -205,6 +229,19 @@ fn name_at(label: [Cell], start: Int, end: Int) -> Name {
   }
 
   Name { spelling: inside, key }
+}
+
+// Returns where the colon is, if there's a bracket at `open` that has letters before it, and a
+// number and a colon after it, as in DO[1:Clamp].
+fn start_of_comment(label: [Cell], open: Int) -> Int? {
+  if punctuation_of(label[open].symbol) is not some(:open) { return none }
+
+  rest = label[open + 1..]
+  size = try rest.find_where(cell => cell.symbol == ':' or punctuation_of(cell.symbol) is not none)
+  is_comment = rest[size].symbol == ':'
+    and start_of_letters(label[..open]) is not none
+    and is_number(key_of(grid.text_of(rest[..size])))
+  if is_comment { open + 1 + size } else { none }
 }
 
 // U+3003 is the ditto mark. The key of a double prime, U+2033, is two primes.
