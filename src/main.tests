@@ -427,6 +427,26 @@ fn expect_refusal(chart: Str, first_line: Str) {
   expect run.stderr.lines()[0] == first_line
 }
 
+test "an alarm with no stop is named, when the last step is refused for it" with scenarios {
+  chart = """
+    1 Pick [hand]
+    |
+    2 Check the grip
+    |
+    +---------------+
+    |               |
+    3 Place [hand]  5 Open [hand]
+    |               |
+    4 Home          +-------+
+                    |       |
+                    > 1     6 Alarm
+
+    """
+  reason = "this branch of the bar at line 5, column 1 ends without rejoining the others"
+  advice = "the step at line 11, column 25 has no line below it either, and an alarm needs > END"
+  with_tool(() => expect_refusal(chart, "-:9:1: {reason}; {advice}"))
+}
+
 test "a jump out of a parallel branch is refused" with scenarios {
   chart = """
     1 Start
