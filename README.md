@@ -150,6 +150,10 @@ at its arrow if:
 3. It stops the cycle inside a parallel branch.
 4. After it, no choices could ever lead to the last step or to a stop. A loop with a way out is sound.
 
+An alarm needs its `> END`. Without it, the alarm and the last step both have no line below them, and
+either may be the one that "ends without rejoining the others". So the reason names the other too, or the
+first in reading order if there are several. A branch of a double bar gets no such advice.
+
 ## Naming grippers and fixtures
 
 A step claims each name in its label's brackets, for as long as that step runs.

@@ -7,12 +7,15 @@ import ./jumping_charts
 import ./sketch { Pen, Sketch }
 import ./whole_charts { place_of }
 
-// Returns a chart of any shape, in which some stops are left off and some bars are double.
+// Returns a chart of any shape, whose lines end at steps or stops, and with some double bars.
 fn slipshod_chart(seed: u64) -> Sketch {
   var rng = random.new(seed)
   var drawn = jumping_charts.any_shape(edit rng)
   for edit node in drawn.nodes {
-    if node.part is :jump(_) and rng.below(3) == 0 { node.part = :step([]) }
+    if node.outputs.is_empty() {
+      node.part = if rng.below(2) == 0 { :step([]) } else { :jump(none) }
+    }
+
     if node.part is :bar(_) and rng.below(5) == 0 { node.part = :bar(true) }
   }
 

@@ -6,7 +6,7 @@ part rules/nesting, proofs/nesting
 import ./block { Bars, Block, Fork, times_in }
 import ./drawing { Drawing, Kind, StepId }
 import ./jumps { LostBranch }
-import ./refusal { Place, Problem, Refusal }
+import ./refusal { Advice, Place, Problem, Refusal }
 import ./route {
   Route, bottom, can_run_between, is_drawn, is_structure_of, is_whole_chart, kind_at, reads_as,
   reads_as_branches, step_at, times_along, times_through, top,
@@ -148,11 +148,30 @@ fn Sweep.pass_step(edit self, chart: Drawing, nodes: [Node], at: Size) {
     proof if @on_wire.is_empty() { none_is_open(self, branch, Int(split)) }
     prove runs_from(nodes, arrived.route, @splits[split].bar.place, at)
     prove any wire, _ in @on_wire { 0 <= top_of(nodes, wire) < at < bottom_of(nodes, wire) }
-    fail Refusal { place, problem: :never_rejoins(@splits[split].bar.place) }
+    bar = @splits[split].bar
+    advice = advice_for_end(chart, nodes, id, bar.kind)
+    fail Refusal { place, problem: :never_rejoins(bar.place, advice) }
   } else {
     prove @trunk is none
     @trunk = branch
   }
+}
+
+// An option that ends at a step may hold the real last step, if an alarm elsewhere has no stop.
+fn advice_for_end(chart: Drawing, nodes: [Node], end: StepId, split: Kind) -> Advice? {
+  proved require has_each_step(nodes, chart)
+  claim is_advice_for_end(chart, nodes, end, split, result)
+
+  if split is :parallel { return none }
+
+  other_ends = nodes.filter_map(node => match node {
+    :step(id, _, none) if id != end and not chart.steps[id].is_jump() => chart.steps[id].place
+    else => none
+  })
+
+  // The nodes aren't always in reading order.
+  first = try other_ends.min_by(place => (place.line, place.column))
+  :stop_the_alarm(first)
 }
 
 fn Branch.into_block(take self) -> Block { :sequence(take @blocks) }

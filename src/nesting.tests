@@ -191,7 +191,8 @@ test "a chart has one start and one end" {
   expect refusal_of(each("", "# only a comment")) == refused(1, 1, :no_steps)
   expect refusal_of("1\n|\n2\n\n3") == refused(5, 1, :second_start(at(1, 1)))
   expect refusal_of("1  2\n|  |\n====\n|\n3") == refused(1, 4, :second_start(at(1, 1)))
-  expect refusal_of("1\n|\n----\n|  |\n2  3\n|\n4") == refused(5, 4, :never_rejoins(at(3, 1)))
+  expect refusal_of("1\n|\n----\n|  |\n2  3\n|\n4")
+    == refused(5, 4, :never_rejoins(at(3, 1), :stop_the_alarm(at(7, 1))))
 }
 
 // The right branch has a choice whose middle option jumps. `third` is the end of its last option.
@@ -266,5 +267,17 @@ test "of two last steps, the first is refused, even if it comes after a jump" {
     2  > 1 |
            3
     """
-  expect refusal_of(picture) == refused(7, 1, :never_rejoins(at(3, 1)))
+  expect refusal_of(picture) == refused(7, 1, :never_rejoins(at(3, 1), :stop_the_alarm(at(8, 8))))
+}
+
+test "of several other ends in one row, the leftmost step is named" {
+  picture = """
+    1
+    |
+    -------------
+    |  |    |   |
+    2  |    |   |
+       > 1  30  4
+    """
+  expect refusal_of(picture) == refused(5, 1, :never_rejoins(at(3, 1), :stop_the_alarm(at(6, 9))))
 }

@@ -30,7 +30,7 @@ pub type Problem =
   | double_bar_without_branches
   | no_steps
   | second_start(first: Place)
-  | never_rejoins(split: Place)
+  | never_rejoins(split: Place, advice: Advice?)
   | crosses_out_of(split: Place)
   | choice_closed_by_double_bar(split: Place)
   | parallel_closed_by_single_bar(split: Place)
@@ -46,6 +46,9 @@ pub type Problem =
   | no_way_out
   | no_step_to_repeat
   | nothing_to_repeat(step: Place)
+
+// What may have been meant, where a choice's options don't rejoin.
+pub type Advice = stop_the_alarm(other_end: Place)
 
 pub fn Problem.message(self) -> Text {
   match self {
@@ -72,7 +75,8 @@ pub fn Problem.message(self) -> Text {
     :double_bar_without_branches => "a double bar has to start or wait for at least two branches"
     :no_steps => "the chart has no steps"
     :second_start(first) => "no line leads to this step, and the chart already starts at {first}"
-    :never_rejoins(split) => "this branch of the bar at {split} ends without rejoining the others"
+    :never_rejoins(split, advice) =>
+      "this branch of the bar at {split} ends without rejoining the others" + clause_for(advice)
     :crosses_out_of(split) => "this bar joins a branch of the bar at {split} to an outside line, before those branches have all rejoined"
     :choice_closed_by_double_bar(split) =>
       "this double bar would wait forever, since the choice at {split} runs only one branch"
@@ -92,5 +96,13 @@ pub fn Problem.message(self) -> Text {
       "every way down ends in a jump; a chart needs a last step with no line below it"
     :no_step_to_repeat => "this step's ditto has no one step to repeat; write the names out"
     :nothing_to_repeat(step) => "this step's ditto repeats the step at {step}, which claims nothing"
+  }
+}
+
+fn clause_for(advice: Advice?) -> Text {
+  match advice {
+    some(:stop_the_alarm(other_end)) =>
+      "; the step at {other_end} has no line below it either, and an alarm needs > END"
+    none => ""
   }
 }

@@ -27,11 +27,42 @@ spec fn is_step_at_fault(chart: Drawing, nodes: [Node], at: Int, reason: Refusal
         at > 0 and nodes[at].above().is_empty() and place_of_step(chart, nodes, 0) == first
 
       // A branch of the split ends here, while another line goes on past.
-      :never_rejoins(split) => nodes[at].below().is_empty()
-        and (any branch: Route { runs_from(nodes, branch, split, at) })
+      :never_rejoins(split, advice) => nodes[at] is :step(id, _, none)
+        and (any branch: Route {
+          runs_from(nodes, branch, split, at)
+            and kind_at(nodes, top(nodes, branch)) is some(kind)
+            and is_advice_for_end(chart, nodes, id, kind, advice)
+        })
         and any wire: Wire { 0 <= top_of(nodes, wire) < at < bottom_of(nodes, wire) }
       else => false
     }
+}
+
+// Only a single bar's branch gets advice, which names the first other step with no line below it.
+spec fn is_advice_for_end(
+  chart: Drawing,
+  nodes: [Node],
+  end: StepId,
+  split: Kind,
+  advice: Advice?,
+) -> Bool {
+  match advice {
+    some(:stop_the_alarm(first)) => split is :choice
+      and (any node in nodes { place_if_other_end(chart, node, end) == first })
+      and every node in nodes {
+        if place_if_other_end(chart, node, end) is some(other) {
+          first.line < other.line or (first.line == other.line and first.column <= other.column)
+        }
+      }
+    none => split is :parallel
+      or every node in nodes { place_if_other_end(chart, node, end) is none }
+  }
+}
+
+spec fn place_if_other_end(chart: Drawing, node: Node, end: StepId) -> Place? {
+  :step(id, _, none) = node else return none
+  step = try chart.steps.get(Int(id))
+  if id != end and step.action is :work { step.place } else { none }
 }
 
 spec fn is_bar_at_fault(nodes: [Node], at: Int, reason: Refusal) -> Bool {
