@@ -447,6 +447,51 @@ test "an alarm with no stop is named, when the last step is refused for it" with
   with_tool(() => expect_refusal(chart, "-:9:1: {reason}; {advice}"))
 }
 
+const use_a_jump = "to share a step between options, use a jump"
+
+test "a last step that's refused for a shared alarm gets advice to use a jump" with scenarios {
+  chart = """
+    1 Check the part
+    |
+    +-------------------+
+    |                   |
+    2 Check the grip    |
+    |                   |
+    +---------+         |
+    |         |         |
+    3 Place   +---------+
+              |
+              9 Alarm
+              |
+              > END
+
+    """
+  reason = "this branch of the bar at line 7, column 1 ends without rejoining the others"
+  with_tool(() => expect_refusal(chart, "-:9:1: {reason}; {use_a_jump}"))
+}
+
+test "a bar that joins two checks to one alarm gets advice to use a jump" with scenarios {
+  chart = """
+    1 Check the part
+    |
+    +-------------------+
+    |                   |
+    2 Check the grip    |
+    |                   |
+    +---------+         |
+    |         |         |
+    |         +---------+
+    |         |
+    3 Place   9 Alarm
+              |
+              > END
+
+    """
+  reason = "this bar joins a branch of the bar at line 7, column 1 to an outside line, "
+    + "before those branches have all rejoined"
+  with_tool(() => expect_refusal(chart, "-:9:11: {reason}; {use_a_jump}"))
+}
+
 test "a jump out of a parallel branch is refused" with scenarios {
   chart = """
     1 Start
