@@ -22,7 +22,16 @@ fn slipshod_chart(seed: u64) -> Sketch {
   drawn
 }
 
-type Verdict = other_answer | parallel_end | one_of_several_ends | only_end
+type Verdict =
+  | other_answer
+  | parallel_end
+  | one_of_several_ends
+  | only_end
+  | joined_out_of_parallel
+  | joined_by_double_bar
+  | joined_between_choices
+
+const use_a_jump = "to share a step between options, use a jump"
 
 // Returns the reason that a branch should get for ending at the node `at`.
 fn reason_for_end(drawn: Sketch, split: Int, at: Int) -> (Text, Verdict) {
@@ -36,7 +45,16 @@ fn reason_for_end(drawn: Sketch, split: Int, at: Int) -> (Text, Verdict) {
     }
   }
 
-  (reason, :only_end)
+  ("{reason}; {use_a_jump}", :only_end)
+}
+
+// Returns the reason that a branch should get for meeting an outside line at the bar `at`.
+fn reason_for_join(drawn: Sketch, split: Int, at: Int) -> (Text, Verdict) {
+  reason = "this bar joins a branch of the bar at {place_of(drawn, split)} to an outside line, "
+    + "before those branches have all rejoined"
+  if drawn.nodes[split].part is :bar(true) { return (reason, :joined_out_of_parallel) }
+  if drawn.nodes[at].part is :bar(true) { return (reason, :joined_by_double_bar) }
+  ("{reason}; {use_a_jump}", :joined_between_choices)
 }
 
 fn find_node(drawn: Sketch, is_it: fn(Int) -> Bool) -> Int? {
@@ -48,13 +66,18 @@ fn check_reason(seed: u64, pen: Pen) -> Verdict {
   refusal = refusal_from(() => { _ = findings.examine(drawing.read(drawn.picture(pen))) })
     else return :other_answer
   message = refusal.problem.message()
-  if not message.contains("ends without rejoining") { return :other_answer }
+  if not message.contains("branch of the bar") { return :other_answer }
 
   at = find_node(drawn, number => place_of(drawn, number) == refusal.place)
     else panic("a refusal points at a node")
   split = find_node(drawn, number => message.contains("the bar at {place_of(drawn, number)} "))
     else panic("the reason names a split")
-  (expected, verdict) = reason_for_end(drawn, split, at)
+  (expected, verdict) = if drawn.nodes[at].part is :bar(_) {
+    reason_for_join(drawn, split, at)
+  } else {
+    reason_for_end(drawn, split, at)
+  }
+
   expect message == expected
   verdict
 }
