@@ -152,7 +152,12 @@ at its arrow if:
 
 An alarm needs its `> END`. Without it, the alarm and the last step both have no line below them, and
 either may be the one that "ends without rejoining the others". So the reason names the other too, or the
-first in reading order if there are several. A branch of a double bar gets no such advice.
+first in reading order if there are several.
+
+Two checks can't share an alarm by lines. Draw it under one of them, and jump to it from the other. The
+reason says to use a jump where an option ends without rejoining and no other step lacks a line below it,
+and where a single bar joins an option to an outside line. A branch of a double bar gets neither piece of
+advice.
 
 ## Naming grippers and fixtures
 

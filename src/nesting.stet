@@ -157,7 +157,8 @@ fn Sweep.pass_step(edit self, chart: Drawing, nodes: [Node], at: Size) {
   }
 }
 
-// An option that ends at a step may hold the real last step, if an alarm elsewhere has no stop.
+// An option that ends at a step may hold the real last step, if an alarm elsewhere has no stop,
+// or is shared with another choice.
 fn advice_for_end(chart: Drawing, nodes: [Node], end: StepId, split: Kind) -> Advice? {
   proved require has_each_step(nodes, chart)
   claim is_advice_for_end(chart, nodes, end, split, result)
@@ -170,7 +171,7 @@ fn advice_for_end(chart: Drawing, nodes: [Node], end: StepId, split: Kind) -> Ad
   })
 
   // The nodes aren't always in reading order.
-  first = try other_ends.min_by(place => (place.line, place.column))
+  first = other_ends.min_by(place => (place.line, place.column)) else return :share_by_jump
   :stop_the_alarm(first)
 }
 
@@ -266,8 +267,15 @@ fn Sweep.join(edit self, bar: Bar, wires: [Wire], at: ProofOnly<Int>) -> Branch 
   proof are_expected(self, at, waiting)
   if waiting.size > 1 {
     innermost = waiting.filter_map(siblings => siblings.split).max() else never
-    proof crosses_out(self, at, waiting, innermost)
-    fail Refusal { place: bar.place, problem: :crosses_out_of(@splits[innermost].bar.place) }
+    split = @splits[innermost].bar
+    advice: Advice? = if split.kind is :choice and bar.kind is :choice {
+      :share_by_jump
+    } else {
+      none
+    }
+
+    proof crosses_out(self, at, waiting, innermost, advice)
+    fail Refusal { place: bar.place, problem: :crosses_out_of(split.place, advice) }
   }
 
   @merge(waiting.remove(0), bar, at)

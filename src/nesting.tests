@@ -149,7 +149,7 @@ test "a branch can't cross over into its neighbor" {
     |
     4
     """
-  expect refusal_of(picture) == refused(7, 1, :crosses_out_of(at(5, 4)))
+  expect refusal_of(picture) == refused(7, 1, :crosses_out_of(at(5, 4), none))
 }
 
 test "a choice can't run straight into a double bar" {
@@ -238,7 +238,7 @@ fn ends_lower_down(ending: Str) -> Text {
 
 test "an option that leaves may be drawn past the end of everything else" {
   expect formula_of(ends_lower_down("> 2")) == "1 ( & <3 2> 2) 4"
-  expect refusal_of(ends_lower_down("5")) == refused(9, 1, :crosses_out_of(at(5, 4)))
+  expect refusal_of(ends_lower_down("5")) == refused(9, 1, :crosses_out_of(at(5, 4), none))
 }
 
 test "a fault in an option that leaves isn't blamed on the last step" {

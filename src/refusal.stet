@@ -31,7 +31,7 @@ pub type Problem =
   | no_steps
   | second_start(first: Place)
   | never_rejoins(split: Place, advice: Advice?)
-  | crosses_out_of(split: Place)
+  | crosses_out_of(split: Place, advice: Advice?)
   | choice_closed_by_double_bar(split: Place)
   | parallel_closed_by_single_bar(split: Place)
   | unpaired_bracket
@@ -48,7 +48,7 @@ pub type Problem =
   | nothing_to_repeat(step: Place)
 
 // What may have been meant, where a choice's options don't rejoin.
-pub type Advice = stop_the_alarm(other_end: Place)
+pub type Advice = stop_the_alarm(other_end: Place) | share_by_jump
 
 pub fn Problem.message(self) -> Text {
   match self {
@@ -77,7 +77,10 @@ pub fn Problem.message(self) -> Text {
     :second_start(first) => "no line leads to this step, and the chart already starts at {first}"
     :never_rejoins(split, advice) =>
       "this branch of the bar at {split} ends without rejoining the others" + clause_for(advice)
-    :crosses_out_of(split) => "this bar joins a branch of the bar at {split} to an outside line, before those branches have all rejoined"
+    :crosses_out_of(split, advice) =>
+      "this bar joins a branch of the bar at {split} to an outside line, "
+        + "before those branches have all rejoined"
+        + clause_for(advice)
     :choice_closed_by_double_bar(split) =>
       "this double bar would wait forever, since the choice at {split} runs only one branch"
     :parallel_closed_by_single_bar(split) =>
@@ -103,6 +106,7 @@ fn clause_for(advice: Advice?) -> Text {
   match advice {
     some(:stop_the_alarm(other_end)) =>
       "; the step at {other_end} has no line below it either, and an alarm needs > END"
+    some(:share_by_jump) => "; to share a step between options, use a jump"
     none => ""
   }
 }

@@ -295,7 +295,13 @@ proof fn branches_are_apart(nodes: [Node], one: Branch, other: Branch) {
 }
 
 // The siblings next to those of the innermost split come from a split above it.
-proof fn crosses_out(sweep: Sweep, at: Int, waiting: [Siblings], innermost: SplitId) {
+proof fn crosses_out(
+  sweep: Sweep,
+  at: Int,
+  waiting: [Siblings],
+  innermost: SplitId,
+  advice: Advice?,
+) {
   require sweep.is_joining(at, waiting), waiting.size > 1
   require any siblings in waiting { siblings.split == innermost }
   require every siblings in waiting {
@@ -303,7 +309,9 @@ proof fn crosses_out(sweep: Sweep, at: Int, waiting: [Siblings], innermost: Spli
   }
 
   claim sweep.splits.get(Int(innermost)) is some(split)
-    and is_bad_join(sweep.nodes, at, :crosses_out_of(split.bar.place))
+    and if is_advice_for_join(sweep.nodes, split.node, at, advice) {
+      is_bad_join(sweep.nodes, at, :crosses_out_of(split.bar.place, advice))
+    }
 
   inner = waiting.find_where(siblings => siblings.split == innermost) else 0
   outer = if inner == 0 { 1 } else { inner - 1 }

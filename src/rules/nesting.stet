@@ -38,7 +38,8 @@ spec fn is_step_at_fault(chart: Drawing, nodes: [Node], at: Int, reason: Refusal
     }
 }
 
-// Only a single bar's branch gets advice, which names the first other step with no line below it.
+// Only a single bar's branch gets advice, which names the first other step with no line below it,
+// if there is one.
 spec fn is_advice_for_end(
   chart: Drawing,
   nodes: [Node],
@@ -55,7 +56,8 @@ spec fn is_advice_for_end(
         }
       }
     none => split is :parallel
-      or every node in nodes { place_if_other_end(chart, node, end) is none }
+    some(:share_by_jump) => split is :choice
+      and every node in nodes { place_if_other_end(chart, node, end) is none }
   }
 }
 
@@ -80,15 +82,26 @@ spec fn is_bad_join(nodes: [Node], at: Int, problem: Problem) -> Bool {
 
     // A branch of the split meets a line that has come from above the split without going through
     // it. That the split's other branches haven't all come too is only tested.
-    :crosses_out_of(split) => any branch: Route {
-      runs_from(nodes, branch, split, at) and any outsider: Route {
-        is_drawn(nodes, outsider)
-          and bottom(nodes, outsider) == at
-          and top(nodes, outsider) < top(nodes, branch)
-          and are_apart(nodes, branch, outsider)
-      }
+    :crosses_out_of(split, advice) => any branch: Route {
+      runs_from(nodes, branch, split, at)
+        and is_advice_for_join(nodes, top(nodes, branch), at, advice)
+        and any outsider: Route {
+          is_drawn(nodes, outsider)
+            and bottom(nodes, outsider) == at
+            and top(nodes, outsider) < top(nodes, branch)
+            and are_apart(nodes, branch, outsider)
+        }
     }
     else => false
+  }
+}
+
+// A jump is advised just where the split and the join are both single bars.
+spec fn is_advice_for_join(nodes: [Node], split: Int, join: Int, advice: Advice?) -> Bool {
+  if kind_at(nodes, split) is some(:choice) and kind_at(nodes, join) is some(:choice) {
+    advice is some(:share_by_jump)
+  } else {
+    advice is none
   }
 }
 
