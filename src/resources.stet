@@ -197,6 +197,8 @@ spec fn is_ditto_at(label: [Cell], end: Int) -> Bool {
 
 // The refusal points at this cell, which has the problem.
 pub spec fn is_slip_at(label: [Cell], at: Int, reason: Refusal) -> Bool {
+  opaque
+
   label.get(at) is some(cell) and cell.place == reason.place and match reason.problem {
     :unpaired_bracket => is_unpaired(label, at)
     else => ends_name(label, at)
