@@ -54,6 +54,17 @@ awk 'BEGIN {
 }' > wordy
 check wordy 1 11
 
+# One label has a comment of 300,000 commas, and names with as many zeros, dashes or colons.
+awk 'function times(text,  i) { for (i = 0; i < 300000; i++) printf "%s", text }
+BEGIN {
+  bar = "========================"; lines = sprintf("%-23s|", "|")
+  print "1\n|\n" bar "\n" lines
+  printf "2 DO[1] [ク, a]        3 DO["; times("0"); printf "1:"; times(",")
+  printf "] [ク"; times("ー"); printf "] DO[a,"; times(":"); print "]"
+  print lines "\n" bar "\n|\n4"
+}' > commented
+check commented 1 12
+
 # Draws 50,000 steps, each with an option that jumps $1 steps on, or back.
 jumping() {
   awk -v offset="$1" 'BEGIN {
@@ -86,6 +97,11 @@ check relayed 0 150007
 relay 1 > endless
 check endless 3 0 2> err
 grep -q '^endless:7:1: after this jump' err
+
+# One choice has 50,000 options that each end at a step.
+side_by_side 50000 1 | sed -e '3s/=/-/g' -e '5q' > unstopped
+check unstopped 3 0 2> err
+grep -q '^unstopped:5:1: .*; the step at line 5, column 21 has no line below it either' err
 
 # Draws $1 steps that carry a jig on by dittos, beside one step that names it. Each also names a
 # tool, out of $2.
