@@ -40,7 +40,6 @@ None. SPEC.md gives no notation, so the one in README.md is ours.
 - It's a jump's arrow that no bar may touch. A bar may pass right above or below the number or the
   `END`, as it may a label.
 - A chart that can stop, but has no last step, is refused at its last jump.
-- An alarm needs its `> END`. An option that just ends at a step is a second last step, and is refused.
 - Only a choice's options can leave. A parallel branch whose every way ends in a jump is refused at
   one of those jumps, for one of README.md's four reasons. That counts as a fault in the structure.
 - Options are numbered from left to right, whether they leave or stay. Several that have rejoined

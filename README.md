@@ -167,8 +167,11 @@ A step claims each name in its label's brackets, for as long as that step runs.
   So **quoted words in `「」` claim too,** and two parallel steps that both say `「完了」` compete. To
   quote, use `『』`, round brackets or quotation marks, which are plain text. A bracket with no
   partner, one pair inside another, as in `[治具「A」]`, and a blank name are refused.
+- **Units and words for "nothing" claim like any other name.** `10[mm]` claims "mm", and two parallel
+  steps that both say `[なし]` compete.
 - **Separate names** with `,`, `、` or `・`, in either width. So a name can't have a `・` in it, and
-  `[ロボット・ハンド]` claims two things. Anything else is part of a name, so `[a/b]` claims one.
+  `[ロボット・ハンド]` claims two things. Anything else is part of a name, so `[a/b]` claims one. Write
+  each name in full, since **neither `[治具1・2]` nor `[治具1～3]` claims `治具2`.**
 - **A number takes in the letters before it.** If brackets hold only digits, with or without spaces,
   and open straight after a letter A to Z, the unbroken run of such letters is part of the name. That
   goes for either case, either width and any of those brackets. So `DO[1]` is `[DO 1]`, and isn't
@@ -276,7 +279,9 @@ printed correctly.
   deciding which names are dittos, are only tested.
 
 A refusal gives the place of a character, a line, a step, a jump or a bar that has the problem that it
-names. If it also names a split, a branch of that split leads there. The exceptions are listed below.
+names. If it also names a split, a branch of that split leads there. The advice about `> END` or a jump
+is given just where "Retries and alarms" says, and names the first other step with no line below it.
+The exceptions are listed below.
 
 Reading and checking a chart never go on forever. Following its lines and pairing its splits with their
 joins can't crash, short of four billion splits or a column that doesn't fit in 64 bits.
@@ -294,10 +299,10 @@ claims about a label's names are in src/resources.stet, with their terms.
   label. That an arrow is kept as a jump or a stop, as it's written, and claims nothing.
 - That 7, 07 and ７ are the same step number.
 - That a chart with no last step is refused.
-- Which characters are brackets and separators, which letters a number takes in, and which names
-  match or are dittos. Those are tried with every printable character in Unicode, and the rules for
-  numbers with every short name from a few characters. So "claim the same resource" above rests on
-  those tests.
+- Which characters are brackets and separators, which letters a number takes in, which colons begin a
+  comment, and which names are blank, match or are dittos. Those are tried with every printable character
+  in Unicode, and the rules for numbers, dashes, comments and dittos with every short name from a few
+  characters. So "claim the same resource" above rests on those tests.
 - The order, headings and indentation of the outline, that no pair is listed twice, and all that's
   printed, with the exit code.
 - Which fault is reported when there are several, and the column of a tab, a control character or a byte
@@ -315,7 +320,8 @@ deeper and tangled charts, with a model that runs each chart in every possible w
 go through the whole command, and their reports have to match exactly. Thousands of random charts with
 jumps are compared with such a model too, for their outlines, their competing steps and the jump that's
 refused. Thousands more have dittos, and must get the same list of competing steps as they do with those
-written out, or else the refusal that a model gives.
+written out, or else the refusal that a model gives. Where a random chart's branches don't rejoin, the
+wording of the reason is checked too, with its advice.
 
 ### Checked at run time
 
