@@ -221,10 +221,11 @@ data Name { spelling: Text, key: Text }
 // that's alone in its brackets takes in the letters before them, so DO[1] is [DO 1]. A comment
 // after it is only part of the spelling.
 fn name_at(label: [Cell], start: Int, end: Int) -> Name {
-  inside = grid.text_of(label[start..start_of_comment(label, start - 1) else end])
-  key = key_of(inside)
   is_alone = punctuation_of(label[start - 1].symbol) is some(:open)
     and punctuation_of(label[end].symbol) is some(:close)
+  colon = if is_alone { start_of_comment(label, start - 1) } else { none }
+  inside = grid.text_of(label[start..colon else end])
+  key = key_of(inside)
   if is_alone and is_number(key) and start_of_letters(label[..start - 1]) is some(first) {
     letters = grid.text_of(label[first..start - 1])
     return Name { spelling: grid.text_of(label[first..end + 1]), key: key_of(letters + inside) }
@@ -233,11 +234,9 @@ fn name_at(label: [Cell], start: Int, end: Int) -> Name {
   Name { spelling: inside, key }
 }
 
-// Returns where the colon is, if there's a bracket at `open` that has letters before it, and a
-// number and a colon after it, as in DO[1:Clamp].
+// Returns where the colon is, if the opening bracket at `open` has letters before it, and a number
+// and a colon after it, as in DO[1:Clamp].
 fn start_of_comment(label: [Cell], open: Int) -> Int? {
-  if punctuation_of(label[open].symbol) is not some(:open) { return none }
-
   rest = label[open + 1..]
   size = try rest.find_where(cell => cell.symbol == ':' or punctuation_of(cell.symbol) is not none)
   is_comment = rest[size].symbol == ':'
@@ -275,8 +274,8 @@ fn Resources.id_of(edit self, name: Name, place: Place) -> ResourceId {
   }
 
   if name.key.is_empty() { fail Refusal { place, problem: :missing_resource_name } }
-  if holds_ditto(name.key) { fail Refusal { place, problem: :ditto_in_name } }
   if @by_key.get(name.key) is some(known) { return known }
+  if holds_ditto(name.key) { fail Refusal { place, problem: :ditto_in_name } }
 
   @names.push(name.spelling)
   id = ResourceId.at(@names, @names.size - 1)
