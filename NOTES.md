@@ -2,7 +2,11 @@
 
 ## Open questions
 
-None. SPEC.md gives no notation, so the one in README.md is ours.
+SPEC.md gives no notation, so the one in README.md is ours. This is open:
+
+- Should a bar's refusal name an alarm that has no `> END`? If the option that stays meets an outside line
+  above such an alarm, the chart is refused at that bar. For now, a single bar's reason only says to use a
+  jump, though adding `> END` would mend the chart.
 
 ## Rules that must always hold
 
