@@ -1,13 +1,7 @@
-import ./helpers { refusal_from, refused }
-
-fn names_in(label: Str) -> List<Text> {
-  var known = Resources()
-  claimed = known.claimed_in(grid.cells(label, 1))
-  claimed.named.map(id => known.names[id])
-}
-
-fn refusal_of(label: Str) -> Refusal? {
-  refusal_from(() => { _ = names_in(label) })
+import ./helpers { refused }
+import ./testing/labels {
+  closing_brackets, has_ditto, is_bracket, is_refused_for_a_ditto, names_in, opening_brackets,
+  printable_characters, refusal_of, separators, texts_from, visible_characters,
 }
 
 test "a label claims what's in its brackets" {
@@ -15,89 +9,6 @@ test "a label claims what's in its brackets" {
   expect names_in("Drill [ gripper A,fixture 1 ] slowly, [tool]")
     == ["gripper A", "fixture 1", "tool"]
   expect names_in("穴あけ［ハンド、治具１，治具２］【台】") == ["ハンド", "治具１", "治具２", "台"]
-}
-
-test "case, width and spaces don't make a different resource" {
-  expect names_in("[Gripper A, grippera, ＧＲＩＰＰＥＲ\u{3000}Ａ, grip\u{200b}per a]")
-    == ["Gripper A"]
-  expect names_in("[グリッパー1, ｸﾞﾘｯﾊﾟｰ１, ク\u{3099}リッパー①]") == ["グリッパー1"]
-  expect names_in("[jig 1-1, jig 11, バンド, ハンド]").size == 4
-}
-
-test "a hyphen or a voicing mark is the same, whichever way it was typed" {
-  expect names_in("[JIG-1, ＪＩＧ－１, ＪＩＧ−１, JIGー1]") == ["JIG-1"]
-  expect names_in("[グリッパ, ク゛リッハ゜]") == ["グリッパ"]
-}
-
-// Each row has the ways to type one letter, with commas between them.
-table Letter | spellings: Str {
-  a          | "a,A,ａ,Ａ"
-  one        | "1,１,①"
-  hyphen     | "-,－,−,ー,ｰ,‐,‑,–,—,―,─"
-  tilde      | "~,～,〜"
-  ku         | "ク,ｸ"
-  gu         | "グ,ｸﾞ,ク\u{3099},ク゛,クﾞ,ｸ ﾞ,ク\u{200b}\u{3099}"
-  ha         | "ハ,ﾊ"
-  pa         | "パ,ﾊﾟ,ハ゜"
-}
-
-table Filler | text: Str {
-  nothing    | ""
-  space      | " "
-  full_width | "\u{3000}"
-  zero_width | "\u{200b}"
-}
-
-data Key { letter: Letter, spelling: u8, filler: Filler }
-type Keys = List<Key> where it.size > 0
-
-fn typed(keys: [Key]) -> Text {
-  keys
-    .map(key => {
-      spellings = key.letter.spellings.split(',').list()
-      "{spellings[Int(key.spelling) % spellings.size]}{key.filler.text}"
-    })
-    .join("")
-}
-
-// Returns the letters, without the hyphens that come straight after katakana.
-fn letters_that_count(keys: [Key]) -> List<Letter> {
-  var letters = List<Letter>()
-  for key in keys {
-    if key.letter is :hyphen and letters.last() is some(:ku | :gu | :ha | :pa) { continue }
-    letters.push(key.letter)
-  }
-
-  letters
-}
-
-test "names are one resource exactly when the letters that count are the same" (
-  one: Keys,
-  other: Keys,
-) {
-  plain =
-    typed(letters_that_count(one).map(letter => Key { letter, spelling: 0, filler: :nothing }))
-  expect names_in("[{plain},{typed(one)}]") == [plain]
-
-  are_same = letters_that_count(one) == letters_that_count(other)
-  expect names_in("[{typed(one)},{typed(other)}]").size == if are_same { 1 } else { 2 }
-}
-
-const opening_brackets = "[［【「｢"
-const closing_brackets = "]］】」｣"
-const separators = ",，、､・･"
-
-fn is_bracket(c: Char) -> Bool {
-  opening_brackets.chars.has(c) or closing_brackets.chars.has(c)
-}
-
-fn printable_characters() -> List<Char> {
-  var found = List<Char>()
-  for code in 0..0x110000 {
-    if Char.of(u32(code)) is some(c) and unicode.is_printable(c) { found.push(c) }
-  }
-
-  found
 }
 
 // The claims take it on trust which characters are brackets, so all of Unicode is tried.
@@ -144,17 +55,6 @@ test "a slip in the brackets is refused, whatever their kind" {
   expect refusal_of("Go {open}a, ,b{close}") == refused(1, inside + 3, :missing_resource_name)
 }
 
-// Returns every text of up to `longest` of these characters.
-fn texts_from(alphabet: Str, longest: Int) -> List<Text> {
-  if longest == 0 { return [""] }
-  var texts: List<Text> = [""]
-  for rest in texts_from(alphabet, longest - 1) {
-    for c in alphabet.chars { texts.push("{c}{rest}") }
-  }
-
-  texts
-}
-
 fn is_a_to_z(c: Char) -> Bool { c is 'A'..='Z' | 'a'..='z' | 'Ａ'..='Ｚ' | 'ａ'..='ｚ' }
 
 test "only a number that's alone in its brackets, or has a comment, takes in the letters before them" {
@@ -198,105 +98,6 @@ test "letters and their number are one name in any brackets, shown as they were 
   expect names_in("{name}[3]R[4]") == [name, "3", "R[4]"]
 }
 
-// Expects two of these names to be one resource exactly when they have the same meaning.
-fn expect_matched_by(names: [Text], meaning_of: fn(Str) -> Text) {
-  var known = Resources(), first_by_meaning = Map<Text, Text>()
-  for name in names {
-    first = first_by_meaning.get_or_insert(meaning_of(name), name.trim())
-    claimed = known.claimed_in(grid.cells("[{name}]", 1))
-    expect claimed.named.map(id => known.names[id]) == [first]
-  }
-}
-
-// Writes a name with no spaces, and with each number as its value, unless it's a fraction.
-fn by_value(name: Str) -> Text {
-  runs = name.replace(" ", "").bytes.chunks_by(byte => byte.is_digit()).map(run => run.utf8_lossy())
-  var written = ""
-  for at, run in runs {
-    is_fraction = at >= 2 and runs[at - 1] == "."
-    written.add(
-      if run.parse_digits(10) is some(value) and not is_fraction { "{value}" } else { run }
-    )
-  }
-
-  written
-}
-
-test "numbers in names match by their value, and fractions by their digits" {
-  set_time_limit(120s)
-  expect_matched_by(texts_from("01.a- ", 6).filter(name => not name.is_blank()), by_value)
-}
-
-test "dashes after katakana don't count, and the zeros after them still lead a number" {
-  set_time_limit(120s)
-  expect_matched_by(texts_from("ドaー01 ", 6).filter(name => not name.is_blank()), name => {
-    var written = by_value(name)
-    while written.contains("ドー") { written = written.replace("ドー", "ド") }
-    written
-  })
-}
-
-test "zeros and decimal points are the same however they're typed" {
-  zero = each("0", "０", "⓪", "0\u{3000}", "0\u{200b}")
-  point = each(".", "．", " . ")
-  digit = each(1..=9)
-  expect names_in("[治具{digit}, 治具{zero}{digit}]") == ["治具{digit}"]
-  expect names_in("[DO {digit}] DO[{zero}{digit}]") == ["DO {digit}"]
-  expect names_in("[DO 0, DO] DO[{zero}{zero}]") == ["DO 0", "DO"]
-  expect names_in("[No.{digit}, No{point}{zero}{digit}]") == ["No.{digit}"]
-  expect names_in("[{digit}.05, {zero}{digit}{point}{zero}5]") == ["{digit}.05"]
-}
-
-test "a number in a name can be of any length" {
-  long = "9".repeat(40)
-  expect names_in("[{long}1, 00{long}1, {long}2]") == ["{long}1", "{long}2"]
-}
-
-fn visible_characters() -> List<Char> {
-  printable_characters().filter(c => c != ' ' and not unicode.is_default_ignorable(c))
-}
-
-test "no visible character can be left out of a name" {
-  set_time_limit(120s)
-  (before, after) = each(("1", "1"), ("", "x"), ("x", ""))
-  without = key_of("{before}{after}")
-  expect visible_characters().filter(c => key_of("{before}{c}{after}") == without) == []
-}
-
-test "of all characters, only katakana letters make a dash after them not count" {
-  set_time_limit(120s)
-  for c in visible_characters() {
-    // This takes in half-width letters, and signs such as ㌢ and ㌍ that stand for whole words.
-    ends_in_katakana = unicode.nfkc("{c}").trim_suffix("ー").chars.last() is some('ァ'..='ヺ')
-    expect (key_of("x{c}-x") == key_of("x{c}x")) == ends_in_katakana
-  }
-}
-
-test "a voicing mark goes with its katakana letter, on either side of a dash" {
-  mark = each("\u{309a}", "゜", "ﾟ")
-  expect names_in("[パ, ハ{mark}ー, ハー{mark}, ハー{mark}ー, ハ]") == ["パ", "ハ"]
-  expect names_in("[カ{mark}, カ{mark}ー, は{mark}, は{mark}ー]").size == 3
-}
-
-const other_dashes_and_tildes = "‐‒–—―−ー─〜"
-
-test "no two characters match, apart from their case, their form and the kind of dash or tilde" {
-  set_time_limit(120s)
-  var first_by_key = Map<Text, Char>()
-  for c in visible_characters() {
-    name = "{c}"
-    is_plain = unicode.nfkc(unicode.fold_full(name)) == name
-    if is_plain and not other_dashes_and_tildes.chars.has(c) {
-      expect first_by_key.get_or_insert(key_of(name), c) == c
-    }
-  }
-}
-
-fn has_ditto(label: Str) -> Bool {
-  var known = Resources()
-  known.claimed_in(grid.cells(label, 1)).has_ditto
-}
-
 test "a ditto is matched like any name, and isn't a resource" {
   open = each(opening_brackets.char_list())
   close = each(closing_brackets.char_list())
@@ -326,19 +127,6 @@ test "a ditto is a whole name, in brackets that claim" {
   expect not has_ditto(label) and names_in(label) == [name]
 }
 
-test "of all characters, only six are a ditto by themselves" {
-  set_time_limit(120s)
-  expect visible_characters().filter(c => is_ditto(key_of("{c}")))
-    == ['"', '“', '”', '\u{2033}', '\u{3003}', '\u{ff02}']
-}
-
-// The refusal points just past `start`, at what ends its last name.
-fn is_refused_for_a_ditto(start: Str, rest: Str) -> Bool {
-  refusal_of("{start}{rest}") is some(reason)
-    and reason.place.column == 1 + unicode.display_width(start)
-    and reason.problem.message().ends_with("set the ditto apart with a comma")
-}
-
 test "every short name is a ditto, is refused for holding one, or is a resource" {
   set_time_limit(120s)
   for name in texts_from("\u{3003}同上㊤\"”\u{2033}。 \u{200b}", 4) {
@@ -359,10 +147,6 @@ test "a name that holds a ditto is refused when it ends, just as a blank one is"
   expect is_refused_for_a_ditto("[a, \u{3003} b", "{ending},] [")
   expect refusal_of("[,\u{3003} b{ending}") == refused(1, 2, :missing_resource_name)
   expect refusal_of("[\u{3003} b[{ending}") == refused(1, 1, :unpaired_bracket)
-}
-
-test "in a longer name, each kind of quote is a different character" {
-  expect names_in("[1/4\", 1/4”, 1/4“, 1/4\u{2033}]").size == 4
 }
 
 test "whatever a signal's comment says, the label claims what it would without it" {
