@@ -1,9 +1,10 @@
 // Finds the steps, jumps, bars and pieces of vertical line in each row of a chart.
 part rules/drawing, proofs/drawing
 
+import ./brackets { Claimed, is_slip_at }
 import ./grid { Cell, Symbols, is_lined_up }
 import ./refusal { Place, Refusal }
-import ./resources { Claimed, ResourceId, Resources, is_slip_at }
+import ./resources { ResourceId, Resources }
 
 pub type StepId = index of Drawing.steps
 
@@ -284,7 +285,7 @@ fn read_step(number: [Cell], label: [Cell], edit known: Resources) -> Step {
     fail Refusal { place: cell.place, problem: :no_space_after_number }
   }
 
-  Claimed { named, has_ditto } = known.claimed_in(label)
+  Claimed { named, has_ditto } = brackets.claimed_in(label, edit known)
   Step {
     action: :work,
     number: symbols_of(number),

@@ -1,3 +1,4 @@
+import ./brackets
 import ./grid
 import ./resources { Resources }
 import ./testing/labels { names_in, texts_from, visible_characters }
@@ -94,7 +95,7 @@ fn expect_matched_by(names: [Text], meaning_of: fn(Str) -> Text) {
   var known = Resources(), first_by_meaning = Map<Text, Text>()
   for name in names {
     first = first_by_meaning.get_or_insert(meaning_of(name), name.trim())
-    claimed = known.claimed_in(grid.cells("[{name}]", 1))
+    claimed = brackets.claimed_in(grid.cells("[{name}]", 1), edit known)
     expect claimed.named.map(id => known.names[id]) == [first]
   }
 }

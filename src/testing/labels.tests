@@ -1,5 +1,6 @@
 // Reads one label by itself, and lists the characters and texts that labels are tried with.
 import unicode
+import ../brackets
 import ../grid
 import ../helpers { refusal_from }
 import ../refusal { Refusal }
@@ -7,13 +8,13 @@ import ../resources { Resources }
 
 pub fn names_in(label: Str) -> List<Text> {
   var known = Resources()
-  claimed = known.claimed_in(grid.cells(label, 1))
+  claimed = brackets.claimed_in(grid.cells(label, 1), edit known)
   claimed.named.map(id => known.names[id])
 }
 
 pub fn has_ditto(label: Str) -> Bool {
   var known = Resources()
-  known.claimed_in(grid.cells(label, 1)).has_ditto
+  brackets.claimed_in(grid.cells(label, 1), edit known).has_ditto
 }
 
 pub fn refusal_of(label: Str) -> Refusal? {
