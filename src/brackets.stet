@@ -1,11 +1,11 @@
 // Reads the grippers and fixtures that a step's label claims in brackets.
 part rules/brackets
 
-import unicode
 import ./grid { Cell }
-import ./names { Name, is_ditto, is_number, key_of }
+import ./names { Name, is_ditto }
 import ./refusal { Place, Refusal }
 import ./resources { ResourceId, Resources, is_bad_name }
+import ./signals { Signal }
 
 // What's in a label's brackets. dittos.stet works out what a ditto stands for.
 pub data Claimed { named: List<ResourceId>, has_ditto: Bool }
@@ -44,7 +44,7 @@ pub fn claimed_in(label: [Cell], edit known: Resources) -> Claimed {
   claim every key, id in old known.by_key { known.by_key.get(key) == id }
 
   var claimed = Set<ResourceId>(), has_ditto = false, open_bracket: Place? = none, name_start = 0
-  var has_comment = false
+  var signal: Signal? = none
   spec var opened = 0
   for at, cell in label {
     invariant (open_bracket is not none) == in_brackets(label, at)
@@ -59,7 +59,7 @@ pub fn claimed_in(label: [Cell], edit known: Resources) -> Claimed {
       not is_unpaired(label, done) or (open_bracket is not none and done == opened)
     }
 
-    invariant if open_bracket is not none { has_comment == in_commented_signal(label, at) }
+    invariant if open_bracket is not none { signal == signal_around(label, at) }
     invariant if open_bracket is not none { name_start == start_of_name(label, at) }
     invariant every end in 0..at {
       if ends_name(label, end) and not is_ditto_at(label, end) {
@@ -83,17 +83,17 @@ pub fn claimed_in(label: [Cell], edit known: Resources) -> Claimed {
         open_bracket = place
         spec opened = at
         name_start = at + 1
-        has_comment = start_of_comment(label, at) is not none
+        signal = signal_at(label, at)
       }
-      some(:comma) if has_comment => {}
+      some(:separator) if signal is not none => {}  // It's in the signal's comment.
       some(ending) if open_bracket is not none => {
-        name = name_at(label, name_start, at)
+        name = name_in(label, name_start, at, signal)
         if is_ditto(name.key) { has_ditto = true } else { claimed.add(known.id_of(name, place)) }
         if ending is :close { open_bracket = none }
         name_start = at + 1
       }
       some(:close) => fail Refusal { place, problem: :unpaired_bracket }
-      some(:comma) | none => {}
+      some(:separator) | none => {}
     }
   }
 
@@ -101,53 +101,23 @@ pub fn claimed_in(label: [Cell], edit known: Resources) -> Claimed {
   Claimed { named: claimed.keys(), has_ditto }
 }
 
-type Punctuation = open | comma | close
+type Punctuation = open | separator | close
 
 table punctuation_of(symbol: Char) -> Punctuation? {
   '[' or '【' or '「' or '｢'        => :open
-  ',' or '、' or '､' or '・' or '･' => :comma
+  ',' or '、' or '､' or '・' or '･' => :separator
   ']' or '】' or '」' or '｣'        => :close
   else                              => none
 }
 
-// Reads the name in `label[start..end]`, which has a bracket or a comma on each side. A number
-// that's alone in its brackets takes in the letters before them, so DO[1] is [DO 1]. A comment
-// after it is only part of the spelling.
-fn name_at(label: [Cell], start: Int, end: Int) -> Name {
-  is_alone = punctuation_of(label[start - 1].symbol) is some(:open)
-    and punctuation_of(label[end].symbol) is some(:close)
-  colon = if is_alone { start_of_comment(label, start - 1) } else { none }
-  inside = grid.text_of(label[start..colon else end])
-  key = key_of(inside)
-  if is_alone and is_number(key) and start_of_letters(label[..start - 1]) is some(first) {
-    letters = grid.text_of(label[first..start - 1])
-    return Name { spelling: grid.text_of(label[first..end + 1]), key: key_of(letters + inside) }
-  }
-
-  Name { spelling: inside, key }
-}
-
-// Returns where the colon is, if the opening bracket at `open` has letters before it, and a number
-// and a colon after it, as in DO[1:Clamp].
-fn start_of_comment(label: [Cell], open: Int) -> Int? {
+// Returns the signal that the opening bracket at `open` belongs to, even if it has no partner.
+fn signal_at(label: [Cell], open: Int) -> Signal? {
   rest = label[open + 1..]
-  size = try rest.find_where(cell => cell.symbol == ':' or punctuation_of(cell.symbol) is not none)
-  is_comment = rest[size].symbol == ':'
-    and start_of_letters(label[..open]) is not none
-    and is_number(key_of(grid.text_of(rest[..size])))
-  if is_comment { open + 1 + size } else { none }
+  size = rest.find_where(cell => punctuation_of(cell.symbol) is some(:open | :close)) else rest.size
+  signals.find(label, open, open + 1 + size)
 }
 
-// Returns where the run of letters A to Z that ends these cells begins. An invisible character
-// doesn't break the run, and a letter with an accent does, however that was typed.
-fn start_of_letters(cells: [Cell]) -> Int? {
-  var start: Int? = none
-  for at, cell in reverse cells {
-    visible = cell.text.char_list().count(c => not unicode.is_default_ignorable(c))
-    if visible == 0 { continue }
-    if visible > 1 or cell.symbol.lower_ascii() is not 'a'..='z' { break }
-    start = at
-  }
-
-  start
+// Reads the name in `label[start..end]`, or the whole signal's, if that's in a signal's brackets.
+fn name_in(label: [Cell], start: Int, end: Int, signal: Signal?) -> Name {
+  if signal is some(found) { found.name(label, end) } else { Name(grid.text_of(label[start..end])) }
 }

@@ -4,6 +4,11 @@ import unicode
 // A name as it was typed, and what it's compared by.
 pub data Name { spelling: Text, key: Text }
 
+pub fn Name.new(take spelling: Text) -> Name {
+  key = key_of(spelling)
+  Name { spelling, key }
+}
+
 // U+3003 is the ditto mark. The key of a double prime, U+2033, is two primes.
 pub fn is_ditto(key: Str) -> Bool { key is "\u{3003}" | "同上" | "\"" | "”" | "“" | "′′" }
 

@@ -7,17 +7,17 @@ spec fn in_brackets(label: [Cell], at: Int) -> Bool {
   match punctuation_of(cell.symbol) {
     some(:open) => true
     some(:close) => false
-    some(:comma) | none => in_brackets(label, at - 1)
+    some(:separator) | none => in_brackets(label, at - 1)
   }
 }
 
-// The nearest bracket before `at` opens a signal that has a comment.
-spec fn in_commented_signal(label: [Cell], at: Int) -> Bool {
-  cell = label.get(at - 1) else return false
+// The signal that the nearest bracket before `at` opens, if it opens one.
+spec fn signal_around(label: [Cell], at: Int) -> Signal? {
+  cell = try label.get(at - 1)
   match punctuation_of(cell.symbol) {
-    some(:open) => start_of_comment(label, at - 1) is not none
-    some(:close) => false
-    some(:comma) | none => in_commented_signal(label, at - 1)
+    some(:open) => signal_at(label, at - 1)
+    some(:close) => none
+    some(:separator) | none => signal_around(label, at - 1)
   }
 }
 
@@ -29,7 +29,7 @@ spec fn is_closed(label: [Cell], at: Int) -> Bool {
   match punctuation_of(cell.symbol) {
     some(:open) => false
     some(:close) => true
-    some(:comma) | none => is_closed(label, at + 1)
+    some(:separator) | none => is_closed(label, at + 1)
   }
 }
 
@@ -37,15 +37,15 @@ spec fn is_unpaired(label: [Cell], at: Int) -> Bool {
   label.get(at) is some(cell) and match punctuation_of(cell.symbol) {
     some(:open) => not is_closed(label, at + 1)
     some(:close) => not in_brackets(label, at)
-    some(:comma) | none => false
+    some(:separator) | none => false
   }
 }
 
-// There's a bracket here, or a comma that isn't in a comment.
+// There's a bracket here, or a separator that isn't in a signal's comment.
 spec fn is_boundary(label: [Cell], at: Int) -> Bool {
   label.get(at) is some(cell) and match punctuation_of(cell.symbol) {
     some(:open | :close) => true
-    some(:comma) => not in_commented_signal(label, at)
+    some(:separator) => signal_around(label, at) is none
     none => false
   }
 }
@@ -64,14 +64,18 @@ spec fn start_of_name(label: [Cell], end: Int) -> Int {
   if end <= 0 or is_boundary(label, end - 1) { end } else { start_of_name(label, end - 1) }
 }
 
+// The key of the name that ends at `end`.
+spec fn key_at(label: [Cell], end: Int) -> Text {
+  name_in(label, start_of_name(label, end), end, signal_around(label, end)).key
+}
+
 // A name ends at `end`, and it's this resource's.
 spec fn is_named_at(label: [Cell], end: Int, known: Resources, id: ResourceId) -> Bool {
-  ends_name(label, end)
-    and known.by_key.get(name_at(label, start_of_name(label, end), end).key) == id
+  ends_name(label, end) and known.by_key.get(key_at(label, end)) == id
 }
 
 spec fn is_ditto_at(label: [Cell], end: Int) -> Bool {
-  ends_name(label, end) and is_ditto(name_at(label, start_of_name(label, end), end).key)
+  ends_name(label, end) and is_ditto(key_at(label, end))
 }
 
 // The refusal points at this cell, which has the problem.
@@ -80,7 +84,6 @@ pub spec fn is_slip_at(label: [Cell], at: Int, reason: Refusal) -> Bool {
 
   label.get(at) is some(cell) and cell.place == reason.place and match reason.problem {
     :unpaired_bracket => is_unpaired(label, at)
-    else => ends_name(label, at)
-      and is_bad_name(name_at(label, start_of_name(label, at), at).key, reason.problem)
+    else => ends_name(label, at) and is_bad_name(key_at(label, at), reason.problem)
   }
 }
