@@ -19,16 +19,21 @@ pub type Resources { pub readonly names: List<Text>, pub readonly by_key: Map<Te
     not is_ditto(key) and not key.contains("\u{3003}") and not key.contains("同上")
   }
 
+  claim every key, _ in @by_key { not key.is_empty() }
+
 pub fn Resources.new() -> Resources { Resources { names: [], by_key: Map() } }
 
+// Returns a name's resource, which is added if it's new. A bad name is refused at `place`.
 pub fn Resources.id_of(edit self, name: Name, place: Place) -> ResourceId {
   proved require not is_ditto(name.key)
   claim if fails reason {
     reason.place == place and is_bad_name(name.key, reason.problem)
   }
 
-  if name.key.is_empty() { fail Refusal { place, problem: :missing_resource_name } }
   if @by_key.get(name.key) is some(known) { return known }
+
+  // Only a new name needs checking, since a bad one never gets into the table.
+  if name.key.is_empty() { fail Refusal { place, problem: :missing_resource_name } }
   if holds_ditto(name.key) { fail Refusal { place, problem: :ditto_in_name } }
 
   @names.push(name.spelling)
