@@ -57,7 +57,7 @@ fn run(options: Options) -> Outcome {
   }
 }
 
-fn main() -> u8 {
+pub fn main() -> u8 {
   options = cli.read<Options>("stepchart") catch e { return cli.report(e) }
   outcome = run(options) catch e {
     return io.report(Outcome.cannot_run.exit_code, "stepchart: {e}")
