@@ -2,9 +2,9 @@
 import random
 import ./drawing
 import ./findings
-import ./helpers { refusal_from }
+import ./testing/helpers { refusal_from }
 import ./jumping_charts
-import ./sketch { Pen, Sketch }
+import ./testing/sketch { Pen, Sketch }
 import ./whole_charts { place_of }
 
 // Returns a chart of any shape, whose lines end at steps or stops, and with some double bars.

@@ -1,5 +1,5 @@
 import unicode
-import ./helpers { refused }
+import ./testing/helpers { refused }
 import ./testing/labels {
   closing_brackets, has_ditto, is_bracket, is_refused_for_a_ditto, names_in, opening_brackets,
   printable_characters, refusal_of, separators, texts_from,

@@ -1,4 +1,4 @@
-import ./helpers { refusal_from, refused }
+import ./testing/helpers { refusal_from, refused }
 import ./findings
 
 fn clashes_in(picture: Str) -> List<Text> {

@@ -2,11 +2,11 @@
 import random
 import ./drawing
 import ./findings
-import ./helpers { refusal_from }
+import ./testing/helpers { refusal_from }
 import ./jumping_charts
-import ./model
+import ./testing/model
 import ./refusal { Refusal }
-import ./sketch { Sketch }
+import ./testing/sketch { Sketch }
 import ./whole_charts { place_of }
 
 const marks: List<Text> = ["\u{3003}", "同上", "\""]

@@ -1,5 +1,5 @@
 import unicode
-import ./helpers { at, refusal_from, refused }
+import ./testing/helpers { at, refusal_from, refused }
 
 fn steps_in(row: Str) -> List<Text> { read(row).steps.map(step => "{step.number}:{step.label}") }
 fn shapes_in(row: Str) -> List<Shape> { read(row).rows[0].map(mark => mark.shape) }

@@ -2,11 +2,11 @@
 import random
 import ./drawing
 import ./findings
-import ./helpers { refusal_from }
-import ./jump_model { Line, can_finish, wire_into }
-import ./model
+import ./testing/helpers { refusal_from }
+import ./testing/jump_model { Line, can_finish, wire_into }
+import ./testing/model
 import ./refusal { Problem, Refusal }
-import ./sketch { Pen, Sketch }
+import ./testing/sketch { Pen, Sketch }
 import ./whole_charts { mention, place_of }
 
 // Returns a chart of single bars, whose lanes split, join and end anywhere. One ends at the last

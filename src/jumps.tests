@@ -1,5 +1,5 @@
 import ./findings
-import ./helpers { refusal_from, refused }
+import ./testing/helpers { refusal_from, refused }
 
 fn refusal_of(picture: Str) -> Refusal? {
   refusal_from(() => { _ = findings.examine(drawing.read(picture)) })

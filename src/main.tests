@@ -1,6 +1,6 @@
 // Checks the command's arguments, streams and exit codes. Each feature's cases are in reports/.
 import server/scenarios { CommandResult, run_command, start_command, write_file }
-import ./sketch { Pen }
+import ./testing/sketch { Pen }
 import ./testing/command { expect_report, with_tool }
 import ./whole_charts
 

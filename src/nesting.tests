@@ -1,4 +1,4 @@
-import ./helpers { at, refusal_from, refused }
+import ./testing/helpers { at, refusal_from, refused }
 import ./order
 
 // Writes a choice as (a | b), parallel branches as (a & b), and options that leave as <a | b>.

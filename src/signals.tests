@@ -1,4 +1,4 @@
-import ./helpers { refused }
+import ./testing/helpers { refused }
 import ./refusal { Refusal }
 import ./testing/labels {
   closing_brackets, has_ditto, is_bracket, is_refused_for_a_ditto, names_in, opening_brackets,

@@ -2,9 +2,9 @@
 import random
 import ./drawing
 import ./findings
-import ./model { Relation }
+import ./testing/model { Relation }
 import ./refusal { Place }
-import ./sketch { Pen, Sketch }
+import ./testing/sketch { Pen, Sketch }
 
 // A step's line in the printed outline, with the headings above it as positions in that outline.
 data Listed { number: Int, position: Int, headings: List<Int> }

@@ -1,4 +1,4 @@
-import ./helpers { at, refusal_from, refused }
+import ./testing/helpers { at, refusal_from, refused }
 
 fn nodes_in(rows: [Str]) -> List<Node> { nodes(drawing.read(rows.join("\n"))) }
 

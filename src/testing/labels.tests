@@ -2,7 +2,7 @@
 import unicode
 import ../brackets
 import ../grid
-import ../helpers { refusal_from }
+import ./helpers { refusal_from }
 import ../refusal { Refusal }
 import ../resources { Resources }
 

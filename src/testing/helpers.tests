@@ -1,4 +1,4 @@
-import ./refusal { Place, Problem, Refusal }
+import ../refusal { Place, Problem, Refusal }
 
 pub fn at(line: Int, column: Int) -> Place { Place { line, column } }
 
