@@ -1,16 +1,13 @@
 // Draws many charts whose branches don't rejoin, and checks the whole reason that each is given.
 import random
-import ./drawing
-import ./findings
-import ./testing/helpers { refusal_from }
-import ./jumping_charts
-import ./testing/sketch { Pen, Sketch }
-import ./whole_charts { place_of }
+import ./testing/helpers { refusal_of }
+import ./testing/random_charts
+import ./testing/sketch { Pen, Sketch, place_of }
 
 // Returns a chart of any shape, whose lines end at steps or stops, and with some double bars.
 fn slipshod_chart(seed: u64) -> Sketch {
   var rng = random.new(seed)
-  var drawn = jumping_charts.any_shape(edit rng)
+  var drawn = random_charts.any_shape(edit rng)
   for edit node in drawn.nodes {
     if node.outputs.is_empty() {
       node.part = if rng.below(2) == 0 { :step([]) } else { :jump(none) }
@@ -63,8 +60,7 @@ fn find_node(drawn: Sketch, is_it: fn(Int) -> Bool) -> Int? {
 
 fn check_reason(seed: u64, pen: Pen) -> Verdict {
   drawn = slipshod_chart(seed)
-  refusal = refusal_from(() => { _ = findings.examine(drawing.read(drawn.picture(pen))) })
-    else return :other_answer
+  refusal = refusal_of(drawn.picture(pen)) else return :other_answer
   message = refusal.problem.message()
   if not message.contains("branch of the bar") { return :other_answer }
 

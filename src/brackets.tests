@@ -2,7 +2,7 @@ import unicode
 import ./testing/helpers { refused }
 import ./testing/labels {
   closing_brackets, has_ditto, is_bracket, is_refused_for_a_ditto, names_in, opening_brackets,
-  printable_characters, refusal_of, separators, texts_from,
+  printable_characters, refusal_in, separators, texts_from,
 }
 
 test "a label claims what's in its brackets" {
@@ -30,7 +30,7 @@ test "in brackets, each character separates two names or is part of one" {
   set_time_limit(120s)
   for c in printable_characters().filter(c => not is_bracket(c)) {
     if c == '\u{3003}' {
-      expect refusal_of("[a{c}b]") == refused(1, 6, :ditto_in_name)
+      expect refusal_in("[a{c}b]") == refused(1, 6, :ditto_in_name)
     } else {
       expected: List<Text> = if separators.chars.has(c) { ["a", "b"] } else { ["a{c}b"] }
       expect names_in("[a{c}b]") == expected
@@ -41,19 +41,19 @@ test "in brackets, each character separates two names or is part of one" {
 test "every separator needs a name on both sides" {
   comma = each(separators.char_list())
   inside = each("{comma}a", "a{comma}", "a{comma} {comma}b")
-  expect refusal_of("[{inside}]") is some(Refusal { problem: :missing_resource_name, .. })
+  expect refusal_in("[{inside}]") is some(Refusal { problem: :missing_resource_name, .. })
 }
 
 test "a slip in the brackets is refused, whatever their kind" {
   open = each(opening_brackets.char_list())
   close = each(closing_brackets.char_list())
   inside = 4 + unicode.char_width(open)
-  expect refusal_of("Go {open}hand") == refused(1, 4, :unpaired_bracket)
-  expect refusal_of("Go {open}a [b{close}") == refused(1, 4, :unpaired_bracket)
-  expect refusal_of("Go [a {open}b{close}") == refused(1, 4, :unpaired_bracket)
-  expect refusal_of("Go hand{close}") == refused(1, 8, :unpaired_bracket)
-  expect refusal_of("Go {open}{close}") == refused(1, inside, :missing_resource_name)
-  expect refusal_of("Go {open}a, ,b{close}") == refused(1, inside + 3, :missing_resource_name)
+  expect refusal_in("Go {open}hand") == refused(1, 4, :unpaired_bracket)
+  expect refusal_in("Go {open}a [b{close}") == refused(1, 4, :unpaired_bracket)
+  expect refusal_in("Go [a {open}b{close}") == refused(1, 4, :unpaired_bracket)
+  expect refusal_in("Go hand{close}") == refused(1, 8, :unpaired_bracket)
+  expect refusal_in("Go {open}{close}") == refused(1, inside, :missing_resource_name)
+  expect refusal_in("Go {open}a, ,b{close}") == refused(1, inside + 3, :missing_resource_name)
 }
 
 test "a ditto is matched like any name, and isn't a resource" {
@@ -103,6 +103,6 @@ test "every short name is a ditto, is refused for holding one, or is a resource"
 test "a name that holds a ditto is refused when it ends, just as a blank one is" {
   ending = each((closing_brackets + separators).char_list())
   expect is_refused_for_a_ditto("[a, \u{3003} b", "{ending},] [")
-  expect refusal_of("[,\u{3003} b{ending}") == refused(1, 2, :missing_resource_name)
-  expect refusal_of("[\u{3003} b[{ending}") == refused(1, 1, :unpaired_bracket)
+  expect refusal_in("[,\u{3003} b{ending}") == refused(1, 2, :missing_resource_name)
+  expect refusal_in("[\u{3003} b[{ending}") == refused(1, 1, :unpaired_bracket)
 }

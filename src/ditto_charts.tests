@@ -2,23 +2,22 @@
 import random
 import ./drawing
 import ./findings
-import ./testing/helpers { refusal_from }
-import ./jumping_charts
-import ./testing/model
 import ./refusal { Refusal }
-import ./testing/sketch { Sketch }
-import ./whole_charts { place_of }
+import ./testing/helpers { refusal_of }
+import ./testing/model
+import ./testing/random_charts
+import ./testing/sketch { Sketch, place_of }
 
 const marks: List<Text> = ["\u{3003}", "同上", "\""]
 const names: List<Text> = ["a", "A", "b", "c"]
 
 // Returns a chart with or without jumps, whose steps name up to two resources each.
 fn any_chart(edit rng: random.Rng, seed: u64) -> Sketch {
-  var drawn = whole_charts.deeper_chart(seed, :ascii).0
+  var drawn = random_charts.deeper_chart(seed, :ascii).0
   if rng.below(4) > 0 {
-    drawn = jumping_charts.any_shape(edit rng)
-    jumping_charts.double_some_bars(edit drawn, edit rng)
-    if model.is_well_nested(drawn) { jumping_charts.aim_jumps(edit drawn, edit rng) }
+    drawn = random_charts.any_shape(edit rng)
+    random_charts.double_some_bars(edit drawn, edit rng)
+    if model.is_well_nested(drawn) { random_charts.aim_jumps(edit drawn, edit rng) }
   }
 
   for edit node in drawn.nodes {
@@ -81,13 +80,9 @@ fn written_out(take drawn: Sketch) -> Sketch {
   drawn
 }
 
-fn competing_steps(drawn: Sketch) -> List<Text> {
+fn reported_pairs(drawn: Sketch) -> List<Text> {
   chart = drawing.read(drawn.picture(:ascii))
   findings.examine(chart).clashes.map(clash => clash.line(chart))
-}
-
-fn refusal_of(drawn: Sketch) -> Refusal? {
-  refusal_from(() => { _ = competing_steps(drawn) })
 }
 
 type Verdict = other_fault | no_step | jumped_to | nothing_claimed | sound | competing
@@ -96,13 +91,13 @@ fn compare_with_written_out(seed: u64) -> Verdict {
   var rng = random.new(seed)
   plain = any_chart(edit rng, seed)
   drawn = with_dittos(plain, edit rng)
-  if refusal_of(plain) is some(reason) {
-    expect refusal_of(drawn) == reason
+  if refusal_of(plain.picture(:ascii)) is some(reason) {
+    expect refusal_of(drawn.picture(:ascii)) == reason
     return :other_fault
   }
 
   written = written_out(drawn) catch reason {
-    expect refusal_of(drawn) == reason
+    expect refusal_of(drawn.picture(:ascii)) == reason
     if reason.problem is :nothing_to_repeat(_) { return :nothing_claimed }
 
     is_target =
@@ -110,8 +105,8 @@ fn compare_with_written_out(seed: u64) -> Verdict {
     return if is_target { :jumped_to } else { :no_step }
   }
 
-  expected = competing_steps(written)
-  expect competing_steps(drawn) == expected
+  expected = reported_pairs(written)
+  expect reported_pairs(drawn) == expected
   if expected.is_empty() { :sound } else { :competing }
 }
 

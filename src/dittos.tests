@@ -1,9 +1,4 @@
-import ./findings
-import ./testing/helpers { refusal_from, refused }
-
-fn refusal_of(picture: Str) -> Refusal? {
-  refusal_from(() => { _ = findings.examine(drawing.read(picture)) })
-}
+import ./testing/helpers { refusal_of, refused }
 
 test "lines have rejoined even if they were empty, or their bar splits again" {
   bar = each("-------", "=======")

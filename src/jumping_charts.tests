@@ -2,76 +2,12 @@
 import random
 import ./drawing
 import ./findings
-import ./testing/helpers { refusal_from }
+import ./refusal { Problem, Refusal }
+import ./testing/helpers { refusal_of }
 import ./testing/jump_model { Line, can_finish, wire_into }
 import ./testing/model
-import ./refusal { Problem, Refusal }
-import ./testing/sketch { Pen, Sketch }
-import ./whole_charts { mention, place_of }
-
-// Returns a chart of single bars, whose lanes split, join and end anywhere. One ends at the last
-// step, and the others stop.
-pub fn any_shape(edit rng: random.Rng) -> Sketch {
-  var drawn = Sketch.started(), splits_left = 1 + rng.below(4), ends = List<Int>()
-
-  // Parallel work is only possible where some lanes are kept going until they rejoin.
-  keeps_two = rng.below(4) > 0
-  while drawn.lanes.size > 0 {
-    lanes = drawn.lanes.size
-    lane = rng.below(lanes)
-    inputs = 1 + rng.below(min(lanes - lane, 3))
-    if splits_left > 0 and (lanes == 1 or rng.below(3) == 0) {
-      outputs = if rng.below(2) == 0 { 2 } else { 2 + rng.below(3) }
-      drawn.add(:bar(false), lane, if rng.below(4) == 0 { inputs } else { 1 }, outputs)
-      for index in 0..outputs {
-        if rng.below(3) > 0 { drawn.add(:step(["hand"]), lane + index, 1, 1) }
-      }
-
-      splits_left -= 1
-    } else if inputs > 1 and rng.below(3) > 0 {
-      drawn.add(:bar(false), lane, inputs, 1)
-    } else if rng.below(4) == 0 or (keeps_two and lanes == 2) {
-      drawn.add(:step(["hand"]), lane, 1, 1)
-    } else {
-      ends.push(drawn.nodes.size)
-      drawn.add(:jump(none), lane, 1, 0)
-    }
-  }
-
-  last = ends[if keeps_two { ends.size - 1 } else { rng.below(ends.size) }]
-  drawn.nodes[last].part = :step(["hand"])
-  drawn
-}
-
-// Doubles some pairs of bars that suit each other, and now and then a pair that doesn't.
-pub fn double_some_bars(edit drawn: Sketch, edit rng: random.Rng) {
-  for join in 0..drawn.nodes.size {
-    for split in 0..join {
-      if drawn.nodes[split].outputs.size < 2 or drawn.nodes[join].inputs.size < 2 { continue }
-
-      var changed = drawn
-      for number in [split, join] { changed.nodes[number].part = :bar(true) }
-      if rng.below(40) == 0 or (rng.below(4) > 0 and model.is_well_nested(changed)) {
-        drawn = changed
-      }
-    }
-  }
-}
-
-// Most jumps go to a step in their own parallel branches, or few charts would be accepted.
-pub fn aim_jumps(edit drawn: Sketch, edit rng: random.Rng) {
-  lines = jump_model.outline(drawn, :ascii)
-  steps = lines.filter(line => line.node is some(number) and drawn.nodes[number].part is :step(_))
-  for line in lines {
-    number = line.node else continue
-    if drawn.nodes[number].part is not :jump(_) or rng.below(6) == 0 { continue }
-
-    near = steps.filter(step => step.inside == line.inside).filter_map(step => step.node)
-    anywhere = rng.below(drawn.nodes.size)
-    drawn.nodes[number].part =
-      :jump(if rng.below(8) == 0 { anywhere } else { rng.choice(near) else anywhere })
-  }
-}
+import ./testing/random_charts { aim_jumps, any_shape, double_some_bars }
+import ./testing/sketch { Pen, Sketch, mention, place_of }
 
 // Returns the refusal that a well nested chart should get.
 fn jump_at_fault(drawn: Sketch, lines: [Line]) -> Refusal? {
@@ -110,13 +46,13 @@ fn compare_with_models(seed: u64, pen: Pen) -> Verdict {
   }
 
   aim_jumps(edit drawn, edit rng)
-  chart = drawing.read(drawn.picture(pen))
   lines = jump_model.outline(drawn, pen)
   if jump_at_fault(drawn, lines) is some(reason) {
-    expect refusal_from(() => { _ = findings.examine(chart) }) == reason
+    expect refusal_of(drawn.picture(pen)) == reason
     return :bad_jump(reason.problem)
   }
 
+  chart = drawing.read(drawn.picture(pen))
   found = findings.examine(chart)
   expect found.outline.map(entry => entry.line(chart)) == lines.map(line => line.text)
 

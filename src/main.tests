@@ -1,8 +1,9 @@
 // Checks the command's arguments, streams and exit codes. Each feature's cases are in reports/.
 import server/scenarios { CommandResult, run_command, start_command, write_file }
-import ./testing/sketch { Pen }
 import ./testing/command { expect_report, with_tool }
-import ./whole_charts
+import ./testing/model
+import ./testing/random_charts
+import ./testing/sketch { Pen }
 
 const weld: [u8] = embed "../examples/weld.txt"
 const drill: [u8] = embed "../examples/drill.txt"
@@ -60,8 +61,8 @@ test "competing steps follow the outline, and exit with 1" with scenarios {
 
 test "a generated chart gets exactly the report that it should" (seed: u64, pen: Pen)
     with scenarios {
-  (drawn, outline) = whole_charts.deeper_chart(seed, pen)
-  competing = whole_charts.competing_steps(drawn)
+  (drawn, outline) = random_charts.deeper_chart(seed, pen)
+  competing = model.expected_pairs(drawn)
   verdict = if competing.is_empty() { "No steps compete." } else { "Competing steps:" }
   lines = outline + ["", verdict] + competing.map(line => "  {line}")
   exit_code = if competing.is_empty() { 0 } else { 1 }

@@ -2,7 +2,7 @@ import ./testing/helpers { refused }
 import ./refusal { Refusal }
 import ./testing/labels {
   closing_brackets, has_ditto, is_bracket, is_refused_for_a_ditto, names_in, opening_brackets,
-  printable_characters, refusal_of, texts_from, visible_characters,
+  printable_characters, refusal_in, texts_from, visible_characters,
 }
 
 fn is_a_to_z(c: Char) -> Bool { c is 'A'..='Z' | 'a'..='z' | 'Ａ'..='Ｚ' | 'ａ'..='ｚ' }
@@ -20,7 +20,7 @@ test "only a number that's alone in its brackets, or has a comment, takes in the
         expect names_in("{label} [{letters} {number}] [{number}]")
           == ["{letters}[{inside}]", number]
       } else if parts.has("") {
-        expect refusal_of(label) is some(Refusal { problem: :missing_resource_name, .. })
+        expect refusal_in(label) is some(Refusal { problem: :missing_resource_name, .. })
       } else {
         expect names_in(label) == Set.of(parts.map(part => "{part}")).keys()
       }
@@ -41,7 +41,7 @@ test "of all characters, only A to Z join the number after them" {
 test "of all characters, a signal's number holds just those that match a digit or nothing" {
   set_time_limit(120s)
   for c in printable_characters() {
-    if c is ':' | '：' or refusal_of("DO[1{c}2]") is not none { continue }
+    if c is ':' | '：' or refusal_in("DO[1{c}2]") is not none { continue }
     expect (names_in("DO[1{c}2]") == ["DO[1{c}2]"]) == is_number(key_of("1{c}2"))
   }
 }
@@ -69,7 +69,7 @@ test "whatever a signal's comment says, the label claims what it would without i
 test "of all characters, only a colon in either width begins a comment" {
   set_time_limit(120s)
   begin_one = visible_characters()
-    .filter(c => refusal_of("DO[1{c}x]") is none and names_in("DO[1] DO[1{c}x]") == ["DO[1]"])
+    .filter(c => refusal_in("DO[1{c}x]") is none and names_in("DO[1] DO[1{c}x]") == ["DO[1]"])
   expect begin_one == [':', '：']
 }
 
@@ -81,7 +81,7 @@ test "any other colon is part of a name" {
 }
 
 test "brackets don't nest in a comment, and still need their partners" {
-  expect refusal_of(each("DO[1:a[b]]", "DO[1:「a」]", "DO[1:a", "DO[1:a,,\u{3003}b,"))
+  expect refusal_in(each("DO[1:a[b]]", "DO[1:「a」]", "DO[1:a", "DO[1:a,,\u{3003}b,"))
     == refused(1, 3, :unpaired_bracket)
-  expect refusal_of("DO[1:a]b]") == refused(1, 9, :unpaired_bracket)
+  expect refusal_in("DO[1:a]b]") == refused(1, 9, :unpaired_bracket)
 }

@@ -3,8 +3,8 @@ import random
 import ./drawing
 import ./findings
 import ./testing/model { Relation }
-import ./refusal { Place }
-import ./testing/sketch { Pen, Sketch }
+import ./testing/random_charts { deeper_chart }
+import ./testing/sketch { Pen, Sketch, mention, place_of }
 
 // A step's line in the printed outline, with the headings above it as positions in that outline.
 data Listed { number: Int, position: Int, headings: List<Int> }
@@ -38,10 +38,6 @@ fn relation_shown(lines: [Text], a: Listed, b: Listed) -> Relation {
 fn claims_of(drawn: Sketch, number: Int) -> [Text] {
   :step(claims) = drawn.nodes[number].part else panic("only steps are listed")
   claims
-}
-
-pub fn place_of(drawn: Sketch, number: Int) -> Place {
-  Place { line: line_of(number), column: drawn.columns_of(drawn.nodes[number])[0] + 1 }
 }
 
 // Returns whether the chart was accepted.
@@ -83,11 +79,7 @@ fn compare_with_model(drawn: Sketch, pen: Pen) -> Bool {
   true
 }
 
-fn line_of(number: Int) -> Int { 2 * number + 1 }
-pub fn mention(number: Int) -> Text { "step {number} (line {line_of(number)})" }
-
 const max_lanes = 4
-const resources: List<Text> = ["hand", "治具"]
 
 // Returns every way to go on with up to `bars` more bars and end in one line. Each line that leaves
 // a bar gets a step, and all of those claim the same gripper.
@@ -120,90 +112,6 @@ test "every chart of up to four bars and four lanes agrees with the model" {
 
   // These counts show that both verdicts were tried.
   expect charts.size == 7117 and accepted == 809
-}
-
-// Adds well nested work to one lane, and returns the outline that it should get. Branches may be
-// empty, and lines may have a single bar on them.
-fn add_work(
-  edit drawn: Sketch,
-  edit rng: random.Rng,
-  pen: Pen,
-  lane: Int,
-  depth: Int,
-) -> List<Text> {
-  var outline = List<Text>()
-  for _ in 0..rng.below(3) {
-    number = drawn.nodes.size
-    if depth == 0 or rng.below(2) == 0 {
-      claims = resources.filter(_ => rng.below(2) == 0)
-      outline.push(sketch.title(number, claims, pen))
-      drawn.add(:step(claims), lane, 1, 1)
-      continue
-    }
-
-    count = 1 + rng.below(3)
-    is_double = count > 1 and rng.below(3) > 0
-    var branches = List<List<Text>>()
-    drawn.add(:bar(is_double), lane, 1, count)
-    for index in 0..count {
-      branches.push(add_work(edit drawn, edit rng, pen, lane + index, depth - 1))
-    }
-
-    span = "lines {line_of(number)}-{line_of(drawn.nodes.size)}"
-    drawn.add(:bar(is_double), lane, count, 1)
-    outline.append(
-      if branches is [only] { only } else { outline_of_group(is_double, span, branches) }
-    )
-  }
-
-  outline
-}
-
-fn outline_of_group(is_double: Bool, span: Str, branches: [List<Text>]) -> List<Text> {
-  (group, heading) = if is_double { ("parallel", "branch") } else { ("choice", "option") }
-  var outline: List<Text> = ["{group} ({span})"]
-  for index, branch in branches {
-    outline.push("  {heading} {index + 1}")
-    for line in branch { outline.push("    {line}") }
-  }
-
-  outline
-}
-
-// Returns a well nested chart, and its outline.
-pub fn deeper_chart(seed: u64, pen: Pen) -> (Sketch, List<Text>) {
-  var rng = random.new(seed)
-  var drawn = Sketch.started()
-  var outline: List<Text> = [sketch.title(0, [], pen)]
-  for _ in 0..2 {
-    outline.append(add_work(edit drawn, edit rng, pen, lane: 0, depth: 3))
-  }
-
-  outline.push(sketch.title(drawn.nodes.size, [], pen))
-  (drawn.finished(), outline)
-}
-
-// Returns the lines about competing steps, for a chart whose steps are drawn in the outline's
-// order.
-pub fn competing_steps(drawn: Sketch) -> List<Text> {
-  runs = model.all_runs(drawn)
-  var users = Map<Text, List<Int>>(), lines = List<Text>()
-  for number, node in drawn.nodes {
-    :step(claims) = node.part else continue
-    for name in claims { users.get_or_insert(name, []).push(number) }
-  }
-
-  for name, steps in users {
-    for index, a in steps {
-      for b in steps[index + 1..] {
-        if model.relation(runs, a, b) is :at_once {
-          lines.push("{name}: {mention(a)} and {mention(b)}")
-        }
-      }
-    }
-  }
-
-  lines
 }
 
 test "a deeper chart is accepted, until any one of its bars is changed" (seed: u64, pen: Pen) {

@@ -1,3 +1,6 @@
+// Builds and catches refusals.
+import ../drawing
+import ../findings
 import ../refusal { Place, Problem, Refusal }
 
 pub fn at(line: Int, column: Int) -> Place { Place { line, column } }
@@ -10,4 +13,9 @@ pub fn refused(line: Int, column: Int, take problem: Problem) -> Refusal {
 pub fn refusal_from(action: fn() fails Refusal) -> Refusal? {
   action() catch reason { return reason }
   none
+}
+
+// Returns the reason that a chart is refused, by any of the program's checks.
+pub fn refusal_of(picture: Str) -> Refusal? {
+  refusal_from(() => { _ = findings.examine(drawing.read(picture)) })
 }

@@ -17,13 +17,13 @@ pub fn has_ditto(label: Str) -> Bool {
   brackets.claimed_in(grid.cells(label, 1), edit known).has_ditto
 }
 
-pub fn refusal_of(label: Str) -> Refusal? {
+pub fn refusal_in(label: Str) -> Refusal? {
   refusal_from(() => { _ = names_in(label) })
 }
 
 // The refusal points just past `start`, at what ends its last name.
 pub fn is_refused_for_a_ditto(start: Str, rest: Str) -> Bool {
-  refusal_of("{start}{rest}") is some(reason)
+  refusal_in("{start}{rest}") is some(reason)
     and reason.place.column == 1 + unicode.display_width(start)
     and reason.problem.message().ends_with("set the ditto apart with a comma")
 }

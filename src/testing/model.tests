@@ -1,6 +1,6 @@
 // Says what a sketch means, slowly and from the spec's words: a single bar chooses one branch, and
 // a double bar starts or waits for all its branches.
-import ./sketch { Sketch }
+import ./sketch { Sketch, mention }
 
 // A chart is well nested if it shrinks to one line.
 pub fn is_well_nested(chart: Sketch) -> Bool {
@@ -116,4 +116,25 @@ pub fn relation(runs: [Run], a: Int, b: Int) -> Relation {
   if with_both.all(run => run.waited_for[b].has(a)) { return :earlier }
   if with_both.all(run => run.waited_for[a].has(b)) { return :later }
   :at_once
+}
+
+// Returns the lines about competing steps, for a chart whose steps are drawn in the outline's
+// order.
+pub fn expected_pairs(drawn: Sketch) -> List<Text> {
+  runs = all_runs(drawn)
+  var users = Map<Text, List<Int>>(), lines = List<Text>()
+  for number, node in drawn.nodes {
+    :step(claims) = node.part else continue
+    for name in claims { users.get_or_insert(name, []).push(number) }
+  }
+
+  for name, steps in users {
+    for index, a in steps {
+      for b in steps[index + 1..] {
+        if relation(runs, a, b) is :at_once { lines.push("{name}: {mention(a)} and {mention(b)}") }
+      }
+    }
+  }
+
+  lines
 }

@@ -1,5 +1,6 @@
 // Builds a chart as a plain graph and draws it, without using any of the program's code.
 import unicode
+import ../refusal { Place }
 
 // A jump with no target stops the cycle.
 pub type Part = step(claims: List<Text>) | bar(is_double: Bool) | jump(target: Int?)
@@ -101,3 +102,10 @@ fn row_of(pieces: [(Int, Text)]) -> Text {
 
   row
 }
+
+pub fn place_of(drawn: Sketch, number: Int) -> Place {
+  Place { line: line_of(number), column: drawn.columns_of(drawn.nodes[number])[0] + 1 }
+}
+
+pub fn line_of(number: Int) -> Int { 2 * number + 1 }
+pub fn mention(number: Int) -> Text { "step {number} (line {line_of(number)})" }
