@@ -110,50 +110,79 @@ fn Sweep.pass_step(edit self, chart: Drawing, nodes: [Node], at: Size) {
   claim if fails LostBranch(lost) { chart.has_jump(lost.last) }
 
   :step(id, above, below) = nodes[at] else never
-  prove is_wired_at(nodes, at) and is_wired_at(nodes, 0)
-  prove times_wired(nodes, id) > 0
-  place = chart.steps[id].place
-  if above is none and at > 0 {
-    :step(first, _, _) = nodes[0] else never
-    prove times_wired(nodes, first) > 0
-    fail Refusal { place, problem: :second_start(chart.steps[first].place) }
-  }
-
-  var branch = if above is some(wire) {
-    @resume_while_alone(@take_from(wire), proof_only(at))
-  } else {
-    Branch { split: none, lanes: [0], blocks: [], route: proof_only(:start) }
+  prove is_wired_at(nodes, at)
+  var branch = match above {
+    some(wire) => @resume_while_alone(@take_from(wire), proof_only(at))
+    none => start_trunk(chart, nodes, at)
   }
 
   prove @is_sound() and @leads_to(branch, at)
-  spec arrived = branch
-  branch.blocks.push(:step(id))
-  branch.route =
-    proof_only(:series(branch.route, at, if below is some(wire) { :line(wire) } else { :end(at) }))
-  prove branch.blocks[..branch.blocks.size - 1] == arrived.blocks
-  prove reads_as(nodes, branch.route, branch.blocks)
+  branch.add_step(id, @nodes, proof_only(at))
   prove every item: Item {
     @surplus(item) + branch.count(item) == passed(nodes, at + 1, item)
   }
 
-  prove @surplus(:branch_of(branch.split)) + 1 == passed(nodes, at + 1, :branch_of(branch.split))
-  if below is some(wire) {
-    @put_on(wire, branch)
-  } else if branch.split is some(split) {
-    if chart.steps[id].is_jump() {
-      if @splits[split].bar.kind is :choice { return @leave(branch) }
-      fail LostBranch { branch: branch.into_block(), last: id }
-    }
+  match below {
+    some(wire) => @put_on(wire, branch)
+    none => @end_branch(branch, chart, nodes, at)
+  }
+}
 
-    proof if @on_wire.is_empty() { none_is_open(self, branch, Int(split)) }
-    prove runs_from(nodes, arrived.route, @splits[split].bar.place, at)
-    prove any wire, _ in @on_wire { 0 <= top_of(nodes, wire) < at < bottom_of(nodes, wire) }
-    bar = @splits[split].bar
-    advice = advice_for_end(chart, nodes, id, bar.kind)
-    fail Refusal { place, problem: :never_rejoins(bar.place, advice) }
-  } else {
-    prove @trunk is none
+// Returns the branch for a step with no line above it, which only the first step may be.
+fn start_trunk(chart: Drawing, nodes: [Node], at: Size) -> Branch {
+  proved require is_wired(nodes) and has_each_step(nodes, chart)
+  proved require nodes.get(at) is some(:step(_, none, _))
+  claim if fails reason { is_step_at_fault(chart, nodes, at, reason) }
+
+  if at > 0 {
+    prove is_wired_at(nodes, 0)
+    :step(first, _, _) = nodes[0] else never
+    :step(second, _, _) = nodes[at] else never
+    prove times_wired(nodes, first) > 0 and times_wired(nodes, second) > 0
+    place = chart.steps[second].place
+    fail Refusal { place, problem: :second_start(chart.steps[first].place) }
+  }
+
+  Branch { split: none, lanes: [0], blocks: [], route: proof_only(:start) }
+}
+
+fn Branch.add_step(edit self, id: StepId, nodes: ProofOnly<List<Node>>, at: ProofOnly<Int>) {
+  spec from = top(nodes, old @route)
+  proved require is_wired_at(nodes, at) and step_at(nodes, at) == id and @spans(nodes, from, at)
+  claim @spans(nodes, from, bottom(nodes, route_below(nodes, at)))
+
+  @blocks.push(:step(id))
+  @route = proof_only(:series(@route, at, route_below(nodes, at)))
+  prove @blocks[..@blocks.size - 1] == old @blocks
+}
+
+// Ends a branch at a step or a jump with no line below it. Only the trunk, or an option that
+// leaves, may end without rejoining.
+fn Sweep.end_branch(edit self, take branch: Branch, chart: Drawing, nodes: [Node], at: Size) {
+  proved require @nodes == nodes and has_each_step(nodes, chart) and @is_ending(at, branch)
+  proved require ends_only_in_trunk(chart, nodes[..at], @trunk_blocks())
+  claim if succeeds { @has_passed(at + 1) }
+  claim if succeeds { ends_only_in_trunk(chart, nodes[..at + 1], @trunk_blocks()) }
+  claim if fails Refusal(reason) { is_step_at_fault(chart, nodes, at, reason) }
+  claim if fails LostBranch(lost) { chart.has_jump(lost.last) }
+
+  :step(last, _, _) = nodes[at] else never
+  prove times_wired(nodes, last) > 0
+  proof where_branch_ends(self, at, branch)
+  split = branch.split else {
     @trunk = branch
+    return
+  }
+
+  bar = @splits[split].bar
+  if not chart.steps[last].is_jump() {
+    advice = advice_for_end(chart, nodes, last, bar.kind)
+    fail Refusal { place: chart.steps[last].place, problem: :never_rejoins(bar.place, advice) }
+  }
+
+  match bar.kind {
+    :choice => @leave(branch)
+    :parallel => fail LostBranch { branch: branch.into_block(), last }
   }
 }
 
@@ -173,6 +202,11 @@ fn advice_for_end(chart: Drawing, nodes: [Node], end: StepId, split: Kind) -> Ad
   // The nodes aren't always in reading order.
   first = other_ends.min_by(place => (place.line, place.column)) else return :share_by_jump
   :stop_the_alarm(first)
+}
+
+// An option that meets an outside line at a single bar may be meant to share a step with it.
+fn advice_for_join(split: Kind, join: Kind) -> Advice? {
+  if split is :choice and join is :choice { :share_by_jump } else { none }
 }
 
 fn Branch.into_block(take self) -> Block { :sequence(take @blocks) }
@@ -268,12 +302,7 @@ fn Sweep.join(edit self, bar: Bar, wires: [Wire], at: ProofOnly<Int>) -> Branch 
   if waiting.size > 1 {
     innermost = waiting.filter_map(siblings => siblings.split).max() else never
     split = @splits[innermost].bar
-    advice: Advice? = if split.kind is :choice and bar.kind is :choice {
-      :share_by_jump
-    } else {
-      none
-    }
-
+    advice = advice_for_join(split.kind, bar.kind)
     proof crosses_out(self, at, waiting, innermost, advice)
     fail Refusal { place: bar.place, problem: :crosses_out_of(split.place, advice) }
   }

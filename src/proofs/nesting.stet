@@ -170,6 +170,28 @@ spec fn Sweep.has_passed(self, end: Int) -> Bool {
     and every item: Item { @surplus(item) == passed(@nodes, end, item) }
 }
 
+// The line that leads on from a step, or else its end.
+spec fn route_below(nodes: [Node], at: Int) -> Route {
+  if nodes.get(at) is some(:step(_, _, some(wire))) { :line(wire) } else { :end(at) }
+}
+
+// What's true once a branch has been given a step or a jump with no line below it.
+spec fn Sweep.is_ending(self, at: Int, branch: Branch) -> Bool {
+  @nodes.get(at) is some(:step(id, _, none))
+    and branch.blocks.last() is some(:step(last))
+    and last == id
+    and branch.route is :series(_, node, _)
+    and node == at
+    and @is_sound()
+    and @has_wires(at + 1, at + 1)
+    and are_above(tops(@splits), at)
+    and @leads_to(branch, @nodes.size)
+    and (branch.split is none or @open_with(branch) >= 2)
+    and every item: Item {
+      @surplus(item) + branch.count(item) == passed(@nodes, at + 1, item)
+    }
+}
+
 // What's true while a bar's upper lines arrive.
 spec fn Sweep.is_joining(self, at: Int, waiting: [Siblings]) -> Bool {
   0 < at < @nodes.size
@@ -390,6 +412,24 @@ proof fn none_is_open(sweep: Sweep, loose: Branch?, from: Int) {
   claim every at in from..sweep.splits.size { sweep.splits[at].parent is none }
 
   if from < sweep.splits.size { none_is_open(sweep, loose, from + 1) }
+}
+
+// The trunk ends only once. Any other branch comes from its split, and ends beside another line.
+proof fn where_branch_ends(sweep: Sweep, at: Int, branch: Branch) {
+  require sweep.is_ending(at, branch)
+  claim if branch.split is none { sweep.trunk is none }
+  claim if branch.split is some(id) {
+    branch.route is :series(arrived, _, _)
+      and sweep.splits.get(Int(id)) is some(split)
+      and runs_from(sweep.nodes, arrived, split.bar.place, at)
+      and any wire, _ in sweep.on_wire {
+        0 <= top_of(sweep.nodes, wire) < at < bottom_of(sweep.nodes, wire)
+      }
+  }
+
+  own = Item.branch_of(branch.split)
+  prove sweep.surplus(own) + 1 == passed(sweep.nodes, at + 1, own)
+  if branch.split is some(id) and sweep.on_wire.is_empty() { none_is_open(sweep, branch, Int(id)) }
 }
 
 proof fn ends_with_trunk(sweep: Sweep) {
