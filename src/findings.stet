@@ -4,7 +4,7 @@ import ./competition { Clash, is_exclusive, is_shared, parted_by }
 import ./cycle { always_rejoins, can_always_finish, can_run_at_once, dittos_repeat_what_ran }
 import ./dittos { has_bad_ditto, is_first_bad_ditto }
 import ./drawing { Drawing, StepId, is_index_of, is_laid_out }
-import ./jumps { LostBranch, are_jumps_local, is_bad_jump }
+import ./jumps { are_jumps_local, is_bad_jump }
 import ./nesting { is_misjoined }
 import ./order
 import ./outline { Entry, times_listed }
@@ -92,7 +92,7 @@ pub fn examine(chart: Drawing) -> Findings {
   claim terminates
 
   nodes = order.nodes(chart)
-  structure = nesting.recover(chart, nodes) catch LostBranch(lost) { fail lost.refusal(chart) }
+  structure = nesting.recover(chart, nodes)
   jumps.check(chart, nodes, structure)
   proof cycle.accepted_chart_rejoins(chart, nodes, structure)
   proof cycle.accepted_chart_finishes(chart, nodes, structure)

@@ -7,9 +7,6 @@ import ./refusal { Problem, Refusal }
 import ./way_out { all_lead_out }
 import ./wiring { Node, is_wired }
 
-// A parallel branch in which every way down ends in a jump, such as `last`.
-pub data LostBranch { branch: Block, last: StepId }
-
 pub fn check(chart: Drawing, nodes: [Node], whole: Block) {
   proved require is_wired(nodes)
   claim if succeeds { are_jumps_local(chart, whole) and all_lead_out(chart, nodes) }
@@ -30,14 +27,15 @@ pub fn check(chart: Drawing, nodes: [Node], whole: Block) {
   }
 }
 
-pub fn LostBranch.refusal(self, chart: Drawing) -> Refusal {
-  claim if chart.has_jump(@last) { is_bad_jump(chart, result) }
+// Finds the jump at fault in a parallel branch whose every way down ends in one, such as `last`.
+pub fn refusal_for_branch(chart: Drawing, branch: Block, last: StepId) -> Refusal {
+  claim if chart.has_jump(last) { is_bad_jump(chart, result) }
 
-  check_targets(chart, @branch, is_parallel_branch: true) catch reason { return reason }
+  check_targets(chart, branch, is_parallel_branch: true) catch reason { return reason }
 
   // All its jumps stay inside it, so none of them has a way out.
-  var first = @last
-  for id in @branch.steps() {
+  var first = last
+  for id in branch.steps() {
     if id < first and chart.steps[id].is_jump() { first = id }
   }
 

@@ -5,7 +5,7 @@ part rules/nesting, proofs/nesting
 
 import ./block { Bars, Block, Fork, times_in }
 import ./drawing { Drawing, Kind, StepId }
-import ./jumps { LostBranch }
+import ./jumps { is_bad_jump }
 import ./refusal { Advice, Place, Problem, Refusal }
 import ./route {
   Route, bottom, can_run_between, is_drawn, is_structure_of, is_whole_chart, kind_at, reads_as,
@@ -48,7 +48,24 @@ type Sweep {
   nodes: ProofOnly<List<Node>>,
 }
 
+// A parallel branch in which every way down ends in a jump, such as `last`. The sweep fails with
+// this in place of a Refusal, since finding the jump at fault takes recursion. That could run out
+// of stack, and the sweep is proved never to panic.
+type LostBranch { branch: Block, last: StepId }
+
+// Returns the structure that `sweep_down` claims, or refuses the chart.
 pub fn recover(chart: Drawing, nodes: [Node]) -> Block {
+  proved require is_wired(nodes) and has_each_step(nodes, chart)
+  claim if fails reason {
+    is_misjoined(chart, nodes, reason) or is_bad_jump(chart, reason)
+  }
+
+  sweep_down(chart, nodes) catch LostBranch(lost) {
+    fail jumps.refusal_for_branch(chart, lost.branch, lost.last)
+  }
+}
+
+fn sweep_down(chart: Drawing, nodes: [Node]) -> Block {
   proved require is_wired(nodes) and has_each_step(nodes, chart)
 
   // A SplitId has 32 bits, which is the only limit.

@@ -16,8 +16,7 @@ fn formula(chart: Drawing, whole: Block) -> Text {
 
 fn formula_of(picture: Str) -> Text {
   chart = drawing.read(picture)
-  whole = recover(chart, order.nodes(chart)) catch LostBranch(lost) { fail lost.refusal(chart) }
-  formula(chart, whole)
+  formula(chart, recover(chart, order.nodes(chart)))
 }
 
 fn refusal_of(picture: Str) -> Refusal? {
