@@ -3,16 +3,17 @@ import ./drawing { Drawing, Kind, StepId }
 import ./refusal { Refusal }
 import ./wiring { Bar }
 
-// A choice's options that leave are its `exits`. Those that go on are the blocks after it, which
-// begin with a group if there are several. If every option leaves, one is still kept as going on.
+// A `leaving` block has a choice's options that leave. Those that stay are the blocks after it in
+// its sequence, which begin with a group if several stay. If every option leaves, one is still kept
+// in those blocks, which then end in a jump.
 pub type Block =
   | step(StepId)
   | sequence(List<Block>)
   | group(bars: Bars, branches: List<Block>)
-  | exits(fork: Fork, options: List<Block>)
+  | leaving(fork: Fork, options: List<Block>)
 
-// For each option that goes on, `exits_before` has the number of exits that are drawn to its left.
-pub data Fork { split: Bar, exits_before: List<Int> }
+// For each option that stays, `leaving_before` has how many of those that leave are to its left.
+pub data Fork { split: Bar, leaving_before: List<Int> }
 
 // The bar that starts a group's branches, and the one where they rejoin.
 pub type Bars { pub readonly split: Bar, pub readonly join: Bar }
@@ -56,7 +57,7 @@ pub spec fn times_in(part: Block, id: StepId) -> Int {
 
   match part {
     :step(found) => if found == id { 1 } else { 0 }
-    :sequence(parts) | :group(_, parts) | :exits(_, parts) =>
+    :sequence(parts) | :group(_, parts) | :leaving(_, parts) =>
       parts.sum(inner => times_in(inner, id))
   }
 }
@@ -77,7 +78,7 @@ fn add_steps(edit found: List<StepId>, part: Block) {
 
   match part {
     :step(id) => found.push(id)
-    :sequence(parts) | :group(_, parts) | :exits(_, parts) => for at, inner in parts {
+    :sequence(parts) | :group(_, parts) | :leaving(_, parts) => for at, inner in parts {
       invariant every id: StepId {
         found.count_of(id) == (old found).count_of(id) + parts[..at].sum(done => times_in(done, id))
       }

@@ -15,7 +15,7 @@ pub spec fn parted_by(part: Block, kind: Kind, a: StepId, b: StepId) -> Bool {
   match part {
     :step(_) => false
     :sequence(parts) => any inner in parts { parted_by(inner, kind, a, b) }
-    :exits(_, options) => (kind is :choice and in_two_branches(options, a, b))
+    :leaving(_, options) => (kind is :choice and in_two_branches(options, a, b))
       or any option in options { parted_by(option, kind, a, b) }
     :group(bars, branches) => (bars.split.kind == kind and in_two_branches(branches, a, b))
       or any branch in branches { parted_by(branch, kind, a, b) }
@@ -65,7 +65,7 @@ fn add_within(edit found: List<Clash>, claims: Claims, part: Block) {
 
   match part {
     :step(_) => {}
-    :sequence(parts) | :exits(_, parts) => for inner in parts {
+    :sequence(parts) | :leaving(_, parts) => for inner in parts {
       add_within(edit found, claims, inner)
     }
     :group(bars, branches) => {

@@ -109,7 +109,7 @@ fn add_to_level(
     :group(bars, branches) if bars.kind() is :parallel => for branch in branches {
       _ = level_of(edit local_jumps, chart, branch)
     }
-    :sequence(parts) | :group(_, parts) | :exits(_, parts) => for inner in parts {
+    :sequence(parts) | :group(_, parts) | :leaving(_, parts) => for inner in parts {
       add_to_level(edit level, edit local_jumps, chart, inner)
     }
   }

@@ -29,12 +29,12 @@ type Branch {
 type Lanes = List<Int> where it.size > 0
 
 // `parent` is the branch that ran into the bar. It resumes once all the others have rejoined or
-// left. `exits` are those that have left.
+// left. `leaving` has the options that have left.
 type Split {
   bar: Bar,
   parent: Branch?,
   open_branches: Int,
-  exits: List<Branch> = [],
+  leaving: List<Branch> = [],
   node: ProofOnly<Int>,
 }
 
@@ -372,7 +372,7 @@ fn Sweep.leave(edit self, take option: Branch) {
 
   edit split = @splits[option.split else never]
   split.open_branches -= 1
-  split.exits.push(option)
+  split.leaving.push(option)
   prove tops(@splits) == tops(old @splits)
 }
 
@@ -399,42 +399,44 @@ fn Sweep.resume(edit self, take last: Branch, at: ProofOnly<Int>) -> Branch {
 
   edit split = @splits[last.split else never]
   var parent = split.parent.take() else never
-  if not split.exits.is_empty() {
-    parent.add_exits(split.bar, replace(edit split.exits, []), last.lanes, @nodes)
+  if not split.leaving.is_empty() {
+    parent.add_leaving(split.bar, replace(edit split.leaving, []), last.lanes, @nodes)
   }
 
-  parent.go_on_with(last, @nodes)
+  parent.extend(last, @nodes)
   prove tops(@splits) == tops(old @splits)
   parent
 }
 
-fn Branch.add_exits(
+fn Branch.add_leaving(
   edit self,
   split: Bar,
-  take exits: List<Branch>,
+  take leaving: List<Branch>,
   staying: [Int],
   nodes: ProofOnly<List<Node>>,
 ) {
   spec from = top(nodes, old @route)
   spec to = bottom(nodes, old @route)
   proved require @spans(nodes, from, to) and is_bar_at(nodes, to, split) and split.kind is :choice
-  proved require exits.size > 0 and every option in exits { option.spans(nodes, to, nodes.size) }
+  proved require leaving.size > 0
+    and every option in leaving { option.spans(nodes, to, nodes.size) }
   claim @spans(nodes, from, to)
   claim every item: Item {
-    @count(item) == (old self).count(item) + count_ended(old exits, item)
+    @count(item) == (old self).count(item) + count_ended(old leaving, item)
   }
 
-  exits.sort_by(option => option.lanes[0])
-  exits_before = staying.map(lane => Int(exits.partition_point(option => option.lanes[0] < lane)))
-  spec sorted = exits
-  options = blocks_of(exits)
+  leaving.sort_by(option => option.lanes[0])
+  leaving_before =
+    staying.map(lane => Int(leaving.partition_point(option => option.lanes[0] < lane)))
+  spec sorted = leaving
+  options = blocks_of(leaving)
   proof fit_side_by_side(nodes, sorted, options, to, nodes.size)
-  @blocks.push(:exits(Fork { split, exits_before }, options))
-  @route = proof_only(:exits(@route, side_by_side(sorted)))
+  @blocks.push(:leaving(Fork { split, leaving_before }, options))
+  @route = proof_only(:leaving(@route, side_by_side(sorted)))
   prove @blocks[..@blocks.size - 1] == old @blocks
 }
 
-fn Branch.go_on_with(edit self, take lower: Branch, nodes: ProofOnly<List<Node>>) {
+fn Branch.extend(edit self, take lower: Branch, nodes: ProofOnly<List<Node>>) {
   spec from = top(nodes, old @route)
   spec joint = bottom(nodes, old @route)
   spec to = bottom(nodes, (old lower).route)

@@ -6,7 +6,7 @@ fn formula(chart: Drawing, whole: Block) -> Text {
   match whole {
     :step(id) => chart.steps[id].number
     :sequence(parts) => parts.map(part => formula(chart, part)).join(" ")
-    :exits(_, options) => "<{options.map(option => formula(chart, option)).join(" | ")}>"
+    :leaving(_, options) => "<{options.map(option => formula(chart, option)).join(" | ")}>"
     :group(bars, branches) => {
       separator = if bars.kind() is :choice { " | " } else { " & " }
       "({branches.map(branch => formula(chart, branch)).join(separator)})"

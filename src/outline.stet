@@ -24,7 +24,8 @@ spec fn size_of(part: Block) -> Int {
 
   match part {
     :step(_) => 1
-    :sequence(parts) | :group(_, parts) | :exits(_, parts) => 1 + parts.sum(inner => size_of(inner))
+    :sequence(parts) | :group(_, parts) | :leaving(_, parts) =>
+      1 + parts.sum(inner => size_of(inner))
   }
 }
 
@@ -53,7 +54,7 @@ fn add_entries(edit outline: List<Entry>, chart: Drawing, part: Block, depth: In
       outline.push(Entry { depth, item: :group(bars.split, bars.join) })
       add_branches(edit outline, chart, bars.kind(), branches, depth, first_number: 1)
     }
-    :exits(_, _) => panic("exits are listed with the rest of their sequence")
+    :leaving(_, _) => panic("options that leave are listed with the rest of their sequence")
   }
 }
 
@@ -82,8 +83,8 @@ fn add_sequence(edit outline: List<Entry>, chart: Drawing, parts: [Block], depth
   while at < parts.size {
     invariant 0 <= at <= parts.size and has_added(outline, old outline, parts[..at])
 
-    if parts[at] is :exits(fork, exits) {
-      at += 1 + add_choice(edit outline, chart, fork, exits, parts[at + 1..], depth)
+    if parts[at] is :leaving(fork, leaving) {
+      at += 1 + add_choice(edit outline, chart, fork, leaving, parts[at + 1..], depth)
     } else {
       add_entries(edit outline, chart, parts[at], depth)
       at += 1
@@ -91,28 +92,28 @@ fn add_sequence(edit outline: List<Entry>, chart: Drawing, parts: [Block], depth
   }
 }
 
-// Lists a choice that has exits. Returns how many of the blocks after it went under its heading.
+// Lists a choice with options that leave. Returns how many later blocks went under its heading.
 fn add_choice(
   edit outline: List<Entry>,
   chart: Drawing,
   fork: Fork,
-  exits: [Block],
+  leaving: [Block],
   rest: [Block],
   depth: Int,
 ) -> Size {
-  decreases (size_of_all(exits) + size_of_all(rest), 2)
-  claim result <= rest.size and has_added(outline, old outline, exits + rest[..result])
+  decreases (size_of_all(leaving) + size_of_all(rest), 2)
+  claim result <= rest.size and has_added(outline, old outline, leaving + rest[..result])
 
   rest_leaves = block.ends_in_jump(chart, rest)
   if not rest_leaves and rest.first() is some(:group(bars, staying)) and bars.split == fork.split {
     outline.push(Entry { depth, item: :group(bars.split, bars.join) })
-    add_interleaved(edit outline, chart, fork, exits, staying, depth)
+    add_interleaved(edit outline, chart, fork, leaving, staying, depth)
     return 1
   }
 
-  cut = fork.exits_before[0]
+  cut = fork.leaving_before[0]
   outline.push(Entry { depth, item: :group(fork.split, none) })
-  add_branches(edit outline, chart, :choice, exits[..cut], depth, first_number: 1)
+  add_branches(edit outline, chart, :choice, leaving[..cut], depth, first_number: 1)
   outline.push(Entry { depth: depth + 1, item: :branch(:choice, cut + 1) })
   if rest_leaves {
     add_sequence(edit outline, chart, rest, depth + 2)
@@ -120,7 +121,7 @@ fn add_choice(
     outline.push(Entry { depth: depth + 2, item: :carry_on })
   }
 
-  add_branches(edit outline, chart, :choice, exits[cut..], depth, first_number: cut + 2)
+  add_branches(edit outline, chart, :choice, leaving[cut..], depth, first_number: cut + 2)
   if rest_leaves { rest.size } else { 0 }
 }
 
@@ -129,25 +130,25 @@ fn add_interleaved(
   edit outline: List<Entry>,
   chart: Drawing,
   fork: Fork,
-  exits: [Block],
+  leaving: [Block],
   staying: [Block],
   depth: Int,
 ) {
-  decreases (size_of_all(exits) + size_of_all(staying), 2)
-  claim has_added(outline, old outline, exits + staying)
+  decreases (size_of_all(leaving) + size_of_all(staying), 2)
+  claim has_added(outline, old outline, leaving + staying)
 
   var done = 0
   for at in 0..staying.size {
-    invariant 0 <= done <= exits.size
-      and has_added(outline, old outline, exits[..done] + staying[..at])
+    invariant 0 <= done <= leaving.size
+      and has_added(outline, old outline, leaving[..done] + staying[..at])
 
-    cut = fork.exits_before[at]
-    add_branches(edit outline, chart, :choice, exits[done..cut], depth, done + at + 1)
+    cut = fork.leaving_before[at]
+    add_branches(edit outline, chart, :choice, leaving[done..cut], depth, done + at + 1)
     add_branches(edit outline, chart, :choice, staying[at..at + 1], depth, cut + at + 1)
     done = cut
   }
 
-  add_branches(edit outline, chart, :choice, exits[done..], depth, done + staying.size + 1)
+  add_branches(edit outline, chart, :choice, leaving[done..], depth, done + staying.size + 1)
 }
 
 pub fn Entry.line(self, chart: Drawing) -> Text {

@@ -5,21 +5,21 @@ import ./drawing { Kind, StepId }
 import ./wiring { Node, Wire, bottom_of, top_of }
 
 // A node is known by its position. `start` leads into the first one, and `end` out of the last step
-// or a jump. `exits` adds options that leave from the bar at a route's bottom.
+// or a jump. `leaving` adds options that leave from the bar at a route's bottom.
 pub spec type Route =
   | start
   | end(Int)
   | line(Wire)
   | series(upper: Route, node: Int, lower: Route)
   | beside(left: Route, right: Route)
-  | exits(upper: Route, options: Route)
+  | leaving(upper: Route, options: Route)
 
 pub spec fn top(nodes: [Node], route: Route) -> Int {
   match route {
     :start => -1
     :end(node) => node
     :line(wire) => top_of(nodes, wire)
-    :series(first, _, _) | :beside(first, _) | :exits(first, _) => top(nodes, first)
+    :series(first, _, _) | :beside(first, _) | :leaving(first, _) => top(nodes, first)
   }
 }
 
@@ -28,7 +28,7 @@ pub spec fn bottom(nodes: [Node], route: Route) -> Int {
     :start => 0
     :end(_) => nodes.size
     :line(wire) => bottom_of(nodes, wire)
-    :series(_, _, last) | :beside(_, last) | :exits(last, _) => bottom(nodes, last)
+    :series(_, _, last) | :beside(_, last) | :leaving(last, _) => bottom(nodes, last)
   }
 }
 
@@ -58,7 +58,7 @@ pub spec fn is_drawn(nodes: [Node], route: Route) -> Bool {
       and top(nodes, left) == top(nodes, right)
       and bottom(nodes, left) == bottom(nodes, right)
       and can_run_between(nodes, top(nodes, left), bottom(nodes, left))
-    :exits(upper, options) => is_drawn(nodes, upper)
+    :leaving(upper, options) => is_drawn(nodes, upper)
       and is_drawn(nodes, options)
       and top(nodes, options) == bottom(nodes, upper)
       and bottom(nodes, options) == nodes.size
@@ -77,7 +77,7 @@ pub spec fn times_along(route: Route, wire: Wire) -> Int {
   match route {
     :start | :end(_) => 0
     :line(found) => if found == wire { 1 } else { 0 }
-    :series(one, _, other) | :beside(one, other) | :exits(one, other) =>
+    :series(one, _, other) | :beside(one, other) | :leaving(one, other) =>
       times_along(one, wire) + times_along(other, wire)
   }
 }
@@ -90,7 +90,7 @@ pub spec fn times_through(route: Route, at: Int) -> Int {
     :start | :end(_) | :line(_) => 0
     :series(upper, node, lower) =>
       times_through(upper, at) + (if node == at { 1 } else { 0 }) + times_through(lower, at)
-    :beside(one, other) | :exits(one, other) => times_through(one, at) + times_through(other, at)
+    :beside(one, other) | :leaving(one, other) => times_through(one, at) + times_through(other, at)
   }
 }
 
@@ -110,7 +110,7 @@ pub spec fn line_count(route: Route) -> Int {
 
   match route {
     :start | :end(_) | :line(_) => 1
-    :series(one, _, other) | :beside(one, other) | :exits(one, other) =>
+    :series(one, _, other) | :beside(one, other) | :leaving(one, other) =>
       line_count(one) + line_count(other)
   }
 }
@@ -124,7 +124,7 @@ pub spec fn block_count(nodes: [Node], route: Route) -> Int {
       + (if step_at(nodes, node) is none { 0 } else { 1 })
       + block_count(nodes, lower)
     :beside(_, _) => 1
-    :exits(upper, _) => block_count(nodes, upper) + 1
+    :leaving(upper, _) => block_count(nodes, upper) + 1
   }
 }
 
@@ -145,7 +145,7 @@ pub spec fn reads_as(nodes: [Node], route: Route, blocks: [Block]) -> Bool {
         none => reads_as(nodes, upper, blocks[..cut])
       }
     }
-    :exits(upper, options) => blocks.last() is some(:exits(fork, leaving))
+    :leaving(upper, options) => blocks.last() is some(:leaving(fork, leaving))
       and nodes.get(top(nodes, options)) is some(:bar(split, _, _))
       and fork.split == split
       and reads_as_branches(nodes, options, leaving)

@@ -11,7 +11,7 @@ spec fn are_parallel(nodes: [Node], route: Route, a: StepId, b: StepId) -> Bool 
 
   match route {
     :start | :end(_) | :line(_) => false
-    :series(upper, _, lower) | :exits(upper, lower) =>
+    :series(upper, _, lower) | :leaving(upper, lower) =>
       are_parallel(nodes, upper, a, b) or are_parallel(nodes, lower, a, b)
     :beside(left, right) => are_parallel(nodes, left, a, b)
       or are_parallel(nodes, right, a, b)
@@ -44,7 +44,7 @@ proof fn blocks_agree(nodes: [Node], route: Route, blocks: [Block], a: StepId, b
     one_more_branch(branches, a, b)
   }
 
-  if route is :exits(upper, options) and blocks.last() is some(:exits(_, leaving)) {
+  if route is :leaving(upper, options) and blocks.last() is some(:leaving(_, leaving)) {
     blocks_agree(nodes, upper, blocks[..blocks.size - 1], a, b)
     branches_agree(nodes, options, leaving, a, b)
   }
@@ -92,7 +92,7 @@ proof fn parallel_is_abreast(
   parts_are_self_contained(nodes, route)
   spot_goes_with_step(nodes, route, one, a)
   spot_goes_with_step(nodes, route, other, b)
-  if route is :series(first, _, second) | :beside(first, second) | :exits(first, second) {
+  if route is :series(first, _, second) | :beside(first, second) | :leaving(first, second) {
     parallel_is_abreast(nodes, first, one, other, a, b)
     parallel_is_abreast(nodes, second, one, other, a, b)
   }
@@ -141,7 +141,7 @@ spec fn first_spot(route: Route, a: Spot, b: Spot) -> Spot {
     :end(_) => :done
     :line(wire) => :line(wire)
     :beside(_, right) if has_either(right, a, b) => first_spot(right, a, b)
-    :series(first, _, _) | :beside(first, _) | :exits(first, _) => first_spot(first, a, b)
+    :series(first, _, _) | :beside(first, _) | :leaving(first, _) => first_spot(first, a, b)
   }
 }
 
@@ -151,7 +151,7 @@ spec fn last_spot(route: Route) -> Spot {
     :start => :start
     :end(_) => :done
     :line(wire) => :line(wire)
-    :series(_, _, last) | :beside(last, _) | :exits(last, _) => last_spot(last)
+    :series(_, _, last) | :beside(last, _) | :leaving(last, _) => last_spot(last)
   }
 }
 
@@ -167,7 +167,7 @@ proof fn spots_are_at_its_ends(nodes: [Node], route: Route, a: Spot, b: Spot) {
       and node_after(nodes, last_spot(route)) == bottom(nodes, route)
   }
 
-  if route is :series(one, _, other) | :beside(one, other) | :exits(one, other) {
+  if route is :series(one, _, other) | :beside(one, other) | :leaving(one, other) {
     spots_are_at_its_ends(nodes, one, a, b)
     spots_are_at_its_ends(nodes, other, a, b)
   }
@@ -193,7 +193,7 @@ spec fn handed_on(
 spec fn toward(nodes: [Node], route: Route, now: Progress, a: Spot, b: Spot) -> Progress {
   match route {
     :start | :end(_) | :line(_) => now
-    :series(upper, _, lower) | :exits(upper, lower) => {
+    :series(upper, _, lower) | :leaving(upper, lower) => {
       halfway = toward(nodes, upper, now, a, b)
       if goes_on(route, a, b) {
         toward(nodes, lower, handed_on(nodes, upper, lower, halfway, a, b), a, b)
@@ -213,7 +213,7 @@ spec fn toward(nodes: [Node], route: Route, now: Progress, a: Spot, b: Spot) -> 
 
 spec fn goes_on(route: Route, a: Spot, b: Spot) -> Bool {
   (route is :series(upper, _, _) and not has_either(upper, a, b))
-    or (route is :exits(_, options) and has_either(options, a, b))
+    or (route is :leaving(_, options) and has_either(options, a, b))
 }
 
 spec fn is_entered(nodes: [Node], route: Route, now: Progress, a: Spot, b: Spot) -> Bool {
@@ -258,7 +258,7 @@ proof fn can_hand_on(
   b: Spot,
 ) {
   require is_self_contained(nodes, route),
-    route == :series(upper, top(nodes, lower), lower) or route == :exits(upper, lower)
+    route == :series(upper, top(nodes, lower), lower) or route == :leaving(upper, lower)
   require is_possible(chart, nodes, now), is_at_bottom(nodes, upper, now)
   require has_either(lower, a, b) or bottom(nodes, lower) < nodes.size
 
@@ -303,7 +303,7 @@ proof fn both_get_to_run(
 
   parts_are_self_contained(nodes, route)
   prove times_at(route, a) <= 1 and times_at(route, b) <= 1
-  if route is :series(upper, _, lower) | :exits(upper, lower) {
+  if route is :series(upper, _, lower) | :leaving(upper, lower) {
     lies_between_its_ends(nodes, upper)
     both_get_to_run(chart, nodes, upper, now, a, b)
     if goes_on(route, a, b) {
@@ -334,8 +334,9 @@ spec fn spot_into(nodes: [Node], route: Route, id: StepId) -> Spot {
   match route {
     :start | :end(_) | :line(_) => :done
     :series(upper, at, _) if step_at(nodes, at) == id => last_spot(upper)
-    :series(one, _, other) | :beside(one, other) | :exits(one, other) => if times_on(nodes, one, id)
-        > 0 {
+    :series(one, _, other) | :beside(one, other) | :leaving(one, other) => if times_on(
+      nodes, one, id,
+    ) > 0 {
       spot_into(nodes, one, id)
     } else {
       spot_into(nodes, other, id)
@@ -349,7 +350,7 @@ proof fn step_has_a_spot(chart: Drawing, nodes: [Node], route: Route, id: StepId
 
   if route is :series(upper, at, _) and step_at(nodes, at) == id {
     spots_are_at_its_ends(nodes, upper, :done, :done)
-  } else if route is :series(one, _, other) | :beside(one, other) | :exits(one, other) {
+  } else if route is :series(one, _, other) | :beside(one, other) | :leaving(one, other) {
     if times_on(nodes, one, id) > 0 {
       step_has_a_spot(chart, nodes, one, id)
     } else {

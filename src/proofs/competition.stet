@@ -8,7 +8,7 @@ pub proof fn parallel_is_not_exclusive(part: Block, a: StepId, b: StepId) {
 
   match part {
     :step(_) => {}
-    :sequence(parts) | :group(_, parts) | :exits(_, parts) => {
+    :sequence(parts) | :group(_, parts) | :leaving(_, parts) => {
       in_one_part(parts, a)
       in_one_part(parts, b)
       prove every inner in parts {
@@ -35,7 +35,7 @@ proof fn parted_steps_are_inside(part: Block, kind: Kind, a: StepId, b: StepId) 
 
   match part {
     :step(_) => {}
-    :sequence(parts) | :group(_, parts) | :exits(_, parts) => {
+    :sequence(parts) | :group(_, parts) | :leaving(_, parts) => {
       prove every inner in parts {
         if parted_by(inner, kind, a, b) { times_in(inner, a) > 0 and times_in(inner, b) > 0 }
       } by {

@@ -8,7 +8,7 @@ spec fn load(nodes: [Node], route: Route, now: Progress) -> Int {
     :end(_) => 0
     :line(wire) => work_at(nodes, now, :line(wire))
     :beside(left, _) if not is_choice(nodes, route) => load(nodes, left, now)
-    :series(one, _, other) | :beside(one, other) | :exits(one, other) =>
+    :series(one, _, other) | :beside(one, other) | :leaving(one, other) =>
       load(nodes, one, now) + load(nodes, other, now)
   }
 }
@@ -20,7 +20,7 @@ spec fn is_parallel(nodes: [Node], route: Route) -> Bool {
 spec fn is_balanced(nodes: [Node], route: Route, now: Progress) -> Bool {
   match route {
     :start | :end(_) | :line(_) => true
-    :series(one, _, other) | :beside(one, other) | :exits(one, other) => is_balanced(
+    :series(one, _, other) | :beside(one, other) | :leaving(one, other) => is_balanced(
       nodes, one, now,
     )
       and is_balanced(nodes, other, now)
@@ -32,7 +32,9 @@ spec fn is_balanced(nodes: [Node], route: Route, now: Progress) -> Bool {
 spec fn are_level(nodes: [Node], route: Route, a: Spot, b: Spot) -> Bool {
   match route {
     :start | :end(_) | :line(_) => true
-    :series(one, _, other) | :beside(one, other) | :exits(one, other) => are_level(nodes, one, a, b)
+    :series(one, _, other) | :beside(one, other) | :leaving(one, other) => are_level(
+      nodes, one, a, b,
+    )
       and are_level(nodes, other, a, b)
       and if is_parallel(nodes, route) {
         times_at(one, a) == times_at(one, b) and times_at(other, a) == times_at(other, b)
@@ -46,7 +48,7 @@ spec fn are_abreast(nodes: [Node], route: Route, a: Spot, b: Spot) -> Bool {
 
   match route {
     :start | :end(_) | :line(_) => false
-    :series(one, _, other) | :beside(one, other) | :exits(one, other) => are_abreast(
+    :series(one, _, other) | :beside(one, other) | :leaving(one, other) => are_abreast(
       nodes, one, a, b,
     )
       or are_abreast(nodes, other, a, b)
@@ -90,7 +92,7 @@ proof fn passing_keeps_balance(
   claim load(nodes, route, now)
     == load(nodes, route, before) - times_at(route, from) + times_at(route, to)
 
-  if route is :series(one, _, other) | :beside(one, other) | :exits(one, other) {
+  if route is :series(one, _, other) | :beside(one, other) | :leaving(one, other) {
     passing_keeps_balance(nodes, one, before, from, to)
     passing_keeps_balance(nodes, other, before, from, to)
   }
@@ -109,7 +111,7 @@ proof fn crossing_keeps_balance(nodes: [Node], route: Route, before: Progress, b
       - one_if(bottom(nodes, route) == bar)
       + one_if(top(nodes, route) == bar)
 
-  if route is :series(one, _, other) | :beside(one, other) | :exits(one, other) {
+  if route is :series(one, _, other) | :beside(one, other) | :leaving(one, other) {
     crossing_keeps_balance(nodes, one, before, bar)
     crossing_keeps_balance(nodes, other, before, bar)
   }
@@ -142,7 +144,7 @@ proof fn starts_balanced(nodes: [Node], route: Route) {
   claim is_balanced(nodes, route, :at_start)
     and load(nodes, route, :at_start) == one_if(top(nodes, route) == -1)
 
-  if route is :series(one, _, other) | :beside(one, other) | :exits(one, other) {
+  if route is :series(one, _, other) | :beside(one, other) | :leaving(one, other) {
     starts_balanced(nodes, one)
     starts_balanced(nodes, other)
   }
@@ -160,7 +162,7 @@ proof fn load_covers_work(nodes: [Node], route: Route, now: Progress, a: Spot, b
     work_on(nodes, route, now, a) + work_on(nodes, route, now, b) <= load(nodes, route, now)
   }
 
-  if route is :series(one, _, other) | :beside(one, other) | :exits(one, other) {
+  if route is :series(one, _, other) | :beside(one, other) | :leaving(one, other) {
     load_covers_work(nodes, one, now, a, b)
     load_covers_work(nodes, other, now, a, b)
   }
@@ -176,7 +178,7 @@ proof fn neighbors_are_level(nodes: [Node], route: Route, a: Spot, b: Spot, at: 
     and not are_abreast(nodes, route, b, a)
 
   parts_are_self_contained(nodes, route)
-  if route is :series(one, _, other) | :beside(one, other) | :exits(one, other) {
+  if route is :series(one, _, other) | :beside(one, other) | :leaving(one, other) {
     neighbors_are_level(nodes, one, a, b, at)
     neighbors_are_level(nodes, other, a, b, at)
     if is_parallel(nodes, route) { spot_goes_with_node(nodes, one, a, at) }
@@ -218,7 +220,7 @@ proof fn runs_to_its_end(nodes: [Node], route: Route, now: Progress) {
   }
 
   parts_are_self_contained(nodes, route)
-  if route is :series(one, _, other) | :beside(one, other) | :exits(one, other) {
+  if route is :series(one, _, other) | :beside(one, other) | :leaving(one, other) {
     runs_to_its_end(nodes, one, now)
     runs_to_its_end(nodes, other, now)
   }

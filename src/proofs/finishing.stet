@@ -39,7 +39,7 @@ proof fn node_has_a_spot(nodes: [Node], route: Route, at: Int) {
     any spot: Spot { node_after(nodes, spot) == at }
   }
 
-  if route is :series(one, _, other) | :beside(one, other) | :exits(one, other) {
+  if route is :series(one, _, other) | :beside(one, other) | :leaving(one, other) {
     spots_are_at_its_ends(nodes, one, :done, :done)
     node_has_a_spot(nodes, one, at)
     node_has_a_spot(nodes, other, at)

@@ -23,7 +23,7 @@ spec fn times_outside(nodes: [Node], route: Route, id: StepId) -> Int {
     :series(upper, at, lower) => times_outside(nodes, upper, id)
       + one_if(step_at(nodes, at) == id)
       + times_outside(nodes, lower, id)
-    :beside(one, other) | :exits(one, other) => if is_parallel(nodes, route) {
+    :beside(one, other) | :leaving(one, other) => if is_parallel(nodes, route) {
       0
     } else {
       times_outside(nodes, one, id) + times_outside(nodes, other, id)
@@ -43,7 +43,7 @@ spec fn share_a_side(nodes: [Node], route: Route, a: StepId, b: StepId) -> Bool 
 
   match route {
     :start | :end(_) | :line(_) => false
-    :series(one, _, other) | :beside(one, other) | :exits(one, other) => share_a_side(
+    :series(one, _, other) | :beside(one, other) | :leaving(one, other) => share_a_side(
       nodes, one, a, b,
     )
       or share_a_side(nodes, other, a, b)
@@ -75,7 +75,7 @@ proof fn levels_agree(nodes: [Node], route: Route, blocks: [Block], a: StepId, b
     levels_agree(nodes, right, last, a, b)
   }
 
-  if route is :exits(upper, options) and blocks.last() is some(:exits(_, leaving)) {
+  if route is :leaving(upper, options) and blocks.last() is some(:leaving(_, leaving)) {
     levels_agree(nodes, upper, blocks[..blocks.size - 1], a, b)
     branch_levels_agree(nodes, options, leaving, a, b)
   }
@@ -118,7 +118,7 @@ proof fn jump_is_level(nodes: [Node], route: Route, from: Spot, to: Spot, a: Ste
   parts_are_self_contained(nodes, route)
   spot_goes_with_step(nodes, route, from, a)
   spot_goes_with_step(nodes, route, to, b)
-  if route is :series(one, _, other) | :beside(one, other) | :exits(one, other) {
+  if route is :series(one, _, other) | :beside(one, other) | :leaving(one, other) {
     jump_is_level(nodes, one, from, to, a, b)
     jump_is_level(nodes, other, from, to, a, b)
   }
@@ -131,7 +131,7 @@ proof fn ending_is_level(nodes: [Node], route: Route, from: Spot, id: StepId) {
 
   parts_are_self_contained(nodes, route)
   spot_goes_with_step(nodes, route, from, id)
-  if route is :series(one, _, other) | :beside(one, other) | :exits(one, other) {
+  if route is :series(one, _, other) | :beside(one, other) | :leaving(one, other) {
     ending_is_level(nodes, one, from, id)
     ending_is_level(nodes, other, from, id)
   }

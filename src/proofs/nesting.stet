@@ -26,7 +26,7 @@ spec fn Split.count(self, item: Item) -> Int {
   claim result >= 0
 
   count_if_any(@parent, item)
-    + count_ended(@exits, item)
+    + count_ended(@leaving, item)
     + if @parent is not none and item == :node(@node) { 1 } else { 0 }
 }
 
@@ -126,8 +126,8 @@ spec fn Sweep.leads_to(self, branch: Branch, at: Int) -> Bool {
 spec fn Sweep.is_sound_split(self, split: Split, id: Int) -> Bool {
   is_bar_at(@nodes, split.node, split.bar)
     and @nodes[split.node].below().size > 1
-    and (split.exits.is_empty() or (split.parent is not none and split.bar.kind is :choice))
-    and (every option in split.exits { option.spans(@nodes, split.node, @nodes.size) })
+    and (split.leaving.is_empty() or (split.parent is not none and split.bar.kind is :choice))
+    and (every option in split.leaving { option.spans(@nodes, split.node, @nodes.size) })
     and if split.parent is some(parent) {
       @leads_to(parent, split.node)
         and split.open_branches >= 1

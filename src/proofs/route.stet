@@ -12,7 +12,7 @@ spec fn times_at(route: Route, spot: Spot) -> Int {
     :start => one_if(spot is :start)
     :end(_) => 0
     :line(wire) => one_if(spot == :line(wire))
-    :series(one, _, other) | :beside(one, other) | :exits(one, other) =>
+    :series(one, _, other) | :beside(one, other) | :leaving(one, other) =>
       times_at(one, spot) + times_at(other, spot)
   }
 }
@@ -58,7 +58,7 @@ proof fn lies_between_its_ends(nodes: [Node], route: Route) {
 
   claim times_at(route, :start) == one_if(from == -1)
 
-  if route is :series(one, _, other) | :beside(one, other) | :exits(one, other) {
+  if route is :series(one, _, other) | :beside(one, other) | :leaving(one, other) {
     lies_between_its_ends(nodes, one)
     lies_between_its_ends(nodes, other)
   }
@@ -73,11 +73,11 @@ proof fn whole_is_self_contained(nodes: [Node], route: Route) {
 
 proof fn parts_are_self_contained(nodes: [Node], route: Route) {
   require is_self_contained(nodes, route)
-  claim if route is :series(one, _, other) | :beside(one, other) | :exits(one, other) {
+  claim if route is :series(one, _, other) | :beside(one, other) | :leaving(one, other) {
     is_self_contained(nodes, one) and is_self_contained(nodes, other)
   }
 
-  if route is :series(one, _, other) | :beside(one, other) | :exits(one, other) {
+  if route is :series(one, _, other) | :beside(one, other) | :leaving(one, other) {
     lies_between_its_ends(nodes, one)
     lies_between_its_ends(nodes, other)
   }
@@ -99,7 +99,7 @@ spec fn times_on(nodes: [Node], route: Route, id: StepId) -> Int {
     :start | :end(_) | :line(_) => 0
     :series(upper, at, lower) =>
       times_on(nodes, upper, id) + one_if(step_at(nodes, at) == id) + times_on(nodes, lower, id)
-    :beside(one, other) | :exits(one, other) =>
+    :beside(one, other) | :leaving(one, other) =>
       times_on(nodes, one, id) + times_on(nodes, other, id)
   }
 }
@@ -120,7 +120,7 @@ proof fn step_goes_with_node(nodes: [Node], route: Route, spot: Spot, id: StepId
   require is_spot_of(nodes, spot, id)
   claim times_on(nodes, route, id) == times_through(route, node_after(nodes, spot))
 
-  if route is :series(one, _, other) | :beside(one, other) | :exits(one, other) {
+  if route is :series(one, _, other) | :beside(one, other) | :leaving(one, other) {
     step_goes_with_node(nodes, one, spot, id)
     step_goes_with_node(nodes, other, spot, id)
   }

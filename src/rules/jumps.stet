@@ -8,7 +8,7 @@ pub spec fn times_on_level(part: Block, id: StepId) -> Int {
   match part {
     :step(found) => if found == id { 1 } else { 0 }
     :group(bars, _) if bars.split.kind is :parallel => 0
-    :sequence(parts) | :group(_, parts) | :exits(_, parts) =>
+    :sequence(parts) | :group(_, parts) | :leaving(_, parts) =>
       parts.sum(inner => times_on_level(inner, id))
   }
 }
@@ -21,7 +21,7 @@ pub spec fn are_on_level(part: Block, a: StepId, b: StepId) -> Bool {
 pub spec fn share_a_branch(part: Block, a: StepId, b: StepId) -> Bool {
   match part {
     :step(_) => false
-    :sequence(parts) | :exits(_, parts) => any inner in parts { share_a_branch(inner, a, b) }
+    :sequence(parts) | :leaving(_, parts) => any inner in parts { share_a_branch(inner, a, b) }
     :group(bars, branches) => any branch in branches {
       share_a_branch(branch, a, b) or (bars.split.kind is :parallel and are_on_level(branch, a, b))
     }
