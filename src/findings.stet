@@ -115,5 +115,7 @@ pub fn examine(chart: Drawing) -> Findings {
     cycle.parallel_is_at_once(chart, nodes, structure, clash.first, clash.second)
   }
 
-  Findings { structure, outline: outline.entries(chart, structure), clashes }
+  :sequence(trunk) = structure else never
+  entries = outline.entries(chart, trunk)
+  Findings { structure, outline: entries, clashes }
 }

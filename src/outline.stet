@@ -1,5 +1,7 @@
 // Writes a chart's structure as an indented outline.
-import ./block { Block, Fork, times_in }
+part rules/outline, proofs/outline
+
+import ./block { Bars, Block, Fork, times_in }
 import ./drawing { Drawing, Kind, Step, StepId }
 import ./wiring { Bar }
 
@@ -8,147 +10,113 @@ import ./wiring { Bar }
 pub type Item = step(StepId) | group(split: Bar, join: Bar?) | branch(Kind, number: Int) | carry_on
 pub data Entry { depth: Int, item: Item }
 
-pub spec fn times_listed(outline: [Entry], id: StepId) -> Int {
-  outline.count(entry => entry.item is :step(listed) and listed == id)
-}
-
-// The outline has gained each step in these blocks, and no others.
-spec fn has_added(outline: [Entry], before: [Entry], parts: [Block]) -> Bool {
-  every id: StepId {
-    times_listed(outline, id) == times_listed(before, id) + parts.sum(inner => times_in(inner, id))
-  }
-}
-
-spec fn size_of(part: Block) -> Int {
-  claim result > 0
-
-  match part {
-    :step(_) => 1
-    :sequence(parts) | :group(_, parts) | :leaving(_, parts) =>
-      1 + parts.sum(inner => size_of(inner))
-  }
-}
-
-spec fn size_of_all(parts: [Block]) -> Int { parts.sum(inner => size_of(inner)) }
+// A choice or some parallel work as it's listed, with all its branches from left to right.
+data Group { split: Bar, join: Bar?, branches: List<Branch> }
+type Branch = holds([Block]) | carry_on
 
 // Returns an entry for each line of the outline.
-pub fn entries(chart: Drawing, whole: Block) -> List<Entry> {
+pub fn entries(chart: Drawing, trunk: [Block]) -> List<Entry> {
   // The outline neither drops a step or a jump nor repeats one.
-  claim every id: StepId { times_listed(result, id) == times_in(whole, id) }
+  claim every id: StepId { times_listed(result, id) == times_in_all(trunk, id) }
 
   var outline = List<Entry>()
-  add_entries(edit outline, chart, whole, 0)
+  add_blocks(edit outline, chart, trunk, 0)
   outline
 }
 
-fn add_entries(edit outline: List<Entry>, chart: Drawing, part: Block, depth: Int) {
-  decreases (size_of(part), 0)
+fn add_blocks(edit outline: List<Entry>, chart: Drawing, parts: [Block], depth: Int) {
+  decreases (size_of_all(parts), 0)
   claim every id: StepId {
-    times_listed(outline, id) == times_listed(old outline, id) + times_in(part, id)
+    times_listed(outline, id) == times_listed(old outline, id) + times_in_all(parts, id)
   }
 
-  match part {
-    :step(id) => outline.push(Entry { depth, item: :step(id) })
-    :sequence(parts) => add_sequence(edit outline, chart, parts, depth)
-    :group(bars, branches) => {
-      outline.push(Entry { depth, item: :group(bars.split, bars.join) })
-      add_branches(edit outline, chart, bars.kind(), branches, depth, first_number: 1)
+  var unlisted = parts
+  while not unlisted.is_empty() {
+    invariant size_of_all(unlisted) <= size_of_all(parts)
+    invariant every id: StepId {
+      times_listed(outline, id) + times_in_all(unlisted, id)
+        == times_listed(old outline, id) + times_in_all(parts, id)
     }
-    :leaving(_, _) => panic("options that leave are listed with the rest of their sequence")
-  }
-}
 
-fn add_branches(
-  edit outline: List<Entry>,
-  chart: Drawing,
-  kind: Kind,
-  branches: [Block],
-  depth: Int,
-  first_number: Int,
-) {
-  decreases (size_of_all(branches), 1)
-  claim has_added(outline, old outline, branches)
+    decreases unlisted.size
 
-  for index, branch in branches {
-    outline.push(Entry { depth: depth + 1, item: :branch(kind, first_number + index) })
-    add_entries(edit outline, chart, branch, depth + 2)
-  }
-}
-
-fn add_sequence(edit outline: List<Entry>, chart: Drawing, parts: [Block], depth: Int) {
-  decreases (size_of_all(parts), 1)
-  claim has_added(outline, old outline, parts)
-
-  var at = 0
-  while at < parts.size {
-    invariant 0 <= at <= parts.size and has_added(outline, old outline, parts[..at])
-
-    if parts[at] is :leaving(fork, leaving) {
-      at += 1 + add_choice(edit outline, chart, fork, leaving, parts[at + 1..], depth)
-    } else {
-      add_entries(edit outline, chart, parts[at], depth)
-      at += 1
+    part = unlisted[0]
+    unlisted = unlisted[1..]
+    match part {
+      :step(id) => outline.push(Entry { depth, item: :step(id) })
+      :sequence(inner) => add_blocks(edit outline, chart, inner, depth)
+      :group(bars, branches) => add_group(edit outline, chart, group_of(bars, branches), depth)
+      :leaving(fork, options) => {
+        (choice, after) = whole_choice(chart, fork, options, unlisted)
+        add_group(edit outline, chart, choice, depth)
+        unlisted = after
+      }
     }
   }
 }
 
-// Lists a choice with options that leave. Returns how many later blocks went under its heading.
-fn add_choice(
-  edit outline: List<Entry>,
-  chart: Drawing,
-  fork: Fork,
-  leaving: [Block],
-  rest: [Block],
-  depth: Int,
-) -> Size {
-  decreases (size_of_all(leaving) + size_of_all(rest), 2)
-  claim result <= rest.size and has_added(outline, old outline, leaving + rest[..result])
-
-  rest_leaves = block.ends_in_jump(chart, rest)
-  if not rest_leaves and rest.first() is some(:group(bars, staying)) and bars.split == fork.split {
-    outline.push(Entry { depth, item: :group(bars.split, bars.join) })
-    add_interleaved(edit outline, chart, fork, leaving, staying, depth)
-    return 1
+fn add_group(edit outline: List<Entry>, chart: Drawing, group: Group, depth: Int) {
+  decreases (size_among(group.branches), 1)
+  claim every id: StepId {
+    times_listed(outline, id) == times_listed(old outline, id) + times_among(group.branches, id)
   }
 
-  cut = fork.leaving_before[0]
-  outline.push(Entry { depth, item: :group(fork.split, none) })
-  add_branches(edit outline, chart, :choice, leaving[..cut], depth, first_number: 1)
-  outline.push(Entry { depth: depth + 1, item: :branch(:choice, cut + 1) })
-  if rest_leaves {
-    add_sequence(edit outline, chart, rest, depth + 2)
+  outline.push(Entry { depth, item: :group(group.split, group.join) })
+  for index, branch in group.branches {
+    outline.push(Entry { depth: depth + 1, item: :branch(group.split.kind, index + 1) })
+    match branch {
+      :holds(parts) => add_blocks(edit outline, chart, parts, depth + 2)
+      :carry_on => outline.push(Entry { depth: depth + 2, item: :carry_on })
+    }
+  }
+}
+
+fn group_of(bars: Bars, branches: [Block]) -> Group {
+  Group { split: bars.split, join: bars.join, branches: branches_of(branches) }
+}
+
+fn branches_of(parts: [Block]) -> List<Branch> {
+  claim hold_just(result, [], parts)
+
+  var branches = List<Branch>()
+  for at in 0..parts.size {
+    invariant hold_just(branches, [], parts[..at])
+
+    branches.push(:holds(parts[at..at + 1]))
+  }
+
+  branches
+}
+
+// Puts the options that leave together with the others, which are in the blocks `below` them.
+// Returns that choice, and the blocks that are listed after it.
+fn whole_choice(chart: Drawing, fork: Fork, leaving: [Block], below: [Block]) -> (Group, [Block]) {
+  if block.ends_in_jump(chart, below) {
+    // No option stays, and all that's below is one more that leaves.
+    (choice_of(fork, leaving, [:holds(below)], join: none), [])
+  } else if below.first() is some(:group(bars, staying)) and bars.split == fork.split {
+    (choice_of(fork, leaving, branches_of(staying), bars.join), below[1..])
   } else {
-    outline.push(Entry { depth: depth + 2, item: :carry_on })
+    (choice_of(fork, leaving, [:carry_on], join: none), below)
   }
-
-  add_branches(edit outline, chart, :choice, leaving[cut..], depth, first_number: cut + 2)
-  if rest_leaves { rest.size } else { 0 }
 }
 
-// Lists the options that leave among those that stay, from left to right.
-fn add_interleaved(
-  edit outline: List<Entry>,
-  chart: Drawing,
-  fork: Fork,
-  leaving: [Block],
-  staying: [Block],
-  depth: Int,
-) {
-  decreases (size_of_all(leaving) + size_of_all(staying), 2)
-  claim has_added(outline, old outline, leaving + staying)
+// Places the options that leave among the others, as they're drawn.
+fn choice_of(fork: Fork, leaving: [Block], take others: List<Branch>, join: Bar?) -> Group {
+  claim hold_just(result.branches, others, leaving)
 
-  var done = 0
-  for at in 0..staying.size {
-    invariant 0 <= done <= leaving.size
-      and has_added(outline, old outline, leaving[..done] + staying[..at])
+  var branches = List<Branch>(), placed = 0
+  for at, other in others {
+    invariant 0 <= placed <= leaving.size and hold_just(branches, others[..at], leaving[..placed])
 
-    cut = fork.leaving_before[at]
-    add_branches(edit outline, chart, :choice, leaving[done..cut], depth, done + at + 1)
-    add_branches(edit outline, chart, :choice, staying[at..at + 1], depth, cut + at + 1)
-    done = cut
+    to_its_left = fork.leaving_before[at]
+    branches.append(branches_of(leaving[placed..to_its_left]))
+    branches.push(other)
+    placed = to_its_left
   }
 
-  add_branches(edit outline, chart, :choice, leaving[done..], depth, done + staying.size + 1)
+  branches.append(branches_of(leaving[placed..]))
+  Group { split: fork.split, join, branches }
 }
 
 pub fn Entry.line(self, chart: Drawing) -> Text {
