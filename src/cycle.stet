@@ -66,7 +66,7 @@ spec fn one_if(condition: Bool) -> Int {
 // Work that passes through the node `at` may go on to this spot.
 spec fn leads_to(chart: Drawing, nodes: [Node], at: Int, to: Spot) -> Bool {
   match nodes.get(at) {
-    some(:step(id, _, none)) => match chart.target(id) {
+    some(:step(id, _, none)) => match chart.target_by_id(id) {
       some(target) => step_at(nodes, node_after(nodes, to)) == target
       none => to is :done
     }

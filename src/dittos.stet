@@ -138,7 +138,7 @@ fn steps_above(nodes: [Node]) -> Map<StepId, StepId> {
 fn entered_from_elsewhere(chart: Drawing, above: Map<StepId, StepId>) -> Set<StepId> {
   claim every id: StepId {
     result.has(id) == any jump: StepId {
-      chart.target(jump) == id and above.get(jump) != above.get(id)
+      chart.target_by_id(jump) == id and above.get(jump) != above.get(id)
     }
   }
 
@@ -146,7 +146,7 @@ fn entered_from_elsewhere(chart: Drawing, above: Map<StepId, StepId>) -> Set<Ste
   for at, step in chart.steps {
     invariant every id: StepId {
       found.has(id) == any jump: StepId {
-        Int(jump) < at and chart.target(jump) == id and above.get(jump) != above.get(id)
+        Int(jump) < at and chart.target_by_id(jump) == id and above.get(jump) != above.get(id)
       }
     }
 

@@ -76,7 +76,7 @@ fn level_of(edit local_jumps: Set<StepId>, chart: Drawing, part: Block) -> Set<S
     local_jumps.has(id)
       == ((old local_jumps).has(id)
         or jumps_within_branch(chart, part, id)
-        or (chart.target(id) is some(target) and are_on_level(part, id, target)))
+        or (chart.target_by_id(id) is some(target) and are_on_level(part, id, target)))
   }
 
   var level = Set<StepId>()

@@ -24,9 +24,9 @@ proof fn has_a_nearer_spot(chart: Drawing, nodes: [Node], route: Route, at: Int,
   prove every wire in nodes[at].below() { leads_to(chart, nodes, at, :line(wire)) }
 
   if nodes[at] is :step(id, _, none) {
-    if chart.target(id) is none {
+    if chart.target_by_id(id) is none {
       prove leads_to(chart, nodes, at, :done)
-    } else if nearer.first_where(later => step_at(nodes, later) == chart.target(id))
+    } else if nearer.first_where(later => step_at(nodes, later) == chart.target_by_id(id))
         is some(target) {
       node_has_a_spot(nodes, route, target)
     }

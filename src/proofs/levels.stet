@@ -156,8 +156,8 @@ proof fn passing_is_level(
     blocks_agree(nodes, route, blocks, id, id)
     prove times_in(whole, id) == 1
     prove is_local(chart, whole, id)
-    levels_agree(nodes, route, blocks, id, chart.target(id) else id)
-    if chart.target(id) is some(target) {
+    levels_agree(nodes, route, blocks, id, chart.target_by_id(id) else id)
+    if chart.target_by_id(id) is some(target) {
       step_has_one_node(chart, nodes, to, target)
       step_goes_with_node(nodes, route, to, target)
       jump_is_level(nodes, route, from, to, id, target)

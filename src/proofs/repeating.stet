@@ -45,9 +45,9 @@ proof fn always_comes_from_above(chart: Drawing, nodes: [Node], now: Progress) {
       dittos.has_one_position(chart, nodes, left)
       dittos.has_one_position(chart, nodes, reached)
       prove every id: StepId {
-        if chart.target(id) is some(target) { not chart.has_jump(target) }
+        if chart.target_by_id(id) is some(target) { not chart.has_jump(target) }
       } by {
-        unfold chart.target(id)
+        unfold chart.target_by_id(id)
       }
 
       prove came_from_above(chart, nodes, before, from)

@@ -1,7 +1,7 @@
 part of way_out
 
 spec fn come_next(chart: Drawing, nodes: [Node], node: Node, next: [Size]) -> Bool {
-  if node is :step(id, _, none) and chart.target(id) is some(target) {
+  if node is :step(id, _, none) and chart.target_by_id(id) is some(target) {
     next is [later] and step_at(nodes, later) == target
   } else {
     are_bottoms_of(nodes, node.below(), next)

@@ -47,7 +47,7 @@ pub spec fn has_ditto(chart: Drawing, id: StepId) -> Bool {
 // A step's line and all the jumps to it come from the same step.
 pub spec fn has_one_step_before(chart: Drawing, nodes: [Node], id: StepId) -> Bool {
   step_above(nodes, id) is not none and every jump: StepId {
-    if chart.target(jump) == id { step_above(nodes, jump) == step_above(nodes, id) }
+    if chart.target_by_id(jump) == id { step_above(nodes, jump) == step_above(nodes, id) }
   }
 }
 

@@ -256,7 +256,9 @@ pub spec fn Drawing.has_jump(self, id: StepId) -> Bool {
   @steps.get(Int(id)) is some(step) and step.is_jump()
 }
 
-pub spec fn Drawing.target(self, id: StepId) -> StepId? {
+// This is `target_of` for claims, which speak of every StepId. It's none for one that isn't in the
+// chart.
+pub spec fn Drawing.target_by_id(self, id: StepId) -> StepId? {
   opaque
 
   claim if result is not none { @steps.get(Int(id)) is some(step) and step.action is :go_to }

@@ -39,14 +39,14 @@ pub spec fn is_local(chart: Drawing, whole: Block, id: StepId) -> Bool {
   step = chart.steps.get(Int(id)) else return true
   match step.action {
     :work => true
-    :go_to => chart.target(id) is some(target)
+    :go_to => chart.target_by_id(id) is some(target)
       and (are_on_level(whole, id, target) or share_a_branch(whole, id, target))
     :stop => times_on_level(whole, id) > 0
   }
 }
 
 spec fn jumps_within_branch(chart: Drawing, part: Block, id: StepId) -> Bool {
-  chart.target(id) is some(target) and share_a_branch(part, id, target)
+  chart.target_by_id(id) is some(target) and share_a_branch(part, id, target)
 }
 
 // The refusal points at a jump of the right kind. That it really does cross between branches, or

@@ -5,8 +5,8 @@ part of way_out
 pub spec fn leads_out_by(chart: Drawing, nodes: [Node], at: Int, nearer: [Int]) -> Bool {
   node = nodes.get(at) else return false
   match node {
-    :step(id, _, none) => chart.target(id) is none
-      or any later in nearer { step_at(nodes, later) == chart.target(id) }
+    :step(id, _, none) => chart.target_by_id(id) is none
+      or any later in nearer { step_at(nodes, later) == chart.target_by_id(id) }
     :bar(bar, _, below) if bar.kind is :choice => any wire in below {
       nearer.has(bottom_of(nodes, wire))
     }

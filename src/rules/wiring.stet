@@ -37,7 +37,7 @@ spec fn touches_only_lines(chart: Drawing, mark: Mark) -> Bool {
     and every other in neighbors(chart, mark, :below) { other.shape is :line }
 }
 
-spec fn is_arrow(chart: Drawing, mark: Mark) -> Bool {
+spec fn is_jump_mark(chart: Drawing, mark: Mark) -> Bool {
   mark.shape is :step(id) and chart.has_jump(id)
 }
 
@@ -49,7 +49,7 @@ spec fn is_node_of(chart: Drawing, mark: Mark, node: Node) -> Bool {
     and match node {
       :step(id, above, below) => mark.shape is :step(marked)
         and marked == id
-        and if is_arrow(chart, mark) { above is not none and below is none }
+        and if is_jump_mark(chart, mark) { above is not none and below is none }
       :bar(bar, above, below) => mark.shape is :bar(kind)
         and bar.kind == kind
         and bar.place == mark.place
@@ -95,10 +95,10 @@ spec fn has_problem(chart: Drawing, mark: Mark, problem: Problem) -> Bool {
     :line_touches_two => mark.shape is :line and (above > 1 or below > 1)
     :branches_without_bar => mark.shape is :step(_) and (lines_in > 1 or lines_out > 1)
     :loose_bar => mark.shape is :bar(_) and (lines_in == 0 or lines_out == 0)
-    :loose_jump => is_arrow(chart, mark) and (lines_in != 1 or lines_out > 0)
+    :loose_jump => is_jump_mark(chart, mark) and (lines_in != 1 or lines_out > 0)
     :bar_touches_jump => mark.shape is :bar(_)
-      and ((any other in neighbors(chart, mark, :above) { is_arrow(chart, other) })
-        or any other in neighbors(chart, mark, :below) { is_arrow(chart, other) })
+      and ((any other in neighbors(chart, mark, :above) { is_jump_mark(chart, other) })
+        or any other in neighbors(chart, mark, :below) { is_jump_mark(chart, other) })
     :crowded_bar => mark.shape is :bar(_) and not touches_only_lines(chart, mark)
     :double_bar_without_branches =>
       mark.shape is :bar(:parallel) and lines_in == 1 and lines_out == 1
