@@ -174,5 +174,6 @@ pub fn Clash.line(self, chart: Drawing) -> Text {
 
 fn mention(chart: Drawing, id: StepId) -> Text {
   step = chart.steps[id]
-  "step {step.number} (line {step.place.line})"
+  number = step.number() else panic("a jump claims nothing")
+  "step {number} (line {step.place.line})"
 }

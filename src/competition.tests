@@ -5,7 +5,8 @@ fn clashes_in(picture: Str) -> List<Text> {
   chart = drawing.read(picture)
   findings.examine(chart).clashes.map(clash => {
     name = chart.resources.names[clash.resource]
-    "{name} {chart.steps[clash.first].number} {chart.steps[clash.second].number}"
+    numbers = [clash.first, clash.second].filter_map(id => chart.steps[id].number())
+    "{name} {numbers.join(" ")}"
   })
 }
 

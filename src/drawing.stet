@@ -15,25 +15,27 @@ pub data Drawing {
   by_number: Map<Text, StepId> = Map(),  // without the zeros at the front
 }
 
-// A jump stands where a step could, so it's kept as a step that does no work.
-pub type Action = work | go_to | stop
+// A jump stands where a step could, so it's kept as a step that does no work. Numbers are kept as
+// they're written, so that 010 is still 010 in the outline.
+pub type Action = work(number: Text, label: Text) | go_to(target: Text) | stop
 
-// The number is kept as it's written, so that 010 is still 010 in the outline. A jump has none of
-// its own, and keeps what follows its arrow there.
 pub data Step {
   action: Action,
-  number: Text,
-  label: Text,
   place: Place,
-  named: List<ResourceId>,  // A step with a ditto claims more than these.
-  has_ditto: Bool,
+  named: List<ResourceId> = [],  // A step with a ditto claims more than these.
+  has_ditto: Bool = false,
 }
 
-pub fn Step.is_jump(self) -> Bool { @action is not :work }
+pub fn Step.is_jump(self) -> Bool { @action is not :work(_, _) }
+
+// Returns a step's own number. A jump has none.
+pub fn Step.number(self) -> Str? {
+  if @action is :work(number, _) { number } else { none }
+}
 
 // Returns the step that a jump goes to. That's none for a stop, or if no step has its number.
 pub fn Drawing.target_of(self, jump: Step) -> StepId? {
-  if jump.action is :go_to { @by_number.get(value_of(jump.number)) } else { none }
+  if jump.action is :go_to(target) { @by_number.get(value_of(target)) } else { none }
 }
 
 // A single bar is a choice's, and a double bar is for parallel work.
@@ -286,14 +288,8 @@ fn read_step(number: [Cell], label: [Cell], edit known: Resources) -> Step {
   }
 
   Claimed { named, has_ditto } = brackets.claimed_in(label, edit known)
-  Step {
-    action: :work,
-    number: symbols_of(number),
-    label: grid.text_of(label),
-    place: number[0].place,
-    named,
-    has_ditto,
-  }
+  action = Action.work(symbols_of(number), grid.text_of(label))
+  Step { action, place: number[0].place, named, has_ditto }
 }
 
 // Returns the jump that begins at a cell, if one does, and where it ends.
@@ -311,26 +307,26 @@ fn jump_at(cells: [Cell], at: Int) -> (Step, Size)? {
 
   start = if cells.get(at + 1)?.symbol == ' ' { at + 2 } else { at + 1 }
   word = leading(cells[start..], cell => cell.symbol != ' ')
-  end = start + word.size
-  (
-    Step {
-      action: try jump_named(word),
-      number: symbols_of(word),
-      label: "",
-      place: arrow.place,
-      named: [],
-      has_ditto: false,
-    },
-    end,
-  )
+  action: Action = if is_number(word) {
+    :go_to(symbols_of(word))
+  } else if is_stop(word) {
+    :stop
+  } else {
+    return none
+  }
+
+  (Step { action, place: arrow.place }, start + word.size)
 }
 
-fn jump_named(word: [Cell]) -> Action? {
+fn is_number(word: [Cell]) -> Bool {
+  not word.is_empty() and word.all(cell => cell.symbol.is_digit())
+}
+
+fn is_stop(word: [Cell]) -> Bool {
   match word {
-    [] => none
-    [e, n, d] if e.symbol is 'E' | 'e' and n.symbol is 'N' | 'n' and d.symbol is 'D' | 'd' => :stop
-    [first, second] if first.symbol == '終' and second.symbol == '了' => :stop
-    else => if word.all(cell => cell.symbol.is_digit()) { :go_to } else { none }
+    [e, n, d] => e.symbol is 'E' | 'e' and n.symbol is 'N' | 'n' and d.symbol is 'D' | 'd'
+    [first, second] => first.symbol == '終' and second.symbol == '了'
+    else => false
   }
 }
 
@@ -352,12 +348,12 @@ fn index_numbers(chart: Drawing) -> Map<Text, StepId> {
   for at, step in chart.steps {
     invariant is_index_of(chart.steps[..at], by_number)
 
-    if step.is_jump() { continue }
-    value = value_of(step.number)
+    number = step.number() else continue
+    value = value_of(number)
     if by_number.get(value) is some(first) {
       fail Refusal {
         place: step.place,
-        problem: :repeated_number(step.number, chart.steps[first].place),
+        problem: :repeated_number(number, chart.steps[first].place),
       }
     }
 

@@ -1,7 +1,13 @@
 import unicode
 import ./testing/helpers { at, refusal_from, refused }
 
-fn steps_in(row: Str) -> List<Text> { read(row).steps.map(step => "{step.number}:{step.label}") }
+fn steps_in(row: Str) -> List<Text> {
+  read(row).steps.map(step => match step.action {
+    :work(number, label) => "{number}:{label}"
+    :go_to(_) | :stop => "jump"
+  })
+}
+
 fn shapes_in(row: Str) -> List<Shape> { read(row).rows[0].map(mark => mark.shape) }
 
 fn refusal_of(chart: Str) -> Refusal? {
@@ -143,7 +149,7 @@ test "however the lines end, each step is read or the chart is refused" (
     return
   }
 
-  expect chart.steps.map(step => step.number) == numbers
+  expect chart.steps.map(step => step.action) == numbers.map(number => Action.work(number, "Go"))
 }
 
 test "a number is used once, however it's written" {
@@ -228,7 +234,7 @@ test "each step in a row keeps its whole label, and all its claims" (
       }
     }
 
-    expect steps[index].number == "{index}" and steps[index].label == texts[index]
+    expect steps[index].action == :work("{index}", texts[index])
     expect steps[index].named.map(id => Int(id)) == claimed
   }
 }

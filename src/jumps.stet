@@ -58,10 +58,10 @@ fn check_targets(chart: Drawing, part: Block, is_parallel_branch: Bool) {
 
     step = chart.steps[id]
     problem: Problem = match step.action {
-      :go_to if chart.target_of(step) is none => :no_such_step
-      :go_to if not local_jumps.has(id) => :jump_across_parallel
+      :go_to(_) if chart.target_of(step) is none => :no_such_step
+      :go_to(_) if not local_jumps.has(id) => :jump_across_parallel
       :stop if is_parallel_branch or not level.has(id) => :stop_in_parallel
-      :work | :go_to | :stop => continue
+      :work(_, _) | :go_to(_) | :stop => continue
     }
 
     fail Refusal { place: step.place, problem }

@@ -4,7 +4,10 @@ import ./order
 // Writes a choice as (a | b), parallel branches as (a & b), and options that leave as <a | b>.
 fn formula(chart: Drawing, whole: Block) -> Text {
   match whole {
-    :step(id) => chart.steps[id].number
+    :step(id) => match chart.steps[id].action {
+      :work(number, _) | :go_to(number) => number
+      :stop => "END"
+    }
     :sequence(parts) => parts.map(part => formula(chart, part)).join(" ")
     :leaving(_, options) => "<{options.map(option => formula(chart, option)).join(" | ")}>"
     :group(bars, branches) => {

@@ -132,10 +132,11 @@ pub fn Entry.line(self, chart: Drawing) -> Text {
 
 fn title(chart: Drawing, step: Step) -> Text {
   match step.action {
-    :work => if step.label.is_empty() { step.number } else { "{step.number} {step.label}" }
-    :go_to => {
+    :work(number, label) => if label.is_empty() { number } else { "{number} {label}" }
+    :go_to(_) => {
       target = chart.target_of(step) else panic("a jump to no step is refused")
-      "go to {chart.steps[target].number}"
+      number = chart.steps[target].number() else panic("a jump finds its step by its number")
+      "go to {number}"
     }
     :stop => "stop"
   }

@@ -40,7 +40,8 @@ spec fn in_target(cells: [Cell], at: Int) -> Bool {
 spec fn spells_jump(cells: [Cell], at: Int) -> Bool {
   0 <= at < cells.size - 1 and is_arrow(cells[at]) and {
     start = if cells[at + 1].symbol == ' ' { at + 2 } else { at + 1 }
-    jump_named(cells[start..word_end(cells, start)]) is not none
+    word = cells[start..word_end(cells, start)]
+    is_number(word) or is_stop(word)
   }
 }
 
@@ -221,13 +222,13 @@ spec fn is_slip_in_label(cells: [Cell], start: Int, reason: Refusal) -> Bool {
 }
 
 spec fn has_number(step: Step, value: Str) -> Bool {
-  not step.is_jump() and value_of(step.number) == value
+  step.action is :work(number, _) and value_of(number) == value
 }
 
 spec fn have_own_numbers(steps: [Step]) -> Bool {
   every later, step in steps {
     every earlier in steps[..later] {
-      step.is_jump() or not has_number(earlier, value_of(step.number))
+      if step.action is :work(number, _) { not has_number(earlier, value_of(number)) }
     }
   }
 }
@@ -236,7 +237,9 @@ spec fn have_own_numbers(steps: [Step]) -> Bool {
 pub spec fn is_index_of(steps: [Step], by_number: Map<Text, StepId>) -> Bool {
   (every value, id in by_number { steps.get(Int(id)) is some(step) and has_number(step, value) })
     and every at, step in steps {
-      step.is_jump() or (by_number.get(value_of(step.number)) is some(id) and Int(id) == at)
+      if step.action is :work(number, _) {
+        by_number.get(value_of(number)) is some(id) and Int(id) == at
+      }
     }
 }
 
@@ -244,8 +247,8 @@ pub spec fn is_index_of(steps: [Step], by_number: Map<Text, StepId>) -> Bool {
 spec fn is_repeat(steps: [Step], reason: Refusal) -> Bool {
   reason.problem is :repeated_number(number, first) and any later, step in steps {
     step.place == reason.place
-      and not step.is_jump()
-      and step.number == number
+      and step.action is :work(own, _)
+      and own == number
       and any earlier in steps[..later] {
         earlier.place == first and has_number(earlier, value_of(number))
       }
@@ -261,7 +264,9 @@ pub spec fn Drawing.has_jump(self, id: StepId) -> Bool {
 pub spec fn Drawing.target_by_id(self, id: StepId) -> StepId? {
   opaque
 
-  claim if result is not none { @steps.get(Int(id)) is some(step) and step.action is :go_to }
+  claim if result is not none {
+    @steps.get(Int(id)) is some(step) and step.action is :go_to(_)
+  }
 
   @target_of(try @steps.get(Int(id)))
 }

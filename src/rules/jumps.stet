@@ -38,8 +38,8 @@ pub spec fn are_jumps_local(chart: Drawing, whole: Block) -> Bool {
 pub spec fn is_local(chart: Drawing, whole: Block, id: StepId) -> Bool {
   step = chart.steps.get(Int(id)) else return true
   match step.action {
-    :work => true
-    :go_to => chart.target_by_id(id) is some(target)
+    :work(_, _) => true
+    :go_to(_) => chart.target_by_id(id) is some(target)
       and (are_on_level(whole, id, target) or share_a_branch(whole, id, target))
     :stop => times_on_level(whole, id) > 0
   }
@@ -54,7 +54,7 @@ spec fn jumps_within_branch(chart: Drawing, part: Block, id: StepId) -> Bool {
 pub spec fn is_bad_jump(chart: Drawing, reason: Refusal) -> Bool {
   any step in chart.steps {
     step.is_jump() and step.place == reason.place and match reason.problem {
-      :no_such_step => step.action is :go_to and chart.target_of(step) is none
+      :no_such_step => step.action is :go_to(_) and chart.target_of(step) is none
       :jump_across_parallel => chart.target_of(step) is not none
       :stop_in_parallel => step.action is :stop
       :no_way_out | :no_last_step => true

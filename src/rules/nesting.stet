@@ -64,7 +64,7 @@ spec fn is_advice_for_end(
 spec fn place_if_other_end(chart: Drawing, node: Node, end: StepId) -> Place? {
   :step(id, _, none) = node else return none
   step = try chart.steps.get(Int(id))
-  if id != end and step.action is :work { step.place } else { none }
+  if id != end and step.action is :work(_, _) { step.place } else { none }
 }
 
 spec fn is_bar_at_fault(nodes: [Node], at: Int, reason: Refusal) -> Bool {
