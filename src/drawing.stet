@@ -186,7 +186,7 @@ fn Drawing.read_mark(edit self, cells: [Cell], at: Size) -> (Mark, Size) {
   } else if jump_at(cells, at) is some((jump, end)) {
     prove every i in at + 1..end { in_target(cells, i) and not in_label(cells, i) }
     prove role(cells, at) is :arrow and role(cells, end - 1) is :target
-    prove mark_end(cells, at + 1) == at + 1
+    prove mark_end(cells, at + 1) == at + 1  // The mark covers only the arrow.
     @steps.push(jump)
     (mark_over(cells[at..at + 1], :step(StepId.at(@steps, @steps.size - 1))), end)
   } else {

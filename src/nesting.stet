@@ -53,7 +53,7 @@ type Sweep {
 // of stack, and the sweep is proved never to panic.
 type LostBranch { branch: Block, last: StepId }
 
-// Returns the structure that `sweep_down` claims, or refuses the chart.
+// Returns a chart's structure, or refuses the chart. The claims on `sweep_down` say what that is.
 pub fn recover(chart: Drawing, nodes: [Node]) -> Block {
   proved require is_wired(nodes) and has_each_step(nodes, chart)
   claim if fails reason {
@@ -152,10 +152,8 @@ fn start_trunk(chart: Drawing, nodes: [Node], at: Size) -> Branch {
   claim if fails reason { is_step_at_fault(chart, nodes, at, reason) }
 
   if at > 0 {
-    prove is_wired_at(nodes, 0)
     :step(first, _, _) = nodes[0] else never
     :step(second, _, _) = nodes[at] else never
-    prove times_wired(nodes, first) > 0 and times_wired(nodes, second) > 0
     place = chart.steps[second].place
     fail Refusal { place, problem: :second_start(chart.steps[first].place) }
   }
@@ -170,7 +168,6 @@ fn Branch.add_step(edit self, id: StepId, nodes: ProofOnly<List<Node>>, at: Proo
 
   @blocks.push(:step(id))
   @route = proof_only(:series(@route, at, route_below(nodes, at)))
-  prove @blocks[..@blocks.size - 1] == old @blocks
 }
 
 // Ends a branch at a step or a jump with no line below it. Only the trunk, or an option that

@@ -373,7 +373,7 @@ proof fn parallel_can_run_at_once(
 
   (one, other) = (spot_into(nodes, route, a), spot_into(nodes, route, b))
   step_has_a_spot(chart, nodes, route, a)
-  step_has_a_spot(chart, nodes, route, b)
+  step_has_a_spot(chart, nodes, route, b)  // The same goes for the other step.
   spot_goes_with_step(nodes, route, one, a)
   parallel_is_abreast(nodes, route, one, other, a, b)
   spots_are_at_its_ends(nodes, route, one, other)
@@ -381,7 +381,7 @@ proof fn parallel_can_run_at_once(
 
   // This is the run that has them both going.
   now = toward(nodes, route, :at_start, one, other)
-  prove is_running(nodes, now, a) and is_running(nodes, now, b)
+  prove is_running(nodes, now, a) and is_running(nodes, now, b)  // So they can run at once.
 }
 
 pub proof fn parallel_is_at_once(

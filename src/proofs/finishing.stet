@@ -143,7 +143,7 @@ proof fn finishes_by_rank(
         // As at a double bar, make one move and finish from there.
         passing_gets_nearer(chart, nodes, route, now, from, to, nearer)
         finishes_by_rank(chart, nodes, route, :passed(now, from, to), nearer)
-        finishes_by_way_of(chart, nodes, now, :passed(now, from, to))
+        finishes_by_way_of(chart, nodes, now, :passed(now, from, to))  // So it finishes from here.
       }
     }
   } else {
