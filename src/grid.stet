@@ -93,7 +93,11 @@ pub fn cells(line: [u8], line_number: Int, symbols: Symbols = :narrow) -> List<C
 }
 
 // Returns the cells as they were written, without spaces at either end.
-pub fn text_of(row: [Cell]) -> Text { unicode.trim(row.map(cell => cell.text).join("")) }
+pub fn text_of(row: [Cell]) -> Text {
+  var text = ""
+  for cell in row { text.add(cell.text) }
+  unicode.trim(text)
+}
 
 // An editor may show what follows a line break as more of the chart, so a comment can't hold one.
 fn is_comment(line: Str) -> Bool {

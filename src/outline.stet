@@ -120,14 +120,18 @@ fn choice_of(fork: Fork, leaving: [Block], take others: List<Branch>, join: Bar?
 }
 
 pub fn Entry.line(self, chart: Drawing) -> Text {
-  "  ".repeat(@depth) + match @item {
-    :step(id) => title(chart, chart.steps[id])
-    :group(split, some(join)) => "{split.kind} (lines {split.place.line}-{join.place.line})"
-    :group(split, none) => "{split.kind} (line {split.place.line})"
-    :branch(:choice, number) => "option {number}"
-    :branch(:parallel, number) => "branch {number}"
-    :carry_on => "continue"
+  var line = "  ".repeat(@depth)
+  match @item {
+    :step(id) => line.add(title(chart, chart.steps[id]))
+    :group(split, some(join)) =>
+      line.add("{split.kind} (lines {split.place.line}-{join.place.line})")
+    :group(split, none) => line.add("{split.kind} (line {split.place.line})")
+    :branch(:choice, number) => line.add("option {number}")
+    :branch(:parallel, number) => line.add("branch {number}")
+    :carry_on => line.add("continue")
   }
+
+  line
 }
 
 fn title(chart: Drawing, step: Step) -> Text {
