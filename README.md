@@ -1,8 +1,15 @@
 # Robot Step Chart Checker
 
-Reads a robot's work cycle, sketched as numbered steps joined by vertical lines, and checks that its
-splits and joins agree. It prints an indented outline, and lists the steps in parallel branches that
-claim the same gripper or fixture.
+This command is for robot programmers who sketch a work cycle in plain text, as numbered steps joined by
+vertical lines. It checks that the chart's splits and joins agree, and prints an indented outline. Then it
+lists the steps that *compete*, which are those in parallel branches that claim the same gripper or
+fixture. This page calls anything that a step claims a *resource*.
+
+Before you rely on "No steps compete", read [Traps that give no warning](#traps-that-give-no-warning).
+
+## Checking a chart
+
+From the top of the project, build the program and give it a chart:
 
     stet build                   # writes tmp/main
     tmp/main examples/drill.txt  # with no file, it reads standard input
@@ -67,15 +74,15 @@ Competing steps:
 ## Drawing a chart
 
 A chart is UTF-8 text that's lined up with spaces. It has one first step and one last step, and lines
-only flow downward, so leave out the line that goes back to the start of the cycle. **To loop back,
-use a jump:** a line that's meant to go back up between two single bars is read as an option that
-skips steps, with no warning.
+only flow downward, so leave out the line that goes back to the start of the cycle. To loop back, use a
+jump.
 
 - **A step** is a number that no other step has, and then, if you like, a space and a label. The
-  label ends at two spaces in a row, or at a vertical line.
-- **A claim** is a name in brackets in the label, as "Naming grippers and fixtures" says. A ditto,
-  `[〃]`, carries on the claims of the step before.
-- **A jump,** such as `> 3` or `> END`, ends an option, as the next section says.
+  label ends at two spaces in a row, or at a vertical line. The numbers needn't be in order, and 7, 07
+  and ７ are the same number.
+- **A claim** is a name in brackets in the label, as the next section says. A ditto, `[〃]`, carries on
+  the claims of the step before.
+- **A jump,** such as `> 3` or `> END`, ends an option, as "Retries and alarms" says.
 - **A line** is a column of `|`. Each end touches a step's number, a jump's arrow or a bar.
 - **A single bar,** `---`, chooses one of the lines below it, and is where they rejoin.
 - **A double bar,** `===`, starts all the lines below it, and waits for all those above it.
@@ -87,6 +94,66 @@ skips steps, with no warning.
 Full-width forms (`１｜－＝＋［］`) and box characters (`│─┬═╤`) work too. Columns are counted as on
 screen, where a full-width character takes two. If your font also draws symbols such as `─`, `→` and
 `①` two columns wide, as MS Gothic does, add `--wide`.
+
+## Naming grippers and fixtures
+
+A step claims each name in its label's brackets, for as long as that step runs. So
+`7 Drill [fixture 1, gripper B]` claims two resources. A fixture that stays clamped for three steps needs
+its name or a ditto on all three.
+
+- The brackets that claim are `[]`, `［］`, `【】`, `「」` and `｢｣`. For an aside or a quote, use round
+  brackets, `『』` or quotation marks, which are plain text.
+- Separate names with `,`, `、` or `・`, in either width, and write each name in full.
+- Case, spaces, character width and zeros at the front of a number don't matter. So `Gripper A` is
+  `grippera`, and `治具01` is `治具１`.
+- Write a signal as the controller lists it. `DO[1]`, `DO[1:Clamp]` and `[DO 1]` are one resource, and
+  `DI[1]` is another.
+
+That's enough for most charts. The rare cases are in [Names in detail](#names-in-detail).
+
+## Carrying claims on with a ditto
+
+A ditto claims everything that the step which ran just before it claimed, including what that step got
+by its own ditto. Here the jig stays clamped for steps 2 to 4:
+
+```text
+1 Start
+|
++====================+
+|                    |
+2 Clamp [Jig 1]      5 Blow [jig1]
+|                    |
+3 Drill [〃]         6 Look [camera]
+|                    |
+4 Tap [〃, camera]   |
+|                    |
++====================+
+|
+7 Done
+```
+
+The outline shows each label as it's typed, and the report ends like this:
+
+```text
+Competing steps:
+  Jig 1: step 2 (line 5) and step 5 (line 5)
+  Jig 1: step 3 (line 7) and step 5 (line 5)
+  Jig 1: step 4 (line 9) and step 5 (line 5)
+  camera: step 4 (line 9) and step 6 (line 7)
+```
+
+A ditto is a whole name in claiming brackets that matches `〃`, `同上`, `"`, `”`, `“` or `″`, by the rules
+for names. So `【＂】` is one, but `[pin 1/4"]` and `[pin 1/4”]` are two ordinary names. A ditto is never a
+resource itself, and other names may stand beside it. A split or a sideways bar makes no difference, so
+the first step of an option or of a parallel branch can repeat the step above the split.
+
+A longer name that holds `〃` or `同上`, such as `[〃 camera]` or `[同上。]`, is refused at the bracket or
+separator that ends it. Set the ditto apart with a comma, as in `[〃, camera]`.
+
+A chart with no other fault is refused at the number of the first step whose ditto:
+- **Has no one step to repeat.** That's on the first step, where lines have rejoined with no step since,
+  and where a jump arrives from a different step, as in a retry. Write the names out there.
+- **Repeats a step that claims nothing.**
 
 ## Retries and alarms
 
@@ -154,105 +221,102 @@ An alarm needs its `> END`. Without it, the alarm and the last step both have no
 either may be the one that "ends without rejoining the others". So the reason names the other too, or the
 first in reading order if there are several.
 
+**A missing `> END` can also get a chart refused at a bar,** as one that joins a branch "to an outside
+line". That happens when the option that stays meets an outside line above the alarm. This reason doesn't
+name the alarm, so look for one even if it tells you to use a jump.
+
 Two checks can't share an alarm by lines. Draw it under one of them, and jump to it from the other. The
 reason says to use a jump where an option ends without rejoining and no other step lacks a line below it,
 and where a single bar joins an option to an outside line. A branch of a double bar gets neither piece of
 advice.
 
-## Naming grippers and fixtures
+A cycle that ends in a jump back to its start can get a very deep outline. If its last step is a shutdown
+near the top, both options of every alarm check below that leave, so each check nests all the rest of the
+cycle. To keep the outline flat, end the cycle at its last step, and end the shutdown with `> END`.
 
-A step claims each name in its label's brackets, for as long as that step runs.
+## Traps that give no warning
 
-- **The brackets that claim** are `[]`, `［］`, `【】`, `「」` and `｢｣`, and any of them closes any other.
-  So **quoted words in `「」` claim too,** and two parallel steps that both say `「完了」` compete. To
-  quote, use `『』`, round brackets or quotation marks, which are plain text. A bracket with no
-  partner, one pair inside another, as in `[治具「A」]`, and a blank name are refused.
-- **Units and words for "nothing" claim like any other name.** `10[mm]` claims "mm", and two parallel
-  steps that both say `[なし]` compete.
-- **Separate names** with `,`, `、` or `・`, in either width. So a name can't have a `・` in it, and
-  `[ロボット・ハンド]` claims two things. Anything else is part of a name, so `[a/b]` claims one. Write
-  each name in full, since **neither `[治具1・2]` nor `[治具1～3]` claims `治具2`.**
-- **A number takes in the letters before it.** If brackets hold only digits, with or without spaces,
-  and open straight after a letter A to Z, the unbroken run of such letters is part of the name. That
-  goes for either case, either width and any of those brackets. So `DO[1]` is `[DO 1]`, and isn't
-  `P[1]`. If that's its first spelling, the report shows it as typed, from the first letter to the
-  closing bracket. Nothing else outside the brackets counts: `Clamp [1]`, `治具[1]` and `DO2[1]` all
-  claim "1", `DO[1,2]` claims "1" and "2", and `Load[hand]` claims "hand".
-- **A signal may have a comment,** as the controller lists it. Wherever a number would take in the letters
-  before it, it may be followed by `:` or `：` and a comment, which runs to the closing bracket. So
-  `DO[1:Clamp]` is `DO[1]`, and isn't `DI[1:Clamp]`. The comment claims nothing, and may be blank or hold
-  separators or ditto marks, but no brackets that claim. A first spelling is shown with its comment. Any
-  other colon is part of a name, as in `DO [1:Clamp]` or `[a:b]`.
-- **Zeros at the front of a number don't matter,** once spaces are set aside. So `No.01` is `No.1`,
-  and `jig 00` is `jig 0`, which isn't `jig`, but `jig 1 01` is `jig 101`. Digits after a decimal
-  point, which is a `.` or `．` that follows a digit, keep their zeros: `pin 1.05` isn't `pin 1.5`, and
-  nor is `pin 1.50`.
+In each of these cases the chart is accepted, but it may not mean what you meant.
 
-Besides those comments and zeros, just these are set aside when names are compared:
-- Case, spaces and invisible characters, so `Gripper A` is `grippera`.
-- Character width, and the other forms that Unicode's NFKC takes for the same text. So `治具1` is
-  `治具１` and `治具①`, and an accent or a voicing mark can be typed with its letter or after it.
-- The kind of dash or tilde, so `JIG-1` is `ＪＩＧー１`, and `1~3` is `1〜3`. The dashes are `-`, `‐`, `‒`,
-  `–`, `—`, `―`, `−`, `ー` and `─`.
-- Dashes straight after a katakana letter (`ァ` to `ヺ`, in either width), once spaces are set aside. So
-  `グリッパー` is `グリッパ`, `センサーユニット` is `センサユニット`, and `ハンド-01` is `ハンド1`. That also
-  makes **`ビル` the same as `ビール`.** Other dashes count, so `JIG-1` isn't `JIG1`.
+These slips in a name can hide a collision:
+- **A misspelled name is another resource,** since a chart has no list of its resources. `ハンド` isn't
+  `はんど`, and `コンベヤ` isn't `コンベア`.
+- **Some characters only look right.** `〔jig〕` claims nothing, `·` and `•` don't separate names as `・`
+  does, and `治具Ⅱ` isn't `治具2`.
+- **A shortened list isn't filled in.** Neither `[治具1・2]` nor `[治具1～3]` claims `治具2`, and `[a/b]`
+  is one name.
+- **Only letters A to Z that touch a bracket join its number.** `DO [1]` and `治具[1]` both claim just
+  "1". So they compete with each other, and not with `DO[1]` or `[治具1]`.
 
-**Names that differ in anything else are different resources.** `jig 1.1` isn't `jig 11`, `a_b` isn't
-`ab`, `ハンド` isn't `はんど`, and `コンベヤ` isn't `コンベア`.
+These slips in a drawing change the cycle that's checked:
+- **A line that's drawn across a double bar joins it.** If it was meant to pass by, its steps above the
+  bar are no longer compared with those below, which can hide a collision.
+- **A line never leads back up.** One that's drawn as a retry between two single bars is read as an
+  option that skips steps. Use a jump.
+- **A file that's cut short can be a sound chart,** since nothing marks a chart's end. See that the
+  outline ends at your last step.
+- **A stray space or the wrong choice of `--wide` can change the structure,** as when a space cuts a bar
+  in two. Such a chart is usually refused, but not always.
 
-## Carrying claims on with a ditto
+These make steps compete when they shouldn't:
+- **Any text in claiming brackets is a name.** `10[mm]` claims "mm", and two parallel steps compete if
+  both say `[なし]`, or both quote `「完了」`.
+- **Different words can share a name.** `ビル` is the same as `ビール`, and `[ロボット・ハンド]` claims
+  both `ロボット` and `ハンド`.
 
-A ditto claims everything that the step which ran just before it claimed, including what that step got
-by its own ditto. Here the jig stays clamped for steps 2 to 4:
+## Names in detail
 
-```text
-1 Start
-|
-+====================+
-|                    |
-2 Clamp [Jig 1]      5 Blow [jig1]
-|                    |
-3 Drill [〃]         6 Look [camera]
-|                    |
-4 Tap [〃, camera]   |
-|                    |
-+====================+
-|
-7 Done
-```
+Any closing bracket closes any opening one. A bracket with no partner, one pair inside another, as in
+`[治具「A」]`, and a blank name are refused. Within brackets, everything but a separator is part of a name.
 
-The outline shows each label as it's typed, and the report ends like this:
+### Signals
 
-```text
-Competing steps:
-  Jig 1: step 2 (line 5) and step 5 (line 5)
-  Jig 1: step 3 (line 7) and step 5 (line 5)
-  Jig 1: step 4 (line 9) and step 5 (line 5)
-  camera: step 4 (line 9) and step 6 (line 7)
-```
+If brackets hold only digits, with or without spaces, and open straight after a letter A to Z, the unbroken
+run of such letters is part of the name. That goes for either case, either width and any of the brackets
+that claim. Nothing else outside the brackets counts: `Clamp [1]`, `治具[1]` and `DO2[1]` all claim "1",
+`DO[1,2]` claims "1" and "2", and `Load[hand]` claims "hand".
 
-A ditto is a whole name in claiming brackets that matches `〃`, `同上`, `"`, `”`, `“` or `″`, by the rules
-above. So `【＂】` is one, but `[pin 1/4"]` and `[pin 1/4”]` are two ordinary names. A ditto is never a
-resource itself, and other names may stand beside it. A split or a sideways bar makes no difference, so
-the first step of an option or of a parallel branch can repeat the step above the split.
+A signal's number may be followed by `:` or `：` and a comment, which runs to the closing bracket. The
+comment claims nothing, and may be blank or hold separators or ditto marks, but no brackets that claim. Any
+other colon is part of a name, as in `DO [1:Clamp]` or `[a:b]`.
 
-A longer name that holds `〃` or `同上`, such as `[〃 camera]` or `[同上。]`, is refused at the bracket or
-separator that ends it. Set the ditto apart with a comma, as in `[〃, camera]`.
+If a signal is a resource's first spelling, the report shows it as typed, from the first letter to the
+closing bracket, with any comment.
 
-A chart with no other fault is refused at the number of the first step whose ditto:
-- **Has no one step to repeat.** That's on the first step, where lines have rejoined with no step since,
-  and where a jump arrives from a different step, as in a retry. Write the names out there.
-- **Repeats a step that claims nothing.**
+### Which names are the same
+
+Besides a signal's comment, just these are set aside when names are compared:
+- Case, spaces and invisible characters don't matter.
+- Character width doesn't matter, and nor do the other forms that Unicode's NFKC takes for the same text.
+  So `治具1` is `治具①`, and an accent or a voicing mark can be typed with its letter or after it.
+- Zeros at the front of a number don't matter, once spaces are set aside. So `No.01` is `No.1`, and
+  `jig 00` is `jig 0`, which isn't `jig`, but `jig 1 01` is `jig 101`. Digits after a decimal point, which
+  is a `.` or `．` that follows a digit, keep their zeros: `pin 1.05` isn't `pin 1.5`, and nor is
+  `pin 1.50`.
+- The kind of dash or tilde doesn't matter, so `JIG-1` is `ＪＩＧー１`, and `1~3` is `1〜3`. The dashes are
+  `-`, `‐`, `‒`, `–`, `—`, `―`, `−`, `ー` and `─`.
+- Dashes straight after a katakana letter (`ァ` to `ヺ`, in either width) don't matter, once spaces are set
+  aside. So `グリッパー` is `グリッパ`, `センサーユニット` is `センサユニット`, and `ハンド-01` is `ハンド1`.
+  Other dashes count, so `JIG-1` isn't `JIG1`.
+
+Names that differ in anything else are different resources, so `jig 1.1` isn't `jig 11`, and `a_b` isn't
+`ab`.
 
 ## What's proved, and what's tested
+
+In short, these are proved of every chart that's accepted:
+- Its splits and joins agree, so no choice is closed by a double bar, and the cycle can always finish.
+- Each step is in the outline exactly once.
+- Two steps are reported exactly when they claim the same resource and could run at the same moment.
+
+These are only tested: what each character means, which names are the same, that every sound chart is
+accepted, and that the results are printed correctly. The rest of this page has the details.
 
 ### Proved
 
 These hold for every chart that isn't refused. They go by the lines and jumps as they're drawn, and by
 every way that the robot could follow them, whatever is chosen, however often it loops and however
-long each step takes. It's only tested that every sound chart is accepted, and that the results are
-printed correctly.
+long each step takes.
 - Whatever has been chosen so far, some further choices finish the cycle. Once the last step or a stop
   has ended it, no branch is left running and no double bar is left waiting.
 - No jump goes into, out of or between parallel branches, and no stop is inside one. There's at most one
@@ -288,10 +352,11 @@ joins can't crash, short of four billion splits or a column that doesn't fit in 
 
 The main claims are on `read` in src/drawing.stet and `examine` in src/findings.stet. Their terms are
 defined in src/cycle.stet, src/route.stet and src/rules/, and their lemmas are in src/proofs/. The
-claims about a label's names are in src/resources.stet, with their terms.
+claims about a label's names are in src/brackets.stet and src/resources.stet.
 
 ### Only tested
 
+Tests check each of the following, and no proof does:
 - What each character draws, how wide it is, which words may follow an arrow, and which lines are
   comments. The proofs take these as given.
 - That a tab or a control character within the chart is refused, and so are two bars that meet end to end.
