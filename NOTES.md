@@ -1,57 +1,42 @@
 # Notes
 
-## Open questions
-
-SPEC.md gives no notation, so the one in README.md is ours. This is open:
-
-- Should a bar's refusal name an alarm that has no `> END`? If the option that stays meets an outside line
-  above such an alarm, the chart is refused at that bar. For now, a single bar's reason only says to use a
-  jump, though adding `> END` would mend the chart.
-
 ## Rules that must always hold
 
-1. A choice that's closed by a wait-for-all bar is always rejected.
-2. Parallel branches that are closed by a single bar are always rejected, and so are branches that
-   cross over or never rejoin. Only an option that leaves by a jump needn't rejoin.
-3. Steps in mutually exclusive branches are never reported as competing.
-4. Two steps are reported exactly when they claim the same gripper or fixture and could run at once,
-   jumps included, however each spells it within README.md's rules.
-5. Every drawn step and jump appears exactly once in the outline, or the chart is refused with the
-   offending location.
-6. Every name in a label's claiming brackets is claimed by that step, and nothing else is, except that
-   a ditto stands for all that the step which ran just before it claimed. It's never a resource itself.
-   A signal's comment claims nothing.
-7. Names that differ in anything but what README.md sets aside are different resources.
-8. Whatever has been chosen so far, an accepted chart can still finish, with no branch left running
+1. A choice that's closed by a wait-for-all bar is always rejected. So are parallel branches that are
+   closed by a single bar, and branches that cross over or never rejoin. Only an option that leaves by a
+   jump needn't rejoin.
+2. Whatever has been chosen so far, an accepted chart can still finish, with no branch left running
    and no double bar left waiting.
-9. An accepted chart has the same competing steps as it would with its dittos written out as names.
-10. A ditto on a step that a jump reaches from another step is refused, even if both claim the same.
-    It's accepted only if its line and every jump to it come from one step, with no lines rejoining on
-    the way.
-11. No resource's name holds `〃` or `同上`, apart from a signal's comment.
+3. Every drawn step and jump appears exactly once in the outline, or the chart is refused with the
+   offending location.
+4. Two steps are reported exactly when they claim the same resource and could run at once, jumps
+   included. So steps in mutually exclusive branches are never reported as competing.
+5. A step claims every name in its label's claiming brackets, and nothing else, apart from what a ditto
+   stands for. A signal's comment claims nothing.
+6. Two names are the same resource exactly when they differ only in what README.md sets aside.
+7. A ditto stands for all that the step which ran just before it claimed, so an accepted chart has the
+   same competing steps as it would with its dittos written out as names. It's accepted only if its line
+   and every jump to it come from one step, with no lines rejoining on the way. Two steps that claim the
+   same don't count as one. A ditto is never a resource itself, and no resource's name holds `〃` or
+   `同上`, apart from a signal's comment.
 
 ## Other rules that a user would notice
 
-- A chart only loops back by a jump. The end of one cycle is never compared with the start of the next.
-- A name in brackets is claimed only while its step runs. A fixture that stays clamped for three
-  steps needs its name or a ditto on all three.
+- The end of one cycle is never compared with the start of the next.
 - A ditto after lines have rejoined is refused even if those branches were all empty, or if the bar
   splits again. Names beside a ditto don't save it from either of its refusals.
-- Several dittos in one label count as one.
 - `[′′]`, with two primes, matches `[″]`, so it's a ditto. `[””]` is an ordinary name.
+- Several dittos in one label count as one.
 - A name is refused for holding `同上` even by chance, as in `[共同上型]`. Among other faults, that ranks as a
   blank name does.
-- It's a jump's arrow that no bar may touch. A bar may pass right above or below the number or the
-  `END`, as it may a label.
+- Bars touch even if they only overlap in neighboring rows. A bar may pass right above or below a label,
+  or a jump's number or `END`.
 - A chart that can stop, but has no last step, is refused at its last jump.
 - Only a choice's options can leave. A parallel branch whose every way ends in a jump is refused at
   one of those jumps, for one of README.md's four reasons. That counts as a fault in the structure.
 - Options are numbered from left to right, whether they leave or stay. Several that have rejoined
   into one go by the leftmost.
 - An arrow that doesn't begin a whole jump, as in `>  3`, `> 3a` or `> 3|`, is stray text.
-- Competing steps don't make a chart invalid. It gets its outline and the list.
-- A chart has no list of its resources, so a misspelled name is a new one, and can hide a collision.
-- Bars may not touch, even in a tightly drawn chart where they only overlap in neighboring rows.
 - Only the first fault is reported: faults in the text come first, then loose lines, then structure,
   then where jumps go, and then dittos. In the structure, an option that leaves comes before what's
   below its choice. Of jumps, the first in reading order is reported, but one that just has no way out
@@ -63,7 +48,6 @@ SPEC.md gives no notation, so the one in README.md is ours. This is open:
 - A branch can't join a line from outside its split until it has rejoined all the others. That holds
   even if all the bars are of one kind, since no outline could show it.
 - A single bar with one line on each side only carries that line sideways. A double one is refused.
-- Step numbers needn't be in order. 7, 07 and ７ are the same number.
 - Competing steps are listed in pairs, once for each resource that they share. A resource goes by
   its first spelling in the chart.
 - In `DO[1]`, whatever matches a digit counts as one, so `DO[①]` is the same. An invisible character
