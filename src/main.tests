@@ -78,6 +78,37 @@ test "a chart that's lined up in a Japanese font needs --wide" with scenarios {
   })
 }
 
+test "a chart that's saved on Windows is read, with its byte order mark" with scenarios {
+  chart = """
+    # 検査
+    1 検査
+    │
+    ├──────┐
+    │            │
+    2 搬出 A→B   3 手直し [治具①]
+                  │
+                  →1
+
+    """
+  expected = """
+    1 検査
+    choice (line 4)
+      option 1
+        continue
+      option 2
+        3 手直し [治具①]
+        go to 1
+    2 搬出 A→B
+
+    No steps compete.
+
+    """
+  saved = "\u{feff}" + chart.replace("\n", "\r\n")
+  with_tool(() => {
+    expect run_command("--wide", input: saved) == CommandResult { stdout: expected }
+  })
+}
+
 test "a refused chart gets a location and no outline" with scenarios {
   expected = """
     bad.txt:7:3: this double bar would wait forever, since the choice at line 3, column 1 runs only one branch

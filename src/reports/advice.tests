@@ -66,3 +66,23 @@ test "a bar that joins two checks to one alarm gets advice to use a jump" with s
     + "before those branches have all rejoined"
   expect_refusal(chart, "-:9:11: {reason}; {use_a_jump}")
 }
+
+test "a bar above an alarm with no stop only gets advice to use a jump" with scenarios {
+  chart = """
+    1 Check the part
+    |
+    +---------+
+    |         |
+    |         2 Check the grip
+    |         |
+    |         +---------+
+    |         |         |
+    +---------+         |
+    |                   |
+    3 Place             9 Alarm
+
+    """
+  reason = "this bar joins a branch of the bar at line 7, column 11 to an outside line, "
+    + "before those branches have all rejoined"
+  expect_refusal(chart, "-:9:1: {reason}; {use_a_jump}")
+}

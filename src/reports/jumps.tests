@@ -237,3 +237,44 @@ test "a loop with no way out is refused at its first jump" with scenarios {
     "-:7:11: after this jump, no choices could ever lead to the last step or to a stop",
   )
 }
+
+test "a number is repeated by a second step, and not by a jump to it" with scenarios {
+  chart = """
+    7 Pick
+    |
+    +------+
+    |      |
+    > 7    ０７ Place
+
+    """
+  expect_refusal(chart, "-:5:8: step 07 is already drawn at line 1, column 1")
+}
+
+test "a jump to no step is refused, and a stop isn't step 0" with scenarios {
+  chart = """
+    1 Pick
+    |
+    +---------+------+
+    |         |      |
+    2 Place   > END  > 0
+
+    """
+  expect_refusal(chart, "-:5:18: no step has the number that this jump goes to")
+}
+
+test "a parallel branch that only loops is refused at its jump" with scenarios {
+  chart = """
+    1 Start
+    |
+    +=========+
+    |         |
+    2 Weld    3 Watch
+              |
+              > 3
+
+    """
+  expect_refusal(
+    chart,
+    "-:7:11: after this jump, no choices could ever lead to the last step or to a stop",
+  )
+}
